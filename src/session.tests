@@ -1,0 +1,84 @@
+import json
+
+fn window(id: Str, needs: [Text] = []) -> Text {
+  json.object().put("id", id).put("kind", "window").texts("needs", needs).finish()
+}
+
+fn session_of(items: [Text]) -> Session { parse("\{\"items\":[{items.join(",")}]}") }
+
+fn Session.ids(self) -> Text { @items.map(item => item.id).join(" ") }
+
+fn Session.reasons(self) -> List<Text> { @unusable.map(item => "{item.name}: {item.reason}") }
+
+test "the saved order is kept, except that what's needed comes first" {
+  session = session_of([window("a", ["c"]), window("b"), window("c"), window("d", ["b", "a"])])
+  expect session.ids() == "c a b d"
+  expect session.items.map(item => item.needs) == [[], [0], [], [2, 1]]
+}
+
+test "what belongs to the compositor is passed on as it was written" {
+  screen = `{"id": "s", "kind": "screen", "scale": 1.50, "serial": 123456789012345678901234}`
+  session = parse("\{\"version\": [1, 2], \"items\": [{screen}, {window("w")}], \"focus\": null}")
+  expect session.with_only([true, false])
+    == "\{\"version\":[1, 2],\"focus\":null,\"items\":[\n  {screen}\n]}\n"
+}
+
+test "an item's own data can be nested deeply, or repeat a name" {
+  deep = "[".repeat(50_000) + "]".repeat(50_000)
+  item = "\{\"id\":\"a\",\"kind\":\"plugin\",\"x\":1,\"x\":{deep}}"
+  expect session_of([item]).with_only([true]).contains(item)
+}
+
+test "a missing or circular dependency costs only the items that it affects" {
+  session = session_of([
+    window("a", ["gone"]),
+    window("b", ["a"]),
+    window("c", ["d"]),
+    window("d", ["c"]),
+    window("e", ["e"]),
+    window("f"),
+  ])
+  expect session.ids() == "f"
+  expect session.reasons() == [
+    `window "a": it needs "gone", which isn't in the session`,
+    `window "b": it needs "a", which is withheld`,
+    `window "d": its dependencies lead back to itself`,
+    `window "c": its dependencies lead back to itself`,
+    `window "e": its dependencies lead back to itself`,
+  ]
+}
+
+test "a malformed or repeated item doesn't cost the others" {
+  session = session_of(["7", window("a"), `{"id":"b","kind":"teapot"}`, window("a"), window("c")])
+  expect session.ids() == "a c"
+  expect session.unusable.map(item => item.name) == ["item 1", "item 3", "item 4"]
+}
+
+test "a file that isn't a session is refused" {
+  expect parse(each("", "[]", `{}`, `{"items":3}`, `{"items":[{"id":`)) fails json.Error { .. }
+}
+
+type Number = Int where 0 <= it <= 6
+
+test "an item is usable exactly when all that it needs is, and then it follows them" (
+  needs: List<List<Number>>,
+) {
+  var saved = List<Text>()
+  for id, needed in needs { saved.push(window("{id}", needed.map(other => "{other}"))) }
+  session = session_of(saved)
+
+  var usable = Set<Int>()
+  for _ in needs {
+    for id, needed in needs {
+      if needed.all(other => usable.has(other)) { usable.add(id) }
+    }
+  }
+
+  expect session.items.size == usable.size and session.unusable.size == needs.size - usable.size
+  for position, item in session.items {
+    id = item.id.to_int() else panic("the ids are numbers")
+    expect usable.has(id) and item.saved == saved[id]
+    expect item.needs.all(needed => needed < position)
+    expect item.needs.map(needed => session.items[needed].id) == needs[id].map(other => "{other}")
+  }
+}
