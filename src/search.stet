@@ -1,0 +1,189 @@
+// The search for the items that crash the compositor. It chooses each trial from the outcomes of
+// the earlier ones and from nothing else, so replaying those outcomes rebuilds it after a crash.
+//
+// It narrows the gap between a selection that started and one that failed, half at a time. When one
+// suspect is left, it runs the others without it, and then straight away with it. So a single
+// fluke, such as a power cut, can cost some trials but can't get an item blamed.
+
+// For each item, the positions of those that it needs, which all come before it.
+pub type Needs = List<List<Size>>
+  where every at in 0..it.size {
+    every need in it[at] { need < at }
+  }
+
+// For each item, whether a trial has it.
+pub type Selection = List<Bool>
+
+pub data Trial { items: Selection, has_started: Bool }
+
+// `trial` is the position of the trial that the item failed in. The one before it started.
+pub data Blame { item: Size, trial: Size }
+
+pub type Search {
+  pub readonly needs: Needs,
+  pub readonly trials: List<Trial> = [],
+  pub readonly blames: List<Blame> = [],
+  // What the suspects are added to. It has started before, unless it's empty.
+  base: Selection,
+  // The smallest selection that has failed since the last blame. It has all of the base.
+  failing: Selection? = none,
+}
+  claim @base.size == @needs.size
+  claim if @failing is some(failing) { failing.size == @needs.size }
+  // Every blame has its evidence: a trial started without the item, and the next one failed, though
+  // that item was all that it added.
+  claim every blame in @blames {
+    1 <= blame.trial < @trials.size
+      and is_evidence(@trials[blame.trial - 1], @trials[blame.trial], blame.item)
+  }
+
+spec fn is_evidence(without: Trial, with_item: Trial, item: Int) -> Bool {
+  without.has_started
+    and not with_item.has_started
+    and adds_only(without.items, with_item.items, item)
+}
+
+spec fn adds_only(before: [Bool], after: [Bool], item: Int) -> Bool {
+  before.size == after.size
+    and 0 <= item < after.size
+    and after[item]
+    and not before[item]
+    and every at in 0..after.size { at == item or before[at] == after[at] }
+}
+
+spec fn has_all_needs(needs: [List<Size>], items: [Bool], at: Int) -> Bool {
+  every need in needs[at] { need < items.size and items[need] }
+}
+
+pub fn Search.new(take needs: Needs) -> Search {
+  claim result.needs == old needs and result.trials.is_empty() and result.blames.is_empty()
+
+  base = List.filled(needs.size, false)
+  Search { needs, base }
+}
+
+// Returns the wanted items, less those that would be without something that they need.
+fn with_needs_met(needs: Needs, is_wanted: [Bool]) -> Selection {
+  require is_wanted.size == needs.size
+  claim result.size == needs.size
+  claim every at in 0..needs.size {
+    result[at] == (is_wanted[at] and has_all_needs(needs, result, at))
+  }
+
+  var items = List<Bool>()
+  for at, needed in needs {
+    items.push(is_wanted[at] and needed.all(need => items[need]))
+  }
+
+  items
+}
+
+// Returns all that the user is to get back, as far as is known.
+pub fn Search.rest(self) -> Selection {
+  // An item is left out if it's blamed or needs one that's left out, and for no other reason.
+  claim result.size == @needs.size
+  claim every at in 0..@needs.size {
+    result[at] == (not @blames.any(blame => blame.item == at) and has_all_needs(@needs, result, at))
+  }
+
+  var is_wanted = List.filled(@needs.size, true)
+  for done, blame in @blames {
+    invariant is_wanted.size == @needs.size
+    invariant every at in 0..@needs.size {
+      is_wanted[at] == not @blames[..done].any(earlier => earlier.item == at)
+    }
+
+    is_wanted[blame.item] = false
+  }
+
+  with_needs_met(@needs, is_wanted)
+}
+
+// Returns the items to try next.
+pub fn Search.next(self) -> Selection {
+  // No item is restored without the items that it depends on.
+  claim result.size == @needs.size
+  claim every at in 0..@needs.size {
+    if result[at] { has_all_needs(@needs, result, at) }
+  }
+
+  failing = @failing else return @rest()
+  suspects = additions(@base, failing)
+  var is_wanted = copy @base
+  if suspects.size > 1 {
+    // An item needs only earlier ones, so the first half can do without the second.
+    for suspect in suspects[..suspects.size / 2] { is_wanted[suspect] = true }
+  } else if @trials.last() is some(last) and last.has_started {
+    is_wanted = copy failing
+  }
+
+  with_needs_met(@needs, is_wanted)
+}
+
+// Returns the positions of the items that are in `after` and not in `before`.
+fn additions(before: [Bool], after: [Bool]) -> List<Size> {
+  require before.size == after.size
+
+  var positions = List<Size>()
+  for at in 0..after.size {
+    if after[at] and not before[at] { positions.push(at) }
+  }
+
+  positions
+}
+
+// Returns the item that `after` adds to `before`, if that's their only difference.
+fn only_addition(before: [Bool], after: [Bool]) -> Size? {
+  claim if result is some(item) { adds_only(before, after, item) }
+
+  if before.size != after.size { return none }
+  var found: Size? = none
+  for at in 0..after.size {
+    invariant if found is some(item) { item < at and after[item] and not before[item] }
+    invariant every earlier in 0..at { found == earlier or before[earlier] == after[earlier] }
+
+    if before[at] == after[at] { continue }
+    if before[at] or found is not none { return none }
+    found = at
+  }
+
+  found
+}
+
+// Takes in the outcome of the trial that `next` chose.
+pub fn Search.record(edit self, has_started: Bool) {
+  // The evidence is what happened, and stays as it was.
+  claim @needs == old @needs
+  claim @trials == old @trials + [Trial { items: (old self).next(), has_started }]
+
+  items = @next()
+  has_failed_before = @failing == items
+  if has_started {
+    @base = items
+    if has_failed_before { @failing = none }  // That was a fluke.
+  } else if has_failed_before and @culprit(items) is some(item) {
+    @blames.push(Blame { item, trial: @trials.size })
+    @failing = none
+  } else if not @is_first_failure(items) {
+    // If the base itself fails, something has changed since it started, so all of it is suspect.
+    if items == @base { @base = List.filled(items.size, false) }
+    @failing = items
+  }
+
+  @trials.push(Trial { items, has_started })
+}
+
+// Returns the item that's at fault if these items fail now.
+fn Search.culprit(self, items: [Bool]) -> Size? {
+  last = try @trials.last()
+  if last.has_started { only_addition(last.items, items) } else { none }
+}
+
+// One failure of a session that's new, or that started last time, isn't a crash loop yet.
+fn Search.is_first_failure(self, items: [Bool]) -> Bool {
+  last = @trials.last() else return true
+  last.has_started and last.items == items
+}
+
+// Whether the compositor fails with no items at all, so that withholding them can't help.
+pub fn Search.is_hopeless(self) -> Bool { @failing is some(failing) and not failing.has(true) }

@@ -1,0 +1,142 @@
+fn independent(count: Size) -> Search { Search.new(List.filled(count, List<Size>())) }
+
+fn digits(items: [Bool]) -> Text {
+  items.map(is_in => if is_in { "1" } else { "0" }).join("")
+}
+
+fn Search.blamed(self) -> List<Size> { @blames.map(blame => blame.item) }
+
+// Searches as the restorer does, until all the rest has started or there's no hope.
+fn Search.finish(edit self, starts: fn(Selection) -> Bool) {
+  while not @is_hopeless() {
+    items = @next()
+    is_final = items == @rest()
+    has_started = starts(items)
+    @record(has_started)
+    if has_started and is_final { return }
+    expect @trials.size < 1000
+  }
+}
+
+test "a healthy session takes one trial" {
+  var search = independent(3)
+  search.finish(_ => true)
+  expect search.trials == [Trial { items: [true, true, true], has_started: true }]
+}
+
+test "one failure only earns a second try" {
+  var search = independent(3)
+  search.record(false)
+  expect digits(search.next()) == "111"
+}
+
+test "the suspects are halved, and the last is tried without and then with" {
+  var search = independent(8)
+  search.finish(items => not items[4])
+  expect search.trials.map(trial => digits(trial.items)) == [
+    "11111111",
+    "11111111",
+    "11110000",
+    "11111100",
+    "11111000",
+    "11110000",
+    "11111000",
+    "11110111",
+  ]
+  expect search.blames == [Blame { item: 4, trial: 6 }]
+}
+
+test "what needs a bad item is withheld, but isn't blamed" {
+  var search = Search.new([[], [], [0], [1], [3], [2]])
+  search.finish(items => not items[1])
+  expect search.blamed() == [1] and digits(search.rest()) == "101001"
+}
+
+test "of two items that only crash together, just the later is withheld" {
+  var search = independent(6)
+  search.finish(items => not (items[1] and items[4]))
+  expect digits(search.rest()) == "111101"
+}
+
+test "a compositor that never starts gets nothing blamed" {
+  var search = independent(each(0..10))
+  search.finish(_ => false)
+  expect search.is_hopeless() and search.blames.is_empty()
+}
+
+test "a compositor that breaks for good in mid-search gets no innocent item blamed" {
+  var search = independent(16), trials_left = each(0..12)
+  bad = each(0..16)
+  search.finish(items => {
+    trials_left -= 1
+    trials_left >= 0 and not items[bad]
+  })
+
+  expect search.blamed().all(item => item == bad)
+}
+
+test "a fluke in any trial gets no innocent item blamed" {
+  var search = independent(16), until_fluke = each(0..12)
+  bad = each(0..16)
+  search.finish(items => {
+    until_fluke -= 1
+    until_fluke != -1 and not items[bad]
+  })
+
+  expect search.blamed() == [bad] or (search.is_hopeless() and bad == 0)
+}
+
+test "an item that goes bad later is found too" {
+  var search = independent(8)
+  search.finish(items => not items[6])
+  search.finish(items => not items[6] and not items[2])
+  expect search.blamed() == [6, 2]
+}
+
+test "one bad item in 1,024 takes at most 15 trials" {
+  var search = independent(1024)
+  bad = each(0, 1, 511, 512, 777, 1023)
+  search.finish(items => not items[bad])
+  expect search.blamed() == [bad] and search.trials.size <= 15
+}
+
+data Generated { needs: List<u8>, is_bad: Bool }
+
+fn needs_of(items: [Generated]) -> List<List<Size>> {
+  var needs = List<List<Size>>()
+  for at, item in items {
+    needs.push(if at == 0 { [] } else { item.needs.first_items(2).map(n => Size(Int(n) % at)) })
+  }
+
+  needs
+}
+
+test "exactly the bad items and what needs them are withheld" (saved: List<Generated>) {
+  needs = needs_of(saved.first_items(20))
+  var search = Search.new(needs)
+  search.finish(items => (every at in 0..items.size { not (items[at] and saved[at].is_bad) }))
+
+  var expected = List<Bool>(), culprits = List<Size>()
+  for at, needed in needs {
+    is_reachable = needed.all(need => expected[need])
+    expected.push(is_reachable and not saved[at].is_bad)
+    if is_reachable and saved[at].is_bad { culprits.push(at) }
+  }
+
+  expect search.rest() == expected and search.blamed() == culprits
+}
+
+test "whatever happened before, the search ends once the compositor behaves" (
+  saved: List<Generated>,
+  outcomes: List<Bool>,
+) {
+  var search = Search.new(needs_of(saved.first_items(20)))
+  for has_started in outcomes {
+    if search.is_hopeless() { return }
+    rest = search.rest()
+    expect additions(rest, search.next()).is_empty()
+    search.record(has_started)
+  }
+
+  search.finish(items => (every at in 0..items.size { not (items[at] and saved[at].is_bad) }))
+}
