@@ -92,6 +92,19 @@ fn name_of(kind: Kind, id: Str) -> Text { "{kind.name} {json.quote(id)}" }
 
 pub fn Item.name(self) -> Text { name_of(@kind, @id) }
 
+pub fn Session.needs(self) -> List<List<Size>> { @items.map(item => copy item.needs) }
+
+pub fn Session.ids_of(self, is_chosen: [Bool]) -> List<Text> {
+  require is_chosen.size == @items.size
+
+  var ids = List<Text>()
+  for position, item in @items {
+    if is_chosen[position] { ids.push(item.id) }
+  }
+
+  ids
+}
+
 // Returns a session file that has only the chosen items.
 pub fn Session.with_only(self, is_chosen: [Bool]) -> Text {
   require is_chosen.size == @items.size

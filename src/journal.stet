@@ -1,0 +1,84 @@
+// The notes that outlive a crash. They're lines of JSON: one names the session, and then each trial
+// has one from before it began and one for its outcome. Blame isn't written down. It's worked out
+// again from the outcomes, so even damaged notes can't blame an item without evidence.
+import codec
+import json { Json }
+import sha256
+import ./search { Search }
+import ./session { Session }
+
+pub type Outcome =
+  | started
+  | failed(Text)   // with how it failed
+  | terminated     // The restorer got SIGTERM or SIGHUP first.
+  | skipped(Text)  // with why the trial shows nothing about its items
+
+// `items` has the ids of the trial's items.
+pub data Plan { items: List<Text> }
+
+pub type Note = session(Digest) | trial(Plan) | outcome(Outcome)
+pub Note is Json { is_saved = true }
+
+// The SHA-256 of a file, in hex.
+pub type Digest = Text
+
+pub fn digest_of(contents: [u8]) -> Digest { codec.hex(sha256.sha256(contents)) }
+
+pub fn Note.line(self) -> Text { "{json.encode(self)}\n" }
+
+// A trial has no outcome while it's under way, or if the restorer died during it.
+pub data Attempt { plan: Plan, outcome: Outcome? = none }
+
+pub data Journal { session: Digest, attempts: List<Attempt> = [] }
+
+// Returns none if the notes don't begin by naming a session.
+pub fn parse(contents: [u8]) -> Journal? {
+  // A crash can leave part of a line. What it was going to note never began, or is noted again.
+  notes = contents.split('\n').filter_map(line => json.try_decode<Note>(try line.utf8()))
+  [:session(digest), ..] = notes else return none
+  var journal = Journal { session: digest }
+  for note in take notes { journal.add(note) }
+  journal
+}
+
+pub fn Journal.add(edit self, take note: Note) {
+  match take note {
+    :session(digest) => self = Journal { session: digest }
+    :trial(plan) => @attempts.push(Attempt { plan })
+    :outcome(outcome) => {
+      edit attempt = @attempts.last() else return
+      if attempt.outcome is none { attempt.outcome = outcome }
+    }
+  }
+}
+
+// Whether the compositor started, or none if the trial doesn't say.
+pub fn Outcome.has_started(self) -> Bool? {
+  match self {
+    :started => true
+    :failed(_) => false
+    :terminated | :skipped(_) => none
+  }
+}
+
+pub fn Outcome.describe(self) -> Text {
+  match self {
+    :started => "started"
+    :failed(how) => "failed: {how}"
+    :terminated => "doesn't count: unloop was told to end"
+    :skipped(why) => "doesn't count: {why}"
+  }
+}
+
+// Returns the search as these trials left it, or none if they aren't the ones that it asks for.
+pub fn Journal.replay(self, saved: Session) -> Search? {
+  var resumed = Search.new(saved.needs())
+  for attempt in @attempts {
+    if attempt.plan.items != saved.ids_of(resumed.next()) { return none }
+    if attempt.outcome is some(outcome) and outcome.has_started() is some(has_started) {
+      resumed.record(has_started)
+    }
+  }
+
+  resumed
+}
