@@ -11,6 +11,8 @@ const notes = """
   \{"outcome":\{"failed":"crash"}}
   \{"trial":\{"items":["a"]}}
   \{"outcome":"started"}
+  \{"trial":\{"items":["a"]}}
+  \{"outcome":"started"}
   \{"trial":\{"items":["a","b"]}}
   \{"outcome":\{"failed":"crash"}}
 

@@ -3,7 +3,7 @@
 //
 // It narrows the gap between a selection that started and one that failed, half at a time. When one
 // suspect is left, it runs the others without it, and then straight away with it. So a single
-// fluke, such as a power cut, can cost some trials but can't get an item blamed.
+// fluke, such as a power cut or a lucky start, can cost some trials but can't get an item blamed.
 
 // For each item, the positions of those that it needs, which all come before it.
 pub type Needs = List<List<Size>>
@@ -113,11 +113,18 @@ pub fn Search.next(self) -> Selection {
   if suspects.size > 1 {
     // An item needs only earlier ones, so the first half can do without the second.
     for suspect in suspects[..suspects.size / 2] { is_wanted[suspect] = true }
-  } else if @trials.last() is some(last) and last.has_started {
+  } else if @is_base_cleared() {
     is_wanted = copy failing
   }
 
   with_needs_met(@needs, is_wanted)
+}
+
+// Whether the base has started twice, the second time just now. Once could be luck, if a bad item
+// is slow to crash or doesn't always.
+fn Search.is_base_cleared(self) -> Bool {
+  last = @trials.last() else return false
+  last.has_started and @trials.count(trial => trial.has_started and trial.items == @base) >= 2
 }
 
 // Returns the positions of the items that are in `after` and not in `before`.

@@ -86,6 +86,17 @@ test "a fluke in any trial gets no innocent item blamed" {
   expect search.blamed() == [bad] or (search.is_hopeless() and bad == 0)
 }
 
+test "a lucky start in any trial gets no innocent item blamed" {
+  var search = independent(16), until_luck = each(0..12)
+  bad = each(0..16)
+  search.finish(items => {
+    until_luck -= 1
+    until_luck == -1 or not items[bad]
+  })
+
+  expect search.blamed().all(item => item == bad)
+}
+
 test "an item that goes bad later is found too" {
   var search = independent(8)
   search.finish(items => not items[6])
@@ -93,11 +104,12 @@ test "an item that goes bad later is found too" {
   expect search.blamed() == [6, 2]
 }
 
-test "one bad item in 1,024 takes at most 15 trials" {
+// Two failures, ten halvings, up to two starts without it, one failure with it, and the rest.
+test "one bad item in 1,024 takes at most 16 trials" {
   var search = independent(1024)
   bad = each(0, 1, 511, 512, 777, 1023)
   search.finish(items => not items[bad])
-  expect search.blamed() == [bad] and search.trials.size <= 15
+  expect search.blamed() == [bad] and search.trials.size <= 16
 }
 
 data Generated { needs: List<u8>, is_bad: Bool }
