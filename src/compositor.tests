@@ -2,10 +2,10 @@ import exec { FakeExec, FakeStreams, Script, Scripts }
 import sockets { FakeSignals }
 import system { Disks, FakeDisk }
 
-with Exec, Scripts = FakeExec.new(),
+with Fs, Disk, Disks, FileInfo, FileControl = FakeDisk.new(),
+  Exec, Scripts = FakeExec.new(),
   Net = FakeStreams.new(),
-  Signals = FakeSignals.new(),
-  Fs, Disk, Disks, FileInfo, FileControl = FakeDisk.new()
+  Signals = FakeSignals.new()
 
 fn lasting(time: Duration, code: Int = 0) -> Script { Script { steps: [:sleep(time)], code } }
 

@@ -52,6 +52,12 @@ pub fn Journal.add(edit self, take note: Note) {
   }
 }
 
+// Whether the attempt before the latest was cut short by SIGTERM or SIGHUP. If so it didn't count,
+// so the two had the same items.
+pub fn Journal.was_terminated_before(self) -> Bool {
+  @attempts.get(@attempts.size - 2) is some(before) and before.outcome is some(:terminated)
+}
+
 // Whether the compositor started, or none if the trial doesn't say.
 pub fn Outcome.has_started(self) -> Bool? {
   match self {

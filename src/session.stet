@@ -92,6 +92,8 @@ fn name_of(kind: Kind, id: Str) -> Text { "{kind.name} {json.quote(id)}" }
 
 pub fn Item.name(self) -> Text { name_of(@kind, @id) }
 
+pub fn Session.item_count(self) -> Int { @items.size + @unusable.size }
+
 pub fn Session.needs(self) -> List<List<Size>> { @items.map(item => copy item.needs) }
 
 pub fn Session.ids_of(self, is_chosen: [Bool]) -> List<Text> {

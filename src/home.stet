@@ -1,0 +1,47 @@
+// The folder that has the saved session, and this program's own folder inside it.
+import io
+import ./journal { Journal, Note }
+
+// Before the first logout there's no file, which is the same as having saved nothing.
+const no_session = `{"items":[]}`
+
+pub fn read_session(top: Path) -> List<u8> {
+  io.read("{top}/session.json") catch io.Error { reason: :missing, .. } { copy no_session.bytes }
+}
+
+pub fn read_journal(top: Path) -> Journal? {
+  journal.parse(io.read("{top}/unloop/journal") catch io.Error { reason: :missing, .. } { [] })
+}
+
+pub type Home {
+  pub readonly top: Path,
+  // Whatever is written through this handle stays inside unloop/, away from the saved session.
+  own: io.Folder,
+  own_path: Text,
+}
+
+pub fn Home.open(top: Path) -> Home {
+  // A mistyped folder is reported, and not created.
+  _ = io.Folder.open_to_read(top)
+
+  // A session has the titles of the user's windows, so others shouldn't read the copies.
+  own: Path = "{top}/unloop"
+  io.make_private_folders(own)
+  Home { top, own: io.Folder.open_to_edit(own), own_path: io.real_path(own) }
+}
+
+// The system releases the lock however its holders end, so it's never left stale.
+pub fn Home.lock(self, wait: Duration) -> io.Lock { io.lock("{@top}/unloop/lock", wait) }
+
+// Returns the absolute path of one of this program's files.
+pub fn Home.path_of(self, name: Str) -> Text { "{@own_path}/{name}" }
+
+// These three have reached the disk when they return.
+pub fn Home.save(self, name: Str, contents: [u8]) { @own.save(name, contents) }
+
+pub fn Home.add_note(self, note: Note) { @own.append_lines("journal", note.line()) }
+
+pub fn Home.start_journal(self, digest: journal.Digest) -> Journal {
+  @save("journal", Note.session(digest).line())
+  Journal { session: digest }
+}

@@ -1,0 +1,45 @@
+// What the user is told.
+import io
+import json
+import printf
+import ./journal { Plan }
+import ./search { Search }
+import ./session { Session, Withheld }
+
+pub fn say(message: Str) {
+  io.print_error("unloop: {printf.replace_control_chars(message)}")
+}
+
+// Returns every item that isn't among the rest, with the reason.
+fn withheld(saved: Session, found: Search) -> List<Withheld> {
+  rest = found.rest()
+  var list = List<Withheld>()
+  for position, item in saved.items {
+    if rest[position] { continue }
+    reason = if found.blames.first_where(blame => blame.item == position) is some(blame) {
+      "trial {blame.trial + 1} failed with it, and trial {blame.trial} started without it"
+    } else {
+      absent = item.needs.first_where(need => not rest[need]) else panic("nothing else withholds")
+      "it needs {json.quote(saved.items[absent].id)}, which is withheld"
+    }
+
+    list.push(Withheld { name: item.name(), reason })
+  }
+
+  list + saved.unusable
+}
+
+// Lists what's withheld, a line for each item. It's empty if nothing is.
+pub fn withheld_list(saved: Session, found: Search) -> Text {
+  var text = ""
+  for item in withheld(saved, found) {
+    text.add(printf.replace_control_chars("withheld {item.name}: {item.reason}"))
+    text.push('\n')
+  }
+
+  text
+}
+
+pub fn trial_title(number: Int, plan: Plan, saved: Session) -> Text {
+  "trial {number}, with {plan.items.size} of {saved.item_count().with_noun("item", "items")},"
+}

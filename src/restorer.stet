@@ -1,0 +1,126 @@
+// Runs trials until the user has a desktop, and then waits for that to end.
+import io
+import ./compositor { Compositor, Ending, Startup }
+import ./home { Home }
+import ./journal { Journal, Note, Outcome, Plan }
+import ./report { say }
+import ./search { Search }
+import ./session { Session }
+
+pub type Result =
+  | ended(Ending)  // The user had a desktop.
+  | hopeless       // The compositor fails with no items at all.
+  | told_to_end
+  | cannot_run(Text)
+
+type Restorer { home: read Home, saved: Session, search: Search, journal: Journal }
+
+// The caller holds the folder's lock.
+pub fn restore<C: Compositor>(folder: Home, edit desktop: C) -> Result {
+  var restorer = Restorer.resume(folder)
+  while not restorer.search.is_hopeless() {
+    if desktop.is_told_to_end() { return :told_to_end }
+    if restorer.run_trial(edit desktop) is some(result) { return result }
+  }
+
+  :hopeless
+}
+
+// Carries on from the notes, if they're about the session as it is now.
+fn Restorer.resume(folder: Home) -> Restorer {
+  var earlier = home.read_journal(folder.top)
+  if edit earlier is some(notes) { finish_last_run(folder, edit notes) }
+
+  contents = home.read_session(folder.top)
+  saved = session.parse(contents)
+  digest = journal.digest_of(contents)
+  if earlier is some(notes) and notes.session == digest {
+    match notes.replay(saved) {
+      // The compositor may have been mended since a search found no hope.
+      some(found) => if not found.is_hopeless() {
+        return Restorer { home: folder, saved, search: found, journal: notes }
+      }
+      none => say("the notes are damaged, so the search starts over")
+    }
+  }
+
+  found = Search.new(saved.needs())
+  notes = folder.start_journal(digest)
+  Restorer { home: folder, saved, search: found, journal: notes }
+}
+
+// Does what the last run left undone, if it died.
+fn finish_last_run(folder: Home, edit notes: Journal) {
+  if notes.attempts.last() is some(last) and last.outcome is none {
+    outcome = Outcome.failed("unloop died too")
+    add_note(folder, edit notes, :outcome(outcome))
+    say("the last trial {outcome.describe()}")
+  }
+}
+
+fn add_note(folder: Home, edit notes: Journal, note: Note) {
+  folder.add_note(note)
+  notes.add(note)
+}
+
+// Returns none if there's more to try.
+fn Restorer.run_trial<C: Compositor>(edit self, edit desktop: C) -> Result? {
+  from constants
+
+  items = @search.next()
+  is_final = items == @search.rest()
+  withheld_list = report.withheld_list(@saved, @search)
+  if is_final { @home.save("withheld.txt", withheld_list) }
+
+  plan = Plan { items: @saved.ids_of(items) }
+  @home.save("trial.json", @saved.with_only(items))
+  add_note(@home, edit @journal, :trial(plan))
+  startup = desktop.start(@home.path_of("trial.json"))
+
+  outcome = @outcome_of(startup)
+  say("{report.trial_title(@search.trials.size + 1, plan, @saved)} {outcome.describe()}")
+  if outcome.has_started() is some(has_started) { @search.record(has_started) }
+  if is_final and outcome is :started {
+    show(withheld_list)
+    return :ended(@leave_running(edit desktop, startup))
+  }
+
+  add_note(@home, edit @journal, :outcome(outcome))
+  if startup is :running { desktop.stop() }
+  if startup is :cannot_run(why) { :cannot_run(why) } else { none }
+}
+
+fn Restorer.outcome_of(self, startup: Startup) -> Outcome {
+  match startup {
+    :running | :finished => :started
+    :failed(how) => :failed(how)
+    // Once, this is likely to be a shutdown. But a bad item can also freeze the screen until the
+    // user shuts down, or bring the login session down, and that would never count.
+    :terminated => if @journal.was_terminated_before() {
+      :failed("unloop was told to end during it, twice in a row")
+    } else {
+      :terminated
+    }
+    :interrupted => :skipped("it was interrupted")
+    :cannot_run(_) => :skipped("the command couldn't be run")
+  }
+}
+
+// The user has a desktop now, and neither a full disk nor a closed pipe should take it away.
+fn Restorer.leave_running<C: Compositor>(edit self, edit desktop: C, startup: Startup) -> Ending {
+  from constants
+
+  var is_noted = true
+  add_note(@home, edit @journal, :outcome(:started)) catch e {
+    say("can't note the start yet: {e}")
+    is_noted = false
+  }
+
+  ending: Ending = if startup is :running { desktop.wait() } else { :normal }
+  if not is_noted { add_note(@home, edit @journal, :outcome(:started)) }
+  ending
+}
+
+fn show(list: Str) {
+  io.write_stdout(list) catch e { say("can't print what's withheld: {e}") }
+}
