@@ -46,3 +46,33 @@ expect_exit 0 "$PROGRAM" run home sh -c '
   if grep -q "\"id\": \"blur\"" "$UNLOOP_SESSION"; then kill -SEGV $$; fi'
 expect_text err 'failed: it was killed by SIGSEGV'
 expect_blur_withheld
+
+echo "the search goes on when each crash kills the restorer too"
+fresh_session
+deaths=0
+until sh -c 'export RESTORER=$$; exec "$@"' - "$PROGRAM" run home sh -c '
+  if grep -q "\"id\": \"blur\"" "$UNLOOP_SESSION"; then kill -KILL $RESTORER; sleep 30; fi
+' > out 2> err; do
+  deaths=$((deaths + 1))
+  [ $deaths -le 4 ]
+done
+[ $deaths = 4 ]
+expect_blur_withheld
+
+echo "a crash is seen in time, though what it leaves behind is slow to go"
+echo '{"items": []}' > home/session.json
+expect_exit 3 "$PROGRAM" run --settle 1500ms home sh -c '
+  trap "" TERM; setsid sleep 30 & echo $! >> leftovers; exit 7'
+expect_text err 'failed: it exited with 7'
+for pid in $(cat leftovers); do [ ! -e /proc/$pid ]; done
+
+echo "a suspended command hasn't started"
+expect_exit 3 "$PROGRAM" run --settle 1s home sh -c 'kill -STOP $$'
+expect_text err 'failed: it was suspended'
+
+echo "after a kill, the next run waits until the old compositor is gone"
+"$PROGRAM" run home sh -c 'trap "" TERM; echo $$ > old; sleep 30' 2> err &
+for _ in $(seq 100); do [ -s old ] || sleep 0.1; done
+kill -KILL $!
+expect_exit 0 "$PROGRAM" run home sh -c '[ ! -e /proc/$(cat old) ] || touch overlapped'
+[ ! -e overlapped ]

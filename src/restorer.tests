@@ -1,0 +1,154 @@
+// These tests run the restorer on a fake disk, with a compositor that's only a rule about items.
+import clock { FakeRandom }
+import system { Disks, FakeDisk, FakeLog, FakeStdout }
+import unix { FakeStderr }
+
+const full_session = """
+  \{"items": [
+    \{"id": "left", "kind": "screen"},
+    \{"id": "mail", "kind": "workspace", "needs": ["left"]},
+    \{"id": "blur", "kind": "plugin"},
+    \{"id": "inbox", "kind": "window", "needs": ["mail"]},
+    \{"id": "clock", "kind": "window", "needs": ["mail", "blur"]}
+  ]}
+  """
+
+fn disk_with_session() -> FakeDisk {
+  var disk = FakeDisk.new()
+  disk.files["home/session.json"] = full_session.bytes
+  disk
+}
+
+with Fs, Disk, Disks, FileInfo, FileControl = disk_with_session(),
+  Random = FakeRandom.new(),
+  Log = FakeLog.new(),
+  Stdout = FakeStdout.new(),
+  Stderr = FakeStderr.new()
+
+type FakeDesktop {
+  bad: List<Text> = [],
+  // If set, a crash is a power cut, which loses what wasn't synced.
+  takes_machine_down: Bool = false,
+  // The ids of the items of each start.
+  starts: List<List<Text>> = [],
+  is_running: Bool = false,
+}
+
+FakeDesktop is Compositor {
+  fn is_told_to_end(edit self) -> Bool { false }
+
+  fn start(edit self, session_file: Str) -> Startup {
+    expect not @is_running
+    fed = session.parse(Fs.files[session_file.trim_prefix("/here/")]) catch e { panic("{e}") }
+    ids = fed.items.map(item => item.id)
+    expect fed.unusable.is_empty()  // Nothing is without what it needs.
+    expect last_attempt() is some(noted) and noted.plan.items == ids and noted.outcome is none
+
+    @starts.push(ids)
+    if ids.any(id => @bad.has(id)) {
+      if @takes_machine_down { Fs.power_loss_after = 0 }
+      return :failed("it crashed")
+    }
+
+    @is_running = true
+    :running
+  }
+
+  fn stop(edit self) { @is_running = false }
+
+  fn wait(edit self) -> Ending {
+    @is_running = false
+    :normal
+  }
+}
+
+fn last_attempt() -> journal.Attempt? {
+  notes = try journal.parse(try Fs.files.get("home/unloop/journal"))
+  copy notes.attempts.last()
+}
+
+fn FakeDesktop.log_in(edit self) -> Result {
+  @is_running = false
+  restore(Home.open("home"), edit self)
+}
+
+// Returns how many times the machine went down before the user got a desktop.
+fn FakeDesktop.boot_until_restored(edit self, seed: Int = 0) -> Int {
+  for boots in 0..50 {
+    result = @log_in() catch _ {
+      Disk.restart(seed)
+      continue
+    }
+
+    expect result == :ended(:normal)
+    return boots
+  }
+
+  panic("the crash loop never ended")
+}
+
+fn FakeDesktop.restored(self) -> Text { (@starts.last() else panic("no start")).join(" ") }
+
+fn text_of(name: Str) -> Text? { Fs.files.get("home/{name}").map(bytes => bytes.utf8_lossy()) }
+
+test "the user gets the rest, and a list of what's withheld" {
+  var desktop = FakeDesktop { bad: ["blur"] }
+  expect desktop.log_in() == :ended(:normal)
+  expect desktop.restored() == "left mail inbox"
+  expect text_of("unloop/withheld.txt") == """
+    withheld plugin "blur": trial 6 failed with it, and trial 5 started without it
+    withheld window "clock": it needs "blur", which is withheld
+
+    """
+}
+
+test "the next login goes straight to what worked, until the session changes" {
+  var desktop = FakeDesktop { bad: ["blur"] }
+  _ = desktop.log_in()
+  desktop.starts.clear()
+  _ = desktop.log_in()
+  expect desktop.starts == [["left", "mail", "inbox"]]
+
+  Fs.files["home/session.json"] = full_session.replace("blur", "glow").bytes
+  _ = desktop.log_in()
+  expect desktop.restored() == "left mail glow inbox clock" and text_of("unloop/withheld.txt") == ""
+}
+
+test "crashes that take the machine down lead to the same trials as ones that don't" {
+  bad: List<Text> = [each("left", "mail", "blur", "inbox", "clock"), each("blur", "inbox")]
+  var survivable = FakeDesktop { bad }, fatal = FakeDesktop { bad, takes_machine_down: true }
+  expect fatal.boot_until_restored(each(0..4)) >= 3
+  io.remove_tree("home/unloop")
+  expect survivable.boot_until_restored() == 0
+  expect fatal.starts == survivable.starts
+}
+
+test "a power cut or a failed write at any moment doesn't change who's blamed" {
+  changes = each(0..140)
+  if each(true, false) { Fs.power_loss_after = changes } else { Fs.failing_changes = [changes] }
+  var desktop = FakeDesktop { bad: ["blur"] }
+  _ = desktop.boot_until_restored(each(0..3))
+  expect desktop.restored() == "left mail inbox" and text_of("session.json") == full_session
+}
+
+test "no trial begins if it can't be noted" {
+  var desktop = FakeDesktop {}
+  _ = desktop.log_in()
+  Fs.denied = ["home/unloop/journal"]
+  expect desktop.log_in() fails io.Error { reason: :denied, .. }
+  expect desktop.starts.size == 1
+}
+
+test "damaged notes only cost the search again" {
+  var desktop = FakeDesktop { bad: ["blur"] }
+  _ = desktop.log_in()
+  notes = text_of("unloop/journal") else panic("there are notes")
+  Fs.files["home/unloop/journal"] = each("", "\0\0", notes.replace("mail", "male")).bytes
+  expect desktop.log_in() == :ended(:normal) and desktop.restored() == "left mail inbox"
+}
+
+test "before anything has been saved, the desktop starts empty" {
+  io.remove("home/session.json")
+  var desktop = FakeDesktop {}
+  expect desktop.log_in() == :ended(:normal) and desktop.starts == [[]]
+}
