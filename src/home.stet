@@ -36,7 +36,13 @@ pub fn Home.lock(self, wait: Duration) -> io.Lock { io.lock("{@top}/unloop/lock"
 // Returns the absolute path of one of this program's files.
 pub fn Home.path_of(self, name: Str) -> Text { "{@own_path}/{name}" }
 
-// These three have reached the disk when they return.
+pub fn Home.read(self, name: Str) -> List<u8>? {
+  some(@own.read(name)) catch io.Error { reason: :missing, .. } { none }
+}
+
+// Each of the writes below has reached the disk when it returns.
+pub fn Home.replace_session(self, contents: [u8]) { io.save("{@top}/session.json", contents) }
+
 pub fn Home.save(self, name: Str, contents: [u8]) { @own.save(name, contents) }
 
 pub fn Home.add_note(self, note: Note) { @own.append_lines("journal", note.line()) }

@@ -1,5 +1,6 @@
 // The notes that outlive a crash. They're lines of JSON: one names the session, and then each trial
-// has one from before it began and one for its outcome. Blame isn't written down. It's worked out
+// has one from before it began, one for its outcome, and one once what it saved has been collected.
+// Blame isn't written down. It's worked out
 // again from the outcomes, so even damaged notes can't blame an item without evidence.
 import codec
 import json { Json }
@@ -13,10 +14,14 @@ pub type Outcome =
   | terminated     // The restorer got SIGTERM or SIGHUP first.
   | skipped(Text)  // with why the trial shows nothing about its items
 
-// `items` has the ids of the trial's items.
-pub data Plan { items: List<Text> }
+pub data Plan {
+  items: List<Text>,  // their ids
+  is_whole: Bool,     // Nothing is withheld.
+  is_final: Bool,     // If it starts, it's the user's desktop.
+  digest: Digest,     // of the file that the command is given
+}
 
-pub type Note = session(Digest) | trial(Plan) | outcome(Outcome)
+pub type Note = session(Digest) | trial(Plan) | outcome(Outcome) | collected
 pub Note is Json { is_saved = true }
 
 // The SHA-256 of a file, in hex.
@@ -27,7 +32,7 @@ pub fn digest_of(contents: [u8]) -> Digest { codec.hex(sha256.sha256(contents)) 
 pub fn Note.line(self) -> Text { "{json.encode(self)}\n" }
 
 // A trial has no outcome while it's under way, or if the restorer died during it.
-pub data Attempt { plan: Plan, outcome: Outcome? = none }
+pub data Attempt { plan: Plan, outcome: Outcome? = none, is_collected: Bool = false }
 
 pub data Journal { session: Digest, attempts: List<Attempt> = [] }
 
@@ -49,6 +54,7 @@ pub fn Journal.add(edit self, take note: Note) {
       edit attempt = @attempts.last() else return
       if attempt.outcome is none { attempt.outcome = outcome }
     }
+    :collected => if edit @attempts.last() is some(attempt) { attempt.is_collected = true }
   }
 }
 

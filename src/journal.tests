@@ -3,17 +3,17 @@ const two_windows = `{"items":[{"id":"a","kind":"window"},{"id":"b","kind":"wind
 // The notes of a search in which b is the bad item.
 const notes = """
   \{"session":"1234"}
-  \{"trial":\{"items":["a","b"]}}
+  \{"trial":\{"items":["a","b"],"is_whole":true,"is_final":true,"digest":"12"}}
   \{"outcome":\{"failed":"crash"}}
-  \{"trial":\{"items":["a","b"]}}
+  \{"trial":\{"items":["a","b"],"is_whole":true,"is_final":true,"digest":"12"}}
   \{"outcome":"terminated"}
-  \{"trial":\{"items":["a","b"]}}
+  \{"trial":\{"items":["a","b"],"is_whole":true,"is_final":true,"digest":"12"}}
   \{"outcome":\{"failed":"crash"}}
-  \{"trial":\{"items":["a"]}}
+  \{"trial":\{"items":["a"],"is_whole":false,"is_final":false,"digest":"34"}}
   \{"outcome":"started"}
-  \{"trial":\{"items":["a"]}}
+  \{"trial":\{"items":["a"],"is_whole":false,"is_final":false,"digest":"34"}}
   \{"outcome":"started"}
-  \{"trial":\{"items":["a","b"]}}
+  \{"trial":\{"items":["a","b"],"is_whole":true,"is_final":true,"digest":"12"}}
   \{"outcome":\{"failed":"crash"}}
 
   """
@@ -26,9 +26,9 @@ fn blamed_by(contents: [u8]) -> List<Size>? {
 
 test "replaying the notes finds the blame again" { expect blamed_by(notes) == some([1]) }
 
-test "every note is one line, and reads back" (note: Note) {
-  var expected = Journal { session: "1234", attempts: [Attempt { plan: Plan { items: [] } }] }
-  text = Note.session("1234").line() + Note.trial(expected.attempts[0].plan).line() + note.line()
+test "every note is one line, and reads back" (plan: Plan, note: Note) {
+  var expected = Journal { session: "1234", attempts: [Attempt { plan }] }
+  text = Note.session("1234").line() + Note.trial(plan).line() + note.line()
   expected.add(note)
   expect note.line().count("\n") == 1 and parse(text) == expected
 }

@@ -4,6 +4,7 @@ import ./compositor { Compositor, Ending, Startup }
 import ./home { Home }
 import ./journal { Journal, Note, Outcome, Plan }
 import ./report { say }
+import ./saves
 import ./search { Search }
 import ./session { Session }
 
@@ -13,14 +14,23 @@ pub type Result =
   | told_to_end
   | cannot_run(Text)
 
-type Restorer { home: read Home, saved: Session, search: Search, journal: Journal }
+// `contents` is the file that `saved` was read from.
+type Restorer {
+  home: read Home,
+  contents: List<u8>,
+  saved: Session,
+  search: Search,
+  journal: Journal,
+}
 
 // The caller holds the folder's lock.
 pub fn restore<C: Compositor>(folder: Home, edit desktop: C) -> Result {
   var restorer = Restorer.resume(folder)
   while not restorer.search.is_hopeless() {
     if desktop.is_told_to_end() { return :told_to_end }
-    if restorer.run_trial(edit desktop) is some(result) { return result }
+    ending = restorer.run_trial(edit desktop)
+    collect(folder, edit restorer.journal)
+    if ending is some(result) { return result }
   }
 
   :hopeless
@@ -38,7 +48,7 @@ fn Restorer.resume(folder: Home) -> Restorer {
     match notes.replay(saved) {
       // The compositor may have been mended since a search found no hope.
       some(found) => if not found.is_hopeless() {
-        return Restorer { home: folder, saved, search: found, journal: notes }
+        return Restorer { home: folder, contents, saved, search: found, journal: notes }
       }
       none => say("the notes are damaged, so the search starts over")
     }
@@ -46,7 +56,7 @@ fn Restorer.resume(folder: Home) -> Restorer {
 
   found = Search.new(saved.needs())
   notes = folder.start_journal(digest)
-  Restorer { home: folder, saved, search: found, journal: notes }
+  Restorer { home: folder, contents, saved, search: found, journal: notes }
 }
 
 // Does what the last run left undone, if it died.
@@ -55,6 +65,16 @@ fn finish_last_run(folder: Home, edit notes: Journal) {
     outcome = Outcome.failed("unloop died too")
     add_note(folder, edit notes, :outcome(outcome))
     say("the last trial {outcome.describe()}")
+  }
+
+  collect(folder, edit notes)
+}
+
+// Deals with what the latest trial saved, unless that's been done.
+fn collect(folder: Home, edit notes: Journal) {
+  if notes.attempts.last() is some(last) and not last.is_collected {
+    saves.collect(folder, notes.session, last)
+    add_note(folder, edit notes, :collected)
   }
 }
 
@@ -72,10 +92,9 @@ fn Restorer.run_trial<C: Compositor>(edit self, edit desktop: C) -> Result? {
   withheld_list = report.withheld_list(@saved, @search)
   if is_final { @home.save("withheld.txt", withheld_list) }
 
-  plan = Plan { items: @saved.ids_of(items) }
-  @home.save("trial.json", @saved.with_only(items))
+  plan = @prepare(items, is_final)
   add_note(@home, edit @journal, :trial(plan))
-  startup = desktop.start(@home.path_of("trial.json"))
+  startup = desktop.start(@home.path_of(saves.trial_file(plan)))
 
   outcome = @outcome_of(startup)
   say("{report.trial_title(@search.trials.size + 1, plan, @saved)} {outcome.describe()}")
@@ -88,6 +107,18 @@ fn Restorer.run_trial<C: Compositor>(edit self, edit desktop: C) -> Result? {
   add_note(@home, edit @journal, :outcome(outcome))
   if startup is :running { desktop.stop() }
   if startup is :cannot_run(why) { :cannot_run(why) } else { none }
+}
+
+// Writes the trial's file. This comes before the trial's note, or a crash between the two would
+// leave an older file to be taken for what this trial saved.
+fn Restorer.prepare(self, items: [Bool], is_final: Bool) -> Plan {
+  is_whole = @saved.unusable.is_empty() and not items.has(false)
+  if not is_whole { _ = saves.keep_copy(@home, @contents) }
+
+  file = @saved.with_only(items)
+  plan = Plan { items: @saved.ids_of(items), is_whole, is_final, digest: journal.digest_of(file) }
+  @home.save(saves.trial_file(plan), file)
+  plan
 }
 
 fn Restorer.outcome_of(self, startup: Startup) -> Outcome {

@@ -1,5 +1,6 @@
 // These tests run the restorer on a fake disk, with a compositor that's only a rule about items.
 import clock { FakeRandom }
+import file_details
 import system { Disks, FakeDisk, FakeLog, FakeStdout }
 import unix { FakeStderr }
 
@@ -29,6 +30,9 @@ type FakeDesktop {
   bad: List<Text> = [],
   // If set, a crash is a power cut, which loses what wasn't synced.
   takes_machine_down: Bool = false,
+  // If set, each start saves this, in the file that it was given or else at `save_path`.
+  saves: Text? = none,
+  save_path: Text? = none,
   // The ids of the items of each start.
   starts: List<List<Text>> = [],
   is_running: Bool = false,
@@ -39,12 +43,14 @@ FakeDesktop is Compositor {
 
   fn start(edit self, session_file: Str) -> Startup {
     expect not @is_running
-    fed = session.parse(Fs.files[session_file.trim_prefix("/here/")]) catch e { panic("{e}") }
+    given = session_file.trim_prefix("/here/")
+    fed = session.parse(Fs.files[given]) catch e { panic("{e}") }
     ids = fed.items.map(item => item.id)
     expect fed.unusable.is_empty()  // Nothing is without what it needs.
     expect last_attempt() is some(noted) and noted.plan.items == ids and noted.outcome is none
 
     @starts.push(ids)
+    if @saves is some(contents) { Fs.write_file(@save_path else given, contents) }
     if ids.any(id => @bad.has(id)) {
       if @takes_machine_down { Fs.power_loss_after = 0 }
       return :failed("it crashed")
@@ -124,7 +130,7 @@ test "crashes that take the machine down lead to the same trials as ones that do
 }
 
 test "a power cut or a failed write at any moment doesn't change who's blamed" {
-  changes = each(0..140)
+  changes = each(0..240)
   if each(true, false) { Fs.power_loss_after = changes } else { Fs.failing_changes = [changes] }
   var desktop = FakeDesktop { bad: ["blur"] }
   _ = desktop.boot_until_restored(each(0..3))
@@ -151,4 +157,83 @@ test "before anything has been saved, the desktop starts empty" {
   io.remove("home/session.json")
   var desktop = FakeDesktop {}
   expect desktop.log_in() == :ended(:normal) and desktop.starts == [[]]
+}
+
+const newer_session = `{"items":[{"id":"right","kind":"screen"}]}`
+
+fn has_copy_of(contents: Str) -> Bool {
+  text_of("unloop/copy-{journal.digest_of(contents)}.json") == contents
+}
+
+test "what a whole desktop saves is the next session" {
+  var desktop = FakeDesktop { saves: newer_session }
+  _ = desktop.log_in()
+  expect text_of("session.json") == newer_session
+  _ = desktop.log_in()
+  expect desktop.restored() == "right"
+}
+
+test "saving nothing, or half a file, leaves the session as it was" {
+  var desktop = FakeDesktop { saves: each(none, some(""), some(`{"items":[{"id"`)) }
+  _ = desktop.log_in()
+  expect text_of("session.json") == full_session
+}
+
+test "what's saved with items withheld is kept apart" {
+  var desktop = FakeDesktop { bad: ["blur"], saves: newer_session }
+  _ = desktop.log_in()
+  expect text_of("session.json") == full_session and text_of("unloop/reduced.json") == newer_session
+}
+
+test "an item that can't be used counts as withheld" {
+  damaged = full_session.replace(`["left"]`, `["gone"]`)
+  Fs.files["home/session.json"] = damaged.bytes
+  var desktop = FakeDesktop { saves: newer_session }
+  _ = desktop.log_in()
+  expect desktop.restored() == "left blur" and text_of("session.json") == damaged
+}
+
+test "a compositor that writes the saved session itself is undone, and both versions are kept" {
+  var desktop = FakeDesktop { bad: ["blur"], saves: newer_session, save_path: "home/session.json" }
+  _ = desktop.log_in()
+  expect text_of("session.json") == full_session
+  expect has_copy_of(full_session) and has_copy_of(newer_session)
+}
+
+test "an edit that's made while a whole desktop runs isn't overwritten" {
+  var desktop = FakeDesktop { saves: "edited", save_path: "home/session.json" }
+  _ = desktop.log_in()
+  expect text_of("session.json") == "edited"
+
+  attempt = last_attempt() else panic("there was a trial")
+  Fs.files["home/unloop/whole.json"] = newer_session.bytes
+  saves.collect(Home.open("home"), journal.digest_of(full_session), attempt)
+  expect text_of("session.json") == "edited" and has_copy_of(newer_session)
+}
+
+test "a read-only session doesn't keep the user from logging in" {
+  file_details.chmod("home/session.json", 0o444)
+  var desktop = FakeDesktop { saves: newer_session }
+  expect desktop.log_in() == :ended(:normal) and desktop.log_in() == :ended(:normal)
+  expect text_of("session.json") == full_session and has_copy_of(newer_session)
+}
+
+test "wherever the power fails, a trial with items withheld doesn't cost the full session" {
+  var desktop = FakeDesktop { bad: ["blur"] }
+  _ = desktop.log_in()
+
+  desktop.saves = newer_session
+  desktop.save_path = each(none, some("home/session.json"))
+  Fs.power_loss_after = each(0..70)
+  _ = desktop.boot_until_restored(each(0..4))
+  expect desktop.restored() == "left mail inbox" and text_of("session.json") == full_session
+}
+
+test "wherever the power fails, a whole desktop leaves the old session or the new one" {
+  var desktop = FakeDesktop { saves: newer_session }
+  Fs.power_loss_after = each(0..70)
+  _ = desktop.log_in() catch _ { Result.told_to_end }
+  Disk.restart(each(0..4))
+  expect text_of("session.json") == full_session or text_of("session.json") == newer_session
+  expect desktop.log_in() == :ended(:normal) and text_of("session.json") == newer_session
 }

@@ -76,3 +76,23 @@ for _ in $(seq 100); do [ -s old ] || sleep 0.1; done
 kill -KILL $!
 expect_exit 0 "$PROGRAM" run home sh -c '[ ! -e /proc/$(cat old) ] || touch overlapped'
 [ ! -e overlapped ]
+
+echo "at SIGTERM the desktop gets to save, and that's the next session"
+fresh_session
+"$PROGRAM" run --settle 200ms home sh -c '
+  trap "sed -i s/inbox/drafts/ \$UNLOOP_SESSION; exit" TERM; touch up; sleep 30 & wait' 2> err &
+for _ in $(seq 100); do { [ -e up ] && grep -q started err; } || sleep 0.1; done
+kill -TERM $!
+code=0
+wait $! || code=$?
+[ $code = 143 ]
+expect_text home/session.json drafts
+
+echo "what a desktop saved before the restorer was killed isn't lost"
+fresh_session
+"$PROGRAM" run --settle 200ms home sh -c '
+  sed -i s/inbox/drafts/ "$UNLOOP_SESSION"; touch saved; sleep 30' 2> err &
+for _ in $(seq 100); do { [ -e saved ] && grep -qs started home/unloop/journal; } || sleep 0.1; done
+kill -KILL $!
+expect_exit 0 "$PROGRAM" run home sh -c 'cat "$UNLOOP_SESSION"'
+expect_text out drafts

@@ -1,0 +1,86 @@
+// What becomes of the session that the compositor saves. Nothing else writes the saved session.
+import io
+import ./home { Home }
+import ./journal { Attempt, Digest, Plan, digest_of }
+import ./report { say }
+import ./session
+
+// The file that a trial's command reads, and saves over. A trial with items withheld is never told
+// the name of the one that can become the saved session.
+pub fn trial_file(plan: Plan) -> Str {
+  if plan.is_whole { "whole.json" } else { "partial.json" }
+}
+
+// Where the latest save of a desktop with items withheld is kept.
+const reduced_file = "reduced.json"
+
+fn copy_file(digest: Digest) -> Text { "copy-{digest}.json" }
+
+// Keeps a version of the session for good, and returns its path.
+pub fn keep_copy(folder: Home, contents: [u8]) -> Text {
+  name = copy_file(digest_of(contents))
+  folder.save(name, contents)
+  folder.path_of(name)
+}
+
+// Deals with what a trial wrote, once its processes are gone. `full` is the digest of the session
+// that its items came from. It's safe to repeat this after a crash.
+pub fn collect(folder: Home, full: Digest, attempt: Attempt) {
+  // The saved session is only replaced after a trial that had every item and started, or else with
+  // the very contents that it had before the trial.
+  claim before Home.replace_session(_, contents) {
+    (attempt.plan.is_whole and attempt.outcome is some(:started)) or digest_of(contents) == full
+  }
+
+  if not attempt.plan.is_whole { protect(folder, full) }
+  if not attempt.plan.is_final or attempt.outcome is not some(:started) { return }
+  contents = what_was_saved(folder, attempt.plan) else return
+  if attempt.plan.is_whole {
+    adopt(folder, full, contents)
+  } else {
+    folder.save(reduced_file, contents)
+    say("items were withheld, so the desktop was saved as {folder.path_of(reduced_file)}")
+  }
+}
+
+// Returns the session that the command saved, if it saved one.
+fn what_was_saved(folder: Home, plan: Plan) -> List<u8>? {
+  contents = try folder.read(trial_file(plan))
+  if digest_of(contents) == plan.digest { return none }
+  _ = session.parse(contents) catch e {
+    say("what the compositor saved isn't a session, so it's not kept: {e}")
+    return none
+  }
+
+  contents
+}
+
+fn adopt(folder: Home, full: Digest, contents: [u8]) {
+  current = home.read_session(folder.top)
+  if current == contents { return }
+  if digest_of(current) != full {
+    say("session.json changed meanwhile, so the desktop was saved as {keep_copy(folder, contents)}")
+    return
+  }
+
+  // Failing here would fail every later start too, since each begins by finishing this.
+  folder.replace_session(contents) catch io.Error { reason: :denied, .. } {
+    say("session.json is read-only, so the desktop was saved as {keep_copy(folder, contents)}")
+  }
+}
+
+// A compositor may know where its session is kept, and save there whatever it's told. That can't be
+// told from an edit by the user, so the other version is kept too.
+fn protect(folder: Home, full: Digest) {
+  current = home.read_session(folder.top)
+  if digest_of(current) == full { return }
+  if folder.read(copy_file(full)) is some(original) and digest_of(original) == full {
+    other = keep_copy(folder, current)
+    folder.replace_session(original)
+    say(
+      "session.json changed while items were withheld, and was put back. The change is in {other}"
+    )
+  } else {
+    say("session.json changed while items were withheld, and its copy is missing or damaged")
+  }
+}
