@@ -5,7 +5,11 @@ import ./journal { Journal, Note }
 // Before the first logout there's no file, which is the same as having saved nothing.
 const no_session = `{"items":[]}`
 
+// A mistyped folder is reported, and not created or taken for an empty one.
+fn check_exists(top: Path) { _ = io.Folder.open_to_read(top) }
+
 pub fn read_session(top: Path) -> List<u8> {
+  check_exists(top)
   io.read("{top}/session.json") catch io.Error { reason: :missing, .. } { copy no_session.bytes }
 }
 
@@ -21,8 +25,7 @@ pub type Home {
 }
 
 pub fn Home.open(top: Path) -> Home {
-  // A mistyped folder is reported, and not created.
-  _ = io.Folder.open_to_read(top)
+  check_exists(top)
 
   // A session has the titles of the user's windows, so others shouldn't read the copies.
   own: Path = "{top}/unloop"
@@ -44,6 +47,8 @@ pub fn Home.read(self, name: Str) -> List<u8>? {
 pub fn Home.replace_session(self, contents: [u8]) { io.save("{@top}/session.json", contents) }
 
 pub fn Home.save(self, name: Str, contents: [u8]) { @own.save(name, contents) }
+
+pub fn Home.remove(self, name: Str) { @own.remove(name) }
 
 pub fn Home.add_note(self, note: Note) { @own.append_lines("journal", note.line()) }
 

@@ -1,4 +1,5 @@
 // unloop run [--settle DURATION] FOLDER COMMAND [ARGUMENT...]
+// unloop status | retry | accept FOLDER
 import cli
 import exec
 import io
@@ -6,12 +7,18 @@ import json
 import sockets
 import ./compositor { Supervisor }
 import ./home { Home }
+import ./journal { Journal }
 import ./report { say }
+import ./requests
 import ./restorer
+import ./session
 
 // Restores the desktop session in FOLDER/session.json, less any items that crash the compositor.
 type Unloop =
   | run(folder: cli.File, command: cli.Rest, Run)  // start a compositor, trying until it stays up
+  | status(folder: cli.File)  // list the trials so far, and what's withheld
+  | retry(folder: cli.File)  // give the withheld items another chance at the next start
+  | accept(folder: cli.File)  // keep your edit of session.json, made while items are withheld
 
 data Run {
   settle: Period = 10s,  // how long the command has to stay up to count as started
@@ -55,9 +62,31 @@ fn run(top: Path, words: [Text], options: Run) -> u8 {
       :ended(:normal) | :told_to_end => 0
       :ended(:crashed(how)) => complain(1, "the compositor had started, but then {how}")
       :cannot_run(why) => complain(2, "can't run {command[0]}: {why}")
-      :hopeless => complain(3, "the compositor fails even with no items, so none is to blame")
+      :hopeless => complain(3, report.hopeless)
     }
   })
+}
+
+// It takes no lock, so that it works from inside the desktop.
+fn status(top: Path) -> u8 {
+  contents = home.read_session(top)
+  digest = journal.digest_of(contents)
+  var notes = Journal { session: digest }
+  if home.read_journal(top) is some(kept) and kept.session == digest { notes = kept }
+  io.write_stdout(report.status(session.parse(contents), notes))
+  0
+}
+
+fn retry(top: Path) -> u8 {
+  requests.ask_retry(Home.open(top))
+  0
+}
+
+fn accept(top: Path) -> u8 {
+  contents = home.read_session(top)
+  _ = session.parse(contents)
+  requests.accept(Home.open(top), contents)
+  0
 }
 
 fn main() -> u8 {
@@ -65,6 +94,9 @@ fn main() -> u8 {
   {
     match request {
       :run(folder, command, options) => run(folder.path(), command.texts(), options)
+      :status(folder) => status(folder.path())
+      :retry(folder) => retry(folder.path())
+      :accept(folder) => accept(folder.path())
     }
   } catch e {
     match e {

@@ -3,6 +3,8 @@ import exec { Script }
 import unix
 import server/scenarios { CommandResult, read_file, run_command, start_command, wait, write_file }
 
+with scenarios
+
 const two_items = `{"items":[{"id":"s","kind":"screen"},{"id":"w","kind":"window","needs":["s"]}]}`
 
 fn with_tool(scene: fn()) {
@@ -11,7 +13,7 @@ fn with_tool(scene: fn()) {
 
 fn lasting(time: Duration, code: Int = 0) -> Script { Script { steps: [:sleep(time)], code } }
 
-test "a healthy session starts once, and the command gets its arguments" with scenarios {
+test "a healthy session starts once, and the command gets its arguments" {
   with_tool(() => {
     Exec.register("desk", lasting(20s))
     expect run_command("run home -- desk --settle x")
@@ -20,7 +22,7 @@ test "a healthy session starts once, and the command gets its arguments" with sc
   })
 }
 
-test "a crash after the start is reported, and isn't a failed trial" with scenarios {
+test "a crash after the start is reported, and isn't a failed trial" {
   with_tool(() => {
     Exec.register("desk", lasting(3s, code: 9))
     result = run_command("run --settle 2s home desk")
@@ -29,7 +31,7 @@ test "a crash after the start is reported, and isn't a failed trial" with scenar
   })
 }
 
-test "a compositor that never starts is given up on, until the next run" with scenarios {
+test "a compositor that never starts is given up on, until the next run" {
   with_tool(() => {
     Exec.register("desk", Script { code: 9 })
     expect run_command("run home desk").exit_code == 3
@@ -38,7 +40,7 @@ test "a compositor that never starts is given up on, until the next run" with sc
   })
 }
 
-test "mistakes exit with 2, and count against no item" with scenarios {
+test "mistakes exit with 2, and count against no item" {
   with_tool(() => {
     Exec.register("desk", Script { runnable: false })
     for line in ["run home", "run --settle 0s home desk", "run away desk", "run home desk"] {
@@ -54,7 +56,7 @@ test "mistakes exit with 2, and count against no item" with scenarios {
   })
 }
 
-test "of two runs at once, only one starts a compositor" with scenarios {
+test "of two runs at once, only one starts a compositor" {
   with_tool(() => {
     Exec.register("desk", lasting(30s))
     runs = [start_command("run home desk"), start_command("run home desk")]
@@ -63,7 +65,7 @@ test "of two runs at once, only one starts a compositor" with scenarios {
   })
 }
 
-test "Ctrl-C never counts as a failure, and SIGTERM does the second time" with scenarios {
+test "Ctrl-C never counts as a failure, and SIGTERM does the second time" {
   with_tool(() => {
     Exec.register("desk", lasting(1h))
     for signal in [unix.SignalKind.int, :int, :term, :term] {
@@ -75,5 +77,61 @@ test "Ctrl-C never counts as a failure, and SIGTERM does the second time" with s
     }
 
     expect (read_file("home/unloop/journal") else "").contains("twice in a row")
+  })
+}
+
+// Leaves a desktop running, with the window blamed.
+fn start_reduced_desktop() -> scenarios.HostProcess {
+  for code in [9, 9, 0, 0, 9] { Exec.register_once("desk", Script { code }) }
+  Exec.register("desk", lasting(1h))
+  process = start_command("run home desk")
+  wait(1m)
+  process
+}
+
+test "status lists the trials and what's withheld, while the desktop runs" {
+  with_tool(() => {
+    expect run_command("status home").stdout == "no trials of this session yet\n"
+    expect run_command("status away").exit_code == 2
+
+    desktop = start_reduced_desktop()
+    withheld = "withheld window \"w\": trial 5 failed with it, and trial 4 started without it\n"
+    expect desktop.stdout() == withheld
+    expect run_command("status home").stdout == """
+      trial 1, with 2 of 2 items, failed: it exited with 9
+      trial 2, with 2 of 2 items, failed: it exited with 9
+      trial 3, with 1 of 2 items, started
+      trial 4, with 1 of 2 items, started
+      trial 5, with 2 of 2 items, failed: it exited with 9
+      trial 6, with 1 of 2 items, started
+      {withheld}
+      """
+  })
+}
+
+test "a retry that's asked for in the desktop brings everything back, once" {
+  with_tool(() => {
+    desktop = start_reduced_desktop()
+    expect run_command("retry home") == CommandResult {}
+    expect desktop.wait_for_exit(2h) == 0
+
+    Exec.register("desk", Script {})
+    expect run_command("run home desk").stderr == "unloop: trial 1, with 2 of 2 items, started\n"
+    expect run_command("run home desk").stderr == "unloop: trial 2, with 2 of 2 items, started\n"
+  })
+}
+
+test "an edit in a desktop with items withheld stands only if it was accepted" {
+  edited = `{"items":[{"id":"s","kind":"screen"}]}`
+  (command, is_changed_again) = (each("accept", "retry", "status"), each(false, true))
+  with_tool(() => {
+    desktop = start_reduced_desktop()
+    write_file("home/session.json", edited)
+    expect run_command("{command} home").exit_code == 0
+    if is_changed_again { write_file("home/session.json", `{"items":[]}`) }
+    expect desktop.wait_for_exit(2h) == 0
+
+    stands = command == "accept" and not is_changed_again
+    expect read_file("home/session.json") == if stands { edited } else { two_items }
   })
 }

@@ -2,7 +2,7 @@
 import io
 import json
 import printf
-import ./journal { Plan }
+import ./journal { Journal, Plan }
 import ./search { Search }
 import ./session { Session, Withheld }
 
@@ -43,3 +43,20 @@ pub fn withheld_list(saved: Session, found: Search) -> Text {
 pub fn trial_title(number: Int, plan: Plan, saved: Session) -> Text {
   "trial {number}, with {plan.items.size} of {saved.item_count().with_noun("item", "items")},"
 }
+
+// Lists the trials of this session, and what they've shown.
+pub fn status(saved: Session, notes: Journal) -> Text {
+  found = notes.replay(saved) else return "the notes are damaged, so the search will start over\n"
+  var text = if notes.attempts.is_empty() { "no trials of this session yet\n" } else { "" }
+  var number = 1
+  for attempt in notes.attempts {
+    outcome = attempt.outcome?.describe() else "is under way, or unloop died during it"
+    text.add("{trial_title(number, attempt.plan, saved)} {printf.replace_control_chars(outcome)}\n")
+    if attempt.outcome?.has_started() is not none { number += 1 }
+  }
+
+  if found.is_hopeless() { return "{text}{hopeless}\n" }
+  text + withheld_list(saved, found)
+}
+
+pub const hopeless = "the compositor fails even with no items, so none is to blame"

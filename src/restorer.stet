@@ -4,6 +4,7 @@ import ./compositor { Compositor, Ending, Startup }
 import ./home { Home }
 import ./journal { Journal, Note, Outcome, Plan }
 import ./report { say }
+import ./requests
 import ./saves
 import ./search { Search }
 import ./session { Session }
@@ -44,7 +45,7 @@ fn Restorer.resume(folder: Home) -> Restorer {
   contents = home.read_session(folder.top)
   saved = session.parse(contents)
   digest = journal.digest_of(contents)
-  if earlier is some(notes) and notes.session == digest {
+  if earlier is some(notes) and notes.session == digest and not requests.is_retry_asked(folder) {
     match notes.replay(saved) {
       // The compositor may have been mended since a search found no hope.
       some(found) => if not found.is_hopeless() {
@@ -56,6 +57,7 @@ fn Restorer.resume(folder: Home) -> Restorer {
 
   found = Search.new(saved.needs())
   notes = folder.start_journal(digest)
+  requests.clear(folder)
   Restorer { home: folder, contents, saved, search: found, journal: notes }
 }
 

@@ -3,6 +3,7 @@ import io
 import ./home { Home }
 import ./journal { Attempt, Digest, Plan, digest_of }
 import ./report { say }
+import ./requests
 import ./session
 
 // The file that a trial's command reads, and saves over. A trial with items withheld is never told
@@ -70,10 +71,11 @@ fn adopt(folder: Home, full: Digest, contents: [u8]) {
 }
 
 // A compositor may know where its session is kept, and save there whatever it's told. That can't be
-// told from an edit by the user, so the other version is kept too.
+// told from an edit by the user, unless they say so, so the other version is kept too.
 fn protect(folder: Home, full: Digest) {
   current = home.read_session(folder.top)
-  if digest_of(current) == full { return }
+  digest = digest_of(current)
+  if digest == full or requests.is_accepted(folder, digest) { return }
   if folder.read(copy_file(full)) is some(original) and digest_of(original) == full {
     other = keep_copy(folder, current)
     folder.replace_session(original)
