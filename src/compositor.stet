@@ -43,15 +43,21 @@ pub data Options {
   words: List<Text>,
   // How long the command has to stay up.
   settle: Duration,
+  // If set, it first has this long to say that it's ready, so that a hang counts as a failure.
+  ready_within: Duration? = none,
   // The command's processes keep this open. So if it's a lock, and this program is killed, the next
   // run can't begin until they're all gone.
   lock: net.ConnId? = none,
 }
 
+// Both ends stay open here, so that a read never ends early, and a late write never gets SIGPIPE.
+type ReadyPipe { reader: net.Conn, writer: net.Conn, limit: Duration }
+
 pub type Supervisor {
   options: Options,
   signals: read sockets.SignalQueue,
   child: exec.Child? = none,
+  ready_pipe: ReadyPipe? = none,
   pub readonly received: unix.SignalKind? = none,
 }
 
@@ -66,6 +72,14 @@ pub Supervisor is Compositor {
   }
 
   fn start(edit self, session_file: Str) -> Startup {
+    // Each trial has a new pipe, so that it can't be credited with what an earlier one wrote.
+    if @options.ready_within is some(limit) {
+      @ready_pipe = match Exec.pipe() {
+        :ok(reader, writer) => ReadyPipe { reader, writer, limit }
+        :failed(reason) => return :cannot_run("{reason}")
+      }
+    }
+
     match exec.start(exec.any_command(@options.words), @start_options(session_file)) {
       :started(child) => @watch_startup(child)
       :not_runnable => :cannot_run("it isn't a program")
@@ -84,19 +98,25 @@ pub Supervisor is Compositor {
       return :normal
     }
 
-    if end is :exited(0) { :normal } else { :crashed(describe(end)) }
+    if end is :exited(0) or @received is not none { :normal } else { :crashed(describe(end)) }
   }
 }
 
 fn Supervisor.start_options(self, session_file: Str) -> exec.Start {
   var extra_fds = List<net.ConnId>()
+  var settings: List<exec.EnvVar> = [exec.any_env("UNLOOP_SESSION", session_file)]
+  if @ready_pipe is some(pipe) {
+    extra_fds.push(pipe.writer.id())
+    settings.push(exec.EnvVar { name: "UNLOOP_READY_FD", value: "3" })
+  }
+
   if @options.lock is some(lock) { extra_fds.push(lock) }
   exec.Start {
     output: :inherit,
     error: :inherit,
     extra_fds,
     input_permit: exec.any_input(),
-    settings: [exec.any_env("UNLOOP_SESSION", session_file)],
+    settings,
     // Nothing outlives its trial, to hold a socket or write a file during the next one.
     group: :tree(0s),
     ends_group: :after(leftover_grace),
@@ -112,27 +132,52 @@ fn Supervisor.watch(edit self, child: exec.Child, time: Duration) -> exec.StopRe
   if end is :timed_out { none } else { end }
 }
 
-fn Supervisor.watch_startup(edit self, take child: exec.Child) -> Startup {
-  if @watch(child, @options.settle) is some(end) { return verdict(end, @received) }
+// Waits until the child writes to the pipe or ends, a signal comes or the time is up. Returns
+// whether it wrote. It has no need to if there's no pipe.
+fn Supervisor.wait_until_ready(edit self, child: exec.Child) -> Bool {
+  pipe = @ready_pipe else return true
+  signals = @signals
+  var written = List<u8>()
+  (_, _, signal) = tasks.race(
+    () => Net.read(pipe.reader, edit written, 1),
+    () => Exec.wait_without_reaping(child),
+    () => signals.next(pipe.limit),
+  )
+  @received = @received else signal
 
-  // A child isn't seen to end until its core is dumped and all that it left behind is gone.
-  state = state_of(Exec.pid(child))
-  if state is :ending and @watch(child, forever) is some(end) { return verdict(end, @received) }
-  if state is :alive and @received is none {
+  // It may have written just before it ended.
+  _ = Net.read_some(pipe.reader, edit written, 1)
+  not written.is_empty()
+}
+
+fn Supervisor.watch_startup(edit self, take child: exec.Child) -> Startup {
+  is_ready = @wait_until_ready(child)
+  if is_ready and @received is none and @watch(child, @options.settle) is some(end) {
+    return verdict(end, is_ready, @received)
+  }
+
+  state = state_of(child)
+  if state is :ending and @watch(child, forever) is some(end) {
+    return verdict(end, is_ready, @received)
+  }
+
+  if state is :alive and is_ready and @received is none {
     @child = child
     return :running
   }
 
   _ = exec.stop(child, :term, grace)
-  if @received is some(signal) { cut_short_by(signal) } else { :failed("it was suspended") }
+  if @received is some(signal) { return cut_short_by(signal) }
+  :failed(if state is :suspended { "it was suspended" } else { "it wasn't ready in time" })
 }
 
 // Judges a command that ended as it was starting. If this program got a signal too, as all do at a
 // shutdown, an exit shows nothing either way, though a crash is still a crash.
-fn verdict(end: exec.StopResult, received: unix.SignalKind?) -> Startup {
+fn verdict(end: exec.StopResult, was_ready: Bool, received: unix.SignalKind?) -> Startup {
   has_crashed = end is :killed(number) and stop_signals.all(signal => signal.number != number)
   if received is some(signal) and not has_crashed { return cut_short_by(signal) }
-  if end is :exited(0) { :finished } else { :failed(describe(end)) }
+  if end is not :exited(0) { return :failed(describe(end)) }
+  if was_ready { :finished } else { :failed("it exited before it was ready") }
 }
 
 fn cut_short_by(signal: unix.SignalKind) -> Startup {
@@ -152,11 +197,12 @@ fn describe(end: exec.StopResult) -> Text {
 
 type State = alive | suspended | ending
 
-// Asks the kernel about a child that hasn't been seen to end.
-fn state_of(pid: Int) -> State {
-  // Where /proc is hidden, not having ended is all that there is to go on.
-  status = io.read("/proc/{pid}/status") catch _ { return :alive }
-  state_in(status)
+// A child isn't seen to end until its core is dumped and all that it left behind is gone, so this
+// asks the kernel.
+fn state_of(child: exec.Child) -> State {
+  // Where /proc is hidden, whether it has ended is all that there is to go on.
+  status = io.read("/proc/{Exec.pid(child)}/status") catch _ { [] }
+  if Exec.has_ended(child) { :ending } else { state_in(status) }
 }
 
 fn state_in(status: [u8]) -> State {

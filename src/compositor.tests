@@ -47,8 +47,8 @@ test "a signal ends a running command, by force if need be" {
 }
 
 test "at a shutdown, only a crash counts" {
-  expect verdict(each(:exited(0), :exited(1), :killed(15)), :term) == :terminated
-  expect verdict(:killed(11), :term) == :failed("it was killed by SIGSEGV")
+  expect verdict(each(:exited(0), :exited(1), :killed(15)), true, :term) == :terminated
+  expect verdict(:killed(11), true, :term) == :failed("it was killed by SIGSEGV")
 }
 
 test "the kernel's word for a process is understood" {

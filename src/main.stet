@@ -1,4 +1,4 @@
-// unloop run [--settle DURATION] FOLDER COMMAND [ARGUMENT...]
+// unloop run [--settle DURATION] [--ready-within DURATION] FOLDER COMMAND [ARGUMENT...]
 // unloop status | retry | accept FOLDER
 import cli
 import exec
@@ -21,13 +21,17 @@ type Unloop =
   | accept(folder: cli.File)  // keep your edit of session.json, made while items are withheld
 
 data Run {
-  settle: Period = 10s,  // how long the command has to stay up to count as started
+  settle: Period = 10s,   // how long the command has to stay up to count as started
+  ready_within: Period?,  // first wait this long for it to write to descriptor 3
 }
 
 type Period = Duration where it > 0s, "has to be more than 0s"
 
 Unloop is cli.Cli
-Run is cli.Cli { settle as "--settle DURATION" }
+
+Run is cli.Cli {
+  settle as "--settle DURATION", ready_within as "--ready-within DURATION"
+}
 
 // Long enough for the processes of a run that was killed to be gone.
 const lock_wait = 5s
@@ -54,7 +58,13 @@ fn run(top: Path, words: [Text], options: Run) -> u8 {
   }
 
   sockets.receive_signals(compositor.stop_signals, signals => {
-    launch = compositor.Options { words: command, settle: options.settle, lock: shared_lock.id() }
+    launch = compositor.Options {
+      words: command,
+      settle: options.settle,
+      ready_within: options.ready_within,
+      lock: shared_lock.id(),
+    }
+
     var desktop = Supervisor.new(launch, signals)
     result = restorer.restore(folder, edit desktop)
     if desktop.received is some(signal) { Signals.exit_with_signal(signal) }
