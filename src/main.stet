@@ -11,6 +11,7 @@ import ./journal { Journal }
 import ./report { say }
 import ./requests
 import ./restorer
+import ./saves
 import ./session
 
 // Restores the desktop session in FOLDER/session.json, less any items that crash the compositor.
@@ -32,6 +33,23 @@ Unloop is cli.Cli
 Run is cli.Cli {
   settle as "--settle DURATION", ready_within as "--ready-within DURATION"
 }
+
+// Only `saves.collect` replaces the saved session, and every other write is inside unloop/.
+claim never uses Home.replace_session except [saves.collect]
+
+claim never uses files except [
+  files.read,
+  Home.open,
+  Home.lock,
+  Home.replace_session,
+  Home.save,
+  Home.remove,
+  Home.add_note,
+  exec.start,  // What the command itself writes is beyond any claim here.
+]
+
+// The command is only run when the latest note on disk is of a trial that's about to begin.
+claim before exec.start(_, _) { last Home.add_note(_, note) returned _ and note is :trial(_) }
 
 // Long enough for the processes of a run that was killed to be gone.
 const lock_wait = 5s

@@ -114,6 +114,9 @@ fn Restorer.run_trial<C: Compositor>(edit self, edit desktop: C) -> Result? {
 // Writes the trial's file. This comes before the trial's note, or a crash between the two would
 // leave an older file to be taken for what this trial saved.
 fn Restorer.prepare(self, items: [Bool], is_final: Bool) -> Plan {
+  // A trial counts as whole only if it has everything that was saved.
+  claim if succeeds and result.is_whole { result.items.size == @saved.item_count() }
+
   is_whole = @saved.unusable.is_empty() and not items.has(false)
   if not is_whole { _ = saves.keep_copy(@home, @contents) }
 

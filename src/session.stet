@@ -98,6 +98,7 @@ pub fn Session.needs(self) -> List<List<Size>> { @items.map(item => copy item.ne
 
 pub fn Session.ids_of(self, is_chosen: [Bool]) -> List<Text> {
   require is_chosen.size == @items.size
+  claim result.size == is_chosen.count(is_in => is_in)
 
   var ids = List<Text>()
   for position, item in @items {
