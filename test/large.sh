@@ -1,0 +1,24 @@
+#!/bin/sh
+# Runs the built program, $PROGRAM, on a session far larger than any desktop's. It runs in an empty
+# folder.
+set -eu
+
+# 50,000 items, saved in reverse, of which the first half are one long chain of dependencies.
+mkdir home
+awk 'BEGIN {
+  print "{\"items\": ["
+  for (n = 49999; n >= 0; n--) {
+    needs = n > 0 && n < 25000 ? "\"w" (n - 1) "\"" : ""
+    bad = n == 24000 || n == 31337 ? ", \"is_bad\": true" : ""
+    printf "{\"id\": \"w%d\", \"kind\": \"window\", \"needs\": [%s]%s}%s\n", n, needs, bad, n ? "," : ""
+  }
+  print "]}"
+}' > home/session.json
+cp home/session.json original
+
+"$PROGRAM" run --settle 1m home sh -c '! grep -q is_bad "$UNLOOP_SESSION"' > out 2> err
+[ "$(wc -l < out)" = 1001 ]
+[ "$(grep 'failed with it' out | cut -d '"' -f 2 | xargs)" = "w31337 w24000" ]
+[ "$(wc -l < err)" -le 42 ]
+"$PROGRAM" status home | grep withheld | cmp - out
+cmp original home/session.json
