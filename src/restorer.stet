@@ -91,8 +91,11 @@ fn Restorer.run_trial<C: Compositor>(edit self, edit desktop: C) -> Result? {
 
   items = @search.next()
   is_final = items == @search.rest()
-  withheld_list = report.withheld_list(@saved, @search)
-  if is_final { @home.save("withheld.txt", withheld_list) }
+
+  // This is written first, so that the desktop can show it as it starts.
+  if is_final {
+    @home.save("withheld.txt", report.withheld_list(@saved, @search))
+  }
 
   plan = @prepare(items, is_final)
   add_note(@home, edit @journal, :trial(plan))
@@ -101,10 +104,7 @@ fn Restorer.run_trial<C: Compositor>(edit self, edit desktop: C) -> Result? {
   outcome = @outcome_of(startup)
   say("{report.trial_title(@search.trials.size + 1, plan, @saved)} {outcome.describe()}")
   if outcome.has_started() is some(has_started) { @search.record(has_started) }
-  if is_final and outcome is :started {
-    show(withheld_list)
-    return :ended(@leave_running(edit desktop, startup))
-  }
+  if is_final and outcome is :started { return :ended(@leave_running(edit desktop, startup)) }
 
   add_note(@home, edit @journal, :outcome(outcome))
   if startup is :running { desktop.stop() }
@@ -152,6 +152,7 @@ fn Restorer.leave_running<C: Compositor>(edit self, edit desktop: C, startup: St
     is_noted = false
   }
 
+  show(report.withheld_list(@saved, @search))
   ending: Ending = if startup is :running { desktop.wait() } else { :normal }
   if not is_noted { add_note(@home, edit @journal, :outcome(:started)) }
   ending
