@@ -14,3 +14,26 @@
 3. An item is blamed only after a trial with it failed, and the same trial without it started.
 4. Every trial is on disk before it begins, so the search goes on even if the restorer dies too.
 5. I get all the rest of my session back, with a list of what was withheld and why.
+
+## Other rules
+- A session that's new, or that started last time, has to fail twice before anything is withheld.
+- Before an item is blamed, the trial with it has failed twice, and the one without it has started
+  twice. Of items that only crash together, the last in dependency order is blamed.
+- Blame lasts until session.json changes or a retry is asked for. A change of command doesn't reset
+  it, since a command's arguments may differ at each boot.
+- If the compositor fails with no items, the next run starts over.
+- A trial that unloop died in counts as failed. One that Ctrl-C cut short never counts. One that
+  SIGTERM or SIGHUP cut short counts as failed the second time in a row, since a bad item can bring
+  the login session down. A command that's suspended when its time is up has failed.
+- If a trial can't be noted, as on a full disk, it isn't run.
+- An item is withheld without a trial if it's malformed, repeats an earlier id, needs one that's
+  missing, or is on a cycle of dependencies.
+- A missing session.json is an empty session. One that isn't a session at all, or is a link that
+  leads out of the folder, is refused and left alone.
+- A save that isn't a session is dropped. If session.json is read-only, or was changed while a whole
+  desktop ran, the desktop's save is kept as a copy instead.
+- Copies are named unloop/copy-DIGEST.json, and are never removed. One is made of the full session
+  before anything is withheld from it.
+- The command gets no standard input, and 10 s to exit after SIGTERM. When it ends, whatever it
+  started is ended too, with 2 s to exit.
+- Only one run can use a folder. A second waits 5 s, and then gives up.
