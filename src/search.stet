@@ -88,7 +88,6 @@ pub fn Search.rest(self) -> Selection {
 
   var is_wanted = List.filled(@needs.size, true)
   for done, blame in @blames {
-    invariant is_wanted.size == @needs.size
     invariant every at in 0..@needs.size {
       is_wanted[at] == not @blames[..done].any(earlier => earlier.item == at)
     }
@@ -146,7 +145,6 @@ fn only_addition(before: [Bool], after: [Bool]) -> Size? {
   if before.size != after.size { return none }
   var found: Size? = none
   for at in 0..after.size {
-    invariant if found is some(item) { item < at and after[item] and not before[item] }
     invariant every earlier in 0..at { found == earlier or before[earlier] == after[earlier] }
 
     if before[at] == after[at] { continue }
