@@ -40,15 +40,16 @@ pub fn restore<C: Compositor>(folder: Home, edit desktop: C) -> Result {
 // Carries on from the notes, if they're about the session as it is now.
 fn Restorer.resume(folder: Home) -> Restorer {
   var earlier = home.read_journal(folder.top)
-  if edit earlier is some(notes) { finish_last_run(folder, edit notes) }
+  var has_died = false
+  if edit earlier is some(notes) { has_died = finish_last_run(folder, edit notes) }
 
   contents = home.read_session(folder.top)
   saved = session.parse(contents)
   digest = journal.digest_of(contents)
   if earlier is some(notes) and notes.session == digest and not requests.is_retry_asked(folder) {
     match notes.replay(saved) {
-      // The compositor may have been mended since a search found no hope.
-      some(found) => if not found.is_hopeless() {
+      // Once the user has been told that there's no hope, they may have mended the compositor.
+      some(found) => if has_died or not found.is_hopeless() {
         return Restorer { home: folder, contents, saved, search: found, journal: notes }
       }
       none => say("the notes are damaged, so the search starts over")
@@ -61,15 +62,17 @@ fn Restorer.resume(folder: Home) -> Restorer {
   Restorer { home: folder, contents, saved, search: found, journal: notes }
 }
 
-// Does what the last run left undone, if it died.
-fn finish_last_run(folder: Home, edit notes: Journal) {
-  if notes.attempts.last() is some(last) and last.outcome is none {
+// Does what the last run left undone, if it died. Returns whether it died during a trial.
+fn finish_last_run(folder: Home, edit notes: Journal) -> Bool {
+  has_died = notes.attempts.last() is some(last) and last.outcome is none
+  if has_died {
     outcome = Outcome.failed("unloop died too")
     add_note(folder, edit notes, :outcome(outcome))
     say("the last trial {outcome.describe()}")
   }
 
   collect(folder, edit notes)
+  has_died
 }
 
 // Deals with what the latest trial saved, unless that's been done.

@@ -28,6 +28,7 @@ with Fs, Disk, Disks, FileInfo, FileControl = disk_with_session(),
 
 type FakeDesktop {
   bad: List<Text> = [],
+  is_broken: Bool = false,
   // If set, a crash is a power cut, which loses what wasn't synced.
   takes_machine_down: Bool = false,
   // If set, each start saves this, in the file that it was given or else at `save_path`.
@@ -51,7 +52,7 @@ FakeDesktop is Compositor {
 
     @starts.push(ids)
     if @saves is some(contents) { Fs.write_file(@save_path else given, contents) }
-    if ids.any(id => @bad.has(id)) {
+    if @is_broken or ids.any(id => @bad.has(id)) {
       if @takes_machine_down { Fs.power_loss_after = 0 }
       return :failed("it crashed")
     }
@@ -236,4 +237,16 @@ test "wherever the power fails, a whole desktop leaves the old session or the ne
   Disk.restart(each(0..4))
   expect text_of("session.json") == full_session or text_of("session.json") == newer_session
   expect desktop.log_in() == :ended(:normal) and text_of("session.json") == newer_session
+}
+
+test "a compositor that takes the machine down even with no items is given up on" {
+  var desktop = FakeDesktop { is_broken: true, takes_machine_down: true }
+  for _ in 0..5 {
+    expect desktop.log_in() fails io.Error { .. }
+    Disk.restart(0)
+  }
+
+  expect desktop.log_in() == :hopeless and desktop.starts.size == 5
+  desktop.is_broken = false
+  expect desktop.log_in() == :ended(:normal) and desktop.restored() == "left mail blur inbox clock"
 }
