@@ -38,7 +38,7 @@ If session.json changes while items are withheld, unloop assumes that the compos
 - The search never chooses an item without those that it needs.
 - The search blames an item only when one trial started and the next, which added just that item, failed.
 - What the search leaves out of the final desktop is exactly the blamed items and those that need them.
-- unloop replaces session.json only after a trial that's noted as having every item and having started, or else with contents whose SHA-256 is that of the full session. A trial is planned as having every item only if it has as many as were read. The only other files that it saves are in FOLDER/unloop.
-- The command is only run when the latest note that this run wrote is of a trial about to begin.
+- unloop replaces session.json only after a trial that's noted as having every item and having started, or else with contents whose SHA-256 is that of the full session. A trial is planned as having every item only if it has as many as were read.
+- The command is only run when the latest note that this run added is of a trial about to begin.
 
-**Only tested:** reading the session and its dependencies, and that a trial's file and note have the items that the search chose; reading the notes back; judging whether a process started; that the search ends, finds the bad items and isn't misled by one fluke; putting back a session that the compositor overwrote; and the wording of the list. The tests cut the power and fail a write at each step on a fake disk, and the scripts in test/ use real crashes, kills and hangs, and a session of 50,000 items. It hasn't been tried with a real compositor.
+**Only tested:** reading the session and its dependencies, and that a trial's file and note have the items that the search chose; reading the notes back, and acting on the right one; that unloop's other files stay in FOLDER/unloop; judging whether a process started; that the search ends, finds the bad items and isn't misled by one fluke; putting back a session that the compositor overwrote; and the wording of the list. The tests cut the power and fail a write at each step on a fake disk, and the scripts in test/ use real crashes, kills and hangs, and a session of 50,000 items. It hasn't been tried with a real compositor.
