@@ -65,6 +65,8 @@ fn in_dependency_order(entries: [Entry], edit unusable: List<Withheld>) -> List<
   components = needs.strongly_connected_components()
 
   var items = List<Item>(), position_of = Map<Text, Size>()
+
+  // allow(slow-guard): the list of starts is checked just once for each session.
   for index in needs.postorder(index_of.values()) {
     Header { id, kind, needs: needed_ids } = entries[index].header
     if needed_ids.first_where(needed => not position_of.has(needed)) is some(absent) {
