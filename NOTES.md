@@ -28,6 +28,7 @@
 - If a trial can't be noted, as on a full disk, it isn't run.
 - An item is withheld without a trial if it's malformed, repeats an earlier id, needs one that's
   missing, or is on a cycle of dependencies.
+- A session that has more than one `items` list has the items of them all.
 - A missing session.json is an empty session. One that isn't a session at all, or is a link that
   leads out of the folder, is refused and left alone.
 - A save that isn't a session is dropped. If session.json is read-only, or was changed while a whole

@@ -27,15 +27,20 @@ data Entry { header: Header, saved: Text }
 // Fails only if the file as a whole isn't a session. One bad item mustn't cost the user the others.
 pub fn parse(contents: [u8]) -> Session {
   doc = json.parse_with(contents, json.Options { allow_duplicates: true, keep_deeper_raw: true })
-  var other_members = List<Text>()
+  _ = doc.at("items").items()  // This fails if there's no such list.
+
+  // If the name is repeated, a list that was passed over would be lost at the next save.
+  var nodes = List<json.Node>(), other_members = List<Text>()
   for member in doc.root().entries() {
-    if member.name != "items" {
+    if member.name == "items" {
+      for node in member.value.items() { nodes.push(node) }
+    } else {
       other_members.push("{json.quote(member.name)}:{member.value.raw().text()}")
     }
   }
 
   var entries = Map<Text, Entry>(), unusable = List<Withheld>(), number = 0
-  for node in doc.at("items").items() {
+  for node in nodes {
     number += 1
     header = node.decode<Header>() catch e {
       unusable.push(Withheld { name: "item {number}", reason: "it can't be read: {e}" })

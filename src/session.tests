@@ -54,8 +54,23 @@ test "a malformed or repeated item doesn't cost the others" {
   expect session.unusable.map(item => item.name) == ["item 1", "item 3", "item 4"]
 }
 
+test "no item is lost from a file that has two lists of them" {
+  session = parse("\{\"items\":[{window("a")}],\"items\":[{window("b", ["a"])},{window("a")}]}")
+  expect session.ids() == "a b"
+  expect session.reasons() == [`item 3: an earlier item has the id "a"`]
+}
+
+test "an item that gives its needs twice isn't restored by either" {
+  session = session_of([
+    `{"id":"a","kind":"window","needs":["gone"],"needs":[]}`,
+    `{"id":"b","kind":"window","needs":[],"needs":["gone"]}`,
+  ])
+  expect session.items.is_empty() and session.unusable.size == 2
+}
+
 test "a file that isn't a session is refused" {
   expect parse(each("", "[]", `{}`, `{"items":3}`, `{"items":[{"id":`)) fails json.Error { .. }
+  expect parse(`{"items":{"id":"a"},"items":[]}`) fails json.Error { .. }
 }
 
 type Number = Int where 0 <= it <= 6
