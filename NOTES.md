@@ -21,7 +21,8 @@
   twice. Of items that only crash together, the last in dependency order is blamed.
 - Blame lasts until session.json changes or a retry is asked for. A change of command doesn't reset
   it, since a command's arguments may differ at each boot.
-- If the compositor fails with no items, unloop says so and gives up. The run after that starts over.
+- If the compositor fails twice in a row with no items, unloop says so and gives up. The run after
+  that starts over.
 - A trial that unloop died in counts as failed. One that Ctrl-C cut short never counts. One that
   SIGTERM or SIGHUP cut short counts as failed the second time in a row, since a bad item can bring
   the login session down. A command that's suspended when its time is up has failed.

@@ -184,11 +184,22 @@ fn Search.culprit(self, items: [Bool]) -> Size? {
   if last.has_started { only_addition(last.items, items) } else { none }
 }
 
-// One failure of a session that's new, or that started last time, isn't a crash loop yet.
+// One failure of a session that's new isn't a crash loop yet, and one of the base doesn't undo
+// what's known of it. The base often runs straight after a crash, whose leftovers may spoil the
+// start.
 fn Search.is_first_failure(self, items: [Bool]) -> Bool {
   last = @trials.last() else return true
-  last.has_started and last.items == items
+  items == @base and (last.has_started or last.items != items)
 }
 
 // Whether the compositor fails with no items at all, so that withholding them can't help.
-pub fn Search.is_hopeless(self) -> Bool { @failing is some(failing) and not failing.has(true) }
+pub fn Search.is_hopeless(self) -> Bool {
+  // One fluke can't end the search: the last two trials both have to have failed with no items.
+  claim result
+    == (@trials.size >= 2 and every at in @trials.size - 2..@trials.size {
+      not @trials[at].has_started and not @trials[at].items.has(true)
+    })
+
+  @trials.size >= 2
+    and @trials.last_items(2).all(trial => not trial.has_started and not trial.items.has(true))
+}

@@ -75,15 +75,38 @@ test "a compositor that breaks for good in mid-search gets no innocent item blam
   expect search.blamed().all(item => item == bad)
 }
 
-test "a fluke in any trial gets no innocent item blamed" {
-  var search = independent(16), until_fluke = each(0..12)
-  bad = each(0..16)
+test "a fluke in any trial doesn't change who's blamed" {
+  count = each(1, 2, 3, 5, 16)
+  var search = independent(count), until_fluke = each(0..12)
+  bad = each(0..count)
   search.finish(items => {
     until_fluke -= 1
     until_fluke != -1 and not items[bad]
   })
 
-  expect search.blamed() == [bad] or (search.is_hopeless() and bad == 0)
+  expect search.blamed() == [bad] and not search.is_hopeless()
+}
+
+test "the trial with no items has to fail twice in a row before there's no hope" {
+  var search = independent(1)
+  for _ in 0..3 { search.record(false) }
+  expect digits(search.next()) == "0" and not search.is_hopeless()
+  search.record(false)
+  expect search.is_hopeless()
+}
+
+// As when a crash leaves a stale socket, which the next start trips over and removes.
+test "the bad item is found though each crash spoils the start after it" {
+  count = each(1..20)
+  var search = independent(count), has_just_crashed = false
+  bad = each(0..count)
+  search.finish(items => {
+    is_spoiled = has_just_crashed
+    has_just_crashed = items[bad] and not is_spoiled
+    not is_spoiled and not items[bad]
+  })
+
+  expect search.blamed() == [bad] and not search.is_hopeless()
 }
 
 test "a lucky start in any trial gets no innocent item blamed" {
