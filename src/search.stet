@@ -36,6 +36,16 @@ pub type Search {
     1 <= blame.trial < @trials.size
       and is_evidence(@trials[blame.trial - 1], @trials[blame.trial], blame.item)
   }
+  // Each of those two trials had been run before, with the same outcome.
+  claim every blame in @blames {
+    is_repeat(@trials, blame.trial - 1) and is_repeat(@trials, blame.trial)
+  }
+  claim if @failing is some(failing) { @trials.has(Trial { items: failing, has_started: false }) }
+  claim if @trials.last() is some(last) and last.has_started { last.items == @base }
+
+spec fn is_repeat(trials: [Trial], at: Int) -> Bool {
+  0 <= at < trials.size and any earlier in 0..at { trials[earlier] == trials[at] }
+}
 
 spec fn is_evidence(without: Trial, with_item: Trial, item: Int) -> Bool {
   without.has_started
@@ -106,6 +116,13 @@ pub fn Search.next(self) -> Selection {
     if result[at] { has_all_needs(@needs, result, at) }
   }
 
+  // The last suspect is only put back when the others have started twice without it.
+  claim every item in 0..@needs.size {
+    if @failing == result and adds_only(@base, result, item) {
+      @trials.count_of(Trial { items: @base, has_started: true }) >= 2
+    }
+  }
+
   failing = @failing else return @rest()
   suspects = additions(@base, failing)
   var is_wanted = copy @base
@@ -129,6 +146,8 @@ fn Search.is_base_cleared(self) -> Bool {
 // Returns the positions of the items that are in `after` and not in `before`.
 fn additions(before: [Bool], after: [Bool]) -> List<Size> {
   require before.size == after.size
+  claim every at in result { at < after.size and after[at] and not before[at] }
+  claim every i in 1..result.size { result[i - 1] < result[i] }
 
   var positions = List<Size>()
   for at in 0..after.size {
