@@ -28,6 +28,16 @@ A session is JSON, like [demo/session.json](demo/session.json). Each of its `ite
 
 One bad item among n takes about log₂ n + 5 trials. A trial that starts while the search is still going is ended with SIGTERM. FOLDER/unloop/withheld.txt has the list, for the desktop to show.
 
+## Crashes that come and go
+One fluke, such as a power cut, can cost some trials but doesn't change who's blamed. But an item that crashes only some of the time can start twice by luck, and then **an innocent item may be blamed.** That one is tried again when the bad item is found, or after `unloop retry`. In a simulation of 300 users, each with one such item among 60, this many had an innocent item withheld:
+
+| The item crashes, of 10 starts | 10 | 9 | 7 | 5 | 3 |
+|-|-:|-:|-:|-:|-:|
+| At the first login | 0 | 1 | 18 | 26 | 9 |
+| At the 20th | 0 | 0 | 0 | 58 | 140 |
+
+So don't trust the list for an item that crashes half the time or less. If the crash is only slow to come, a longer `--settle` makes it a sure one.
+
 ## Saving
 What a desktop saves becomes session.json only if nothing was withheld. Otherwise it's kept as FOLDER/unloop/reduced.json, and the next login starts from the full session again, less the same items. To give those items up for good, copy reduced.json over session.json, or edit them out.
 

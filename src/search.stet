@@ -4,6 +4,7 @@
 // It narrows the gap between a selection that started and one that failed, half at a time. When one
 // suspect is left, it runs the others without it, and then straight away with it. So a single
 // fluke, such as a power cut or a lucky start, can cost some trials but can't get an item blamed.
+// Two lucky starts can, so a blame is withdrawn if one of those others turns out to be bad.
 
 // For each item, the positions of those that it needs, which all come before it.
 pub type Needs = List<List<Size>>
@@ -29,6 +30,7 @@ pub type Search {
   failing: Selection? = none,
 }
   claim @base.size == @needs.size
+  claim every trial in @trials { trial.items.size == @needs.size }
   claim if @failing is some(failing) { failing.size == @needs.size }
   // Every blame has its evidence: a trial started without the item, and the next one failed, though
   // that item was all that it added.
@@ -40,8 +42,24 @@ pub type Search {
   claim every blame in @blames {
     is_repeat(@trials, blame.trial - 1) and is_repeat(@trials, blame.trial)
   }
+  // No item is left with the blame for a crash that another blamed item could have caused.
+  claim every blame in @blames {
+    every other in @blames {
+      other.item == blame.item or not has_item(@trials, blame.trial, other.item)
+    }
+  }
+  // The other claims are what the proofs of those need.
+  claim every blame in @blames {
+    blame.item < @base.size
+      and not @base[blame.item]
+      and if @failing is some(failing) { not failing[blame.item] }
+  }
   claim if @failing is some(failing) { @trials.has(Trial { items: failing, has_started: false }) }
   claim if @trials.last() is some(last) and last.has_started { last.items == @base }
+
+spec fn has_item(trials: [Trial], at: Int, item: Int) -> Bool {
+  trials.get(at) is some(trial) and trial.items.get(item) == true
+}
 
 spec fn is_repeat(trials: [Trial], at: Int) -> Bool {
   0 <= at < trials.size and any earlier in 0..at { trials[earlier] == trials[at] }
@@ -116,6 +134,9 @@ pub fn Search.next(self) -> Selection {
     if result[at] { has_all_needs(@needs, result, at) }
   }
 
+  // A blamed item stays out.
+  claim every blame in @blames { not result[blame.item] }
+
   // The last suspect is only put back when the others have started twice without it.
   claim every item in 0..@needs.size {
     if @failing == result and adds_only(@base, result, item) {
@@ -137,10 +158,14 @@ pub fn Search.next(self) -> Selection {
 }
 
 // Whether the base has started twice, the second time just now. Once could be luck, if a bad item
-// is slow to crash or doesn't always.
+// is slow to crash or doesn't always. Each failure with none but the base's items is a sign of such
+// an item, and calls for one more start.
 fn Search.is_base_cleared(self) -> Bool {
   last = @trials.last() else return false
-  last.has_started and @trials.count(trial => trial.has_started and trial.items == @base) >= 2
+  starts = @trials.count(trial => trial.has_started and trial.items == @base)
+  doubts =
+    @trials.count(trial => not trial.has_started and additions(@base, trial.items).is_empty())
+  last.has_started and starts >= 2 + doubts
 }
 
 // Returns the positions of the items that are in `after` and not in `before`.
@@ -186,6 +211,7 @@ pub fn Search.record(edit self, has_started: Bool) {
     @base = items
     if has_failed_before { @failing = none }  // That was a fluke.
   } else if has_failed_before and @culprit(items) is some(item) {
+    @blames.retain(blame => not @trials[blame.trial].items[item])
     @blames.push(Blame { item, trial: @trials.size })
     @failing = none
   } else if not @is_first_failure(items) {

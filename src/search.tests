@@ -1,3 +1,5 @@
+import random
+
 fn independent(count: Size) -> Search { Search.new(List.filled(count, List<Size>())) }
 
 fn digits(items: [Bool]) -> Text {
@@ -120,11 +122,51 @@ test "a lucky start in any trial gets no innocent item blamed" {
   expect search.blamed().all(item => item == bad)
 }
 
+// The first item's crashes might have been the second's, so it's tried again.
 test "an item that goes bad later is found too" {
   var search = independent(8)
   search.finish(items => not items[6])
   search.finish(items => not items[6] and not items[2])
-  expect search.blamed() == [6, 2]
+  expect search.blamed() == [2, 6]
+}
+
+test "an item that's blamed after two lucky starts comes back when the bad one is found" {
+  var search = independent(2)
+  for has_started in [false, false, true, true, false] { search.record(has_started) }
+  expect search.blamed() == [1]
+  search.finish(items => not items[0])
+  expect search.blamed() == [0] and digits(search.rest()) == "01"
+}
+
+test "each failure of the other items calls for one more start before a blame" {
+  var search = independent(2)
+  for has_started in [false, false, true, false, true] { search.record(has_started) }
+  expect digits(search.next()) == "10"
+  search.record(true)
+  expect digits(search.next()) == "11"
+}
+
+// Of 300 users, each with one such item among 60, how many have an innocent item withheld.
+fn users_wronged(crashes_in_ten: Int, logins: Int) -> Int {
+  var rng = random.new(1), wronged = 0
+  for user in 0..300 {
+    var search = independent(60)
+    bad = user % 60
+    for _ in 0..logins {
+      search.finish(items => not items[bad] or rng.below(10) >= crashes_in_ten)
+    }
+
+    if search.blamed().any(item => item != bad) { wronged += 1 }
+  }
+
+  wronged
+}
+
+// README.md gives these rates, so change them together.
+test "an item that crashes only some of the time can get another blamed, this often" {
+  set_time_limit(120s)
+  expect [10, 9, 7, 5, 3].map(rate => users_wronged(rate, logins: 1)) == [0, 1, 18, 26, 9]
+  expect [10, 9, 7, 5, 3].map(rate => users_wronged(rate, logins: 20)) == [0, 0, 0, 58, 140]
 }
 
 // Two failures, ten halvings, up to two starts without it, one failure with it, and the rest.
@@ -174,4 +216,18 @@ test "whatever happened before, the search ends once the compositor behaves" (
   }
 
   search.finish(items => (every at in 0..items.size { not (items[at] and saved[at].is_bad) }))
+}
+
+// Each bit of `starts` says whether one selection of the four items starts.
+test "the search ends whichever sets of items crash, and even if they spoil the next start" (
+  starts: u16,
+  spoils: Bool,
+) {
+  var search = independent(4), has_just_crashed = false
+  search.finish(items => {
+    bit = digits(items).parse_digits(2) else panic("they're binary digits")
+    is_spoiled = spoils and has_just_crashed
+    has_just_crashed = ((starts >> bit) & 1) == 0 and not is_spoiled
+    not is_spoiled and not has_just_crashed
+  })
 }
