@@ -5,8 +5,9 @@ import json { Json }
 
 pub type Kind = screen | workspace | window | plugin
 
-// `needs` has positions in the session's items. `saved` is the item's JSON, just as it was read.
-pub data Item { id: Text, kind: Kind, needs: List<Size>, saved: Text }
+// `saved` is the item's JSON, just as it was read. `needs` has the position of each of `needed_ids`
+// in the session's items.
+pub data Item { id: Text, kind: Kind, needed_ids: List<Text>, needs: List<Size>, saved: Text }
 
 // An item that isn't restored, with the reason in the user's words.
 pub data Withheld { name: Text, reason: Text }
@@ -19,10 +20,30 @@ pub type Session {
   // The file's other top-level members, each as `"name":value`. They go to every trial.
   other_members: List<Text>,
 }
+  // An item's id and needs are the ones in its JSON, which is what the compositor gets.
+  claim every item in @items { is_as_saved(item) }
+  // The positions that the search goes by are those of the items with the ids that are needed.
+  claim every at in 0..@items.size { points_to_needs(@items, at) }
+
+spec fn is_as_saved(item: Item) -> Bool {
+  json.means(json.unmarked(item.saved), Header {
+    id: item.id,
+    kind: item.kind,
+    needs: item.needed_ids,
+  })
+}
+
+spec fn points_to_needs(items: [Item], at: Int) -> Bool {
+  items.get(at) is some(item)
+    and item.needs.size == item.needed_ids.size
+    and every i, need in item.needs { need < at and items[need].id == item.needed_ids[i] }
+}
 
 // The members of an item that mean something here. The rest are the compositor's.
 data Header is Json { id: Text, kind: Kind, needs: List<Text> = [] }
-data Entry { header: Header, saved: Text }
+
+type Entry { header: Header, saved: Text }
+  claim json.means(json.unmarked(@saved), @header)
 
 // Fails only if the file as a whole isn't a session. One bad item mustn't cost the user the others.
 pub fn parse(contents: [u8]) -> Session {
@@ -30,38 +51,64 @@ pub fn parse(contents: [u8]) -> Session {
   _ = doc.at("items").items()  // This fails if there's no such list.
 
   // If the name is repeated, a list that was passed over would be lost at the next save.
-  var nodes = List<json.Node>(), other_members = List<Text>()
+  var saved_items = List<Text>(), other_members = List<Text>()
   for member in doc.root().entries() {
     if member.name == "items" {
-      for node in member.value.items() { nodes.push(node) }
+      for node in member.value.items() { saved_items.push(node.raw().text()) }
     } else {
       other_members.push("{json.quote(member.name)}:{member.value.raw().text()}")
     }
   }
 
-  var entries = Map<Text, Entry>(), unusable = List<Withheld>(), number = 0
-  for node in nodes {
-    number += 1
-    header = node.decode<Header>() catch e {
+  Session.of(saved_items, other_members)
+}
+
+fn Session.of(saved_items: [Text], take other_members: List<Text>) -> Session {
+  // No item is changed or made up, and none is dropped without a word.
+  claim every item in result.items { saved_items.has(item.saved) }
+  claim if result.unusable.is_empty() {
+    every saved in saved_items { result.items.any(item => item.saved == saved) }
+  }
+
+  var entries = List<Entry>(), ids = Set<Text>(), unusable = List<Withheld>()
+  for index, saved in saved_items {
+    invariant every entry in entries { saved_items.has(entry.saved) }
+    invariant if unusable.is_empty() {
+      entries.size == index and every at in 0..index { entries[at].saved == saved_items[at] }
+    }
+
+    number = index + 1
+    header = json.decode<Header>(saved) catch e {
       unusable.push(Withheld { name: "item {number}", reason: "it can't be read: {e}" })
       continue
     }
 
-    if entries.has(header.id) {
+    if ids.has(header.id) {
       reason = "an earlier item has the id {json.quote(header.id)}"
       unusable.push(Withheld { name: "item {number}", reason })
     } else {
-      entries[header.id] = Entry { header, saved: node.raw().text() }
+      ids.add(header.id)
+      entries.push(Entry { header, saved })
     }
   }
 
-  items = in_dependency_order(entries.values(), edit unusable)
+  items = in_dependency_order(entries, edit unusable)
   Session { items, unusable, other_members }
 }
 
 // Keeps the saved order, which may be the windows' stacking order, except that an item is moved up
 // if an earlier one needs it. The entries that have no place in such an order go to `unusable`.
 fn in_dependency_order(entries: [Entry], edit unusable: List<Withheld>) -> List<Item> {
+  claim every item in result {
+    is_as_saved(item) and entries.any(entry => entry.saved == item.saved)
+  }
+
+  claim every at in 0..result.size { points_to_needs(result, at) }
+  claim if unusable.is_empty() {
+    (old unusable).is_empty()
+      and every entry in entries { result.any(item => item.saved == entry.saved) }
+  }
+
   var index_of = Map<Text, Int>()
   for index, entry in entries { index_of[entry.header.id] = index }
   needs = graph.Graph.of_lists(
@@ -72,7 +119,23 @@ fn in_dependency_order(entries: [Entry], edit unusable: List<Withheld>) -> List<
   var items = List<Item>(), position_of = Map<Text, Size>()
 
   // allow(slow-guard): the list of starts is checked just once for each session.
-  for index in needs.postorder(index_of.values()) {
+  order = needs.postorder(List.filled_by(entries.size, index => index))
+  for done, index in order {
+    invariant every id, position in position_of {
+      position < items.size and items[position].id == id
+    }
+
+    invariant every at in 0..items.size { points_to_needs(items, at) }
+    invariant every item in items {
+      is_as_saved(item) and entries.any(entry => entry.saved == item.saved)
+    }
+
+    invariant if unusable.is_empty() {
+      (old unusable).is_empty() and items.size == done and every at in 0..done {
+        order[at] < entries.size and items[at].saved == entries[order[at]].saved
+      }
+    }
+
     Header { id, kind, needs: needed_ids } = entries[index].header
     if needed_ids.first_where(needed => not position_of.has(needed)) is some(absent) {
       reason = if needs.is_on_cycle(components, index) {
@@ -89,7 +152,7 @@ fn in_dependency_order(entries: [Entry], edit unusable: List<Withheld>) -> List<
 
     positions = needed_ids.map(needed => position_of[needed])
     position_of[id] = items.size
-    items.push(Item { id, kind, needs: positions, saved: entries[index].saved })
+    items.push(Item { id, kind, needed_ids, needs: positions, saved: entries[index].saved })
   }
 
   items
