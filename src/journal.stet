@@ -84,8 +84,12 @@ pub fn Outcome.describe(self) -> Text {
 
 // Returns the search as these trials left it, or none if they aren't the ones that it asks for.
 pub fn Journal.replay(self, saved: Session) -> Search? {
+  claim if result is some(found) { saved.has_needs(found.needs) }
+
   var resumed = Search.new(saved.needs())
   for attempt in @attempts {
+    invariant saved.has_needs(resumed.needs)
+
     if attempt.plan.items != saved.ids_of(resumed.next()) { return none }
     if attempt.outcome is some(outcome) and outcome.has_started() is some(has_started) {
       resumed.record(has_started)

@@ -23,6 +23,7 @@ type Restorer {
   search: Search,
   journal: Journal,
 }
+  claim @saved.has_needs(@search.needs)
 
 // The caller holds the folder's lock.
 pub fn restore<C: Compositor>(folder: Home, edit desktop: C) -> Result {
@@ -93,6 +94,7 @@ fn Restorer.run_trial<C: Compositor>(edit self, edit desktop: C) -> Result? {
   from constants
 
   items = @search.next()
+  proof session.needs_carry_over(@saved, items, items.size)
   is_final = items == @search.rest()
 
   // This is written first, so that the desktop can show it as it starts.
@@ -117,6 +119,9 @@ fn Restorer.run_trial<C: Compositor>(edit self, edit desktop: C) -> Result? {
 // Writes the trial's file. This comes before the trial's note, or a crash between the two would
 // leave an older file to be taken for what this trial saved.
 fn Restorer.prepare(self, items: [Bool], is_final: Bool) -> Plan {
+  proved require items.size == @saved.items.size
+  proved require session.is_self_contained(session.chosen(@saved.items, items))
+
   // A trial counts as whole only if it has everything that was saved.
   claim if succeeds and result.is_whole { result.items.size == @saved.item_count() }
 

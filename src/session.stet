@@ -164,14 +164,43 @@ pub fn Item.name(self) -> Text { name_of(@kind, @id) }
 
 pub fn Session.item_count(self) -> Int { @items.size + @unusable.size }
 
-pub fn Session.needs(self) -> List<List<Size>> { @items.map(item => copy item.needs) }
+pub fn Session.needs(self) -> List<List<Size>> {
+  claim @has_needs(result)
+
+  @items.map(item => copy item.needs)
+}
+
+pub spec fn Session.has_needs(self, needs: [List<Size>]) -> Bool {
+  needs.size == @items.size and every at, item in @items { needs[at] == item.needs }
+}
+
+// The items that a selection stands for, in order.
+pub spec fn chosen(items: [Item], is_chosen: [Bool]) -> [Item] {
+  last = items.last() else return []
+  at = items.size - 1
+  chosen(items[..at], is_chosen) + if is_chosen.get(at) == true { [last] } else { [] }
+}
+
+// Whether each item comes after items with all the ids that it needs.
+pub spec fn is_self_contained(items: [Item]) -> Bool {
+  every at, item in items {
+    every id in item.needed_ids { items[..at].any(earlier => earlier.id == id) }
+  }
+}
+
+pub spec fn Session.ids_are(self, is_chosen: [Bool], ids: [Text]) -> Bool {
+  ids == chosen(@items, is_chosen).map(item => item.id)
+}
 
 pub fn Session.ids_of(self, is_chosen: [Bool]) -> List<Text> {
   require is_chosen.size == @items.size
   claim result.size == is_chosen.count(is_in => is_in)
+  claim @ids_are(is_chosen, result)
 
   var ids = List<Text>()
   for position, item in @items {
+    invariant ids == chosen(@items[..position], is_chosen).map(each => each.id)
+
     if is_chosen[position] { ids.push(item.id) }
   }
 
@@ -182,11 +211,43 @@ pub fn Session.ids_of(self, is_chosen: [Bool]) -> List<Text> {
 pub fn Session.with_only(self, is_chosen: [Bool]) -> Text {
   require is_chosen.size == @items.size
 
+  // No file is made in which an item lacks one that it needs.
+  proved require is_self_contained(chosen(@items, is_chosen))
+  claim result == file_of(@other_members, chosen(@items, is_chosen))
+
   var lines = List<Text>()
   for position, item in @items {
+    invariant lines.map(line => line.bytes)
+      == chosen(@items[..position], is_chosen).map(each => line_of(each))
+
     if is_chosen[position] { lines.push("\n  {item.saved}") }
   }
 
   members = @other_members + ["\"items\":[{lines.join(",")}\n]"]
   "\{{members.join(",")}}\n"
+}
+
+spec fn line_of(item: Item) -> [u8] { "\n  ".bytes + item.saved.bytes }
+
+// One JSON object, with the other members and then a list of just these items.
+spec fn file_of(other_members: [Text], items: [Item]) -> [u8] {
+  list = "\"items\":[".bytes + items.map(item => line_of(item)).join(",") + "\n]".bytes
+  "\{".bytes + (other_members.map(member => member.bytes) + [list]).join(",") + "}\n".bytes
+}
+
+// What the search keeps to by position is what `with_only` asks for by id.
+pub proof fn needs_carry_over(saved: Session, is_chosen: [Bool], count: Int) {
+  require is_chosen.size == saved.items.size, 0 <= count <= is_chosen.size
+  require every at, item in saved.items {
+    if is_chosen[at] {
+      every need in item.needs { is_chosen.get(need) == true }
+    }
+  }
+
+  claim is_self_contained(chosen(saved.items[..count], is_chosen))
+  claim every at in 0..count {
+    if is_chosen[at] { chosen(saved.items[..count], is_chosen).has(saved.items[at]) }
+  }
+
+  if count > 0 { needs_carry_over(saved, is_chosen, count - 1) }
 }

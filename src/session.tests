@@ -4,6 +4,9 @@ fn window(id: Str, needs: [Text] = []) -> Text {
   json.object().put("id", id).put("kind", "window").texts("needs", needs).finish()
 }
 
+data File is json.Json { items: List<FileItem> }
+data FileItem { id: Text, needs: List<Text> }
+
 fn session_of(items: [Text]) -> Session { parse("\{\"items\":[{items.join(",")}]}") }
 
 fn Session.ids(self) -> Text { @items.map(item => item.id).join(" ") }
@@ -21,6 +24,28 @@ test "what belongs to the compositor is passed on as it was written" {
   session = parse("\{\"version\": [1, 2], \"items\": [{screen}, {window("w")}], \"focus\": null}")
   expect session.with_only([true, false])
     == "\{\"version\":[1, 2],\"focus\":null,\"items\":[\n  {screen}\n]}\n"
+}
+
+// Reads the file as a compositor would, and not by this module's parser.
+test "a trial's file has just the chosen items, each after those that it needs" (
+  needs: List<List<Number>>,
+  wanted: List<Bool>,
+) {
+  var saved = List<Text>()
+  for id, needed in needs { saved.push(window("{id}", needed.map(other => "{other}"))) }
+  session = session_of(saved)
+  var is_chosen = List<Bool>()
+  for at, item in session.items {
+    is_chosen.push(wanted.get(at) != false and item.needs.all(need => is_chosen[need]))
+  }
+
+  var ids = List<Text>()
+  for item in json.decode<File>(session.with_only(is_chosen)).items {
+    expect item.needs.all(needed => ids.has(needed))
+    ids.push(item.id)
+  }
+
+  expect ids == session.ids_of(is_chosen) and ids.size == is_chosen.count(is_in => is_in)
 }
 
 test "an item's own data can be nested deeply, or repeat a name" {
