@@ -102,6 +102,14 @@ pub Supervisor is Compositor {
   }
 }
 
+// Whether a command that's started with these options is told to load this file, and no other.
+pub spec fn is_given(options: exec.Start, path: Str) -> Bool {
+  options.settings.any(variable => variable.name == "UNLOOP_SESSION")
+    and options.settings.all(
+      variable => variable.name != "UNLOOP_SESSION" or variable.value == path
+    )
+}
+
 fn Supervisor.start_options(self, session_file: Str) -> exec.Start {
   var extra_fds = List<net.ConnId>()
   var settings: List<exec.EnvVar> = [exec.any_env("UNLOOP_SESSION", session_file)]

@@ -46,11 +46,27 @@ pub fn Home.read(self, name: Str) -> List<u8>? {
 // Each of the writes below has reached the disk when it returns.
 pub fn Home.replace_session(self, contents: [u8]) { io.save("{@top}/session.json", contents) }
 
-pub fn Home.save(self, name: Str, contents: [u8]) { @own.save(name, contents) }
+pub fn Home.save(self, name: Str, contents: [u8]) {
+  claim if succeeds {
+    any io.Folder.save(_, path, data, _, durable) returned _ {
+      path == name and data == contents and durable
+    }
+  }
+
+  @own.save(name, contents)
+}
 
 pub fn Home.remove(self, name: Str) { @own.remove(name) }
 
-pub fn Home.add_note(self, note: Note) { @own.append_lines("journal", note.line()) }
+pub fn Home.add_note(self, note: Note) {
+  claim if succeeds {
+    any io.Folder.append_lines(_, path, lines, _) returned _ {
+      path == "journal" and journal.is_line_of(lines, note)
+    }
+  }
+
+  @own.append_lines("journal", note.line())
+}
 
 pub fn Home.start_journal(self, digest: journal.Digest) -> Journal {
   @save("journal", Note.session(digest).line())

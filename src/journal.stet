@@ -29,7 +29,16 @@ pub type Digest = Text
 
 pub fn digest_of(contents: [u8]) -> Digest { codec.hex(sha256.sha256(contents)) }
 
-pub fn Note.line(self) -> Text { "{json.encode(self)}\n" }
+pub fn Note.line(self) -> Text {
+  claim is_line_of(result, self)
+
+  "{json.encode(self)}\n"
+}
+
+// Whether this is one whole line, which reads back as the note.
+pub spec fn is_line_of(line: [u8], note: Note) -> Bool {
+  line.last() == '\n' and json.spells(line[..line.size - 1], note)
+}
 
 // A trial has no outcome while it's under way, or if the restorer died during it.
 pub data Attempt { plan: Plan, outcome: Outcome? = none, is_collected: Bool = false }

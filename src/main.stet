@@ -12,7 +12,7 @@ import ./report { say }
 import ./requests
 import ./restorer
 import ./saves
-import ./session
+import ./session { Session }
 
 // Restores the desktop session in FOLDER/session.json, less any items that crash the compositor.
 type Unloop =
@@ -48,8 +48,26 @@ claim never uses files except [
   exec.start,  // What the command itself writes is beyond any claim here.
 ]
 
-// The command is only run when the latest note on disk is of a trial that's about to begin.
-claim before exec.start(_, _) { last Home.add_note(_, note) returned _ and note is :trial(_) }
+// The command is only run when the latest note on disk is of a trial that's about to begin. That
+// note lists just the items of the file that was last saved, which is the one that the command is
+// given. Every file that `with_only` makes has all that its items need.
+claim before exec.start(_, options) {
+  last Home.add_note(_, note) returned _
+    and note is :trial(plan)
+    and last Session.with_only(saved, items) returned file
+    and saved.ids_are(items, plan.items)
+    and last Home.save(folder, name, contents) returned _
+    and contents == file.bytes
+    and compositor.is_given(options, folder.path_of(name))
+}
+
+// No two starts share a note.
+claim before exec.start(_, _) inside restorer.Restorer.run_trial {
+  Home.add_note returned _ and not exec.start called
+}
+
+// The notes aren't started over in the middle of a run.
+claim before Home.start_journal(_, _) { not restorer.Restorer.run_trial called }
 
 // Long enough for the processes of a run that was killed to be gone.
 const lock_wait = 5s
