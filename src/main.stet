@@ -12,6 +12,7 @@ import ./report { say }
 import ./requests
 import ./restorer
 import ./saves
+import ./search { Search }
 import ./session { Session }
 
 // Restores the desktop session in FOLDER/session.json, less any items that crash the compositor.
@@ -65,6 +66,16 @@ claim before exec.start(_, options) {
 claim before exec.start(_, _) inside restorer.Restorer.run_trial {
   Home.add_note returned _ and not exec.start called
 }
+
+// Outcomes reach the search and the notes only by these functions, whose claims say what they may
+// be.
+claim never uses Search.record except [restorer.Restorer.run_trial, Journal.replay]
+
+claim never uses Home.add_note except [
+  restorer.Restorer.run_trial,
+  restorer.finish_last_run,
+  restorer.collect,
+]
 
 // The notes aren't started over in the middle of a run.
 claim before Home.start_journal(_, _) { not restorer.Restorer.run_trial called }

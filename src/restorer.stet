@@ -65,6 +65,14 @@ fn Restorer.resume(folder: Home) -> Restorer {
 
 // Does what the last run left undone, if it died. Returns whether it died during a trial.
 fn finish_last_run(folder: Home, edit notes: Journal) -> Bool {
+  // A trial is only put down as failed unseen if it's the latest, and has no outcome.
+  claim before Home.add_note(_, note) {
+    note is :collected
+      or (note is :outcome(:failed(_))
+        and (old notes).attempts.last() is some(last)
+        and last.outcome is none)
+  }
+
   has_died = notes.attempts.last() is some(last) and last.outcome is none
   if has_died {
     outcome = Outcome.failed("unloop died too")
@@ -78,6 +86,8 @@ fn finish_last_run(folder: Home, edit notes: Journal) -> Bool {
 
 // Deals with what the latest trial saved, unless that's been done.
 fn collect(folder: Home, edit notes: Journal) {
+  claim before Home.add_note(_, note) { note is :collected }
+
   if notes.attempts.last() is some(last) and not last.is_collected {
     saves.collect(folder, notes.session, last)
     add_note(folder, edit notes, :collected)
@@ -92,6 +102,32 @@ fn add_note(folder: Home, edit notes: Journal, note: Note) {
 // Returns none if there's more to try.
 fn Restorer.run_trial<C: Compositor>(edit self, edit desktop: C) -> Result? {
   from constants
+
+  // The search is told of a start once at most, and only the truth about the items that it ran.
+  claim before Search.record(search, has_started) {
+    not Search.record called
+      and last Session.with_only(_, items) returned _
+      and items == search.next()
+      and last compositor.Supervisor.start returned startup
+      and shows(startup, has_started)
+  }
+
+  // What's noted about that start is the truth too.
+  claim before Home.add_note(_, note) {
+    if note is :outcome(outcome) {
+      last compositor.Supervisor.start returned startup and is_true_of(startup, outcome)
+    }
+  }
+
+  // No start or crash goes unheeded.
+  claim if succeeds {
+    last compositor.Supervisor.start returned startup
+      and last Home.add_note(_, note) returned _
+      and note is :outcome(outcome)
+      and is_true_of(startup, outcome)
+      and @search.trials.size
+        == old @search.trials.size + if outcome.has_started() is none { 0 } else { 1 }
+  }
 
   items = @search.next()
   proof session.needs_carry_over(@saved, items, items.size)
@@ -134,7 +170,24 @@ fn Restorer.prepare(self, items: [Bool], is_final: Bool) -> Plan {
   plan
 }
 
+// Whether a start that went this way may be counted as a success, or as a failure.
+spec fn shows(startup: Startup, has_started: Bool) -> Bool {
+  if has_started { startup is :running | :finished } else { startup is :failed(_) | :terminated }
+}
+
+spec fn is_true_of(startup: Startup, outcome: Outcome) -> Bool {
+  match outcome {
+    :started => shows(startup, true)
+    :failed(_) => shows(startup, false)
+    :terminated => startup is :terminated
+    :skipped(_) => startup is :interrupted | :cannot_run(_)
+  }
+}
+
 fn Restorer.outcome_of(self, startup: Startup) -> Outcome {
+  // One SIGTERM or SIGHUP isn't a failure.
+  claim if startup is :terminated { (result is :failed(_)) == @journal.was_terminated_before() }
+
   match startup {
     :running | :finished => :started
     :failed(how) => :failed(how)
