@@ -69,6 +69,8 @@ pub fn Home.add_note(self, note: Note) {
 }
 
 pub fn Home.start_journal(self, digest: journal.Digest) -> Journal {
+  claim if succeeds { result.session == digest and result.attempts.is_empty() }
+
   @save("journal", Note.session(digest).line())
   Journal { session: digest }
 }

@@ -1,11 +1,11 @@
 // The notes that outlive a crash. They're lines of JSON: one names the session, and then each trial
 // has one from before it began, one for its outcome, and one once what it saved has been collected.
-// Blame isn't written down. It's worked out
-// again from the outcomes, so even damaged notes can't blame an item without evidence.
+// Blame isn't written down. It's worked out again from the outcomes, so it always has its evidence
+// in the notes.
 import codec
 import json { Json }
 import sha256
-import ./search { Search }
+import ./search { Search, Trial }
 import ./session { Session }
 
 pub type Outcome =
@@ -46,13 +46,55 @@ pub data Attempt { plan: Plan, outcome: Outcome? = none, is_collected: Bool = fa
 pub data Journal { session: Digest, attempts: List<Attempt> = [] }
 
 // Returns none if the notes don't begin by naming a session.
-pub fn parse(contents: [u8]) -> Journal? {
-  // A crash can leave part of a line. What it was going to note never began, or is noted again.
-  notes = contents.split('\n').filter_map(line => json.try_decode<Note>(try line.utf8()))
+pub fn parse(contents: [u8]) -> Journal? { Journal.of(notes_in(contents)) }
+
+// A crash can leave part of a line. What it was going to note never began, or is noted again.
+fn notes_in(contents: [u8]) -> List<Note> {
+  claim every note in result { contents.parts('\n').any(line => json.means(line, note)) }
+
+  contents.split('\n').filter_map(line => json.try_decode<Note>(try line.utf8()))
+}
+
+fn Journal.of(notes: [Note]) -> Journal? {
+  claim (result is not none) == (notes.first() is some(:session(_)))
+
+  // No trial is given an outcome but one that was noted after it, and before the next trial.
+  claim if result is some(journal) {
+    every attempt in journal.attempts { has_own_outcome(notes, attempt) }
+  }
+
+  // The trials are those that were noted, in order.
+  claim if result is some(journal) {
+    journal.attempts.map(attempt => attempt.plan) == plans_in(notes)
+  }
+
   [:session(digest), ..] = notes else return none
   var journal = Journal { session: digest }
-  for note in take notes { journal.add(note) }
+  for done, note in notes {
+    invariant journal.attempts.map(attempt => attempt.plan) == plans_in(notes[..done])
+    invariant every attempt in journal.attempts { has_own_outcome(notes, attempt) }
+
+    journal.add(note)
+  }
+
   journal
+}
+
+// The plans of the trials that have been noted since the session was named.
+spec fn plans_in(notes: [Note]) -> [Plan] {
+  last = notes.last() else return []
+  match last {
+    :session(_) => []
+    :trial(plan) => plans_in(notes[..notes.size - 1]) + [plan]
+    else => plans_in(notes[..notes.size - 1])
+  }
+}
+
+spec fn has_own_outcome(notes: [Note], attempt: Attempt) -> Bool {
+  outcome = attempt.outcome else return true
+  any at in 0..notes.size {
+    notes[at] == :outcome(outcome) and plans_in(notes[..at]).last() == attempt.plan
+  }
 }
 
 pub fn Journal.add(edit self, take note: Note) {
@@ -93,11 +135,14 @@ pub fn Outcome.describe(self) -> Text {
 
 // Returns the search as these trials left it, or none if they aren't the ones that it asks for.
 pub fn Journal.replay(self, saved: Session) -> Search? {
-  claim if result is some(found) { saved.has_needs(found.needs) }
+  claim if result is some(found) {
+    saved.has_needs(found.needs) and are_as_noted(found.trials, @attempts, saved)
+  }
 
   var resumed = Search.new(saved.needs())
-  for attempt in @attempts {
+  for done, attempt in @attempts {
     invariant saved.has_needs(resumed.needs)
+    invariant are_as_noted(resumed.trials, @attempts[..done], saved)
 
     if attempt.plan.items != saved.ids_of(resumed.next()) { return none }
     if attempt.outcome is some(outcome) and outcome.has_started() is some(has_started) {
@@ -106,4 +151,14 @@ pub fn Journal.replay(self, saved: Session) -> Search? {
   }
 
   resumed
+}
+
+// Whether the search's trials are just those that were noted as started or failed: in the same
+// order, with the same items, and with the same outcomes.
+pub spec fn are_as_noted(trials: [Trial], attempts: [Attempt], saved: Session) -> Bool {
+  counted = attempts.filter(attempt => attempt.outcome is some(:started | :failed(_)))
+  trials.size == counted.size and every at, trial in trials {
+    saved.ids_are(trial.items, counted[at].plan.items)
+      and trial.has_started == (counted[at].outcome is some(:started))
+  }
 }

@@ -40,6 +40,25 @@ pub fn restore<C: Compositor>(folder: Home, edit desktop: C) -> Result {
 
 // Carries on from the notes, if they're about the session as it is now.
 fn Restorer.resume(folder: Home) -> Restorer {
+  // The search begins with no more and no less than the notes say, and they're of this session.
+  claim if succeeds {
+    journal.are_as_noted(result.search.trials, result.journal.attempts, result.saved)
+  }
+
+  claim if succeeds { result.journal.session == journal.digest_of(result.contents) }
+  claim if succeeds {
+    last home.read_session returned contents
+      and contents == result.contents
+      and last session.parse(parsed) returned saved
+      and parsed == contents
+      and identical(saved, result.saved)
+  }
+
+  // Those notes are the ones on disk, with at most the failure of a trial that had no outcome.
+  claim if succeeds and not result.journal.attempts.is_empty() {
+    last home.read_journal returned some(kept) and is_finished_from(kept, result.journal)
+  }
+
   var earlier = home.read_journal(folder.top)
   var has_died = false
   if edit earlier is some(notes) { has_died = finish_last_run(folder, edit notes) }
@@ -63,6 +82,18 @@ fn Restorer.resume(folder: Home) -> Restorer {
   Restorer { home: folder, contents, saved, search: found, journal: notes }
 }
 
+// Whether these are the same trials and outcomes, but that the latest has failed if it had none.
+spec fn is_finished_from(kept: Journal, notes: Journal) -> Bool {
+  notes.session == kept.session
+    and notes.attempts.size == kept.attempts.size
+    and every at, was in kept.attempts {
+      now = notes.attempts[at]
+      has_died = at == kept.attempts.size - 1 and was.outcome is none
+      now.plan == was.plan
+        and if has_died { now.outcome is some(:failed(_)) } else { now.outcome == was.outcome }
+    }
+}
+
 // Does what the last run left undone, if it died. Returns whether it died during a trial.
 fn finish_last_run(folder: Home, edit notes: Journal) -> Bool {
   // A trial is only put down as failed unseen if it's the latest, and has no outcome.
@@ -72,6 +103,8 @@ fn finish_last_run(folder: Home, edit notes: Journal) -> Bool {
         and (old notes).attempts.last() is some(last)
         and last.outcome is none)
   }
+
+  claim if succeeds { is_finished_from(old notes, notes) }
 
   has_died = notes.attempts.last() is some(last) and last.outcome is none
   if has_died {
