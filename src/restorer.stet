@@ -2,7 +2,7 @@
 import io
 import ./compositor { Compositor, Ending, Startup }
 import ./home { Home }
-import ./journal { Journal, Note, Outcome, Plan }
+import ./journal { Attempt, Journal, Note, Outcome, Plan }
 import ./report { say }
 import ./requests
 import ./saves
@@ -24,11 +24,24 @@ type Restorer {
   journal: Journal,
 }
   claim @saved.has_needs(@search.needs)
+  claim @journal.session == journal.digest_of(@contents)
 
 // The caller holds the folder's lock.
 pub fn restore<C: Compositor>(folder: Home, edit desktop: C) -> Result {
+  // What a trial saved is judged by that trial's own plan and outcome, and the session that was
+  // read.
+  claim before saves.collect(_, full, attempt) {
+    if Restorer.run_trial called {
+      last Restorer.resume returned resumed
+        and full == journal.digest_of(resumed.contents)
+        and is_latest_trial(attempt)
+    }
+  }
+
   var restorer = Restorer.resume(folder)
   while not restorer.search.is_hopeless() {
+    invariant last Restorer.resume returned resumed and restorer.contents == resumed.contents
+
     if desktop.is_told_to_end() { return :told_to_end }
     ending = restorer.run_trial(edit desktop)
     collect(folder, edit restorer.journal)
@@ -38,6 +51,14 @@ pub fn restore<C: Compositor>(folder: Home, edit desktop: C) -> Result {
   :hopeless
 }
 
+spec fn is_latest_trial(attempt: Attempt) -> Bool {
+  last Restorer.prepare returned plan
+    and attempt.plan == plan
+    and last compositor.Supervisor.start returned startup
+    and attempt.outcome is some(outcome)
+    and is_true_of(startup, outcome)
+}
+
 // Carries on from the notes, if they're about the session as it is now.
 fn Restorer.resume(folder: Home) -> Restorer {
   // The search begins with no more and no less than the notes say, and they're of this session.
@@ -45,7 +66,6 @@ fn Restorer.resume(folder: Home) -> Restorer {
     journal.are_as_noted(result.search.trials, result.journal.attempts, result.saved)
   }
 
-  claim if succeeds { result.journal.session == journal.digest_of(result.contents) }
   claim if succeeds {
     last home.read_session returned contents
       and contents == result.contents
@@ -120,6 +140,11 @@ fn finish_last_run(folder: Home, edit notes: Journal) -> Bool {
 // Deals with what the latest trial saved, unless that's been done.
 fn collect(folder: Home, edit notes: Journal) {
   claim before Home.add_note(_, note) { note is :collected }
+  claim before saves.collect(_, full, attempt) {
+    full == old notes.session and (old notes).attempts.last() == attempt
+  }
+
+  claim notes.session == old notes.session
 
   if notes.attempts.last() is some(last) and not last.is_collected {
     saves.collect(folder, notes.session, last)
@@ -161,6 +186,12 @@ fn Restorer.run_trial<C: Compositor>(edit self, edit desktop: C) -> Result? {
       and @search.trials.size
         == old @search.trials.size + if outcome.has_started() is none { 0 } else { 1 }
   }
+
+  claim if succeeds {
+    @journal.attempts.last() is some(attempt) and is_latest_trial(attempt)
+  }
+
+  claim @contents == old @contents
 
   items = @search.next()
   proof session.needs_carry_over(@saved, items, items.size)

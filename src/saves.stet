@@ -33,6 +33,12 @@ pub fn collect(folder: Home, full: Digest, attempt: Attempt) {
     (attempt.plan.is_whole and attempt.outcome is some(:started)) or digest_of(contents) == full
   }
 
+  // What replaces it then is what's in the file that only whole trials are given.
+  claim before Home.replace_session(_, contents) {
+    digest_of(contents) == full
+      or any Home.read(_, name) returned some(saved) { name == "whole.json" and saved == contents }
+  }
+
   if not attempt.plan.is_whole { protect(folder, full) }
   if not attempt.plan.is_final or attempt.outcome is not some(:started) { return }
   contents = what_was_saved(folder, attempt.plan) else return
