@@ -12,9 +12,25 @@ pub fn say(message: Str) {
 
 // Returns every item that isn't among the rest, with the reason.
 fn withheld(saved: Session, found: Search) -> List<Withheld> {
+  claim every at, item in saved.items {
+    found.rest().get(at) == true or result.any(entry => entry.name == item.name())
+  }
+
+  claim every entry in saved.unusable { result.has(entry) }
+
+  // It lists nothing else.
+  claim result.size
+    == found.rest()[..saved.items.size].count(is_in => not is_in) + saved.unusable.size
+
   rest = found.rest()
   var list = List<Withheld>()
   for position, item in saved.items {
+    invariant every at in 0..position {
+      rest.get(at) == true or list.any(entry => entry.name == saved.items[at].name())
+    }
+
+    invariant position <= rest.size and list.size == rest[..position].count(is_in => not is_in)
+
     if rest[position] { continue }
     reason = if found.blames.first_where(blame => blame.item == position) is some(blame) {
       "trial {blame.trial + 1} failed with it, and trial {blame.trial} started without it"

@@ -38,6 +38,9 @@ pub fn restore<C: Compositor>(folder: Home, edit desktop: C) -> Result {
     }
   }
 
+  // It only gives up when the search has.
+  claim if succeeds and result is :hopeless { last Search.is_hopeless returned true }
+
   var restorer = Restorer.resume(folder)
   while not restorer.search.is_hopeless() {
     invariant last Restorer.resume returned resumed and restorer.contents == resumed.contents
@@ -191,7 +194,26 @@ fn Restorer.run_trial<C: Compositor>(edit self, edit desktop: C) -> Result? {
     @journal.attempts.last() is some(attempt) and is_latest_trial(attempt)
   }
 
-  claim @contents == old @contents
+  // Nothing that's known is lost, and it's for `restore` to give up.
+  claim @contents == old @contents and identical(@saved, old @saved)
+  claim (old @search.trials).is_prefix_of(@search.trials)
+  claim if succeeds { result is not some(:hopeless) }
+
+  // The user is left with a desktop exactly when all the rest has started.
+  claim if succeeds {
+    last Session.with_only(_, items) returned _
+      and last compositor.Supervisor.start returned startup
+      and (result is some(:ended(_))) == (items == (old @search).rest() and shows(startup, true))
+  }
+
+  // By then the list of what's withheld from it is on disk.
+  claim before Restorer.leave_running(_, _, _) {
+    last report.withheld_list(_, found) returned list
+      and found.blames == old @search.blames
+      and any Home.save(_, name, contents) returned _ {
+        name == "withheld.txt" and contents == list.bytes
+      }
+  }
 
   items = @search.next()
   proof session.needs_carry_over(@saved, items, items.size)
