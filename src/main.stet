@@ -88,6 +88,13 @@ claim never uses Home.add_note except [
   restorer.collect,
 ]
 
+// The start that those claims speak of is the real command's.
+claim before restorer.Restorer.outcome_of(_, _) {
+  last restorer.launch returned startup
+    and last Supervisor.start returned judged
+    and startup == judged
+}
+
 // The notes aren't started over in the middle of a run.
 claim before Home.start_journal(_, _) { not restorer.Restorer.run_trial called }
 

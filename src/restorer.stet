@@ -57,7 +57,7 @@ pub fn restore<C: Compositor>(folder: Home, edit desktop: C) -> Result {
 spec fn is_latest_trial(attempt: Attempt) -> Bool {
   last Restorer.prepare returned plan
     and attempt.plan == plan
-    and last compositor.Supervisor.start returned startup
+    and last launch returned startup
     and attempt.outcome is some(outcome)
     and is_true_of(startup, outcome)
 }
@@ -169,20 +169,20 @@ fn Restorer.run_trial<C: Compositor>(edit self, edit desktop: C) -> Result? {
     not Search.record called
       and last Session.with_only(_, items) returned _
       and items == search.next()
-      and last compositor.Supervisor.start returned startup
+      and last launch returned startup
       and shows(startup, has_started)
   }
 
   // What's noted about that start is the truth too.
   claim before Home.add_note(_, note) {
     if note is :outcome(outcome) {
-      last compositor.Supervisor.start returned startup and is_true_of(startup, outcome)
+      last launch returned startup and is_true_of(startup, outcome)
     }
   }
 
   // No start or crash goes unheeded.
   claim if succeeds {
-    last compositor.Supervisor.start returned startup
+    last launch returned startup
       and last Home.add_note(_, note) returned _
       and note is :outcome(outcome)
       and is_true_of(startup, outcome)
@@ -202,7 +202,7 @@ fn Restorer.run_trial<C: Compositor>(edit self, edit desktop: C) -> Result? {
   // The user is left with a desktop exactly when all the rest has started.
   claim if succeeds {
     last Session.with_only(_, items) returned _
-      and last compositor.Supervisor.start returned startup
+      and last launch returned startup
       and (result is some(:ended(_))) == (items == (old @search).rest() and shows(startup, true))
   }
 
@@ -226,7 +226,7 @@ fn Restorer.run_trial<C: Compositor>(edit self, edit desktop: C) -> Result? {
 
   plan = @prepare(items, is_final)
   add_note(@home, edit @journal, :trial(plan))
-  startup = desktop.start(@home.path_of(saves.trial_file(plan)))
+  startup = launch(edit desktop, @home.path_of(saves.trial_file(plan)))
 
   outcome = @outcome_of(startup)
   say("{report.trial_title(@search.trials.size + 1, plan, @saved)} {outcome.describe()}")
@@ -236,6 +236,11 @@ fn Restorer.run_trial<C: Compositor>(edit self, edit desktop: C) -> Result? {
   add_note(@home, edit @journal, :outcome(outcome))
   if startup is :running { desktop.stop() }
   if startup is :cannot_run(why) { :cannot_run(why) } else { none }
+}
+
+// This gives claims a name for a start, since they can't ask about a trait's member.
+fn launch<C: Compositor>(edit desktop: C, session_file: Str) -> Startup {
+  desktop.start(session_file)
 }
 
 // Writes the trial's file. This comes before the trial's note, or a crash between the two would
