@@ -40,6 +40,17 @@ test "a compositor that never starts is given up on, until the next run" {
   })
 }
 
+test "one chance failure with no items doesn't end the run" {
+  with_tool(() => {
+    write_file("home/session.json", `{"items":[{"id":"s","kind":"screen"}]}`)
+    for code in [9, 9, 9, 0, 0, 0, 9, 0] { Exec.register_once("desk", Script { code }) }
+    result = run_command("run home desk")
+    expect result.exit_code == 0
+    expect result.stdout
+      == "withheld screen \"s\": trial 7 failed with it, and trial 6 started without it\n"
+  })
+}
+
 test "mistakes exit with 2, and count against no item" {
   with_tool(() => {
     Exec.register("desk", Script { runnable: false })

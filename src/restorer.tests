@@ -26,6 +26,9 @@ with Fs, Disk, Disks, FileInfo, FileControl = disk_with_session(),
   Stdout = FakeStdout.new(),
   Stderr = FakeStderr.new()
 
+// What can happen to one start, whatever its items.
+type Mishap = nothing | crash | lucky_start | power_cut | sigterm | ctrl_c
+
 type FakeDesktop {
   bad: List<Text> = [],
   is_broken: Bool = false,
@@ -34,8 +37,12 @@ type FakeDesktop {
   // If set, each start saves this, in the file that it was given or else at `save_path`.
   saves: Text? = none,
   save_path: Text? = none,
-  // The ids of the items of each start.
+  // One for each of the first starts.
+  mishaps: List<Mishap> = [],
+  // The ids of the items of each start, and of those that stayed up and those that didn't.
   starts: List<List<Text>> = [],
+  successes: List<List<Text>> = [],
+  failures: List<List<Text>> = [],
   is_running: Bool = false,
 }
 
@@ -50,13 +57,20 @@ FakeDesktop is Compositor {
     expect fed.unusable.is_empty()  // Nothing is without what it needs.
     expect last_attempt() is some(noted) and noted.plan.items == ids and noted.outcome is none
 
+    mishap = @mishaps.get(@starts.size) else :nothing
     @starts.push(ids)
     if @saves is some(contents) { Fs.write_file(@save_path else given, contents) }
-    if @is_broken or ids.any(id => @bad.has(id)) {
-      if @takes_machine_down { Fs.power_loss_after = 0 }
+    if mishap is :ctrl_c { return :interrupted }
+
+    is_bad = @is_broken or ids.any(id => @bad.has(id))
+    if mishap is :crash | :power_cut | :sigterm or (is_bad and mishap is not :lucky_start) {
+      @failures.push(ids)
+      if mishap is :sigterm { return :terminated }
+      if @takes_machine_down or mishap is :power_cut { Fs.power_loss_after = 0 }
       return :failed("it crashed")
     }
 
+    @successes.push(ids)
     @is_running = true
     :running
   }
@@ -249,4 +263,63 @@ test "a compositor that takes the machine down even with no items is given up on
   expect desktop.log_in() == :hopeless and desktop.starts.size == 6
   desktop.is_broken = false
   expect desktop.log_in() == :ended(:normal) and desktop.restored() == "left mail blur inbox clock"
+}
+
+type Id = left | mail | blur | inbox | clock
+type Mishaps = List<Mishap> where it.size <= 16
+
+// Holds the list against what the compositor itself saw, and not against the notes.
+fn FakeDesktop.expect_fair_list(self) {
+  list = text_of("unloop/withheld.txt") else panic("a desktop has a list")
+  restored = @successes.last() else panic("a desktop has started")
+  for id in Id.all {
+    line = list.lines().first_where(each => each.cut(':').0.ends_with("\"{id.name}\""))
+    expect (line is none) == restored.has(id.name)
+    if line is some(found) and found.contains("failed with it") {
+      expect @failures.any(ids => {
+        ids.has(id.name)
+          and @failures.count(each => each == ids) >= 2
+          and @successes.count(each => each == ids.filter(other => other != id.name)) >= 2
+      })
+    }
+  }
+}
+
+test "through any mishaps, the list is fair and only a whole desktop replaces the session" (
+  bad: Id,
+  mishaps: Mishaps,
+  takes_machine_down: Bool,
+) {
+  var desktop = FakeDesktop { bad: [bad.name], mishaps, takes_machine_down, saves: newer_session }
+  for _ in 0..60 {
+    result = desktop.log_in() catch _ {
+      Disk.restart(0)
+      expect text_of("session.json") == full_session
+      continue
+    }
+
+    if result is :ended(_) {
+      desktop.expect_fair_list()
+      if desktop.restored() == "left mail blur inbox clock" {
+        expect text_of("session.json") == newer_session
+        return
+      }
+    }
+
+    expect text_of("session.json") == full_session
+    if result is :ended(_) and desktop.starts.size > mishaps.size { return }
+  }
+
+  panic("the crash loop never ended")
+}
+
+test "one mishap in any start doesn't change what's restored" {
+  mishaps =
+    List.filled(each(0..9), Mishap.nothing) + [each(Mishap.crash, :power_cut, :sigterm, :ctrl_c)]
+  (bad, rest) =
+    each(("left", "blur"), ("blur", "left mail inbox"), ("clock", "left mail blur inbox"))
+  var desktop = FakeDesktop { bad: [bad], mishaps }
+  _ = desktop.boot_until_restored()
+  expect desktop.restored() == rest
+  desktop.expect_fair_list()
 }

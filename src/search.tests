@@ -188,10 +188,17 @@ fn needs_of(items: [Generated]) -> List<List<Size>> {
   needs
 }
 
-test "exactly the bad items and what needs them are withheld" (saved: List<Generated>) {
+test "exactly the bad items and what needs them are withheld, even after a fluke" (
+  saved: List<Generated>,
+  fluke: u8?,
+) {
   needs = needs_of(saved.first_items(20))
-  var search = Search.new(needs)
-  search.finish(items => (every at in 0..items.size { not (items[at] and saved[at].is_bad) }))
+  var search = Search.new(needs), number = 0
+  search.finish(items => {
+    number += 1
+    fluke.map(trial => Int(trial)) != number
+      and every at in 0..items.size { not (items[at] and saved[at].is_bad) }
+  })
 
   var expected = List<Bool>(), culprits = List<Size>()
   for at, needed in needs {
