@@ -10,10 +10,10 @@ with Fs, Disk, Disks, FileInfo, FileControl = FakeDisk.new(),
 fn lasting(time: Duration, code: Int = 0) -> Script { Script { steps: [:sleep(time)], code } }
 
 // Starts a command that plays the script, and waits for it to end if it started.
-fn play(script: Script) -> (Startup, Ending?) {
+fn play(script: Script, ready_within: Duration? = none) -> (Startup, Ending?) {
   Exec.register("desk", script)
   sockets.receive_signals(stop_signals, signals => {
-    var supervisor = Supervisor.new(Options { words: ["desk"], settle: 5s }, signals)
+    var supervisor = Supervisor.new(Options { words: ["desk"], settle: 5s, ready_within }, signals)
     startup = supervisor.start("/trial.json")
     (startup, if startup is :running { some(supervisor.wait()) } else { none })
   })
@@ -38,6 +38,19 @@ test "a signal during the start stops the command, and says nothing about it" {
   expect play(lasting(1h)).0 is :terminated and Exec.signals.has(:term)
   Signals.after(1s, :int)
   expect play(lasting(1h)).0 is :interrupted
+}
+
+test "a command that never says that it's ready has failed as soon as its time is up" {
+  began = Clock.monotonic()
+  expect play(lasting(1h), ready_within: 2s).0 is :failed("it wasn't ready in time")
+  expect Clock.monotonic() - began < 3s
+}
+
+test "a signal while it isn't ready yet isn't taken for a hang" {
+  Signals.after(1s, :term)
+  expect play(lasting(1h), ready_within: 2s).0 is :terminated
+  Signals.after(1s, :int)
+  expect play(lasting(1h), ready_within: 2s).0 is :interrupted
 }
 
 test "a signal ends a running command, by force if need be" {

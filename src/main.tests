@@ -120,6 +120,28 @@ test "status lists the trials and what's withheld, while the desktop runs" {
   })
 }
 
+test "status numbers only the trials that count, and only those of this session" {
+  with_tool(() => {
+    Exec.register("desk", Script { runnable: false })
+    _ = run_command("run home desk")
+    Exec.register("desk", Script { code: 9 })
+    _ = run_command("run home desk")
+    expect run_command("status home").stdout == """
+      trial 1, with 2 of 2 items, doesn't count: the command couldn't be run
+      trial 1, with 2 of 2 items, failed: it exited with 9
+      trial 2, with 2 of 2 items, failed: it exited with 9
+      trial 3, with 1 of 2 items, failed: it exited with 9
+      trial 4, with 0 of 2 items, failed: it exited with 9
+      trial 5, with 0 of 2 items, failed: it exited with 9
+      the compositor fails even with no items, so none is to blame
+
+      """
+
+    write_file("home/session.json", two_items.replace("window", "plugin"))
+    expect run_command("status home").stdout == "no trials of this session yet\n"
+  })
+}
+
 test "a retry that's asked for in the desktop brings everything back, once" {
   with_tool(() => {
     desktop = start_reduced_desktop()

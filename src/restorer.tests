@@ -37,6 +37,8 @@ type FakeDesktop {
   // If set, each start saves this, in the file that it was given or else at `save_path`.
   saves: Text? = none,
   save_path: Text? = none,
+  // If set, the first write after a good start fails.
+  fills_disk: Bool = false,
   // One for each of the first starts.
   mishaps: List<Mishap> = [],
   // The ids of the items of each start, and of those that stayed up and those that didn't.
@@ -71,6 +73,7 @@ FakeDesktop is Compositor {
     }
 
     @successes.push(ids)
+    if @fills_disk { Fs.failing_changes = [0] }
     @is_running = true
     :running
   }
@@ -208,11 +211,54 @@ test "an item that can't be used counts as withheld" {
   expect desktop.restored() == "left blur" and text_of("session.json") == damaged
 }
 
+test "the list has a line for each item that can't be used" {
+  Fs.files["home/session.json"] =
+    `{"items":[7,{"id":"a\nb","kind":"window","needs":["gone"]}]}`.bytes
+  var desktop = FakeDesktop {}
+  _ = desktop.log_in()
+  expect text_of("unloop/withheld.txt") == """
+    withheld item 1: it can't be read: must be an object
+    withheld window "a\\nb": it needs "gone", which isn't in the session
+
+    """
+}
+
 test "a compositor that writes the saved session itself is undone, and both versions are kept" {
   var desktop = FakeDesktop { bad: ["blur"], saves: newer_session, save_path: "home/session.json" }
   _ = desktop.log_in()
   expect text_of("session.json") == full_session
   expect has_copy_of(full_session) and has_copy_of(newer_session)
+}
+
+test "a damaged copy isn't put back in place of the session" {
+  var desktop = FakeDesktop { bad: ["blur"] }
+  _ = desktop.log_in()
+  digest = journal.digest_of(full_session)
+  Fs.files["home/unloop/copy-{digest}.json"] = "damaged".bytes
+  Fs.files["home/session.json"] = newer_session.bytes
+  saves.collect(Home.open("home"), digest, last_attempt() else panic("there was a trial"))
+  expect text_of("session.json") == newer_session
+}
+
+test "an accepted edit doesn't let the compositor make the same one to a later session" {
+  requests.accept(Home.open("home"), newer_session)
+  var desktop = FakeDesktop { bad: ["blur"], saves: newer_session, save_path: "home/session.json" }
+  _ = desktop.log_in()
+  expect text_of("session.json") == full_session
+}
+
+test "what's saved in mid-search isn't taken for the user's desktop" {
+  mishaps: List<Mishap> = [:nothing, :nothing, :nothing, :power_cut]
+  var desktop = FakeDesktop { bad: ["blur"], saves: newer_session, mishaps }
+  expect desktop.log_in() fails io.Error { .. }
+  Disk.restart(0)
+  expect desktop.successes.size == 1 and text_of("unloop/reduced.json") is none
+}
+
+test "a start that can't be noted at once keeps its desktop, and is noted afterward" {
+  var desktop = FakeDesktop { fills_disk: true }
+  expect desktop.log_in() == :ended(:normal)
+  expect last_attempt() is some(noted) and noted.outcome is some(:started)
 }
 
 test "an edit that's made while a whole desktop runs isn't overwritten" {

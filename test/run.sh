@@ -47,6 +47,9 @@ expect_exit 0 "$PROGRAM" run home sh -c '
 expect_text err 'failed: it was killed by SIGSEGV'
 expect_blur_withheld
 
+echo "other users can't read the copies of the session"
+[ "$(stat -c %a home/unloop)" = 700 ]
+
 echo "the search goes on when each crash kills the restorer too"
 fresh_session
 deaths=0
