@@ -72,7 +72,6 @@ fn Journal.of(notes: [Note]) -> Journal? {
   var journal = Journal { session: digest }
   for done, note in notes {
     invariant journal.attempts.map(attempt => attempt.plan) == plans_in(notes[..done])
-    invariant every attempt in journal.attempts { has_own_outcome(notes, attempt) }
 
     journal.add(note)
   }

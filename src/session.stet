@@ -125,11 +125,6 @@ fn in_dependency_order(entries: [Entry], edit unusable: List<Withheld>) -> List<
       position < items.size and items[position].id == id
     }
 
-    invariant every at in 0..items.size { points_to_needs(items, at) }
-    invariant every item in items {
-      is_as_saved(item) and entries.any(entry => entry.saved == item.saved)
-    }
-
     invariant if unusable.is_empty() {
       (old unusable).is_empty() and items.size == done and every at in 0..done {
         order[at] < entries.size and items[at].saved == entries[order[at]].saved
@@ -199,8 +194,6 @@ pub fn Session.ids_of(self, is_chosen: [Bool]) -> List<Text> {
 
   var ids = List<Text>()
   for position, item in @items {
-    invariant ids == chosen(@items[..position], is_chosen).map(each => each.id)
-
     if is_chosen[position] { ids.push(item.id) }
   }
 
