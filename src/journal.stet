@@ -60,7 +60,7 @@ fn Journal.of(notes: [Note]) -> Journal? {
 
   // No trial is given an outcome but one that was noted after it, and before the next trial.
   claim if result is some(journal) {
-    every attempt in journal.attempts { has_own_outcome(notes, attempt) }
+    every at, attempt in journal.attempts { has_own_outcome(notes, at, attempt) }
   }
 
   // The trials are those that were noted, in order.
@@ -89,10 +89,10 @@ spec fn plans_in(notes: [Note]) -> [Plan] {
   }
 }
 
-spec fn has_own_outcome(notes: [Note], attempt: Attempt) -> Bool {
+spec fn has_own_outcome(notes: [Note], position: Int, attempt: Attempt) -> Bool {
   outcome = attempt.outcome else return true
   any at in 0..notes.size {
-    notes[at] == :outcome(outcome) and plans_in(notes[..at]).last() == attempt.plan
+    notes[at] == :outcome(outcome) and plans_in(notes[..at]).size == position + 1
   }
 }
 
