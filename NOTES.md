@@ -7,6 +7,9 @@
   a set time, or has exited with 0.
 - **Should changes that are made while items are withheld carry over to the next start?** Merging
   them would write over the full session, so they don't. They're kept in a file of their own.
+- **How sure does a blame have to be?** The spec asks for one failure and one start, which an item
+  that crashes only some of the time can give an innocent one. Each extra start would make that
+  rarer, and every search longer. Here it's two, and more only after a sign of such an item.
 
 ## What must always hold
 1. My full saved session is never overwritten by a trial that had items withheld.
@@ -17,6 +20,7 @@
 
 ## Other rules
 - A session that's new, or that started last time, has to fail twice before anything is withheld.
+- In mid-search, the items that last started have to fail twice in a row to be suspected again.
 - Before an item is blamed, the trial with it has failed twice, and the one without it has started
   twice, and once more for each trial that failed with none but its items. Of items that only crash
   together, the last in dependency order is blamed.

@@ -29,7 +29,7 @@ A session is JSON, like [demo/session.json](demo/session.json). Each of its `ite
 One bad item among n takes about log₂ n + 5 trials. A trial that starts while the search is still going is ended with SIGTERM. FOLDER/unloop/withheld.txt has the list, for the desktop to show.
 
 ## Crashes that come and go
-One fluke, such as a power cut, can cost some trials but doesn't change who's blamed. But an item that crashes only some of the time can start twice by luck, and then **an innocent item may be blamed.** That one is tried again when the bad item is found, or after `unloop retry`. In a simulation of 300 users, each with one such item among 60, this many had an innocent item withheld:
+One chance failure, such as a power cut, can cost some trials but doesn't change who's blamed. But an item that crashes only some of the time can start twice by luck, and then **an innocent item may be blamed.** That one is tried again when the bad item is found, or after `unloop retry`. In a simulation of 300 users, each with one such item among 60, this many had an innocent item withheld:
 
 | The item crashes, of 10 starts | 10 | 9 | 7 | 5 | 3 |
 |-|-:|-:|-:|-:|-:|
@@ -44,11 +44,15 @@ What a desktop saves becomes session.json only if nothing was withheld. Otherwis
 If session.json changes while items are withheld, unloop assumes that the compositor wrote it. It puts the full session back afterward, and keeps the other version in FOLDER/unloop. So after you change it yourself, run `unloop accept FOLDER`.
 
 ## How sure it is
-**Proved:**
-- The search never chooses an item without those that it needs.
-- The search blames an item only when one trial started and the next, which added just that item, failed.
-- What the search leaves out of the final desktop is exactly the blamed items and those that need them.
-- unloop replaces session.json only after a trial that's noted as having every item and having started, or else with contents whose SHA-256 is that of the full session. A trial is planned as having every item only if it has as many as were read.
-- The command is only run when the latest note that this run added is of a trial about to begin.
+Each proof is about one run of unloop. That a run finds on disk what the last one left there is only tested.
 
-**Only tested:** reading the session and its dependencies, and that a trial's file and note have the items that the search chose; reading the notes back, and acting on the right one; that unloop's other files stay in FOLDER/unloop; judging whether a process started; that the search ends, finds the bad items and isn't misled by one fluke; putting back a session that the compositor overwrote; and the wording of the list. The tests cut the power and fail a write at each step on a fake disk, and the scripts in test/ use real crashes, kills and hangs, and a session of 50,000 items. It hasn't been tried with a real compositor.
+| Rule | Proved | Where the proof stops, and tests take over |
+|-|-|-|
+| No item without what it needs | The file that the command is pointed to has just the trial's items, as they were saved. Each comes after items with all the ids in its `needs`. | Cutting session.json into its items and other members, and that no two items have one id. |
+| A note before each trial | Before each start, a note of its own has been added, which lists the ids of just the items in that file. | That a write survives a power cut, and that only one run uses a folder. |
+| Blame has evidence | A blamed item's trial has failed twice, and the same trial without it has started twice. No other blamed item was in that trial. unloop gives up only after two failures in a row with no items. | That the search ends, finds the bad items and gets past one fluke. It can be wrong about crashes that come and go, as above. |
+| The evidence is what happened | The search and the notes are told how each start was judged, for the items that it had. A resumed search has just the trials that were noted as started or failed, in order, and none has another's outcome. A trial with no outcome counts as failed, and one that SIGTERM or SIGHUP cut short may. | Judging whether a process started, that SIGTERM or SIGHUP counts only the second time in a row, that no note is passed over, and when to resume. Notes have no checksum, so damage that leaves valid notes is believed. |
+| The full session is safe | unloop replaces session.json only with what's in the file of a trial that had every item and started, or with contents whose SHA-256 is the full session's. After a restart, it goes by the notes for that. | Putting back a session that the compositor overwrote, keeping a good save, and that unloop's other files stay in FOLDER/unloop. |
+| You get the rest, and a list | The desktop that you're left with has every usable item but the blamed ones and those that need them. A list has been saved by then, made from entries for just the items that it lacks. | Which items are unusable, and turning the entries into lines with reasons. |
+
+The tests cut the power and fail a write at each step on a fake disk, and check the list against what a fake compositor saw, through random crashes, power cuts and signals. The scripts in test/ use real crashes, kills and hangs, and a session of 50,000 items. It hasn't been tried with a real compositor.
