@@ -44,7 +44,7 @@ What a desktop saves becomes session.json only if nothing was withheld. Otherwis
 If session.json changes while items are withheld, unloop assumes that the compositor wrote it. It puts the full session back afterward, and keeps the other version in FOLDER/unloop. So after you change it yourself, run `unloop accept FOLDER`.
 
 ## How sure it is
-Each proof is about one run of unloop. That a run finds on disk what the last one left there is only tested.
+Each proof is about one run of unloop. That a run finds on disk what the last one left there is only tested, and so is working out a file's path or its SHA-256.
 
 | Rule | Proved | Where the proof stops, and tests take over |
 |-|-|-|
