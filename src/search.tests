@@ -111,6 +111,17 @@ test "the bad item is found though each crash spoils the start after it" {
   expect search.blamed() == [bad] and not search.is_hopeless()
 }
 
+// As when a compositor that's sent SIGTERM leaves its socket, which the next start trips over.
+test "the bad item is found though each good start spoils the one after it" {
+  var search = independent(8), has_just_started = false
+  search.finish(items => {
+    has_just_started = not has_just_started and not items[0]
+    has_just_started
+  })
+
+  expect search.blamed() == [0] and digits(search.rest()) == "01111111"
+}
+
 test "a lucky start in any trial gets no innocent item blamed" {
   var search = independent(16), until_luck = each(0..12)
   bad = each(0..16)
