@@ -9,14 +9,14 @@ fn digits(items: [Bool]) -> Text {
 fn Search.blamed(self) -> List<Size> { @blames.map(blame => blame.item) }
 
 // Searches as the restorer does, until all the rest has started or there's no hope.
-fn Search.finish(edit self, starts: fn(Selection) -> Bool) {
+fn Search.finish(edit self, starts: fn(Selection) -> Bool, max_trials: Int = 1000) {
   while not @is_hopeless() {
     items = @next()
     is_final = items == @rest()
     has_started = starts(items)
     @record(has_started)
     if has_started and is_final { return }
-    expect @trials.size < 1000
+    expect @trials.size < max_trials
   }
 }
 
@@ -248,4 +248,33 @@ test "the search ends whichever sets of items crash, and even if they spoil the 
     has_just_crashed = ((starts >> bit) & 1) == 0 and not is_spoiled
     not is_spoiled and not has_just_crashed
   })
+}
+
+// Whatever their items, trials fail at the beats of the rhythm that are true, over and over.
+fn Search.finish_in_rhythm(edit self, rhythm: [Bool], bad: Int) {
+  var number = -1
+  @finish(max_trials: 3000, starts: items => {
+    number += 1
+    not rhythm[number % rhythm.size] and not items[bad]
+  })
+}
+
+fn each_rhythm() -> List<Bool> {
+  beats = each(1..=6)
+  bits = each(0..(1 << beats))
+  List.filled_by(beats, beat => ((bits >> beat) & 1) == 1)
+}
+
+test "the search ends in whatever rhythm the compositor fails" {
+  set_time_limit(120s)
+  var search = independent(4)
+  search.finish_in_rhythm(each_rhythm(), bad: each(0..4))
+}
+
+test "the user gets a desktop if the compositor never fails twice in a row by itself" {
+  rhythm = each_rhythm()
+  if any at in 0..rhythm.size { rhythm[at] and rhythm[(at + 1) % rhythm.size] } { return }
+  var search = independent(4)
+  search.finish_in_rhythm(rhythm, bad: each(0..4))
+  expect search.trials.last() == Trial { items: search.rest(), has_started: true }
 }
