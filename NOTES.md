@@ -24,9 +24,12 @@
 - Before an item is blamed, the trial with it has failed twice, and the one without it has started
   twice, and once more for each trial that failed with none but its items. Of items that only crash
   together, the last in dependency order is blamed.
-- Blame lasts until session.json changes, a retry is asked for, or another item of the trial that it
-  failed in is blamed. A change of command doesn't reset it, since a command's arguments may differ
-  at each boot.
+- If in mid-search the same items start and fail by turns, three times each, all blame is withdrawn.
+  Until there's a desktop, a failure then only narrows the search if it's repeated straight away,
+  and two starts without an item are enough.
+- Otherwise blame lasts until session.json changes, a retry is asked for, or another item of the
+  trial that it failed in is blamed. A change of command doesn't reset it, since a command's
+  arguments may differ at each boot.
 - If the compositor fails twice in a row with no items, unloop says so and gives up. The run after
   that starts over.
 - A trial that unloop died in counts as failed. One that Ctrl-C cut short never counts. One that

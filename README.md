@@ -33,8 +33,8 @@ One chance failure, such as a power cut, can cost some trials but doesn't change
 
 | The item crashes, of 10 starts | 10 | 9 | 7 | 5 | 3 |
 |-|-:|-:|-:|-:|-:|
-| At the first login | 0 | 1 | 18 | 26 | 9 |
-| At the 20th | 0 | 0 | 0 | 58 | 140 |
+| At the first login | 0 | 1 | 24 | 22 | 10 |
+| At the 20th | 0 | 0 | 0 | 58 | 144 |
 
 So don't trust the list for an item that crashes half the time or less. If the crash is only slow to come, a longer `--settle` makes it a sure one.
 

@@ -6,6 +6,9 @@
 // fluke, such as a power cut or a lucky start, can cost some trials but can't get an item blamed.
 // Two lucky starts can, so a blame is withdrawn if one of those others turns out to be bad.
 
+// How many times in a row the base has to start and then fail before the search turns wary.
+const alternations = 3
+
 // For each item, the positions of those that it needs, which all come before it.
 pub type Needs = List<List<Size>>
   where every at in 0..it.size {
@@ -28,6 +31,8 @@ pub type Search {
   base: Selection,
   // The smallest selection that has failed since the last blame. It has all of the base.
   failing: Selection? = none,
+  // Until the user has a desktop, no failure is believed unless it's repeated straight away.
+  is_wary: Bool = false,
 }
   claim @base.size == @needs.size
   claim every trial in @trials { trial.items.size == @needs.size }
@@ -159,13 +164,13 @@ pub fn Search.next(self) -> Selection {
 
 // Whether the base has started twice, the second time just now. Once could be luck, if a bad item
 // is slow to crash or doesn't always. Each failure with none but the base's items is a sign of such
-// an item, and calls for one more start.
+// an item, and calls for one more start, unless they come so often that starts can't catch up.
 fn Search.is_base_cleared(self) -> Bool {
   last = @trials.last() else return false
   starts = @trials.count(trial => trial.has_started and trial.items == @base)
   doubts =
     @trials.count(trial => not trial.has_started and additions(@base, trial.items).is_empty())
-  last.has_started and starts >= 2 + doubts
+  last.has_started and starts >= 2 + if @is_wary { 0 } else { doubts }
 }
 
 // Returns the positions of the items that are in `after` and not in `before`.
@@ -208,6 +213,7 @@ pub fn Search.record(edit self, has_started: Bool) {
   items = @next()
   has_failed_before = @failing == items
   if has_started {
+    if items == @rest() { @is_wary = false }
     @base = items
     if has_failed_before { @failing = none }  // That was a fluke.
   } else if has_failed_before and @culprit(items) is some(item) {
@@ -221,6 +227,20 @@ pub fn Search.record(edit self, has_started: Bool) {
   }
 
   @trials.push(Trial { items, has_started })
+
+  // Each good start may have been spoiling the next, so the failures so far show nothing.
+  if not @is_wary and @failing is not none and @is_base_alternating() {
+    @is_wary = true
+    @failing = none
+    @blames.clear()
+  }
+}
+
+// Whether the latest trials are all of the base, and it has started and failed by turns.
+fn Search.is_base_alternating(self) -> Bool {
+  latest = @trials.last_items(2 * alternations)
+  latest.size == 2 * alternations
+    and every at, trial in latest { trial.items == @base and trial.has_started == (at % 2 == 0) }
 }
 
 // Returns the item that's at fault if these items fail now.
@@ -234,7 +254,7 @@ fn Search.culprit(self, items: [Bool]) -> Size? {
 // start.
 fn Search.is_first_failure(self, items: [Bool]) -> Bool {
   last = @trials.last() else return true
-  items == @base and (last.has_started or last.items != items)
+  (items == @base or @is_wary) and (last.has_started or last.items != items)
 }
 
 // Whether the compositor fails with no items at all, so that withholding them can't help.

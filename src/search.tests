@@ -122,6 +122,18 @@ test "the bad item is found though each good start spoils the one after it" {
   expect search.blamed() == [0] and digits(search.rest()) == "01111111"
 }
 
+test "an item that's blamed for spoiled starts comes back once the search sees the pattern" {
+  var search = independent(5), has_just_started = false, was_wronged = false
+  while search.trials.last() != Trial { items: search.rest(), has_started: true } {
+    has_just_started = not has_just_started and not search.next()[4]
+    search.record(has_just_started)
+    was_wronged = was_wronged or search.blamed().any(item => item != 4)
+    expect search.trials.size < 1000
+  }
+
+  expect was_wronged and search.blamed() == [4] and not search.is_wary
+}
+
 test "a lucky start in any trial gets no innocent item blamed" {
   var search = independent(16), until_luck = each(0..12)
   bad = each(0..16)
@@ -176,8 +188,8 @@ fn users_wronged(crashes_in_ten: Int, logins: Int) -> Int {
 // README.md gives these rates, so change them together.
 test "an item that crashes only some of the time can get another blamed, this often" {
   set_time_limit(120s)
-  expect [10, 9, 7, 5, 3].map(rate => users_wronged(rate, logins: 1)) == [0, 1, 18, 26, 9]
-  expect [10, 9, 7, 5, 3].map(rate => users_wronged(rate, logins: 20)) == [0, 0, 0, 58, 140]
+  expect [10, 9, 7, 5, 3].map(rate => users_wronged(rate, logins: 1)) == [0, 1, 24, 22, 10]
+  expect [10, 9, 7, 5, 3].map(rate => users_wronged(rate, logins: 20)) == [0, 0, 0, 58, 144]
 }
 
 // Two failures, ten halvings, up to two starts without it, one failure with it, and the rest.
