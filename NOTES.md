@@ -30,8 +30,9 @@
 - Otherwise blame lasts until session.json changes, a retry is asked for, or another item of the
   trial that it failed in is blamed. A change of command doesn't reset it, since a command's
   arguments may differ at each boot.
-- If the compositor fails twice in a row with no items, unloop says so and gives up. The run after
-  that starts over.
+- If the compositor fails twice in a row with no items, unloop says so and gives up. It also does
+  when items that had started have gone on to fail twice in a row 100 times, with no desktop in
+  between. The run after that starts over.
 - A trial that unloop died in counts as failed. One that Ctrl-C cut short never counts. One that
   SIGTERM or SIGHUP cut short counts as failed the second time in a row, since a bad item can bring
   the login session down. A command that's suspended when its time is up has failed.

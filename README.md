@@ -17,7 +17,7 @@ After eight trials, the demo prints:
 | `unloop retry FOLDER` | Has the next run try everything again, as after a fix to the compositor. |
 | `unloop accept FOLDER` | Says that session.json, as it is now, is your own edit (see Saving). |
 
-`run` exits with 0 if the desktop ended normally, 1 if it crashed after it had started, 2 for a problem with the arguments, the files or running the command, and 3 if the compositor fails even with no items.
+`run` exits with 0 if the desktop ended normally, 1 if it crashed after it had started, 2 for a problem with the arguments, the files or running the command, and 3 if the compositor fails even with no items, or too erratically to blame any.
 
 ## What the compositor has to do
 A session is JSON, like [demo/session.json](demo/session.json). Each of its `items` has an `id`, a `kind` (screen, workspace, window or plugin) and perhaps the ids that it `needs`. Everything else is passed on untouched.
@@ -50,7 +50,7 @@ Each proof is about one run of unloop. That a run finds on disk what the last on
 |-|-|-|
 | No item without what it needs | The file that the command is pointed to has just the trial's items, as they were saved. Each comes after items with all the ids in its `needs`. | Cutting session.json into its items and other members, and that no two items have one id. |
 | A note before each trial | Before each start, a note of its own has been added, which lists the ids of just the items in that file. | That a write survives a power cut, and that only one run uses a folder. |
-| Blame has evidence | A blamed item's trial has failed twice, and the same trial without it has started twice. No other blamed item was in that trial. unloop gives up only after two failures in a row with no items. | That the search ends, finds the bad items and gets past one fluke. It can be wrong about crashes that come and go, as above. |
+| Blame has evidence | A blamed item's trial has failed twice, and the same trial without it has started twice. No other blamed item was in that trial. unloop gives up only after two failures in a row with no items, or at least 100 failures in all. | That the search ends, finds the bad items and gets past one fluke. It can be wrong about crashes that come and go, as above. |
 | The evidence is what happened | The search and the notes are told how each start was judged, for the items that it had. A resumed search has just the trials that were noted as started or failed, in order, and none has another's outcome. A trial with no outcome counts as failed, and one that SIGTERM or SIGHUP cut short may. | Judging whether a process started, that SIGTERM or SIGHUP counts only the second time in a row, that no note is passed over, and when to resume. Notes have no checksum, so damage that leaves valid notes is believed. |
 | The full session is safe | unloop replaces session.json only with what's in the file of a trial that had every item and started, or with contents whose SHA-256 is the full session's. After a restart, it goes by the notes for that. | Putting back a session that the compositor overwrote, keeping a good save, and that unloop's other files stay in FOLDER/unloop. |
 | You get the rest, and a list | The desktop that you're left with has every usable item but the blamed ones and those that need them. A list has been saved by then, made from entries for just the items that it lacks. | Which items are unusable, and turning the entries into lines with reasons. |

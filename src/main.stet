@@ -138,6 +138,7 @@ fn run(top: Path, words: [Text], options: Run) -> u8 {
       :ended(:crashed(how)) => complain(1, "the compositor had started, but then {how}")
       :cannot_run(why) => complain(2, "can't run {command[0]}: {why}")
       :hopeless => complain(3, report.hopeless)
+      :erratic => complain(3, report.erratic)
     }
   })
 }

@@ -40,6 +40,22 @@ test "a compositor that never starts is given up on, until the next run" {
   })
 }
 
+test "a compositor whose failures never add up is given up on, until the next run" {
+  with_tool(() => {
+    items = ["a", "b", "c", "d"].map(id => "\{\"id\":\"{id}\",\"kind\":\"screen\"}")
+    write_file("home/session.json", "\{\"items\":[{items.join(",")}]}")
+    for _ in 0..2 { Exec.register_once("desk", Script { code: 9 }) }
+    for _ in 0..500 {
+      for code in [9, 9, 0, 0] { Exec.register_once("desk", Script { code }) }
+    }
+
+    result = run_command("run home desk")
+    expect result.exit_code == 3 and result.stderr.ends_with("{report.erratic}\n")
+    expect run_command("status home").stdout.ends_with("{report.erratic}\n")
+    expect run_command("run home desk").stderr.starts_with("unloop: trial 1, with 4 of 4 items")
+  })
+}
+
 test "one chance failure with no items doesn't end the run" {
   with_tool(() => {
     write_file("home/session.json", `{"items":[{"id":"s","kind":"screen"}]}`)

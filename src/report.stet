@@ -72,7 +72,9 @@ pub fn status(saved: Session, notes: Journal) -> Text {
   }
 
   if found.is_hopeless() { return "{text}{hopeless}\n" }
+  if found.is_erratic() { return "{text}{erratic}\n" }
   text + withheld_list(saved, found)
 }
 
 pub const hopeless = "the compositor fails even with no items, so none is to blame"
+pub const erratic = "the compositor keeps failing with items that have started, so none is to blame"

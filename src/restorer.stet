@@ -12,6 +12,7 @@ import ./session { Session }
 pub type Result =
   | ended(Ending)  // The user had a desktop.
   | hopeless       // The compositor fails with no items at all.
+  | erratic        // It fails so often with items that have started that none can be singled out.
   | told_to_end
   | cannot_run(Text)
 
@@ -40,11 +41,13 @@ pub fn restore<C: Compositor>(folder: Home, edit desktop: C) -> Result {
 
   // It only gives up when the search has.
   claim if succeeds and result is :hopeless { last Search.is_hopeless returned true }
+  claim if succeeds and result is :erratic { last Search.is_erratic returned true }
 
   var restorer = Restorer.resume(folder)
   while not restorer.search.is_hopeless() {
     invariant last Restorer.resume returned resumed and restorer.contents == resumed.contents
 
+    if restorer.search.is_erratic() { return :erratic }
     if desktop.is_told_to_end() { return :told_to_end }
     ending = restorer.run_trial(edit desktop)
     collect(folder, edit restorer.journal)
@@ -92,7 +95,7 @@ fn Restorer.resume(folder: Home) -> Restorer {
   if earlier is some(notes) and notes.session == digest and not requests.is_retry_asked(folder) {
     match notes.replay(saved) {
       // Once the user has been told that there's no hope, they may have mended the compositor.
-      some(found) => if has_died or not found.is_hopeless() {
+      some(found) => if has_died or not found.has_given_up() {
         return Restorer { home: folder, contents, saved, search: found, journal: notes }
       }
       none => say("the notes are damaged, so the search starts over")
@@ -197,7 +200,7 @@ fn Restorer.run_trial<C: Compositor>(edit self, edit desktop: C) -> Result? {
   // Nothing that's known is lost, and it's for `restore` to give up.
   claim @contents == old @contents and identical(@saved, old @saved)
   claim (old @search.trials).is_prefix_of(@search.trials)
-  claim if succeeds { result is not some(:hopeless) }
+  claim if succeeds { result is not some(:hopeless | :erratic) }
 
   // The user is left with a desktop exactly when all the rest has started.
   claim if succeeds {

@@ -9,6 +9,10 @@
 // How many times in a row the base has to start and then fail before the search turns wary.
 const alternations = 3
 
+// How many times the search may go back to no items, with no desktop in between. In simulation, 20
+// bad items and one that crashes half the time took up to 47.
+const max_restarts = 100
+
 // For each item, the positions of those that it needs, which all come before it.
 pub type Needs = List<List<Size>>
   where every at in 0..it.size {
@@ -33,6 +37,8 @@ pub type Search {
   failing: Selection? = none,
   // Until the user has a desktop, no failure is believed unless it's repeated straight away.
   is_wary: Bool = false,
+  // How many times the base has failed twice in a row since the user last had a desktop.
+  restarts: Int = 0,
 }
   claim @base.size == @needs.size
   claim every trial in @trials { trial.items.size == @needs.size }
@@ -61,6 +67,9 @@ pub type Search {
   }
   claim if @failing is some(failing) { @trials.has(Trial { items: failing, has_started: false }) }
   claim if @trials.last() is some(last) and last.has_started { last.items == @base }
+  claim 0 <= @restarts <= failures(@trials)
+
+spec fn failures(trials: [Trial]) -> Int { trials.count(trial => not trial.has_started) }
 
 spec fn has_item(trials: [Trial], at: Int, item: Int) -> Bool {
   trials.get(at) is some(trial) and trial.items.get(item) == true
@@ -213,7 +222,11 @@ pub fn Search.record(edit self, has_started: Bool) {
   items = @next()
   has_failed_before = @failing == items
   if has_started {
-    if items == @rest() { @is_wary = false }
+    if items == @rest() {
+      @is_wary = false
+      @restarts = 0
+    }
+
     @base = items
     if has_failed_before { @failing = none }  // That was a fluke.
   } else if has_failed_before and @culprit(items) is some(item) {
@@ -222,7 +235,11 @@ pub fn Search.record(edit self, has_started: Bool) {
     @failing = none
   } else if not @is_first_failure(items) {
     // If the base itself fails, something has changed since it started, so all of it is suspect.
-    if items == @base { @base = List.filled(items.size, false) }
+    if items == @base {
+      @base = List.filled(items.size, false)
+      @restarts += 1
+    }
+
     @failing = items
   }
 
@@ -268,3 +285,12 @@ pub fn Search.is_hopeless(self) -> Bool {
   @trials.size >= 2
     and @trials.last_items(2).all(trial => not trial.has_started and not trial.items.has(true))
 }
+
+// Whether items that have started go on to fail so often that the search might never end.
+pub fn Search.is_erratic(self) -> Bool {
+  claim if result { failures(@trials) >= 100 }
+
+  @restarts >= max_restarts
+}
+
+pub fn Search.has_given_up(self) -> Bool { @is_hopeless() or @is_erratic() }

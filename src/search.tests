@@ -9,8 +9,13 @@ fn digits(items: [Bool]) -> Text {
 fn Search.blamed(self) -> List<Size> { @blames.map(blame => blame.item) }
 
 // Searches as the restorer does, until all the rest has started or there's no hope.
-fn Search.finish(edit self, starts: fn(Selection) -> Bool, max_trials: Int = 1000) {
-  while not @is_hopeless() {
+fn Search.finish(
+  edit self,
+  starts: fn(Selection) -> Bool,
+  max_trials: Int = 1000,
+  may_be_erratic: Bool = false,
+) {
+  while not @has_given_up() {
     items = @next()
     is_final = items == @rest()
     has_started = starts(items)
@@ -18,6 +23,8 @@ fn Search.finish(edit self, starts: fn(Selection) -> Bool, max_trials: Int = 100
     if has_started and is_final { return }
     expect @trials.size < max_trials
   }
+
+  expect may_be_erratic or not @is_erratic()
 }
 
 test "a healthy session takes one trial" {
@@ -265,7 +272,7 @@ test "the search ends whichever sets of items crash, and even if they spoil the 
 // Whatever their items, trials fail at the beats of the rhythm that are true, over and over.
 fn Search.finish_in_rhythm(edit self, rhythm: [Bool], bad: Int) {
   var number = -1
-  @finish(max_trials: 3000, starts: items => {
+  @finish(max_trials: 3000, may_be_erratic: true, starts: items => {
     number += 1
     not rhythm[number % rhythm.size] and not items[bad]
   })
@@ -289,4 +296,26 @@ test "the user gets a desktop if the compositor never fails twice in a row by it
   var search = independent(4)
   search.finish_in_rhythm(rhythm, bad: each(0..4))
   expect search.trials.last() == Trial { items: search.rest(), has_started: true }
+}
+
+test "bad logins don't add up to giving up, if each ends in a desktop" {
+  var search = independent(2)
+  for _ in 0..2 * max_restarts {
+    var failures_left = 2
+    search.finish(max_trials: 3000, starts: _ => {
+      failures_left -= 1
+      failures_left < 0
+    })
+
+    expect not search.has_given_up()
+  }
+}
+
+test "20 bad items and one that crashes half the time aren't given up on" {
+  var rng = random.new(each(0..20)), search = independent(60)
+  search.finish(max_trials: 3000, starts: items => {
+    (every at in 0..20 { not items[3 * at + 2] }) and (not items[1] or rng.below(2) == 0)
+  })
+
+  expect not search.has_given_up()
 }
