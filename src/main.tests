@@ -180,7 +180,6 @@ test "an edit in a desktop with items withheld stands only if it was accepted" {
     if is_changed_again { write_file("home/session.json", `{"items":[]}`) }
     expect desktop.wait_for_exit(2h) == 0
 
-    stands = command == "accept" and not is_changed_again
-    expect read_file("home/session.json") == if stands { edited } else { two_items }
+    expect read_file("home/session.json") == if command == "accept" { edited } else { two_items }
   })
 }
