@@ -183,3 +183,34 @@ test "an edit in a desktop with items withheld stands only if it was accepted" {
     expect read_file("home/session.json") == if command == "accept" { edited } else { two_items }
   })
 }
+
+type Event = accepted_edit | undone_edit | compositor_save | next_login
+
+test "after a desktop with items withheld, the session is the last that the user stood by" {
+  set_time_limit(120s)
+  events = List.filled_by(4, _ => each(Event.all)) + [Event.next_login]
+  with_tool(() => {
+    var desktop = start_reduced_desktop(), at_login = copy two_items, accepted = copy two_items
+    for number, event in events {
+      match event {
+        :accepted_edit => {
+          accepted = two_items.replace(`"window"`, "\"window\",\"edit\":{number}")
+          write_file("home/session.json", accepted)
+          expect run_command("accept home").exit_code == 0
+        }
+        :undone_edit => write_file("home/session.json", at_login)
+        :compositor_save => write_file("home/session.json", "\{\"items\":[],\"save\":{number}}")
+        :next_login => {
+          if read_file("home/session.json") == at_login { accepted = at_login }
+          expect desktop.wait_for_exit(2h) == 0
+          expect read_file("home/session.json") == accepted
+
+          is_new = accepted != at_login
+          desktop = if is_new { start_reduced_desktop() } else { start_command("run home desk") }
+          at_login = accepted
+          wait(1m)
+        }
+      }
+    }
+  })
+}
