@@ -161,7 +161,11 @@ fn retry(top: Path) -> u8 {
 fn accept(top: Path) -> u8 {
   contents = home.read_session(top)
   _ = session.parse(contents)
-  requests.accept(Home.open(top), contents)
+
+  // The copy is what's put back, if the compositor goes on to overwrite the edit.
+  folder = Home.open(top)
+  _ = saves.keep_copy(folder, contents)
+  requests.accept(folder, contents)
   0
 }
 

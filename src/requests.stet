@@ -11,12 +11,11 @@ pub fn is_retry_asked(folder: Home) -> Bool { folder.read("retry") is not none }
 // Says that the saved session, as it is now, is the user's own edit and isn't to be undone.
 pub fn accept(folder: Home, contents: [u8]) { folder.save("accepted", digest_of(contents)) }
 
-pub fn is_accepted(folder: Home, digest: Digest) -> Bool {
-  folder.read("accepted") is some(accepted) and accepted == digest.bytes
-}
+// Returns the digest of the version that the user last accepted.
+pub fn accepted(folder: Home) -> Digest? { (try folder.read("accepted")).into_text() }
 
-// Called once a run has begun a new search, which meets both requests.
-pub fn clear(folder: Home) {
-  folder.remove("retry")
-  folder.remove("accepted")
-}
+// Called once a run has begun a new search.
+pub fn clear_retry(folder: Home) { folder.remove("retry") }
+
+// Called before a run reads the session, which is then the user's own, whatever it has.
+pub fn clear_accepted(folder: Home) { folder.remove("accepted") }

@@ -89,6 +89,7 @@ fn Restorer.resume(folder: Home) -> Restorer {
   var has_died = false
   if edit earlier is some(notes) { has_died = finish_last_run(folder, edit notes) }
 
+  requests.clear_accepted(folder)
   contents = home.read_session(folder.top)
   saved = session.parse(contents)
   digest = journal.digest_of(contents)
@@ -104,7 +105,7 @@ fn Restorer.resume(folder: Home) -> Restorer {
 
   found = Search.new(saved.needs())
   notes = folder.start_journal(digest)
-  requests.clear(folder)
+  requests.clear_retry(folder)
   Restorer { home: folder, contents, saved, search: found, journal: notes }
 }
 

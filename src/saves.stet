@@ -28,14 +28,14 @@ pub fn keep_copy(folder: Home, contents: [u8]) -> Text {
 // that its items came from. It's safe to repeat this after a crash.
 pub fn collect(folder: Home, full: Digest, attempt: Attempt) {
   // The saved session is only replaced after a trial that had every item and started, or else with
-  // the very contents that it had before the trial.
+  // the very contents of the user's full session.
   claim before Home.replace_session(_, contents) {
-    (attempt.plan.is_whole and attempt.outcome is some(:started)) or digest_of(contents) == full
+    (attempt.plan.is_whole and attempt.outcome is some(:started)) or is_users_own(contents, full)
   }
 
   // What replaces it then is what's in the file that only whole trials are given.
   claim before Home.replace_session(_, contents) {
-    digest_of(contents) == full
+    is_users_own(contents, full)
       or any Home.read(_, name) returned some(saved) { name == "whole.json" and saved == contents }
   }
 
@@ -48,6 +48,12 @@ pub fn collect(folder: Home, full: Digest, attempt: Attempt) {
     folder.save(reduced_file, contents)
     say("items were withheld, so the desktop was saved as {folder.path_of(reduced_file)}")
   }
+}
+
+// Whether this is the edit that the user has accepted, or if there's none, the session as it was
+// before the trial.
+spec fn is_users_own(contents: [u8], full: Digest) -> Bool {
+  last requests.accepted returned edit_digest and digest_of(contents) == (edit_digest else full)
 }
 
 // Returns the session that the command saved, if it saved one.
@@ -81,8 +87,9 @@ fn adopt(folder: Home, full: Digest, contents: [u8]) {
 fn protect(folder: Home, full: Digest) {
   current = home.read_session(folder.top)
   digest = digest_of(current)
-  if digest == full or requests.is_accepted(folder, digest) { return }
-  if folder.read(copy_file(full)) is some(original) and digest_of(original) == full {
+  wanted = requests.accepted(folder) else full
+  if digest == full or digest == wanted { return }
+  if folder.read(copy_file(wanted)) is some(original) and digest_of(original) == wanted {
     other = keep_copy(folder, current)
     folder.replace_session(original)
     say(
