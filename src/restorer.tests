@@ -230,6 +230,18 @@ test "a compositor that writes the saved session itself is undone, and both vers
   expect has_copy_of(full_session) and has_copy_of(newer_session)
 }
 
+test "the full session survives a start that overwrites it and takes the machine down" {
+  var desktop = FakeDesktop {
+    bad: ["blur"],
+    takes_machine_down: true,
+    saves: newer_session,
+    save_path: "home/session.json",
+  }
+
+  _ = desktop.boot_until_restored()
+  expect has_copy_of(full_session)
+}
+
 test "a damaged copy isn't put back in place of the session" {
   var desktop = FakeDesktop { bad: ["blur"] }
   _ = desktop.log_in()
