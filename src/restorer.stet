@@ -256,6 +256,13 @@ fn Restorer.prepare(self, items: [Bool], is_final: Bool) -> Plan {
   // A trial counts as whole only if it has everything that was saved.
   claim if succeeds and result.is_whole { result.items.size == @saved.item_count() }
 
+  // Whatever the command goes on to write, the full session is in a second file.
+  claim if succeeds {
+    any Home.save(_, name, contents) returned _ {
+      contents == @contents and name != saves.trial_file(result)
+    }
+  }
+
   is_whole = @saved.unusable.is_empty() and not items.has(false)
   if not is_whole { _ = saves.keep_copy(@home, @contents) }
 

@@ -381,3 +381,30 @@ test "one mishap in any start doesn't change what's restored" {
   expect desktop.restored() == rest
   desktop.expect_fair_list()
 }
+
+test "until all of it has started, the full session isn't lost, wherever the compositor saves" (
+  bad: Id?,
+  mishaps: Mishaps,
+  takes_machine_down: Bool,
+  saves_in_place: Bool,
+) {
+  var desktop = FakeDesktop { mishaps, takes_machine_down, saves: newer_session }
+  if bad is some(id) { desktop.bad = [id.name] }
+  if saves_in_place { desktop.save_path = "home/session.json" }
+  for _ in 0..20 {
+    _ = desktop.log_in() catch _ {
+      Disk.restart(0)
+      continue
+    }
+
+    if desktop.successes.any(ids => ids.size == Id.all.size) { return }
+    expect text_of("session.json") == full_session or has_copy_of(full_session)
+  }
+}
+
+test "wherever the power fails, a failed start that overwrites the session doesn't cost it" {
+  var desktop = FakeDesktop { bad: ["blur"], saves: newer_session, save_path: "home/session.json" }
+  Fs.power_loss_after = each(0..140)
+  _ = desktop.boot_until_restored(each(0..3))
+  expect text_of("session.json") == full_session or has_copy_of(full_session)
+}
