@@ -45,7 +45,8 @@
 - A save that isn't a session is dropped. If session.json is read-only, or was changed while a whole
   desktop ran, the desktop's save is kept as a copy instead.
 - Copies are named unloop/copy-DIGEST.json, and are never removed. One is made of the full session
-  before anything is withheld from it, and of each edit that's accepted.
+  before anything is withheld from it, and of each edit that's accepted. unloop/spare.json has the
+  session as it was before the latest whole trial.
 - The command gets no standard input, and 10 s to exit after SIGTERM. When it ends, whatever it
   started is ended too, with 2 s to exit.
 - Only one run can use a folder. A second waits 5 s, and then gives up.

@@ -41,7 +41,7 @@ So don't trust the list for an item that crashes half the time or less. If the c
 ## Saving
 What a desktop saves becomes session.json only if nothing was withheld. Otherwise it's kept as FOLDER/unloop/reduced.json, and the next login starts from the full session again, less the same items. To give those items up for good, copy reduced.json over session.json, or edit them out.
 
-If session.json changes while items are withheld, unloop assumes that the compositor wrote it. It puts the full session back afterward, and keeps the other version in FOLDER/unloop. So after you change it yourself, run `unloop accept FOLDER`, which makes your version the full session.
+If session.json changes while items are withheld, unloop assumes that the compositor wrote it. It puts the full session back afterward, and keeps the other version in FOLDER/unloop. So after you change it yourself, run `unloop accept FOLDER`, which makes your version the full session. If it changes during or just after a trial that had every item and didn't start, the next run goes by the new version, and the old one is kept in FOLDER/unloop.
 
 ## How sure it is
 Each proof is about one run of unloop. That a run finds on disk what the last one left there is only tested, and so is working out a file's path or its SHA-256.
@@ -52,7 +52,7 @@ Each proof is about one run of unloop. That a run finds on disk what the last on
 | A note before each trial | Before each start, a note of its own has been added, which lists the ids of just the items in that file. | That a write survives a power cut, and that only one run uses a folder. |
 | Blame has evidence | A blamed item's trial has failed twice, and the same trial without it has started twice. No other blamed item was in that trial. unloop gives up only after two failures in a row with no items, or at least 100 failures in all. | That the search ends, finds the bad items and gets past one fluke. It can be wrong about crashes that come and go, as above. |
 | The evidence is what happened | The search and the notes are told how each start was judged, for the items that it had. A resumed search has just the trials that were noted as started or failed, in order, and none has another's outcome. A trial with no outcome counts as failed, and one that SIGTERM or SIGHUP cut short may. | Judging whether a process started, that SIGTERM or SIGHUP counts only the second time in a row, that no note is passed over, and when to resume. Notes have no checksum, so damage that leaves valid notes is believed. |
-| The full session is safe | unloop replaces session.json only with what's in the file of a trial that had every item and started, or with contents whose SHA-256 is the full session's, which is that of your accepted edit if there is one. After a restart, it goes by the notes for that. | Putting back a session that the compositor overwrote, which edit was accepted, keeping a good save, and that unloop's other files stay in FOLDER/unloop. |
+| The full session is safe | Before each trial, it's been saved in a second file. unloop replaces session.json only with what's in the file of a trial that had every item and started, or with contents whose SHA-256 is the full session's, which is that of your accepted edit if there is one. After a restart, it goes by the notes for that. | Putting back a session that the compositor overwrote, which edit was accepted, keeping a good save, and that unloop's other files stay in FOLDER/unloop. |
 | You get the rest, and a list | The desktop that you're left with has every usable item but the blamed ones and those that need them. A list has been saved by then, made from entries for just the items that it lacks. | Which items are unusable, and turning the entries into lines with reasons. |
 
 The tests cut the power and fail a write at each step on a fake disk, and check the list against what a fake compositor saw, through random crashes, power cuts and signals. The scripts in test/ use real crashes, kills and hangs, and a session of 50,000 items. It hasn't been tried with a real compositor.

@@ -15,6 +15,11 @@ pub fn trial_file(plan: Plan) -> Str {
 // Where the latest save of a desktop with items withheld is kept.
 const reduced_file = "reduced.json"
 
+// The session from before the latest whole trial. A lasting copy at each login would fill the disk.
+const spare_file = "spare.json"
+
+pub fn keep_spare(folder: Home, contents: [u8]) { folder.save(spare_file, contents) }
+
 fn copy_file(digest: Digest) -> Text { "copy-{digest}.json" }
 
 // Keeps a version of the session for good, and returns its path.
@@ -39,7 +44,12 @@ pub fn collect(folder: Home, full: Digest, attempt: Attempt) {
       or any Home.read(_, name) returned some(saved) { name == "whole.json" and saved == contents }
   }
 
-  if not attempt.plan.is_whole { protect(folder, full) }
+  if not attempt.plan.is_whole {
+    protect(folder, full)
+  } else if attempt.outcome is not some(:started) {
+    keep_if_changed(folder, full)
+  }
+
   if not attempt.plan.is_final or attempt.outcome is not some(:started) { return }
   contents = what_was_saved(folder, attempt.plan) else return
   if attempt.plan.is_whole {
@@ -97,5 +107,15 @@ fn protect(folder: Home, full: Digest) {
     )
   } else {
     say("session.json changed while items were withheld, and its copy is missing or damaged")
+  }
+}
+
+// A whole trial that didn't start may have saved what it had loaded so far. That isn't undone, as
+// it's just as likely that the user has been mending the session after the crash.
+fn keep_if_changed(folder: Home, full: Digest) {
+  if digest_of(home.read_session(folder.top)) == full { return }
+  if folder.read(spare_file) is some(original) and digest_of(original) == full {
+    path = keep_copy(folder, original)
+    say("session.json has changed since a trial that didn't start. It used to be {path}")
   }
 }
