@@ -99,3 +99,10 @@ for _ in $(seq 100); do { [ -e saved ] && grep -qs started home/unloop/journal; 
 kill -KILL $!
 expect_exit 0 "$PROGRAM" run home sh -c 'cat "$UNLOOP_SESSION"'
 expect_text out drafts
+
+echo "a desktop that leaves a link in place of its file doesn't keep the user out"
+fresh_session
+expect_exit 0 "$PROGRAM" run home sh -c '
+  cp "$UNLOOP_SESSION" "$UNLOOP_SESSION.1"; ln -sf "$UNLOOP_SESSION.1" "$UNLOOP_SESSION"'
+expect_exit 0 "$PROGRAM" run home sh -c 'cat "$UNLOOP_SESSION"'
+expect_text out inbox
