@@ -29,6 +29,22 @@ with Fs, Disk, Disks, FileInfo, FileControl = disk_with_session(),
 // What can happen to one start, whatever its items.
 type Mishap = nothing | crash | lucky_start | power_cut | sigterm | ctrl_c
 
+// What a start can leave at the name that it saved to.
+type Leftover = plain_file | read_only_file | unreadable_file | link | folder | pipe | no_file
+
+fn Leftover.make(self, name: Str) {
+  path = system.any_path(name)
+  if self is :link | :folder | :pipe | :no_file { io.remove(path) }
+  match self {
+    :plain_file | :no_file => {}
+    :read_only_file => file_details.chmod(path, 0o444)
+    :unreadable_file => file_details.chmod(path, 0)
+    :link => file_details.make_symlink("../session.json", path)
+    :folder => io.make_folders("{path}/inner")
+    :pipe => file_details.make_pipe(path, 0o600)
+  }
+}
+
 type FakeDesktop {
   bad: List<Text> = [],
   is_broken: Bool = false,
@@ -37,6 +53,7 @@ type FakeDesktop {
   // If set, each start saves this, in the file that it was given or else at `save_path`.
   saves: Text? = none,
   save_path: Text? = none,
+  leaves: Leftover = :plain_file,
   // If set, the first write after a good start fails.
   fills_disk: Bool = false,
   // One for each of the first starts.
@@ -62,6 +79,7 @@ FakeDesktop is Compositor {
     mishap = @mishaps.get(@starts.size) else :nothing
     @starts.push(ids)
     if @saves is some(contents) { Fs.write_file(@save_path else given, contents) }
+    @leaves.make(@save_path else given) catch e { panic("{e}") }
     if mishap is :ctrl_c { return :interrupted }
 
     is_bad = @is_broken or ids.any(id => @bad.has(id))
@@ -407,4 +425,28 @@ test "wherever the power fails, a failed start that overwrites the session doesn
   Fs.power_loss_after = each(0..140)
   _ = desktop.boot_until_restored(each(0..3))
   expect text_of("session.json") == full_session or has_copy_of(full_session)
+}
+
+test "whatever a start leaves in place of its file, the user gets a desktop at each login" {
+  (bad, rest) = each(("none", "left mail blur inbox clock"), ("blur", "left mail inbox"))
+  var desktop = FakeDesktop { bad: [bad], leaves: each(Leftover.all) }
+  for _ in 0..2 {
+    expect desktop.log_in() == :ended(:normal) and desktop.restored() == rest
+    expect text_of("session.json") == full_session
+  }
+}
+
+test "a session that can't be put back doesn't keep the user from logging in" {
+  var desktop = FakeDesktop { bad: ["blur"] }
+  _ = desktop.log_in()
+  desktop = FakeDesktop {
+    saves: newer_session,
+    save_path: "home/session.json",
+    leaves: :read_only_file,
+  }
+
+  expect desktop.log_in() == :ended(:normal)
+
+  desktop = FakeDesktop {}
+  expect desktop.log_in() == :ended(:normal) and has_copy_of(full_session)
 }
