@@ -42,8 +42,9 @@
 - A session that has more than one `items` list has the items of them all.
 - A missing session.json is an empty session. One that isn't a session at all, or is a link that
   leads out of the folder, is refused and left alone.
-- A save that isn't a session is dropped. If session.json is read-only, or was changed while a whole
-  desktop ran, the desktop's save is kept as a copy instead.
+- A save that isn't a session, or isn't a plain file that can be read, is dropped. If session.json
+  is read-only, or was changed while a whole desktop ran, the desktop's save is kept as a copy
+  instead. A session.json that's been overwritten and can't be put back is used as it is.
 - Copies are named unloop/copy-DIGEST.json, and are never removed. One is made of the full session
   before anything is withheld from it, and of each edit that's accepted. unloop/spare.json has the
   session as it was before the latest whole trial.

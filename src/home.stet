@@ -56,7 +56,7 @@ pub fn Home.save(self, name: Str, contents: [u8]) {
   @own.save(name, contents)
 }
 
-pub fn Home.remove(self, name: Str) { @own.remove(name) }
+pub fn Home.remove(self, name: Str) { @own.remove_tree(name) }
 
 pub fn Home.add_note(self, note: Note) {
   claim if succeeds {

@@ -268,6 +268,9 @@ fn Restorer.prepare(self, items: [Bool], is_final: Bool) -> Plan {
 
   file = @saved.with_only(items)
   plan = Plan { items: @saved.ids_of(items), is_whole, is_final, digest: journal.digest_of(file) }
+
+  // An earlier trial may have left something there that can't be saved over.
+  @home.remove(saves.trial_file(plan))
   @home.save(saves.trial_file(plan), file)
   plan
 }

@@ -66,9 +66,21 @@ spec fn is_users_own(contents: [u8], full: Digest) -> Bool {
   last requests.accepted returned edit_digest and digest_of(contents) == (edit_digest else full)
 }
 
+// Each run begins by finishing `collect`, so a failure that will only happen again has to be got
+// past, or it would stop every later login. The others are left for the next run to retry.
+fn is_lasting(failure: io.Error) -> Bool {
+  failure.reason is not :full | :too_many | :canceled | :changed | :other
+}
+
 // Returns the session that the command saved, if it saved one.
 fn what_was_saved(folder: Home, plan: Plan) -> List<u8>? {
-  contents = try folder.read(trial_file(plan))
+  left = folder.read(trial_file(plan)) catch e {
+    if not is_lasting(e) { fail e }
+    say("what the compositor saved can't be read, so it's not kept: {e}")
+    return none
+  }
+
+  contents = try left
   if digest_of(contents) == plan.digest { return none }
   _ = session.parse(contents) catch e {
     say("what the compositor saved isn't a session, so it's not kept: {e}")
@@ -86,10 +98,20 @@ fn adopt(folder: Home, full: Digest, contents: [u8]) {
     return
   }
 
-  // Failing here would fail every later start too, since each begins by finishing this.
-  folder.replace_session(contents) catch io.Error { reason: :denied, .. } {
-    say("session.json is read-only, so the desktop was saved as {keep_copy(folder, contents)}")
+  if not try_to_replace(folder, contents) {
+    say("the desktop was saved as {keep_copy(folder, contents)}")
   }
+}
+
+// Returns whether session.json was replaced. It may be read-only, or a mount of its own.
+fn try_to_replace(folder: Home, contents: [u8]) -> Bool {
+  folder.replace_session(contents) catch e {
+    if not is_lasting(e) { fail e }
+    say("session.json can't be replaced: {e}")
+    return false
+  }
+
+  true
 }
 
 // A compositor may know where its session is kept, and save there whatever it's told. That can't be
@@ -101,10 +123,13 @@ fn protect(folder: Home, full: Digest) {
   if digest == full or digest == wanted { return }
   if folder.read(copy_file(wanted)) is some(original) and digest_of(original) == wanted {
     other = keep_copy(folder, current)
-    folder.replace_session(original)
-    say(
-      "session.json changed while items were withheld, and was put back. The change is in {other}"
-    )
+    remedy = if try_to_replace(folder, original) {
+      "was put back. The change is in {other}"
+    } else {
+      "used to be {folder.path_of(copy_file(wanted))}"
+    }
+
+    say("session.json changed while items were withheld, and {remedy}")
   } else {
     say("session.json changed while items were withheld, and its copy is missing or damaged")
   }
