@@ -79,6 +79,17 @@ test "a malformed or repeated item doesn't cost the others" {
   expect session.unusable.map(item => item.name) == ["item 1", "item 3", "item 4"]
 }
 
+test "a malformed item still has its id, so what needs it is withheld, and the reason is true" {
+  session = session_of([
+    `{"id":"a","kind":"screen","needs":3}`,
+    `{"id":"a","kind":"plugin"}`,
+    window("b", ["a"]),
+  ])
+  expect session.ids() == ""
+  expect session.reasons()[1..]
+    == [`item 2: an earlier item has the id "a"`, `window "b": it needs "a", which is withheld`]
+}
+
 test "no item is lost from a file that has two lists of them" {
   session = parse("\{\"items\":[{window("a")}],\"items\":[{window("b", ["a"])},{window("a")}]}")
   expect session.ids() == "a b"
