@@ -133,3 +133,29 @@ test "an item is usable exactly when all that it needs is, and then it follows t
     expect item.needs.map(needed => session.items[needed].id) == needs[id].map(other => "{other}")
   }
 }
+
+type SmallId = Int where 0 <= it <= 3
+data Drawn { id: SmallId, needs: SmallId?, is_malformed: Bool }
+
+test "an id means the first item that has it, well formed or not" (drawn: List<Drawn>) {
+  var saved = List<Text>(), first_with = Map<Text, Text>()
+  for number, item in drawn {
+    kind = if item.is_malformed { "teapot" } else { "window" }
+    needs: List<Text> = if item.needs is some(other) { ["{other}"] } else { [] }
+    text = json.object()
+      .put("id", "{item.id}")
+      .put("kind", kind)
+      .texts("needs", needs)
+      .put("number", "{number}")
+      .finish()
+    if not first_with.has("{item.id}") { first_with["{item.id}"] = text }
+    saved.push(text)
+  }
+
+  session = session_of(saved)
+  expect session.item_count() == drawn.size
+  for item in session.items { expect item.saved == first_with[item.id] }
+  for id, _ in first_with {
+    expect not session.reasons().any(line => line.ends_with("\"{id}\", which isn't in the session"))
+  }
+}
