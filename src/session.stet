@@ -42,6 +42,9 @@ spec fn points_to_needs(items: [Item], at: Int) -> Bool {
 // The members of an item that mean something here. The rest are the compositor's.
 data Header is Json { id: Text, kind: Kind, needs: List<Text> = [] }
 
+// An item that's otherwise malformed may still have an id, which others need.
+data Named is Json { id: Text }
+
 type Entry { header: Header, saved: Text }
   claim json.means(json.unmarked(@saved), @header)
 
@@ -80,6 +83,7 @@ fn Session.of(saved_items: [Text], take other_members: List<Text>) -> Session {
     number = index + 1
     header = json.decode<Header>(saved) catch e {
       unusable.push(Withheld { name: "item {number}", reason: "it can't be read: {e}" })
+      if json.try_decode<Named>(saved) is some(named) { ids.add(named.id) }
       continue
     }
 
@@ -92,13 +96,18 @@ fn Session.of(saved_items: [Text], take other_members: List<Text>) -> Session {
     }
   }
 
-  items = in_dependency_order(entries, edit unusable)
+  items = in_dependency_order(entries, ids, edit unusable)
   Session { items, unusable, other_members }
 }
 
 // Keeps the saved order, which may be the windows' stacking order, except that an item is moved up
 // if an earlier one needs it. The entries that have no place in such an order go to `unusable`.
-fn in_dependency_order(entries: [Entry], edit unusable: List<Withheld>) -> List<Item> {
+// `ids` has every id in the session, including those of malformed items.
+fn in_dependency_order(
+  entries: [Entry],
+  ids: Set<Text>,
+  edit unusable: List<Withheld>,
+) -> List<Item> {
   claim every item in result {
     is_as_saved(item) and entries.any(entry => entry.saved == item.saved)
   }
@@ -135,7 +144,7 @@ fn in_dependency_order(entries: [Entry], edit unusable: List<Withheld>) -> List<
     if needed_ids.first_where(needed => not position_of.has(needed)) is some(absent) {
       reason = if needs.is_on_cycle(components, index) {
         "its dependencies lead back to itself"
-      } else if index_of.has(absent) {
+      } else if ids.has(absent) {
         "it needs {json.quote(absent)}, which is withheld"
       } else {
         "it needs {json.quote(absent)}, which isn't in the session"
