@@ -50,7 +50,7 @@ Each proof is about one run of unloop. That a run finds on disk what the last on
 |-|-|-|
 | No item without what it needs | The file that the command is pointed to has just the trial's items, as they were saved. Each comes after items with all the ids in its `needs`. | Cutting session.json into its items and other members, and that no two items have one id. |
 | A note before each trial | Before each start, a note of its own has been added, which lists the ids of just the items in that file. | That a write survives a power cut, and that only one run uses a folder. |
-| Blame has evidence | A blamed item's trial has failed twice, and the same trial without it has started twice. No other blamed item was in that trial. unloop gives up only after two failures in a row with no items, or at least 100 failures in all. | That the search ends, finds the bad items and gets past one fluke. It can be wrong about crashes that come and go, as above. |
+| Blame has evidence | A blamed item's trial has failed twice, and the same trial without it has started twice. No other blamed item was in that trial. Short of a signal, a file error or a command that can't be run, unloop gives up only after two failures in a row with no items, or at least 100 failures in all. | That the search ends, finds the bad items and gets past one fluke. It can be wrong about crashes that come and go, as above. |
 | The evidence is what happened | The search and the notes are told how each start was judged, for the items that it had. A resumed search has just the trials that were noted as started or failed, in order, and none has another's outcome. A trial with no outcome counts as failed, and one that SIGTERM or SIGHUP cut short may. | Judging whether a process started, that SIGTERM or SIGHUP counts only the second time in a row, that no note is passed over, and when to resume. Notes have no checksum, so damage that leaves valid notes is believed. |
 | The full session is safe | Before each trial, it's been saved in a second file. unloop replaces session.json only with what's in the file of a trial that had every item and started, or with contents whose SHA-256 is the full session's, which is that of your accepted edit if there is one. After a restart, it goes by the notes for that. | Putting back a session that the compositor overwrote, which edit was accepted, keeping a good save, and that unloop's other files stay in FOLDER/unloop. |
 | You get the rest, and a list | The desktop that you're left with has every usable item but the blamed ones and those that need them. A list has been saved by then, made from entries for just the items that it lacks. | Which items are unusable, and turning the entries into lines with reasons. |

@@ -40,11 +40,21 @@ pub fn Home.lock(self, wait: Duration) -> io.Lock { io.lock("{@top}/unloop/lock"
 pub fn Home.path_of(self, name: Str) -> Text { "{@own_path}/{name}" }
 
 pub fn Home.read(self, name: Str) -> List<u8>? {
+  claim if succeeds and result is some(contents) {
+    last io.Folder.read(_, path, _) returned found and path == name and found == contents
+  }
+
   some(@own.read(name)) catch io.Error { reason: :missing, .. } { none }
 }
 
 // Each of the writes below has reached the disk when it returns.
-pub fn Home.replace_session(self, contents: [u8]) { io.save("{@top}/session.json", contents) }
+pub fn Home.replace_session(self, contents: [u8]) {
+  claim before io.save(_, data, durable) { data == contents and durable }
+  claim if succeeds { io.save returned _ }
+  claim never uses files except [io.save]
+
+  io.save("{@top}/session.json", contents)
+}
 
 pub fn Home.save(self, name: Str, contents: [u8]) {
   claim if succeeds {

@@ -43,12 +43,18 @@ pub fn restore<C: Compositor>(folder: Home, edit desktop: C) -> Result {
   claim if succeeds and result is :hopeless { last Search.is_hopeless returned true }
   claim if succeeds and result is :erratic { last Search.is_erratic returned true }
 
+  // Otherwise it goes on until there's a signal, or a trial that ends the run.
+  claim if succeeds and result is :told_to_end { last has_signal returned true }
+  claim if succeeds and result is :ended(_) | :cannot_run(_) {
+    last Restorer.run_trial returned some(ending) and ending == result
+  }
+
   var restorer = Restorer.resume(folder)
   while not restorer.search.is_hopeless() {
     invariant last Restorer.resume returned resumed and restorer.contents == resumed.contents
 
     if restorer.search.is_erratic() { return :erratic }
-    if desktop.is_told_to_end() { return :told_to_end }
+    if has_signal(edit desktop) { return :told_to_end }
     ending = restorer.run_trial(edit desktop)
     collect(folder, edit restorer.journal)
     if ending is some(result) { return result }
@@ -201,7 +207,8 @@ fn Restorer.run_trial<C: Compositor>(edit self, edit desktop: C) -> Result? {
   // Nothing that's known is lost, and it's for `restore` to give up.
   claim @contents == old @contents and identical(@saved, old @saved)
   claim (old @search.trials).is_prefix_of(@search.trials)
-  claim if succeeds { result is not some(:hopeless | :erratic) }
+  claim if succeeds { result is not some(:hopeless | :erratic | :told_to_end) }
+  claim if succeeds and result is some(:cannot_run(_)) { last launch returned :cannot_run(_) }
 
   // The user is left with a desktop exactly when all the rest has started.
   claim if succeeds {
@@ -242,7 +249,9 @@ fn Restorer.run_trial<C: Compositor>(edit self, edit desktop: C) -> Result? {
   if startup is :cannot_run(why) { :cannot_run(why) } else { none }
 }
 
-// This gives claims a name for a start, since they can't ask about a trait's member.
+// These give claims names for the calls, since they can't ask about a trait's member.
+fn has_signal<C: Compositor>(edit desktop: C) -> Bool { desktop.is_told_to_end() }
+
 fn launch<C: Compositor>(edit desktop: C, session_file: Str) -> Startup {
   desktop.start(session_file)
 }
