@@ -450,3 +450,23 @@ test "a session that can't be put back doesn't keep the user from logging in" {
   desktop = FakeDesktop {}
   expect desktop.log_in() == :ended(:normal) and has_copy_of(full_session)
 }
+
+test "one failed write doesn't keep a whole desktop's save from being the next session" {
+  var desktop = FakeDesktop { saves: newer_session }
+  Fs.failing_changes = [each(0..70)]
+  _ = desktop.log_in() catch _ { Result.told_to_end }
+  if desktop.successes.is_empty() { return }
+
+  Fs.failing_changes = []
+  desktop.saves = none
+  expect desktop.log_in() == :ended(:normal) and desktop.restored() == "right"
+}
+
+test "a damaged spare isn't passed off as the old session" {
+  var desktop = FakeDesktop { mishaps: [:power_cut] }
+  expect desktop.log_in() fails io.Error { .. }
+  Disk.restart(0)
+  Fs.files["home/unloop/spare.json"] = "damaged".bytes
+  Fs.files["home/session.json"] = newer_session.bytes
+  expect desktop.log_in() == :ended(:normal) and not has_copy_of("damaged")
+}

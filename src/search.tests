@@ -141,6 +141,23 @@ test "an item that's blamed for spoiled starts comes back once the search sees t
   expect was_wronged and search.blamed() == [4] and not search.is_wary
 }
 
+// README.md gives this number, so change them together.
+test "if each good start spoils the next, an innocent item is withheld this often" {
+  var wronged = 0
+  for bad in 0..60 {
+    var search = independent(60), has_just_started = false
+    search.finish(items => {
+      has_just_started = not has_just_started and not items[bad]
+      has_just_started
+    })
+
+    expect search.blamed().has(bad)
+    if search.blamed().size > 1 { wronged += 1 }
+  }
+
+  expect wronged == 18
+}
+
 test "a lucky start in any trial gets no innocent item blamed" {
   var search = independent(16), until_luck = each(0..12)
   bad = each(0..16)
