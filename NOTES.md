@@ -10,6 +10,19 @@
 - **How sure does a blame have to be?** The spec asks for one failure and one start, which an item
   that crashes only some of the time can give an innocent one. Each extra start would make that
   rarer, and every search longer. Here it's two, and more only after a sign of such an item.
+- **Should every failure be repeated before it narrows the search?** If each good start spoils the
+  next, as with a stale socket, that would keep innocent items from being blamed. It costs about 3
+  more crashes among 60 items, each of which may be a reboot. Here it's only done after a sign.
+- **Should one item that isn't valid JSON cost the whole login?** A title that isn't UTF-8, or a NaN,
+  makes the file no session, so the run is refused, or the save dropped. unloop could withhold just
+  that item, but would have to guess where it ends. An empty file is refused too.
+- **If two items have one id, should what needs that id be restored?** Here it is, with the first,
+  though it may have meant the second. Withholding it would be safer, and cost more of the session.
+- **Should session.json be put back if it changes in a failed trial that had every item?** Here it
+  isn't, since the user may have mended it. So a compositor that rewrites it at each start, and then
+  takes unloop down, has the search start over each time.
+- **Should the command own the terminal?** Here it's a background job, so that Ctrl-C reaches
+  unloop. One that reads the terminal or changes its modes is suspended, and fails every trial.
 
 ## What must always hold
 1. My full saved session is never overwritten by a trial that had items withheld.
@@ -49,5 +62,7 @@
   before anything is withheld from it, and of each edit that's accepted. unloop/spare.json has the
   session as it was before the latest whole trial.
 - The command gets no standard input, and 10 s to exit after SIGTERM. When it ends, whatever it
-  started is ended too, with 2 s to exit.
-- Only one run can use a folder. A second waits 5 s, and then gives up.
+  started is ended too, with 2 s to exit. If unloop is killed, they all get just 2 s.
+- After a signal, unloop ends by that signal once the command has gone.
+- Only one run can use a folder. A second waits 5 s, and then gives up. A process that outlives its
+  desktop, because unloop's helper stet-exec was killed, keeps the folder in use until it ends.

@@ -23,7 +23,7 @@ After eight trials, the demo prints:
 A session is JSON, like [demo/session.json](demo/session.json). Each of its `items` has an `id`, a `kind` (screen, workspace, window or plugin) and perhaps the ids that it `needs`. Everything else is passed on untouched.
 
 - **Load the file that `$UNLOOP_SESSION` names, and save over that file.** Each item in it comes after those that it needs. It may have no items.
-- **Stay in the foreground.** It has started once it has stayed up for `--settle` (10s by default), or exited with 0. A later crash isn't a failed start, so allow enough time.
+- **Don't fork into the background, or use the terminal for anything but printing.** It has started once it has stayed up for `--settle` (10s by default), or exited with 0. A later crash isn't a failed start, so allow enough time.
 - **To have hangs found too,** pass `--ready-within 30s`, and write a byte to descriptor `$UNLOOP_READY_FD` when the items are loaded. The settling time begins then.
 
 One bad item among n takes about log₂ n + 5 trials. A trial that starts while the search is still going is ended with SIGTERM. FOLDER/unloop/withheld.txt has the list, for the desktop to show.
@@ -37,6 +37,8 @@ One chance failure, such as a power cut, can cost some trials but doesn't change
 | At the 20th | 0 | 0 | 0 | 58 | 144 |
 
 So don't trust the list for an item that crashes half the time or less. If the crash is only slow to come, a longer `--settle` makes it a sure one.
+
+The same goes for a compositor that fails after each good start, as it may if SIGTERM leaves a stale socket. The bad item is found, but for 18 of its 60 possible places, innocent items are withheld with it.
 
 ## Saving
 What a desktop saves becomes session.json only if nothing was withheld. Otherwise it's kept as FOLDER/unloop/reduced.json, and the next login starts from the full session again, less the same items. To give those items up for good, copy reduced.json over session.json, or edit them out.
@@ -55,4 +57,4 @@ Each proof is about one run of unloop. That a run finds on disk what the last on
 | The full session is safe | Before each trial, it's been saved in a second file. unloop replaces session.json only with what's in the file of a trial that had every item and started, or with contents whose SHA-256 is the full session's, which is that of your accepted edit if there is one. After a restart, it goes by the notes for that. | Putting back a session that the compositor overwrote, which edit was accepted, keeping a good save, and that unloop's other files stay in FOLDER/unloop. |
 | You get the rest, and a list | The desktop that you're left with has every usable item but the blamed ones and those that need them. A list has been saved by then, made from entries for just the items that it lacks. | Which items are unusable, and turning the entries into lines with reasons. |
 
-The tests cut the power and fail a write at each step on a fake disk, and check the list against what a fake compositor saw, through random crashes, power cuts and signals. The scripts in test/ use real crashes, kills and hangs, and a session of 50,000 items. It hasn't been tried with a real compositor.
+The tests cut the power and fail a write at each step on a fake disk, and check the list against what a fake compositor saw, through random crashes, power cuts and signals. They check that the search ends in every rhythm of failures up to six starts long. The scripts in test/ use real crashes, kills and hangs, and a session of 50,000 items. It hasn't been tried with a real compositor.
