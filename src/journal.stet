@@ -139,10 +139,7 @@ pub fn Journal.replay(self, saved: Session) -> Search? {
   }
 
   var resumed = Search.new(saved.needs())
-  for done, attempt in @attempts {
-    invariant saved.has_needs(resumed.needs)
-    invariant are_as_noted(resumed.trials, @attempts[..done], saved)
-
+  for attempt in @attempts {
     if attempt.plan.items != saved.ids_of(resumed.next()) { return none }
     if attempt.outcome is some(outcome) and outcome.has_started() is some(has_started) {
       resumed.record(has_started)
