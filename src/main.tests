@@ -1,7 +1,9 @@
 // These tests run the real main on a simulated machine, with scripted commands.
 import exec { Script }
 import unix
-import server/scenarios { CommandResult, read_file, run_command, start_command, wait, write_file }
+import server/scenarios {
+  CommandResult, read_file, read_file_bytes, run_command, start_command, wait, write_file,
+}
 
 with scenarios
 
@@ -212,5 +214,105 @@ test "after a desktop with items withheld, the session is the last that the user
         }
       }
     }
+  })
+}
+
+// Returns what's listed as withheld, and the file that the compositor was given.
+fn restore_with_items_withheld() -> (Text, Text?) {
+  before = read_file_bytes("home/session.json")
+  Exec.register("desk", Script {})
+  result = run_command("run home desk")
+  expect result.exit_code == 0 and read_file_bytes("home/session.json") == before
+  expect run_command("status home").stdout.ends_with(result.stdout)
+  expect run_command("accept home") == CommandResult {}
+  (result.stdout, read_file("home/unloop/partial.json"))
+}
+
+test "a NaN costs only its item, and what needs that" {
+  with_tool(() => {
+    write_file("home/session.json", concat([
+      `{"items":[{"id":"s","kind":"screen"},`,
+      `{"id":"w","kind":"workspace","needs":["s"],"scale":NaN},`,
+      `{"id":"x","kind":"window","needs":["w"]},{"id":"p","kind":"plugin"}]}`,
+    ]))
+    (list, given) = restore_with_items_withheld()
+    expect given == """
+      \{"items":[
+        \{"id":"s","kind":"screen"},
+        \{"id":"p","kind":"plugin"}
+      ]}
+
+      """
+    expect list == """
+      withheld item 2: it isn't valid JSON
+      withheld window "x": it needs "w", which is withheld
+
+      """
+  })
+}
+
+test "an invalid item ends where its quotes and brackets close, and keeps its id" {
+  with_tool(() => {
+    write_file("home/session.json", concat([
+      `{"version":3,"items":[{"title":"say \"}], {","at":[1,-nan],"id":"a","kind":"window"},`,
+      `{"id":"q","kind":"window","title":"NaN \\"},`,
+      "\{\"id\":\"t\",\"kind\":\"window\",\"title\":\"a\tb\"},",
+      `{"id":"a","kind":"window"},{"id":"s","kind":"screen"}]}`,
+    ]))
+    (list, given) = restore_with_items_withheld()
+    expect given == """
+      \{"version":3,"items":[
+        \{"id":"q","kind":"window","title":"NaN \\\\"},
+        \{"id":"s","kind":"screen"}
+      ]}
+
+      """
+    expect list == """
+      withheld item 1: it isn't valid JSON
+      withheld item 3: it isn't valid JSON
+      withheld item 4: an earlier item has the id "a"
+
+      """
+  })
+}
+
+test "a save is kept though one of its titles isn't UTF-8" {
+  with_tool(() => {
+    saved = concat([
+      `{"items":[{"id":"s","kind":"screen"},{"id":"c","kind":"window","title":"caf`,
+      [0xe9],
+      `"},{"id":"new","kind":"window","needs":["s"]}]}`,
+    ])
+    Exec.register("desk", lasting(1h))
+    desktop = start_command("run home desk")
+    wait(1m)
+    write_file("home/unloop/whole.json", saved)
+    expect desktop.wait_for_exit(2h) == 0 and read_file_bytes("home/session.json") == saved
+
+    (list, given) = restore_with_items_withheld()
+    expect given == """
+      \{"items":[
+        \{"id":"s","kind":"screen"},
+        \{"id":"new","kind":"window","needs":["s"]}
+      ]}
+
+      """
+    expect list == "withheld item 2: it isn't valid JSON\n"
+  })
+}
+
+test "a file that's empty, cut short or damaged outside its items is refused and left alone" {
+  contents = each(
+    "",
+    `{"items":[{"id":"s","kind":"screen"},{"id":"w","kind":"window","title":"ha`,
+    `{"zoom":NaN,"items":[{"id":"s","kind":"screen"}]}`,
+  )
+  command = each("run home desk", "status home", "accept home")
+  with_tool(() => {
+    write_file("home/session.json", contents)
+    result = run_command(command)
+    expect result.exit_code == 2 and result.stdout == ""
+    expect result.stderr.contains("session.json isn't a session")
+    expect read_file("home/session.json") == contents
   })
 }
