@@ -159,3 +159,125 @@ test "an id means the first item that has it, well formed or not" (drawn: List<D
     expect not session.reasons().any(line => line.ends_with("\"{id}\", which isn't in the session"))
   }
 }
+
+// What an item can have beside its id, kind and needs. Some look like the end of an item, or an id.
+table Extra          | text: Str                  | is_valid: Bool {
+  brackets_in_quotes | `"title":"say \"}], {"`    | true
+  last_backslash     | `"title":"NaN \\"`         | true
+  inner_id           | `"parent":{"id":"0"}`      | true
+  id_as_value        | `"sort":"id"`              | true
+  half_a_pair        | `"title":"\ud83d"`         | true
+  nan                | `"scale":NaN`              | false
+  inner_nan          | `"at":[{"id":"1"},[-nan]]` | false
+  raw_tab            | "\"title\":\"a\tb\""       | false
+  raw_line_break     | "\"title\":\"a\n},\n\""    | false
+  unknown_escape     | `"title":"C:\dir"`         | false
+  not_utf8           | `"title":"caf?"`           | false
+  name_not_utf8      | `"caf?":1`                 | false
+  no_value           | `"scale":`                 | false
+  no_comma           | `"x":1 "y":2`              | false
+  bare_backslash     | `"x":\`                    | false
+  nothing            | ""                         | false
+}
+
+data Scribbled { id: SmallId, needs: SmallId?, before: List<Extra>, after: List<Extra> }
+
+fn Scribbled.is_valid(self) -> Bool { (@before + @after).all(extra => extra.is_valid) }
+
+fn Scribbled.text(self, gap: Str) -> Text {
+  needs = if @needs is some(other) { "\"{other}\"" } else { "" }
+  members = ["\"kind\":\"window\""]
+    + @before.map(extra => copy extra.text)
+    + ["\"id\"{gap}:{gap}\"{@id}\""]
+    + @after.map(extra => copy extra.text)
+    + ["\"needs\":[{needs}]"]
+  "\{{gap}{members.join("{gap},{gap}")}{gap}}"
+}
+
+test "an item that isn't valid JSON costs just what a malformed one with its id does" (
+  drawn: List<Scribbled>,
+  is_spaced: Bool,
+) {
+  gap = if is_spaced { " \t\r\n" } else { "" }
+  items = drawn.map(item => item.text(gap)).join("{gap},{gap}")
+  file = "{gap}\{{gap}\"items\"{gap}:{gap}[{gap}{items}{gap}]{gap}}{gap}"
+  session = parse(file.bytes.replace("?", [0xe9]))
+
+  model = session_of(drawn.map(item => {
+    if item.is_valid() { item.text(gap) } else { "\{\"id\":\"{item.id}\"}" }
+  }))
+
+  expect session.items == model.items and session.unusable.size == model.unusable.size
+  for at, entry in model.unusable {
+    reason = if entry.reason.contains("can't be read") {
+      "it isn't valid JSON"
+    } else {
+      entry.reason
+    }
+
+    expect session.unusable[at] == Withheld { name: entry.name, reason }
+  }
+}
+
+// A file in pieces, of which every other one is an item. Only the third item needs the second.
+const pieces: List<Text> = [
+  "\u{feff}\{\"old\":\{\"items\":[\{\"n\":1}]}, \"items\" : [\n",
+  `{"id":"first","kind":"screen","at":[1.5,{"x":null}]}`,
+  " , ",
+  `{"title":"é \"}],\\","kind":"workspace","id":"second"}`,
+  `],"note":"\"items\":[","\u0069tems":[`,
+  `{"id":"third","kind":"window","needs":["second"]}`,
+  ",",
+  `{"id":"fourth","kind":"plugin","items":[true]}`,
+  "], \"recent\":[\{\"n\":2}]}",
+]
+
+test "a stray byte in an item costs only that item and what needs it, and isn't passed on" {
+  (piece, rest) = each(
+    (1, "second third fourth"),
+    (3, "first fourth"),
+    (5, "first second fourth"),
+    (7, "first second third"),
+  )
+  item = pieces[piece].bytes
+  for at in 1..item.size {
+    if item[at - 1] == '\\' { continue }
+    for byte in 0..=255 {
+      if `"\[]{}`.bytes.has(u8(byte)) { continue }
+      damaged = concat([item[..at], [u8(byte)], item[at..]])
+      session = parse(concat([pieces[..piece].join(""), damaged, pieces[piece + 1..].join("")]))
+      expect session.item_count() == 4
+      expect rest.words().all(id => session.items.any(kept => kept.id == id))
+      expect json.find_error(session.with_only(List.filled(session.items.size, true)), false)
+        is none
+      if json.find_error(damaged, false) is not none {
+        expect session.ids() == rest
+        expect session.reasons()[0] == "item {(piece + 1) / 2}: it isn't valid JSON"
+      }
+    }
+  }
+}
+
+test "a stray byte outside the items is refused, unless the file is still JSON" {
+  piece = each(0, 2, 4, 6, 8)
+  file = pieces.join("").bytes
+  start = pieces[..piece].join("").size
+  for at in start..=start + pieces[piece].size {
+    for byte in 0..=255 {
+      damaged = concat([file[..at], [u8(byte)], file[at..]])
+      is_json = {
+        _ = json.parse_with(damaged, json.Options { allow_duplicates: true })
+        true
+      } catch _ {
+        false
+      }
+
+      if not is_json { expect parse(damaged) fails json.Error { .. } }
+    }
+  }
+}
+
+test "a file that's cut short anywhere is refused" {
+  file = pieces.join("").replace("1.5", each("1.5", "NaN")).bytes
+  for size in 0..file.size { expect parse(file[..size]) fails json.Error { .. } }
+}
