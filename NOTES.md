@@ -13,9 +13,6 @@
 - **Should every failure be repeated before it narrows the search?** If each good start spoils the
   next, as with a stale socket, that would keep innocent items from being blamed. It costs about 3
   more crashes among 60 items, each of which may be a reboot. Here it's only done after a sign.
-- **Should one item that isn't valid JSON cost the whole login?** A title that isn't UTF-8, or a NaN,
-  makes the file no session, so the run is refused, or the save dropped. unloop could withhold just
-  that item, but would have to guess where it ends. An empty file is refused too.
 - **If two items have one id, should what needs that id be restored?** Here it is, with the first,
   though it may have meant the second. Withholding it would be safer, and cost more of the session.
 - **Should session.json be put back if it changes in a failed trial that had every item?** Here it
@@ -30,6 +27,8 @@
 3. An item is blamed only after a trial with it failed, and the same trial without it started.
 4. Every trial is on disk before it begins, so the search goes on even if the restorer dies too.
 5. I get all the rest of my session back, with a list of what was withheld and why.
+6. Damage inside one item, whose quotes and brackets still close, costs me only that item and those
+   that need it, and the compositor is never given it.
 
 ## Other rules
 - A session that's new, or that started last time, has to fail twice before anything is withheld.
@@ -52,6 +51,10 @@
 - If a trial can't be noted, as on a full disk, it isn't run.
 - An item is withheld without a trial if it's malformed, repeats an earlier id, needs one that's
   missing, or is on a cycle of dependencies.
+- A malformed item keeps its id, even if it isn't valid JSON, so long as it has just one `id` member
+  of its own and that's a valid string. What needs it is withheld, and a later one is a repeat.
+- In finding where an item ends, either kind of bracket closes the other. A bare word in the list,
+  such as NaN, is an item too. A missing or extra comma between items is damage outside them.
 - A session that has more than one `items` list has the items of them all.
 - A missing session.json is an empty session. One that isn't a session at all, or is a link that
   leads out of the folder, is refused and left alone.

@@ -2,6 +2,7 @@
 // them.
 import graph
 import json { Json }
+import ./outline
 
 pub type Kind = screen | workspace | window | plugin
 
@@ -42,48 +43,60 @@ spec fn points_to_needs(items: [Item], at: Int) -> Bool {
 // The members of an item that mean something here. The rest are the compositor's.
 data Header is Json { id: Text, kind: Kind, needs: List<Text> = [] }
 
-// An item that's otherwise malformed may still have an id, which others need.
-data Named is Json { id: Text }
-
 type Entry { header: Header, saved: Text }
   claim json.means(json.unmarked(@saved), @header)
 
 // Fails only if the file as a whole isn't a session. One bad item mustn't cost the user the others.
 pub fn parse(contents: [u8]) -> Session {
-  doc = json.parse_with(contents, json.Options { allow_duplicates: true, keep_deeper_raw: true })
+  parts = outline.take_apart(contents)
+  doc = read_json(parts.outline) catch e {
+    _ = read_json(contents)  // This fails too, and gives a place in the user's own file.
+    fail e
+  }
+
   _ = doc.at("items").items()  // This fails if there's no such list.
 
   // If the name is repeated, a list that was passed over would be lost at the next save.
-  var saved_items = List<Text>(), other_members = List<Text>()
+  var item_count = 0, other_members = List<Text>()
   for member in doc.root().entries() {
     if member.name == "items" {
-      for node in member.value.items() { saved_items.push(node.raw().text()) }
+      item_count += member.value.items().count()
     } else {
       other_members.push("{json.quote(member.name)}:{member.value.raw().text()}")
     }
   }
 
-  Session.of(saved_items, other_members)
+  if item_count != parts.items.size { panic("the outline has a place for each item") }
+  Session.of(parts.items, other_members)
 }
 
-fn Session.of(saved_items: [Text], take other_members: List<Text>) -> Session {
+fn read_json(contents: [u8]) -> json.Doc {
+  json.parse_with(contents, json.Options { allow_duplicates: true, keep_deeper_raw: true })
+}
+
+fn is_json(item: [u8]) -> Bool {
+  item.utf8() is some(text) and json.try_decode<json.RawJson>(text) is not none
+}
+
+fn Session.of(saved_items: [List<u8>], take other_members: List<Text>) -> Session {
   // No item is changed or made up, and none is dropped without a word.
-  claim every item in result.items { saved_items.has(item.saved) }
+  claim every item in result.items { saved_items.has(item.saved.bytes) }
   claim if result.unusable.is_empty() {
-    every saved in saved_items { result.items.any(item => item.saved == saved) }
+    every saved in saved_items { result.items.any(item => item.saved.bytes == saved) }
   }
 
   var entries = List<Entry>(), ids = Set<Text>(), unusable = List<Withheld>()
-  for index, saved in saved_items {
-    invariant every entry in entries { saved_items.has(entry.saved) }
+  for index, bytes in saved_items {
+    invariant every entry in entries { saved_items.has(entry.saved.bytes) }
     invariant if unusable.is_empty() {
-      entries.size == index and every at in 0..index { entries[at].saved == saved_items[at] }
+      entries.size == index and every at in 0..index { entries[at].saved.bytes == saved_items[at] }
     }
 
     number = index + 1
-    header = json.decode<Header>(saved) catch e {
-      unusable.push(Withheld { name: "item {number}", reason: "it can't be read: {e}" })
-      if json.try_decode<Named>(saved) is some(named) { ids.add(named.id) }
+    header = json.decode<Header>(bytes) catch e {
+      reason = if is_json(bytes) { "it can't be read: {e}" } else { "it isn't valid JSON" }
+      unusable.push(Withheld { name: "item {number}", reason })
+      if outline.id_of(bytes) is some(id) { ids.add(id) }
       continue
     }
 
@@ -92,7 +105,7 @@ fn Session.of(saved_items: [Text], take other_members: List<Text>) -> Session {
       unusable.push(Withheld { name: "item {number}", reason })
     } else {
       ids.add(header.id)
-      entries.push(Entry { header, saved })
+      entries.push(Entry { header, saved: bytes.utf8() else panic("JSON is UTF-8") })
     }
   }
 

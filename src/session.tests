@@ -281,3 +281,33 @@ test "a file that's cut short anywhere is refused" {
   file = pieces.join("").replace("1.5", each("1.5", "NaN")).bytes
   for size in 0..file.size { expect parse(file[..size]) fails json.Error { .. } }
 }
+
+test "an invalid item has an id only if it has one of its own, and that's valid" {
+  (item, has_id) = each(
+    (`{"x":NaN,"\u0069d":"\u0061"}`, true),
+    (`{"id":"a" "x":1}`, true),
+    (`{"x":1 "id":"a"}`, true),
+    (`{"x":NaN,"parent":{"id":"a"}}`, false),
+    (`{"id":"a","x":NaN,"id":"a"}`, false),
+    (`{"id":"a"b"c"}`, false),
+    (`{"id":a}`, false),
+    (`{"id":["a"],"x":NaN}`, false),
+    (`[{"id":"a"},NaN]`, false),
+  )
+  expect session_of([item, window("a")]).ids() == if has_id { "" } else { "a" }
+}
+
+test "an invalid item may be a bare word, be nested deeply, or close a bracket with the wrong kind" {
+  deep = "[".repeat(50_000) + "NaN" + "]".repeat(50_000)
+  item = each("NaN", "\u{feff}7", `"\q"`, deep[..], `{"at":[1,2}}`)
+  session = session_of([window("a"), item, window("b")])
+  expect session.ids() == "a b" and session.reasons() == ["item 2: it isn't valid JSON"]
+}
+
+test "an item that doesn't close is refused, with the place of the damage" {
+  expect session_of([
+    each(`{"id":"a}`, `{"at":[1}`, `{"at":1]}`, ""),
+    window("b"),
+  ]) fails json.Error { .. }
+  expect parse(`{"items":[{"id":"a"},{"id":"b" "kind}]}`) fails json.Error { offset: some(31), .. }
+}
