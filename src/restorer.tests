@@ -54,6 +54,8 @@ type FakeDesktop {
   saves: Text? = none,
   save_path: Text? = none,
   leaves: Leftover = :plain_file,
+  // If set, each start writes a new count of starts straight into session.json.
+  counts_starts: Bool = false,
   // If set, the first write after a good start fails.
   fills_disk: Bool = false,
   // One for each of the first starts.
@@ -79,6 +81,7 @@ FakeDesktop is Compositor {
     mishap = @mishaps.get(@starts.size) else :nothing
     @starts.push(ids)
     if @saves is some(contents) { Fs.write_file(@save_path else given, contents) }
+    if @counts_starts { write_session(with_count(stored_session(), @starts.size)) }
     @leaves.make(@save_path else given) catch e { panic("{e}") }
     if mishap is :ctrl_c { return :interrupted }
 
@@ -102,6 +105,15 @@ FakeDesktop is Compositor {
     @is_running = false
     :normal
   }
+}
+
+fn stored_session() -> Text { text_of("session.json") else panic("there's a session") }
+
+fn write_session(contents: Str) { Fs.write_file("home/session.json", contents) }
+
+fn with_count(contents: Str, count: Int) -> Text {
+  items = contents.cut_text(`"items"`).1 else panic("a session has items")
+  "\{\"starts\":{count},\"items\"{items}"
 }
 
 fn last_attempt() -> journal.Attempt? {
@@ -469,4 +481,14 @@ test "a damaged spare isn't passed off as the old session" {
   Fs.files["home/unloop/spare.json"] = "damaged".bytes
   Fs.files["home/session.json"] = newer_session.bytes
   expect desktop.log_in() == :ended(:normal) and not has_copy_of("damaged")
+}
+
+test "a compositor that rewrites the session and takes unloop down doesn't restart the search" {
+  write_session(`{"items":[{"id":"s","kind":"screen"},{"id":"p","kind":"plugin"}]}`)
+  first_change = with_count(stored_session(), 1)
+  var desktop = FakeDesktop { bad: ["p"], takes_machine_down: true, counts_starts: true }
+  expect desktop.boot_until_restored() == 4
+  expect desktop.restored() == "s" and stored_session() == first_change
+  expect text_of("unloop/withheld.txt")
+    == "withheld plugin \"p\": trial 5 failed with it, and trial 4 started without it\n"
 }
