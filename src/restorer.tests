@@ -1,6 +1,7 @@
 // These tests run the restorer on a fake disk, with a compositor that's only a rule about items.
 import clock { FakeRandom }
 import file_details
+import json
 import system { Disks, FakeDisk, FakeLog, FakeStdout }
 import unix { FakeStderr }
 
@@ -29,6 +30,9 @@ with Fs, Disk, Disks, FileInfo, FileControl = disk_with_session(),
 // What can happen to one start, whatever its items.
 type Mishap = nothing | crash | lucky_start | power_cut | sigterm | ctrl_c
 
+// What a bad item's crash does to unloop.
+type Fate = lives | dies | gets_sigterm
+
 // What a start can leave at the name that it saved to.
 type Leftover = plain_file | read_only_file | unreadable_file | link | folder | pipe | no_file
 
@@ -56,6 +60,15 @@ type FakeDesktop {
   leaves: Leftover = :plain_file,
   // If set, each start writes a new count of starts straight into session.json.
   counts_starts: Bool = false,
+  // The starts, from 1, that don't after all.
+  quiet_starts: List<Int> = [],
+  // The latest version that it wrote there.
+  written: Text? = none,
+  // The count that each start was given, which tells the versions apart.
+  counts_given: List<Int> = [],
+  // One for each crash, over and over.
+  fates: List<Fate> = [:lives],
+  has_signal: Bool = false,
   // If set, the first write after a good start fails.
   fills_disk: Bool = false,
   // One for each of the first starts.
@@ -68,7 +81,7 @@ type FakeDesktop {
 }
 
 FakeDesktop is Compositor {
-  fn is_told_to_end(edit self) -> Bool { false }
+  fn is_told_to_end(edit self) -> Bool { @has_signal }
 
   fn start(edit self, session_file: Str) -> Startup {
     expect not @is_running
@@ -81,15 +94,18 @@ FakeDesktop is Compositor {
     mishap = @mishaps.get(@starts.size) else :nothing
     @starts.push(ids)
     if @saves is some(contents) { Fs.write_file(@save_path else given, contents) }
-    if @counts_starts { write_session(with_count(stored_session(), @starts.size)) }
+    if @counts_starts { @count_start(given) }
     @leaves.make(@save_path else given) catch e { panic("{e}") }
-    if mishap is :ctrl_c { return :interrupted }
+    @has_signal = mishap is :ctrl_c
+    if @has_signal { return :interrupted }
 
     is_bad = @is_broken or ids.any(id => @bad.has(id))
     if mishap is :crash | :power_cut | :sigterm or (is_bad and mishap is not :lucky_start) {
+      fate = @fates[@failures.size % @fates.size]
       @failures.push(ids)
-      if mishap is :sigterm { return :terminated }
-      if @takes_machine_down or mishap is :power_cut { Fs.power_loss_after = 0 }
+      @has_signal = fate is :gets_sigterm
+      if mishap is :sigterm or @has_signal { return :terminated }
+      if @takes_machine_down or mishap is :power_cut or fate is :dies { Fs.power_loss_after = 0 }
       return :failed("it crashed")
     }
 
@@ -105,6 +121,23 @@ FakeDesktop is Compositor {
     @is_running = false
     :normal
   }
+}
+
+data Counted is json.Json { starts: Int = 0 }
+
+fn FakeDesktop.count_start(edit self, given: Str) {
+  counted = json.decode<Counted>(Fs.files[given]) catch e { panic("{e}") }
+  @counts_given.push(counted.starts)
+  @expect_nothing_lost()
+  if @quiet_starts.has(@starts.size) { return }
+
+  contents = with_count(stored_session(), @starts.size)
+  write_session(contents)
+  @written = contents
+}
+
+fn FakeDesktop.expect_nothing_lost(self) {
+  if @written is some(contents) { expect stored_session() == contents or has_copy_of(contents) }
 }
 
 fn stored_session() -> Text { text_of("session.json") else panic("there's a session") }
@@ -123,6 +156,7 @@ fn last_attempt() -> journal.Attempt? {
 
 fn FakeDesktop.log_in(edit self) -> Result {
   @is_running = false
+  @has_signal = false
   restore(Home.open("home"), edit self)
 }
 
@@ -134,6 +168,7 @@ fn FakeDesktop.boot_until_restored(edit self, seed: Int = 0) -> Int {
       continue
     }
 
+    if @has_signal and result is :told_to_end { continue }
     expect result == :ended(:normal)
     return boots
   }
@@ -491,4 +526,150 @@ test "a compositor that rewrites the session and takes unloop down doesn't resta
   expect desktop.restored() == "s" and stored_session() == first_change
   expect text_of("unloop/withheld.txt")
     == "withheld plugin \"p\": trial 5 failed with it, and trial 4 started without it\n"
+}
+
+type Fates = List<Fate> where 1 <= it.size <= 4
+type Start = Int where 1 <= it <= 12
+
+table Id.rest(self) -> Str {
+  :left  => "blur"
+  :mail  => "left blur"
+  :blur  => "left mail inbox"
+  :inbox => "left mail blur clock"
+  :clock => "left mail blur inbox"
+}
+
+// Holds the outcome against what the compositor itself saw.
+fn FakeDesktop.expect_one_change_at_most(self, bad: Id) {
+  expect @restored() == bad.rest()
+  @expect_fair_list()
+  @expect_nothing_lost()
+
+  // The search starts over once at most, and the version that it ends with is the one in place.
+  count = @counts_given.last() else panic("a desktop has started")
+  expect @counts_given.is_sorted() and @counts_given.all(given => given == 0 or given == count)
+  expect stored_session() == if count == 0 { full_session } else { with_count(full_session, count) }
+}
+
+test "whichever starts rewrite the session and whichever crashes end unloop, there's a desktop" (
+  bad: Id,
+  fates: Fates,
+  quiet_starts: List<Start>,
+) {
+  var desktop = FakeDesktop {
+    bad: [bad.name],
+    counts_starts: true,
+    fates,
+    quiet_starts: quiet_starts.map(start => Int(start)),
+  }
+
+  _ = desktop.boot_until_restored()
+  desktop.expect_one_change_at_most(bad)
+}
+
+test "wherever else the power or a write fails, the first change stands and no other does" {
+  bad = each(Id.blur, :clock)
+  var desktop = FakeDesktop { bad: [bad.name], counts_starts: true, fates: [:dies] }
+  for _ in 0..each(1, 2) { desktop.die_in_a_trial() }
+  changes = each(0..70)
+  if each(true, false) { Fs.power_loss_after = changes } else { Fs.failing_changes = [changes] }
+  _ = desktop.boot_until_restored(each(0..3))
+  desktop.expect_one_change_at_most(bad)
+  expect stored_session() == with_count(full_session, 1)
+}
+
+fn FakeDesktop.die_in_a_trial(edit self) {
+  expect @log_in() fails io.Error { .. }
+  Disk.restart(0)
+}
+
+fn looping_desktop() -> FakeDesktop {
+  FakeDesktop { bad: ["clock"], counts_starts: true, fates: [:dies] }
+}
+
+test "the user is told when a further change is put back, and where it's kept" {
+  var desktop = looping_desktop()
+  for _ in 0..2 { desktop.die_in_a_trial() }
+  expect not Stderr.bytes.contains("put back")
+
+  desktop.die_in_a_trial()
+  path = "/here/home/unloop/copy-{journal.digest_of(with_count(full_session, 2))}.json"
+  expect Stderr.bytes.contains("was put back. The change is in {path}\n")
+}
+
+test "a first change isn't taken for a further one by the next trial of the same run" {
+  var desktop = FakeDesktop { ..looping_desktop(), fates: [:lives, :dies], quiet_starts: [2] }
+  desktop.die_in_a_trial()
+  _ = desktop.boot_until_restored()
+  expect desktop.counts_given[..3] == [0, 0, 1]
+}
+
+test "a first change that's been put back doesn't stand when it's made again" {
+  var desktop = FakeDesktop {
+    bad: ["clock"],
+    fates: [:lives, :lives, :dies],
+    saves: newer_session,
+    save_path: "home/session.json",
+  }
+
+  expect desktop.boot_until_restored() == 1
+  expect desktop.restored() == "left mail blur inbox" and stored_session() == full_session
+}
+
+fn accept_session() {
+  _ = saves.keep_copy(Home.open("home"), stored_session())
+  requests.accept(Home.open("home"), stored_session())
+}
+
+test "an accepted edit counts as the first change, so what overwrites it is put back" {
+  var desktop = FakeDesktop { bad: ["clock"], fates: [:dies] }
+  desktop.die_in_a_trial()
+  mended = full_session.replace("clock", each("watch", "clock"))
+  write_session(mended)
+  accept_session()
+  write_session(newer_session)
+  _ = desktop.boot_until_restored()
+  expect stored_session() == if mended == full_session { newer_session } else { mended }
+}
+
+test "after the first change, a mended session stands only if it's accepted" {
+  var desktop = looping_desktop()
+  for _ in 0..2 { desktop.die_in_a_trial() }
+  mended = full_session.replace("clock", "watch")
+  write_session(mended)
+  (is_accepted, is_overwritten) = (each(true, false), each(true, false))
+  if is_accepted { accept_session() }
+  if is_overwritten { write_session(newer_session) }
+  desktop.counts_starts = false
+  _ = desktop.boot_until_restored()
+  expect stored_session() == if is_accepted { mended } else { with_count(full_session, 1) }
+  expect has_copy_of(if is_overwritten { newer_session } else { mended })
+}
+
+test "a change stands again after a desktop, but not after just a retry" {
+  var desktop = looping_desktop()
+  has_had_desktop = each(true, false)
+  if has_had_desktop {
+    _ = desktop.boot_until_restored()
+  } else {
+    for _ in 0..2 { desktop.die_in_a_trial() }
+  }
+
+  requests.ask_retry(Home.open("home"))
+  desktop.die_in_a_trial()
+  changed = stored_session()
+  _ = desktop.boot_until_restored()
+  expect stored_session() == if has_had_desktop { changed } else { with_count(full_session, 1) }
+}
+
+test "a change in a trial that Ctrl-C cut short is neither the first nor a further one" {
+  var desktop = FakeDesktop {
+    ..looping_desktop(),
+    mishaps: [:ctrl_c, :nothing, :ctrl_c],
+    fates: [:gets_sigterm],
+  }
+
+  _ = desktop.boot_until_restored()
+  expect desktop.counts_given[..4] == [0, 1, 2, 3]
+  expect stored_session() == with_count(full_session, 3)
 }

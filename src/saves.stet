@@ -44,6 +44,15 @@ pub fn collect(folder: Home, full: Digest, attempt: Attempt) {
       or any Home.read(_, name) returned some(saved) { name == "whole.json" and saved == contents }
   }
 
+  // When the session is put back, the version that it replaces has been kept under its own digest.
+  claim before Home.replace_session(_, _) {
+    (attempt.plan.is_whole and attempt.outcome is some(:started))
+      or (last home.read_session returned current
+        and last Home.save(_, name, kept) returned _
+        and name == copy_file(digest_of(current))
+        and kept == current)
+  }
+
   if not attempt.plan.is_whole {
     protect(folder, full)
   } else if attempt.outcome is not some(:started) {
