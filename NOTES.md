@@ -15,11 +15,12 @@
   more crashes among 60 items, each of which may be a reboot. Here it's only done after a sign.
 - **If two items have one id, should what needs that id be restored?** Here it is, with the first,
   though it may have meant the second. Withholding it would be safer, and cost more of the session.
-- **Should session.json be put back if it changes in a failed trial that had every item?** Here it
-  isn't, since the user may have mended it. So a compositor that rewrites it at each start, and then
-  takes unloop down, has the search start over each time.
 - **Should the command own the terminal?** Here it's a background job, so that Ctrl-C reaches
   unloop. One that reads the terminal or changes its modes is suspended, and fails every trial.
+- **Should a first change be put back if it leaves no session at all?** A compositor that crashes as
+  it writes session.json can leave it empty or cut short. The next run goes by that version, so
+  every login is refused until the user mends it. That's a gap in rule 7, but the ticket says that
+  the first change stands, and that such a file is left alone. The first refusal names the old copy.
 
 ## What must always hold
 1. My full saved session is never overwritten by a trial that had items withheld.
@@ -29,6 +30,9 @@
 5. I get all the rest of my session back, with a list of what was withheld and why.
 6. Damage inside one item, whose quotes and brackets still close, costs me only that item and those
    that need it, and the compositor is never given it.
+7. One item that always crashes the compositor can't keep me from a desktop for ever, even if every
+   start rewrites session.json and every crash kills unloop.
+8. When session.json is put back, the version that it replaces is kept.
 
 ## Other rules
 - A session that's new, or that started last time, has to fail twice before anything is withheld.
@@ -61,6 +65,12 @@
 - A save that isn't a session, or isn't a plain file that can be read, is dropped. If session.json
   is read-only, or was changed while a whole desktop ran, the desktop's save is kept as a copy
   instead. A session.json that's been overwritten and can't be put back is used as it is.
+- For the rule on a first change to session.json and further ones, a trial that SIGTERM or SIGHUP
+  cut short has failed, even the first time. A change in one that Ctrl-C cut short, or whose command
+  couldn't be run, stands and isn't counted. An edit that's accepted in or just after a failed trial
+  is counted, so if it's overwritten, it's put back. A retry doesn't start the count again.
+- A run that outlives a first change carries on with the session that it read. It puts that back at
+  a further change, or after its first trial with items withheld.
 - Copies are named unloop/copy-DIGEST.json, and are never removed. One is made of the full session
   before anything is withheld from it, and of each edit that's accepted. unloop/spare.json has the
   session as it was before the latest whole trial.

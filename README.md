@@ -15,7 +15,7 @@ After eight trials, the demo prints:
 | `unloop run [options] FOLDER COMMAND...` | Restores FOLDER/session.json, and lasts as long as the desktop. Have your login run this in place of the compositor. |
 | `unloop status FOLDER` | Lists the trials so far, and what's withheld. |
 | `unloop retry FOLDER` | Has the next run try everything again, as after a fix to the compositor. |
-| `unloop accept FOLDER` | Says that session.json, as it is now, is your own edit (see Saving). |
+| `unloop accept FOLDER` | Says that session.json, as it is now, is your own edit. Run it after mending the file by hand (see Saving). |
 
 `run` exits with 0 if the desktop ended normally, 1 if it crashed after it had started, 2 for a problem with the arguments, the files or running the command, and 3 if the compositor fails even with no items, or too erratically to blame any.
 
@@ -45,7 +45,9 @@ The same goes for a compositor that fails after each good start, as it may if SI
 ## Saving
 What a desktop saves becomes session.json only if nothing was withheld. Otherwise it's kept as FOLDER/unloop/reduced.json, and the next login starts from the full session again, less the same items. To give those items up for good, copy reduced.json over session.json, or edit them out.
 
-If session.json changes while items are withheld, unloop assumes that the compositor wrote it. It puts the full session back afterward, and keeps the other version in FOLDER/unloop. So after you change it yourself, run `unloop accept FOLDER`, which makes your version the full session. If it changes during or just after a trial that had every item and didn't start, the next run goes by the new version, and the old one is kept in FOLDER/unloop.
+If session.json changes while items are withheld, unloop assumes that the compositor wrote it. It puts the full session back afterward, and keeps the other version in FOLDER/unloop. So after you change it yourself, run `unloop accept FOLDER`, which makes your version the full session.
+
+The first time that session.json changes during or just after a failed trial that had every item, the next run goes by the new version, and the old one is kept in FOLDER/unloop. From then until you've had a desktop, a further such change is handled as one is while items are withheld: the full session is put back, the other version is kept, you're told, and the search carries on. So **after you mend the file by hand, run `unloop accept FOLDER`.** An accepted edit is never undone.
 
 ## How sure it is
 Each proof is about one run of unloop. That a run finds on disk what the last one left there is only tested, and so is working out a file's path or its SHA-256.
@@ -56,7 +58,7 @@ Each proof is about one run of unloop. That a run finds on disk what the last on
 | A note before each trial | Before each start, a note of its own has been added, which lists the ids of just the items in that file. | That a write survives a power cut, and that only one run uses a folder. |
 | Blame has evidence | A blamed item's trial has failed twice, and the same trial without it has started twice. No other blamed item was in that trial. Short of a signal, a file error or a command that can't be run, unloop gives up only after two failures in a row with no items, or at least 100 failures in all. | That the search ends, finds the bad items and gets past one fluke. It can be wrong about crashes that come and go, as above. |
 | The evidence is what happened | The search and the notes are told how each start was judged, for the items that it had. A resumed search has just the trials that were noted as started or failed, in order, and none has another's outcome. A trial with no outcome counts as failed, and one that SIGTERM or SIGHUP cut short may. | Judging whether a process started, that SIGTERM or SIGHUP counts only the second time in a row, that no note is passed over, and when to resume. Notes have no checksum, so damage that leaves valid notes is believed. |
-| The full session is safe | Before each trial, it's been saved in a second file. unloop replaces session.json only with what's in the file of a trial that had every item and started, or with contents whose SHA-256 is the full session's, which is that of your accepted edit if there is one. After a restart, it goes by the notes for that. | Putting back a session that the compositor overwrote, which edit was accepted, keeping a good save, and that unloop's other files stay in FOLDER/unloop. |
-| You get the rest, and a list | The desktop that you're left with has every usable item but the blamed ones and those that need them. A list has been saved by then, made from entries for just the items that it lacks. | Which items are unusable, and turning the entries into lines with reasons. |
+| The full session is safe | Before each trial, it's been saved in a second file. unloop replaces session.json only with what's in the file of a trial that had every item and started, or with contents whose SHA-256 is the full session's, which is that of your accepted edit if there is one. After a restart, it goes by the notes for that. Before it puts a session back, it saves a copy of what it last read in session.json. | Putting back a session that the compositor overwrote, telling a first change from a further one, which edit was accepted, keeping a good save, and that unloop's other files stay in FOLDER/unloop. |
+| You get the rest, and a list | The desktop that you're left with has every usable item but the blamed ones and those that need them. A list has been saved by then, made from entries for just the items that it lacks. | Which items are unusable, that damage in one costs no others, and turning the entries into lines with reasons. |
 
-The tests cut the power and fail a write at each step on a fake disk, and check the list against what a fake compositor saw, through random crashes, power cuts and signals. They check that the search ends in every rhythm of failures up to six starts long. The scripts in test/ use real crashes, kills and hangs, and a session of 50,000 items. It hasn't been tried with a real compositor.
+The tests cut the power and fail a write at each step on a fake disk, and check the list against what a fake compositor saw, through random crashes, power cuts and signals. They check that the search ends in every rhythm of failures up to six starts long, and when starts rewrite session.json and crashes end unloop. They put a stray byte at each place in a session. The scripts in test/ use real crashes, kills and hangs, and a session of 50,000 items. It hasn't been tried with a real compositor.

@@ -20,7 +20,7 @@ type Unloop =
   | run(folder: cli.File, command: cli.Rest, Run)  // start a compositor, trying until it stays up
   | status(folder: cli.File)  // list the trials so far, and what's withheld
   | retry(folder: cli.File)  // give the withheld items another chance at the next start
-  | accept(folder: cli.File)  // keep your edit of session.json, made while items are withheld
+  | accept(folder: cli.File)  // keep your own edit of session.json from being undone
 
 data Run {
   settle: Period = 10s,   // how long the command has to stay up to count as started

@@ -273,7 +273,11 @@ fn Restorer.prepare(self, items: [Bool], is_final: Bool) -> Plan {
   }
 
   is_whole = @saved.unusable.is_empty() and not items.has(false)
-  if is_whole { saves.keep_spare(@home, @contents) } else { _ = saves.keep_copy(@home, @contents) }
+  if is_whole {
+    saves.prepare_for_whole_trial(@home, @contents)
+  } else {
+    _ = saves.keep_copy(@home, @contents)
+  }
 
   file = @saved.with_only(items)
   plan = Plan { items: @saved.ids_of(items), is_whole, is_final, digest: journal.digest_of(file) }

@@ -1,7 +1,7 @@
 // What becomes of the session that the compositor saves. Nothing else writes the saved session.
 import io
 import ./home { Home }
-import ./journal { Attempt, Digest, Plan, digest_of }
+import ./journal { Attempt, Digest, Outcome, Plan, digest_of }
 import ./report { say }
 import ./requests
 import ./session
@@ -18,7 +18,18 @@ const reduced_file = "reduced.json"
 // The session from before the latest whole trial. A lasting copy at each login would fill the disk.
 const spare_file = "spare.json"
 
-pub fn keep_spare(folder: Home, contents: [u8]) { folder.save(spare_file, contents) }
+// This is there from the first time that the session changes in a failed whole trial, until the
+// user has had a desktop. It has the digest of the version that isn't a further change: the one
+// that the first change left, or that a later trial found. So `collect` can be repeated.
+const changed_file = "changed"
+
+// `contents` is the full session.
+pub fn prepare_for_whole_trial(folder: Home, contents: [u8]) {
+  folder.save(spare_file, contents)
+  if folder.read(changed_file) is not none {
+    folder.save(changed_file, digest_of(home.read_session(folder.top)))
+  }
+}
 
 fn copy_file(digest: Digest) -> Text { "copy-{digest}.json" }
 
@@ -54,12 +65,13 @@ pub fn collect(folder: Home, full: Digest, attempt: Attempt) {
   }
 
   if not attempt.plan.is_whole {
-    protect(folder, full)
+    protect(folder, full, "while items were withheld")
   } else if attempt.outcome is not some(:started) {
-    keep_if_changed(folder, full)
+    judge_change(folder, full, attempt.outcome)
   }
 
   if not attempt.plan.is_final or attempt.outcome is not some(:started) { return }
+  folder.remove(changed_file)
   contents = what_was_saved(folder, attempt.plan) else return
   if attempt.plan.is_whole {
     adopt(folder, full, contents)
@@ -125,7 +137,7 @@ fn try_to_replace(folder: Home, contents: [u8]) -> Bool {
 
 // A compositor may know where its session is kept, and save there whatever it's told. That can't be
 // told from an edit by the user, unless they say so, so the other version is kept too.
-fn protect(folder: Home, full: Digest) {
+fn protect(folder: Home, full: Digest, when: Str) {
   current = home.read_session(folder.top)
   digest = digest_of(current)
   wanted = requests.accepted(folder) else full
@@ -138,18 +150,42 @@ fn protect(folder: Home, full: Digest) {
       "used to be {folder.path_of(copy_file(wanted))}"
     }
 
-    say("session.json changed while items were withheld, and {remedy}")
+    say("session.json changed {when}, and {remedy}")
   } else {
-    say("session.json changed while items were withheld, and its copy is missing or damaged")
+    say("session.json changed {when}, and its copy is missing or damaged")
   }
 }
 
-// A whole trial that didn't start may have saved what it had loaded so far. That isn't undone, as
-// it's just as likely that the user has been mending the session after the crash.
-fn keep_if_changed(folder: Home, full: Digest) {
-  if digest_of(home.read_session(folder.top)) == full { return }
+// A whole trial that didn't start may have saved what it had loaded so far. The first time, that
+// isn't undone, as it's just as likely that the user has been mending the session after the crash.
+// If it never were, a compositor that writes at each start would have the search start over for
+// ever.
+fn judge_change(folder: Home, full: Digest, outcome: Outcome?) {
+  digest = digest_of(home.read_session(folder.top))
+  if digest == full { return }
+
+  // This is also the copy that `protect` puts back.
+  var old_path: Text? = none
   if folder.read(spare_file) is some(original) and digest_of(original) == full {
-    path = keep_copy(folder, original)
+    old_path = keep_copy(folder, original)
+  }
+
+  // SIGTERM or SIGHUP counts here, since it may be how each crash ends unloop.
+  if outcome is not some(:skipped(_)) {
+    if folder.read(changed_file) is none { folder.save(changed_file, digest) }
+    if is_further_change(folder, full, digest) {
+      protect(folder, full, "again since a trial that didn't start")
+      return
+    }
+  }
+
+  if old_path is some(path) {
     say("session.json has changed since a trial that didn't start. It used to be {path}")
   }
+}
+
+// An accepted edit is a change too, even if it was overwritten before unloop saw it in place.
+fn is_further_change(folder: Home, full: Digest, current: Digest) -> Bool {
+  folder.read(changed_file) != current.bytes
+    or (requests.accepted(folder) is some(edited) and edited != full and edited != current)
 }

@@ -62,6 +62,24 @@ done
 [ $deaths = 4 ]
 expect_blur_withheld
 
+# Each start puts a new count in session.json. The last item is in a whole trial in mid-search too.
+for signal in KILL TERM; do for bad in blur clock; do
+  echo "the search goes on when each start rewrites the session, and $bad sends SIG$signal"
+  fresh_session
+  : > starts
+  deaths=0
+  until sh -c 'export RESTORER=$$; exec "$@"' - "$PROGRAM" run home sh -c '
+    echo >> starts
+    sed "1s/{/{\"starts\": $(wc -l < starts), /" original > home/session.json
+    if grep -q "\"id\": \"$1\"" "$UNLOOP_SESSION"; then kill -$0 $RESTORER; sleep 30; fi
+  ' $signal $bad > out 2> err; do
+    deaths=$((deaths + 1))
+    [ $deaths -le 10 ]
+  done
+  expect_text out "\"$bad\": trial"
+  sed '1s/{/{"starts": 1, /' original | cmp - home/session.json
+done; done
+
 echo "a crash is seen in time, though what it leaves behind is slow to go"
 echo '{"items": []}' > home/session.json
 expect_exit 3 "$PROGRAM" run --settle 1500ms home sh -c '
