@@ -1,26 +1,14 @@
 # Notes
 
 ## Open questions
-- **How does a compositor take its items?** The spec doesn't say. Here the session is one JSON file,
-  and the command is given a copy that has only the trial's items, which it reads and saves over.
-- **When has a start succeeded?** The spec doesn't say. Here it's when the command has stayed up for
-  a set time, or has exited with 0.
 - **Should changes that are made while items are withheld carry over to the next start?** Merging
   them would write over the full session, so they don't. They're kept in a file of their own.
-- **How sure does a blame have to be?** The spec asks for one failure and one start, which an item
-  that crashes only some of the time can give an innocent one. Each extra start would make that
-  rarer, and every search longer. Here it's two, and more only after a sign of such an item.
-- **Should every failure be repeated before it narrows the search?** If each good start spoils the
-  next, as with a stale socket, that would keep innocent items from being blamed. It costs about 3
-  more crashes among 60 items, each of which may be a reboot. Here it's only done after a sign.
-- **If two items have one id, should what needs that id be restored?** Here it is, with the first,
-  though it may have meant the second. Withholding it would be safer, and cost more of the session.
-- **Should the command own the terminal?** Here it's a background job, so that Ctrl-C reaches
-  unloop. One that reads the terminal or changes its modes is suspended, and fails every trial.
 - **Should a first change be put back if it leaves no session at all?** A compositor that crashes as
   it writes session.json can leave it empty or cut short. The next run goes by that version, so
   every login is refused until the user mends it. That's a gap in rule 7, but the ticket says that
   the first change stands, and that such a file is left alone. The first refusal names the old copy.
+- **Should a read-only session.json be put back anyway?** Here it's left, in case the user meant it.
+  So a compositor that leaves a new read-only one at each crash is the other gap in rule 7.
 
 ## What must always hold
 1. My full saved session is never overwritten by a trial that had items withheld.
@@ -35,8 +23,12 @@
 8. When session.json is put back, the version that it replaces is kept.
 
 ## Other rules
+- The command is given a copy of the session's JSON that has only the trial's items, which it reads
+  and saves over. It has started when it has stayed up for the settling time, or has exited with 0.
 - A session that's new, or that started last time, has to fail twice before anything is withheld.
 - In mid-search, the items that last started have to fail twice in a row to be suspected again.
+- Any other failure narrows the search without being repeated, unless the search has met starts and
+  failures by turns (see below). Repeating each would cost everyone about three more crashes.
 - Before an item is blamed, the trial with it has failed twice, and the one without it has started
   twice, and once more for each trial that failed with none but its items. Of items that only crash
   together, the last in dependency order is blamed.
@@ -54,7 +46,7 @@
   the login session down. A command that's suspended when its time is up has failed.
 - If a trial can't be noted, as on a full disk, it isn't run.
 - An item is withheld without a trial if it's malformed, repeats an earlier id, needs one that's
-  missing, or is on a cycle of dependencies.
+  missing, or is on a cycle of dependencies. What needs a repeated id gets the first item with it.
 - A malformed item keeps its id, even if it isn't valid JSON, so long as it has just one `id` member
   of its own and that's a valid string. What needs it is withheld, and a later one is a repeat.
 - In finding where an item ends, either kind of bracket closes the other. A bare word in the list,
@@ -76,6 +68,8 @@
   session as it was before the latest whole trial.
 - The command gets no standard input, and 10 s to exit after SIGTERM. When it ends, whatever it
   started is ended too, with 2 s to exit. If unloop is killed, they all get just 2 s.
+- The command doesn't own the terminal. It's a background job, so that Ctrl-C reaches unloop. One
+  that reads the terminal or changes its modes is suspended, and fails every trial.
 - After a signal, unloop ends by that signal once the command has gone.
 - Only one run can use a folder. A second waits 5 s, and then gives up. A process that outlives its
   desktop, because unloop's helper stet-exec was killed, keeps the folder in use until it ends.
