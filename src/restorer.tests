@@ -469,7 +469,7 @@ test "until all of it has started, the full session isn't lost, wherever the com
 
 test "wherever the power fails, a failed start that overwrites the session doesn't cost it" {
   var desktop = FakeDesktop { bad: ["blur"], saves: newer_session, save_path: "home/session.json" }
-  Fs.power_loss_after = each(0..140)
+  Fs.power_loss_after = each(0..270)
   _ = desktop.boot_until_restored(each(0..3))
   expect text_of("session.json") == full_session or has_copy_of(full_session)
 }
