@@ -47,7 +47,7 @@ What a desktop saves becomes session.json only if nothing was withheld. Otherwis
 
 If session.json changes while items are withheld, unloop assumes that the compositor wrote it. It puts the full session back afterward, and keeps the other version in FOLDER/unloop. So after you change it yourself, run `unloop accept FOLDER`, which makes your version the full session.
 
-The first time that session.json changes during or just after a failed trial that had every item, the next run goes by the new version, and the old one is kept in FOLDER/unloop. From then until you've had a desktop, a further such change is handled as one is while items are withheld: the full session is put back, the other version is kept, you're told, and the search carries on. So **after you mend the file by hand, run `unloop accept FOLDER`.** An accepted edit is never undone.
+The first time that session.json changes during or just after a failed trial that had every item, the next run goes by the new version, and the old one is kept in FOLDER/unloop. From then until you've had a desktop, a further such change is handled as one is while items are withheld: the full session is put back, the other version is kept, you're told, and the search carries on. So **after you mend the file by hand, run `unloop accept FOLDER`.** unloop never undoes an accepted edit.
 
 ## How sure it is
 Each proof is about one run of unloop. That a run finds on disk what the last one left there is only tested, and so is working out a file's path or its SHA-256.

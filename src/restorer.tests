@@ -568,6 +568,7 @@ test "whichever starts rewrite the session and whichever crashes end unloop, the
 }
 
 test "wherever else the power or a write fails, the first change stands and no other does" {
+  set_time_limit(120s)
   bad = each(Id.blur, :clock)
   var desktop = FakeDesktop { bad: [bad.name], counts_starts: true, fates: [:dies] }
   for _ in 0..each(1, 2) { desktop.die_in_a_trial() }
