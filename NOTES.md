@@ -1,14 +1,14 @@
 # Notes
 
 ## Open questions
-- **Should changes that are made while items are withheld carry over to the next start?** Merging
-  them would write over the full session, so they don't. They're kept in a file of their own.
-- **Should a first change be put back if it leaves no session at all?** A compositor that crashes as
-  it writes session.json can leave it empty or cut short. The next run goes by that version, so
-  every login is refused until the user mends it. That's a gap in rule 7, but the ticket says that
-  the first change stands, and that such a file is left alone. The first refusal names the old copy.
-- **Should a read-only session.json be put back anyway?** Here it's left, in case the user meant it.
-  So a compositor that leaves a new read-only one at each crash is the other gap in rule 7.
+- **Does `revert` cover the save of a desktop that has all of the carried session?** The ticket says
+  that such a save becomes session.json, and also that a revert covers the desktop's save. Here the
+  revert wins, since otherwise there'd be nothing to go back to. The save is kept in the copy.
+- **Should a withheld repeat of an id come back when I close the first item with that id?** Here it
+  does, as it's a different item and mustn't be lost. But an exact twin looks like the one I closed.
+- **How should I give up or mend a withheld item that came from a save?** Until it's gone, no desktop
+  has everything, so carrying goes on. It isn't in session.json to edit, so README.md says to revert
+  and edit the copy.
 
 ## What must always hold
 1. My full saved session is never overwritten by a trial that had items withheld.
@@ -19,8 +19,12 @@
 6. Damage inside one item, whose quotes and brackets still close, costs me only that item and those
    that need it, and the compositor is never given it.
 7. One item that always crashes the compositor can't keep me from a desktop for ever, even if every
-   start rewrites session.json and every crash kills unloop.
+   start rewrites session.json and every crash kills unloop, so long as unloop can replace the file.
 8. When session.json is put back, the version that it replaces is kept.
+9. Carrying never loses or alters a withheld item, unless I replace it, edit it or revert.
+10. What a desktop with items withheld saves reaches session.json only through a later desktop that
+    had nothing withheld.
+11. Wherever the power is cut, the next login has the old carried session or the new one, never a mix.
 
 ## Other rules
 - The command is given a copy of the session's JSON that has only the trial's items, which it reads
@@ -35,9 +39,10 @@
 - If in mid-search the same items start and fail by turns, three times each, all blame is withdrawn.
   Until there's a desktop, a failure then only narrows the search if it's repeated straight away,
   and two starts without an item are enough.
-- Otherwise blame lasts until session.json changes, a retry is asked for, or another item of the
-  trial that it failed in is blamed. A change of command doesn't reset it, since a command's
-  arguments may differ at each boot.
+- Otherwise blame lasts until session.json changes, a retry is asked for, the item is replaced,
+  carrying is reverted, or another item of the trial that it failed in is blamed. It outlasts the
+  closing of what the item needs. A change of command doesn't reset it, since a command's arguments
+  may differ at each boot.
 - If the compositor fails twice in a row with no items, unloop says so and gives up. It also does
   when items that had started have gone on to fail twice in a row 100 times, with no desktop in
   between. The run after that starts over.
@@ -56,16 +61,29 @@
   leads out of the folder, is refused and left alone.
 - A save that isn't a session, or isn't a plain file that can be read, is dropped. If session.json
   is read-only, or was changed while a whole desktop ran, the desktop's save is kept as a copy
-  instead. A session.json that's been overwritten and can't be put back is used as it is.
+  instead, and any carrying goes on without it. A session.json that's been overwritten and can't be
+  put back is used as it is.
 - For the rule on a first change to session.json and further ones, a trial that SIGTERM or SIGHUP
   cut short has failed, even the first time. A change in one that Ctrl-C cut short, or whose command
   couldn't be run, stands and isn't counted. An edit that's accepted in or just after a failed trial
   is counted, so if it's overwritten, it's put back. A retry doesn't start the count again.
+- A first change that leaves no session is put back, and is counted. Removing session.json leaves an
+  empty session, so that stands.
 - A run that outlives a first change carries on with the session that it read. It puts that back at
   a further change, or after its first trial with items withheld.
-- Copies are named unloop/copy-DIGEST.json, and are never removed. One is made of the full session
-  before anything is withheld from it, and of each edit that's accepted. unloop/spare.json has the
-  session as it was before the latest whole trial.
+- Copies are named unloop/copy-DIGEST.json, and are never removed. One is made of session.json before
+  anything is withheld, and of each edit that's accepted. unloop/spare.json has session.json as it
+  was before the latest whole trial. The copy for a save that replaces items has just the old items.
+- Only the first item with an id has it as its own, so a save never replaces a withheld repeat, and
+  a repeat is matched by its bytes. Items with the same bytes are matched one for one. An item
+  that's been withheld ever since it was in session.json is always matched with its original.
+- In an edit of session.json, a new order is no alteration, but joining two words, as in `tr ue`, is.
+  An item that the edit alters comes back even if I'd closed it, and goes among the added ones. An
+  item that it adds goes last, in place of any carried item that matches it.
+- Whenever the search starts over, trial numbers start from 1. Changes still carry, except at a revert.
+- `status` counts a save by a desktop with items withheld as soon as it's made. A revert or a retry
+  doesn't show in it until the next run.
+- A carried session that's too damaged to read is kept as a copy, and the run goes by session.json.
 - The command gets no standard input, and 10 s to exit after SIGTERM. When it ends, whatever it
   started is ended too, with 2 s to exit. If unloop is killed, they all get just 2 s.
 - The command doesn't own the terminal. It's a background job, so that Ctrl-C reaches unloop. One
