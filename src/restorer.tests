@@ -674,3 +674,26 @@ test "a change in a trial that Ctrl-C cut short is neither the first nor a furth
   expect desktop.counts_given[..4] == [0, 1, 2, 3]
   expect stored_session() == with_count(full_session, 3)
 }
+
+test "a first change that leaves no session is put back, and kept" {
+  damaged = each("", `{"items":[{"id"`, "[]")
+  var desktop = FakeDesktop {
+    bad: ["clock"],
+    fates: [each(Fate.all)],
+    saves: damaged,
+    save_path: "home/session.json",
+  }
+
+  _ = desktop.boot_until_restored()
+  expect desktop.restored() == "left mail blur inbox" and stored_session() == full_session
+  expect has_copy_of(damaged)
+  expect Stderr.bytes.contains("to something that isn't a session, and was put back")
+}
+
+test "a first change that's put back for leaving no session is still the first" {
+  var desktop = FakeDesktop { ..looping_desktop(), quiet_starts: [1] }
+  desktop.die_in_a_trial()
+  write_session("")
+  _ = desktop.boot_until_restored()
+  expect stored_session() == full_session
+}

@@ -159,9 +159,10 @@ fn protect(folder: Home, full: Digest, when: Str) {
 // A whole trial that didn't start may have saved what it had loaded so far. The first time, that
 // isn't undone, as it's just as likely that the user has been mending the session after the crash.
 // If it never were, a compositor that writes at each start would have the search start over for
-// ever.
+// ever. What isn't a session is undone even the first time, or every later login would be refused.
 fn judge_change(folder: Home, full: Digest, outcome: Outcome?) {
-  digest = digest_of(home.read_session(folder.top))
+  current = home.read_session(folder.top)
+  digest = digest_of(current)
   if digest == full { return }
 
   // This is also the copy that `protect` puts back.
@@ -177,11 +178,21 @@ fn judge_change(folder: Home, full: Digest, outcome: Outcome?) {
       protect(folder, full, "again since a trial that didn't start")
       return
     }
+
+    if not is_session(current) {
+      protect(folder, full, "to something that isn't a session")
+      return
+    }
   }
 
   if old_path is some(path) {
     say("session.json has changed since a trial that didn't start. It used to be {path}")
   }
+}
+
+fn is_session(contents: [u8]) -> Bool {
+  _ = session.parse(contents) catch _ { return false }
+  true
 }
 
 // An accepted edit is a change too, even if it was overwritten before unloop saw it in place.
