@@ -46,8 +46,17 @@ data Header is Json { id: Text, kind: Kind, needs: List<Text> = [] }
 type Entry { header: Header, saved: Text }
   claim json.means(json.unmarked(@saved), @header)
 
+// A top-level member other than `items`. `value` is its JSON.
+pub data Member { name: Text, value: Text }
+
+// All that a session file has, in the file's order, whether or not its items make sense.
+pub data Contents { members: List<Member>, items: List<List<u8>> }
+
 // Fails only if the file as a whole isn't a session. One bad item mustn't cost the user the others.
-pub fn parse(contents: [u8]) -> Session {
+pub fn parse(contents: [u8]) -> Session { contents_of(contents).session() }
+
+// Fails as `parse` does.
+pub fn contents_of(contents: [u8]) -> Contents {
   parts = outline.take_apart(contents)
   doc = read_json(parts.outline) catch e {
     _ = read_json(contents)  // This fails too, and gives a place in the user's own file.
@@ -57,17 +66,37 @@ pub fn parse(contents: [u8]) -> Session {
   _ = doc.at("items").items()  // This fails if there's no such list.
 
   // If the name is repeated, a list that was passed over would be lost at the next save.
-  var item_count = 0, other_members = List<Text>()
+  var item_count = 0, members = List<Member>()
   for member in doc.root().entries() {
     if member.name == "items" {
       item_count += member.value.items().count()
     } else {
-      other_members.push("{json.quote(member.name)}:{member.value.raw().text()}")
+      members.push(Member { name: member.name, value: member.value.raw().text() })
     }
   }
 
   if item_count != parts.items.size { panic("the outline has a place for each item") }
-  Session.of(parts.items, other_members)
+  Contents { members, items: take parts.items }
+}
+
+fn Member.line(self) -> Text { "{json.quote(@name)}:{@value}" }
+
+// An item that can't be known by its id is called by its place in `names`, or else by its number.
+pub fn Contents.session(self, names: [Text] = []) -> Session {
+  Session.of(@items, names, @members.map(member => member.line()))
+}
+
+// Returns a session file that has everything, for the user to keep. No trial is given this.
+pub fn Contents.file(self) -> List<u8> {
+  members = @members.map(member => "{member.line()},").join("")
+  items = @items.map(item => concat(["\n  ", item])).join(",")
+  concat(["\{{members}\"items\":[", items, "\n]}\n"])
+}
+
+// Returns the id that a session takes an item to have, even if the item is malformed.
+pub fn id_of(item: [u8]) -> Text? {
+  header = json.decode<Header>(item) catch _ { return outline.id_of(item) }
+  header.id
 }
 
 fn read_json(contents: [u8]) -> json.Doc {
@@ -78,7 +107,7 @@ fn is_json(item: [u8]) -> Bool {
   item.utf8() is some(text) and json.try_decode<json.RawJson>(text) is not none
 }
 
-fn Session.of(saved_items: [List<u8>], take other_members: List<Text>) -> Session {
+fn Session.of(saved_items: [List<u8>], names: [Text], take other_members: List<Text>) -> Session {
   // No item is changed or made up, and none is dropped without a word.
   claim every item in result.items { saved_items.has(item.saved.bytes) }
   claim if result.unusable.is_empty() {
@@ -92,17 +121,16 @@ fn Session.of(saved_items: [List<u8>], take other_members: List<Text>) -> Sessio
       entries.size == index and every at in 0..index { entries[at].saved.bytes == saved_items[at] }
     }
 
-    number = index + 1
     header = json.decode<Header>(bytes) catch e {
       reason = if is_json(bytes) { "it can't be read: {e}" } else { "it isn't valid JSON" }
-      unusable.push(Withheld { name: "item {number}", reason })
+      unusable.push(Withheld { name: name_at(names, index), reason })
       if outline.id_of(bytes) is some(id) { ids.add(id) }
       continue
     }
 
     if ids.has(header.id) {
       reason = "an earlier item has the id {json.quote(header.id)}"
-      unusable.push(Withheld { name: "item {number}", reason })
+      unusable.push(Withheld { name: name_at(names, index), reason })
     } else {
       ids.add(header.id)
       entries.push(Entry { header, saved: bytes.utf8() else panic("JSON is UTF-8") })
@@ -176,6 +204,10 @@ fn in_dependency_order(
 }
 
 fn name_of(kind: Kind, id: Str) -> Text { "{kind.name} {json.quote(id)}" }
+
+fn name_at(names: [Text], index: Size) -> Text {
+  if names.get(index) is some(name) { name } else { "item {index + 1}" }
+}
 
 pub fn Item.name(self) -> Text { name_of(@kind, @id) }
 
