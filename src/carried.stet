@@ -1,4 +1,5 @@
 // The carried session: what the user has made of their session while items were withheld from it.
+import ./outline { without_spacing }
 import ./session { Contents, Member, Session }
 
 // `origin` is the item's position in session.json, or none if it came from a save.
@@ -65,4 +66,129 @@ pub fn Carried.take_save(edit self, given: Set<Text>, save: Contents) -> List<Re
   @members = save.members
   @items = items
   replaced
+}
+
+// What an item is matched by, between versions: its own id, or else its bytes, with a count of the
+// earlier items that have the same.
+type Key = id(Text) | bytes(List<u8>, Int)
+
+fn keys_of(items: [List<u8>]) -> List<Key> {
+  var keys = List<Key>(), seen = Map<List<u8>, Int>()
+  for at, own_id in own_ids(items) {
+    if own_id is some(id) {
+      keys.push(:id(id))
+    } else {
+      bytes = without_spacing(items[at])
+      edit count = seen.get_or_insert(bytes, 0)
+      keys.push(:bytes(bytes, count))
+      count += 1
+    }
+  }
+
+  keys
+}
+
+fn positions_of(keys: [Key]) -> Map<Key, Size> {
+  var positions = Map<Key, Size>()
+  for at, key in keys { positions[key] = at }
+  positions
+}
+
+fn is_alike(a: [u8], b: [u8]) -> Bool { a == b or without_spacing(a) == without_spacing(b) }
+
+// Returns the key that each item is matched by in an edit. One from session.json goes by its key
+// there, since a save may have closed the item that it repeated, or added a twin. No other item
+// then has that key.
+fn Carried.keys_for_edit(self, base_keys: [Key]) -> List<Key?> {
+  taken = Set.of(@items.filter_map(item => copy base_keys[try item.origin]))
+  var keys = List<Key?>()
+  for at, key in keys_of(@contents().items) {
+    keys.push(match @items[at].origin {
+      some(origin) => base_keys[origin]
+      none => if taken.has(key) { none } else { key }
+    })
+  }
+
+  keys
+}
+
+// Takes in a new version of session.json. What it adds, alters or removes is as it has it, and the
+// rest stays as carried.
+pub fn Carried.take_edit(edit self, take edited: Contents) {
+  (base_keys, edited_keys) = (keys_of(@base.items), keys_of(edited.items))
+  (in_base, in_edit) = (positions_of(base_keys), positions_of(edited_keys))
+  var items = List<Item>(), placed = Set<Size>()
+  for at, item_key in @keys_for_edit(base_keys) {
+    item = @items[at]
+    key = item_key else {
+      items.push(item)
+      continue
+    }
+
+    match (copy in_base.get(key), copy in_edit.get(key)) {
+      (none, none) => items.push(item)
+      (some(_), none) | (none, some(_)) => {}  // It's removed, or it's added below.
+      (some(was), some(now)) => {
+        placed.add(now)
+        items.push(
+          if is_alike(@base.items[was], edited.items[now]) {
+            Item { ..item, origin: item.origin.map(_ => now) }
+          } else {
+            Item { saved: edited.items[now], origin: now }
+          }
+        )
+      }
+    }
+  }
+
+  for now, saved in edited.items {
+    is_untouched = in_base.get(edited_keys[now]) is some(was) and is_alike(@base.items[was], saved)
+    if not is_untouched and not placed.has(now) { items.push(Item { saved, origin: now }) }
+  }
+
+  @members = members_after_edit(@members, @base.members, edited.members)
+  @items = items
+  @base = edited
+}
+
+// The members that share a name are matched as one.
+fn members_after_edit(members: [Member], base: [Member], edited: [Member]) -> List<Member> {
+  (was, now) = (values_by_name(base), values_by_name(edited))
+  var unplaced = edited.group_by(member => member.name)
+  unplaced.retain((name, _) => was.get(name) != now.get(name))
+
+  var merged = List<Member>()
+  for member in members {
+    if was.get(member.name) == now.get(member.name) {
+      merged.push(member)
+    } else if edit unplaced.get(member.name) is some(group) {
+      merged.append(replace(edit group, []))
+    }
+  }
+
+  merged + unplaced.values().join([])
+}
+
+fn values_by_name(members: [Member]) -> Map<Text, List<List<u8>>> {
+  var values = Map<Text, List<List<u8>>>()
+  for member in members {
+    values.get_or_insert(member.name, []).push(without_spacing(member.value))
+  }
+
+  values
+}
+
+pub data Changes { added: Int, altered: Int, removed: Int }
+
+// Compares the items with those of session.json.
+pub fn Carried.changes(self) -> Changes {
+  in_base = positions_of(keys_of(@base.items))
+  var matched = 0, altered = 0
+  for at, key in keys_of(@contents().items) {
+    was = in_base.get(key) else continue
+    matched += 1
+    if not is_alike(@base.items[was], @items[at].saved) { altered += 1 }
+  }
+
+  Changes { added: @items.size - matched, altered, removed: @base.items.size - matched }
 }

@@ -59,3 +59,126 @@ test "a copy reads back as the carried session, whatever its items are" {
   contents = Carried.of(each(file[..], `{"items":[]}`.bytes)).contents()
   expect session.contents_of(contents.file()) == contents
 }
+
+fn Carried.edit_to(edit self, words: Str, members: Str = "") {
+  @take_edit(session.contents_of(file_of(words, members)))
+}
+
+// The user has opened n, altered a and closed c, with w and _! withheld.
+fn in_use() -> Carried {
+  var carried = Carried.of(file_of("w1 a1 b1 c1 _!"))
+  _ = carried.save("a b c", "n1 b1 a2")
+  carried
+}
+
+test "what an edit adds, alters or removes is as it left it, and the rest stays as carried" {
+  (edited, expected) = each(
+    ("_! c1 b1 a1 w1", "n1 b1 a2 w1 _!"),
+    ("w2 a1 b1 c1 _!", "n1 b1 a2 w2 _!"),
+    ("w1 a3 b1 c1 _!", "n1 b1 a3 w1 _!"),
+    ("w1 a1 b1 c2 _!", "n1 b1 a2 w1 _! c2"),
+    ("b1 _!", "n1 b1 _!"),
+    ("x1 w1 a1 b1 c1 _2", "n1 b1 a2 w1 x1 _2"),
+    ("n2 w1 a1 b1 c1 _!", "b1 a2 w1 _! n2"),
+    ("w1 w1 a1 b1 c1 _! _!", "n1 b1 a2 w1 _! w1 _!"),
+    ("", "n1"),
+  )
+  var carried = in_use()
+  carried.edit_to(edited)
+  expect carried.has_just(expected)
+}
+
+test "a second edit is compared with the first, and items have their numbers in it" {
+  var carried = in_use()
+  carried.edit_to("w1 a3 b1 c1 _!")
+  carried.edit_to("_! w1 a1 b1 c1 _2")
+  expect carried.has_just("n1 b1 a1 w1 _! _2") and carried.unusable() == ["item 1", "item 6"]
+}
+
+test "spacing is an alteration only in a string, or where it splits a word" {
+  (was, now, is_altered) = each(
+    (`{"id":"a","at":[1,NaN]}`, "\{ \"id\" :\t\"a\",\r\n\"at\": [ 1 , NaN ] }", false),
+    (`{"id":"a","title":"\\","x":1}`, `{"id":"a","title":"\\" ,"x":1}`, false),
+    (`{"id":"a","x":1 2}`, `{"id":"a","x":1   2}`, false),
+    (`{"id":"a","title":"\","}`, `{"id":"a","title":"\" ,"}`, true),
+    (`{"id":"a","x":tr ue}`, `{"id":"a","x":true}`, true),
+    (`[1,2]`, `[1, 2]`, false),
+  )
+  var carried = Carried.of("\{\"items\":[{was}]}")
+  carried.take_edit(session.contents_of("\{\"items\":[{now}]}"))
+  expect carried.contents().items == [if is_altered { now.bytes } else { was.bytes }]
+}
+
+test "an edit of an item that was closed doesn't cost its withheld repeat" {
+  var carried = Carried.of(file_of("a1 a!"))
+  _ = carried.save("a", "")
+  (edited, expected) = each(("a2 a!", "a! a2"), ("a1", ""), ("a!", "a!"))
+  carried.edit_to(edited)
+  expect carried.has_just(expected)
+}
+
+test "an edit that removes an item with no id leaves its twin from a save" {
+  var carried = Carried.of(file_of("_!"))
+  _ = carried.save("", "_!")
+  carried.edit_to("")
+  expect carried.unusable() == ["carried item 1"]
+}
+
+test "other members are matched by name" {
+  (edited, expected) = each(
+    (`"c":1,"b":1,"a":[ 1 ],`, `"n":2,"a":2,"b":1,`),
+    (`"a":3,"b":1,"c":1,`, `"n":2,"a":3,"b":1,`),
+    (`"x":3,"n":3,"b":1,"c":3,`, `"n":3,"b":1,"x":3,"c":3,`),
+    (`"a":[1],"b":1,"c":1,"a":4,`, `"n":2,"a":[1],"a":4,"b":1,`),
+  )
+  var carried = Carried.of(file_of("", `"a":[1],"b":1,"c":1,`))
+  _ = carried.save("", "", `"n":2,"a":2,"b":1,`)
+  carried.edit_to("", edited)
+  expect carried.has_just("", expected)
+}
+
+test "the changes are counted by matching items in the same way" {
+  expect in_use().changes() == Changes { added: 1, altered: 1, removed: 1 }
+
+  var carried = Carried.of(file_of("a1 a2 _1"))
+  carried.take_edit(session.contents_of(file_of("a1 a2 _1").replace(",", " , ")))
+  expect carried.changes() == Changes { added: 0, altered: 0, removed: 0 }
+  _ = carried.save("a", "_1 a1 a3")
+  expect carried.changes() == Changes { added: 2, altered: 0, removed: 0 }
+}
+
+// Few ids and marks, so that repeats and twins are common.
+type Letter = Int where 0 <= it <= 3
+data Word { id: Letter, mark: Letter }
+
+fn words_of(words: [Word]) -> Text {
+  words.map(word => "{Char("_abc"[word.id])}{Char("!123"[word.mark])}").join(" ")
+}
+
+fn Carried.usable_ids(self) -> Text { @session().items.map(item => item.id).join(" ") }
+
+test "with nothing carried, an edit leaves just its own items" (
+  base: List<Word>,
+  edited: List<Word>,
+) {
+  var carried = Carried.of(file_of(words_of(base)))
+  carried.edit_to(words_of(edited))
+  expect carried.contents().items.sorted() == carried.base.items.sorted()
+}
+
+test "no withheld item is lost to an edit that only adds items, or to a save of other ones" (
+  base: List<Word>,
+  save: List<Word>,
+  added: List<Word>,
+) {
+  var carried = Carried.of(file_of(words_of(base)))
+  withheld = carried.session().unusable.map(item => item.name)
+  _ = carried.save(
+    carried.usable_ids(),
+    words_of(save).replace("a", "x").replace("b", "y").replace("c", "z"),
+  )
+  carried.edit_to(words_of(base + added))
+  for at, saved in Carried.of(file_of(words_of(base))).base.items {
+    if withheld.has("item {at + 1}") { expect carried.items.has(Item { saved, origin: at }) }
+  }
+}

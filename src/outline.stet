@@ -34,6 +34,23 @@ pub fn id_of(item: [u8]) -> Text? {
   id.string(item)
 }
 
+// Returns the bytes less their spacing outside strings. A space stays between two words, since
+// taking that one out can mend an item.
+pub fn without_spacing(bytes: [u8]) -> List<u8> {
+  var kept = List<u8>(), start = bytes.skip(0, blanks)
+  while start < bytes.size {
+    end = if bytes[start] is '[' | ']' | '{' | '}' { start + 1 } else { end_of(bytes, start) }
+    if kept.last() is some(last) and not word_ends.has(last) and not word_ends.has(bytes[start]) {
+      kept.push(' ')
+    }
+
+    kept.extend(bytes[start..end])
+    start = bytes.skip(end, blanks)
+  }
+
+  kept
+}
+
 // A string, a pair of brackets with all that's between them, a separator, or a word such as NaN.
 data Piece { start: Size, end: Size }
 
