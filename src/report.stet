@@ -32,8 +32,8 @@ fn withheld(saved: Session, found: Search) -> List<Withheld> {
     invariant position <= rest.size and list.size == rest[..position].count(is_in => not is_in)
 
     if rest[position] { continue }
-    reason = if found.blames.first_where(blame => blame.item == position) is some(blame) {
-      "trial {blame.trial + 1} failed with it, and trial {blame.trial} started without it"
+    reason = if found.blamed_in(position) is some(number) {
+      "trial {number} failed with it, and trial {number - 1} started without it"
     } else {
       absent = item.needs.first_where(need => not rest[need]) else panic("nothing else withholds")
       "it needs {json.quote(saved.items[absent].id)}, which is withheld"

@@ -221,6 +221,7 @@ fn Restorer.run_trial<C: Compositor>(edit self, edit desktop: C) -> Result? {
   claim before Restorer.leave_running(_, _, _) {
     last report.withheld_list(_, found) returned list
       and found.blames == old @search.blames
+      and found.old_blames == old @search.old_blames
       and any Home.save(_, name, contents) returned _ {
         name == "withheld.txt" and contents == list.bytes
       }
@@ -240,7 +241,8 @@ fn Restorer.run_trial<C: Compositor>(edit self, edit desktop: C) -> Result? {
   startup = launch(edit desktop, @home.path_of(saves.trial_file(plan)))
 
   outcome = @outcome_of(startup)
-  say("{report.trial_title(@search.trials.size + 1, plan, @saved)} {outcome.describe()}")
+  number = @search.number_of(@search.trials.size)
+  say("{report.trial_title(number, plan, @saved)} {outcome.describe()}")
   if outcome.has_started() is some(has_started) { @search.record(has_started) }
   if is_final and outcome is :started { return :ended(@leave_running(edit desktop, startup)) }
 

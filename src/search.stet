@@ -27,10 +27,17 @@ pub data Trial { items: Selection, has_started: Bool }
 // `trial` is the position of the trial that the item failed in. The one before it started.
 pub data Blame { item: Size, trial: Size }
 
+// A blame from the search of an earlier version of the session. `item` is none while it's unusable.
+// `number` is that of the trial that it failed in, and `others` are the rest of that trial's items.
+pub data OldBlame { item: Size?, number: Int, others: List<Size> }
+
 pub type Search {
   pub readonly needs: Needs,
   pub readonly trials: List<Trial> = [],
   pub readonly blames: List<Blame> = [],
+  // What the searches of earlier versions left: a count of trials, and the blames that still stand.
+  pub readonly old_trial_count: Size,
+  pub readonly old_blames: List<OldBlame>,
   // What the suspects are added to. It has started before, unless it's empty.
   base: Selection,
   // The smallest selection that has failed since the last blame. It has all of the base.
@@ -59,11 +66,19 @@ pub type Search {
       other.item == blame.item or not has_item(@trials, blame.trial, other.item)
     }
   }
+  claim every blame in @old_blames {
+    every other in @blames { not blame.others.has(other.item) }
+  }
   // The other claims are what the proofs of those need.
   claim every blame in @blames {
     blame.item < @base.size
       and not @base[blame.item]
       and if @failing is some(failing) { not failing[blame.item] }
+  }
+  claim every blame in @old_blames {
+    if blame.item is some(item) {
+      @base.get(item) != true and if @failing is some(failing) { failing.get(item) != true }
+    }
   }
   claim if @failing is some(failing) { @trials.has(Trial { items: failing, has_started: false }) }
   claim if @trials.last() is some(last) and last.has_started { last.items == @base }
@@ -97,11 +112,28 @@ spec fn has_all_needs(needs: [List<Size>], items: [Bool], at: Int) -> Bool {
   every need in needs[at] { need < items.size and items[need] }
 }
 
-pub fn Search.new(take needs: Needs) -> Search {
+pub fn Search.new(
+  take needs: Needs,
+  old_trial_count: Size = 0,
+  take old_blames: List<OldBlame> = [],
+) -> Search {
   claim result.needs == old needs and result.trials.is_empty() and result.blames.is_empty()
+  claim result.old_blames == old old_blames
 
   base = List.filled(needs.size, false)
-  Search { needs, base }
+  Search { needs, old_trial_count, old_blames, base }
+}
+
+// Returns the number that the user knows the trial at this position by.
+pub fn Search.number_of(self, trial: Size) -> Int { @old_trial_count + trial + 1 }
+
+// Returns the number of the trial that the item is blamed for.
+pub fn Search.blamed_in(self, item: Size) -> Int? {
+  if @blames.first_where(blame => blame.item == item) is some(blame) {
+    return @number_of(blame.trial)
+  }
+
+  @old_blames.first_where(blame => blame.item == item)?.number
 }
 
 // Returns the wanted items, less those that would be without something that they need.
@@ -125,13 +157,26 @@ pub fn Search.rest(self) -> Selection {
   // An item is left out if it's blamed or needs one that's left out, and for no other reason.
   claim result.size == @needs.size
   claim every at in 0..@needs.size {
-    result[at] == (not @blames.any(blame => blame.item == at) and has_all_needs(@needs, result, at))
+    result[at]
+      == (not @blames.any(blame => blame.item == at)
+        and not @old_blames.any(blame => blame.item == at)
+        and has_all_needs(@needs, result, at))
   }
 
   var is_wanted = List.filled(@needs.size, true)
+  for done, blame in @old_blames {
+    invariant every at in 0..@needs.size {
+      is_wanted[at] == not @old_blames[..done].any(earlier => earlier.item == at)
+    }
+
+    if blame.item is some(item) { is_wanted[item] = false }
+  }
+
   for done, blame in @blames {
     invariant every at in 0..@needs.size {
-      is_wanted[at] == not @blames[..done].any(earlier => earlier.item == at)
+      is_wanted[at]
+        == (not @blames[..done].any(earlier => earlier.item == at)
+          and not @old_blames.any(earlier => earlier.item == at))
     }
 
     is_wanted[blame.item] = false
@@ -150,6 +195,9 @@ pub fn Search.next(self) -> Selection {
 
   // A blamed item stays out.
   claim every blame in @blames { not result[blame.item] }
+  claim every blame in @old_blames {
+    if blame.item is some(item) { result.get(item) != true }
+  }
 
   // The last suspect is only put back when the others have started twice without it.
   claim every item in 0..@needs.size {
@@ -218,6 +266,7 @@ pub fn Search.record(edit self, has_started: Bool) {
   // The evidence is what happened, and stays as it was.
   claim @needs == old @needs
   claim @trials == old @trials + [Trial { items: (old self).next(), has_started }]
+  claim every blame in @old_blames { (old @old_blames).has(blame) }
 
   items = @next()
   has_failed_before = @failing == items
@@ -231,6 +280,7 @@ pub fn Search.record(edit self, has_started: Bool) {
     if has_failed_before { @failing = none }  // That was a fluke.
   } else if has_failed_before and @culprit(items) is some(item) {
     @blames.retain(blame => not @trials[blame.trial].items[item])
+    @old_blames.retain(blame => not blame.others.has(item))
     @blames.push(Blame { item, trial: @trials.size })
     @failing = none
   } else if not @is_first_failure(items) {
@@ -250,6 +300,7 @@ pub fn Search.record(edit self, has_started: Bool) {
     @is_wary = true
     @failing = none
     @blames.clear()
+    @old_blames.clear()
   }
 }
 

@@ -336,3 +336,35 @@ test "20 bad items and one that crashes half the time aren't given up on" {
 
   expect not search.has_given_up()
 }
+
+// Item 2 failed in trial 6 of 7, with items 0 and 1.
+fn with_old_blame() -> Search {
+  Search.new([[], [], [], [2], []], 7, [OldBlame { item: 2, number: 6, others: [0, 1] }])
+}
+
+test "an old blame keeps its item out without a trial" {
+  var search = with_old_blame()
+  search.finish(items => not items[2])
+  expect search.trials.map(trial => digits(trial.items)) == ["11001"]
+  expect search.blamed_in(2) == 6 and search.blamed_in(3) is none
+}
+
+test "an old blame is withdrawn only if another item of its trial is blamed" {
+  (bad, rest) = each((1, "10111"), (4, "11000"))
+  var search = with_old_blame()
+  search.finish(items => not items[bad])
+  expect digits(search.rest()) == rest
+  expect search.blamed_in(bad) == 7 + search.trials.size - 1
+}
+
+test "an old blame is withdrawn when the same items start and fail by turns" {
+  var search = with_old_blame()
+  while not search.is_wary {
+    search.record(
+      search.trials.size >= 2 and search.trials.size % 2 == 0 and search.next() != search.rest()
+    )
+    expect search.trials.size < 30
+  }
+
+  expect digits(search.rest()) == "11111"
+}
