@@ -5,6 +5,7 @@
 import codec
 import json { Json }
 import sha256
+import ./history { History }
 import ./search { Search, Trial }
 import ./session { Session }
 
@@ -133,12 +134,12 @@ pub fn Outcome.describe(self) -> Text {
 }
 
 // Returns the search as these trials left it, or none if they aren't the ones that it asks for.
-pub fn Journal.replay(self, saved: Session) -> Search? {
+pub fn Journal.replay(self, saved: Session, past: History = History {}) -> Search? {
   claim if result is some(found) {
     saved.has_needs(found.needs) and are_as_noted(found.trials, @attempts, saved)
   }
 
-  var resumed = Search.new(saved.needs())
+  var resumed = past.search(saved)
   for attempt in @attempts {
     if attempt.plan.items != saved.ids_of(resumed.next()) { return none }
     if attempt.outcome is some(outcome) and outcome.has_started() is some(has_started) {

@@ -2,7 +2,8 @@
 import io
 import json
 import printf
-import ./journal { Journal, Plan }
+import ./history { History }
+import ./journal { Journal }
 import ./search { Search }
 import ./session { Session, Withheld }
 
@@ -56,19 +57,22 @@ pub fn withheld_list(saved: Session, found: Search) -> Text {
   text
 }
 
-pub fn trial_title(number: Int, plan: Plan, saved: Session) -> Text {
-  "trial {number}, with {plan.items.size} of {saved.item_count().with_noun("item", "items")},"
+pub fn trial_title(number: Int, given: Int, total: Int) -> Text {
+  "trial {number}, with {given} of {total.with_noun("item", "items")},"
 }
 
 // Lists the trials of this session, and what they've shown.
-pub fn status(saved: Session, notes: Journal) -> Text {
-  found = notes.replay(saved) else return "the notes are damaged, so the search will start over\n"
-  var text = if notes.attempts.is_empty() { "no trials of this session yet\n" } else { "" }
+pub fn status(saved: Session, notes: Journal, past: History = History {}) -> Text {
+  found =
+    notes.replay(saved, past) else return "the notes are damaged, so the search will start over\n"
+  trials = past.trials_with(notes, saved)
+  var text = if trials.is_empty() { "no trials of this session yet\n" } else { "" }
   var number = 1
-  for attempt in notes.attempts {
-    outcome = attempt.outcome?.describe() else "is under way, or unloop died during it"
-    text.add("{trial_title(number, attempt.plan, saved)} {printf.replace_control_chars(outcome)}\n")
-    if attempt.outcome?.has_started() is not none { number += 1 }
+  for trial in trials {
+    title = trial_title(number, trial.given, trial.total)
+    outcome = trial.outcome?.describe() else "is under way, or unloop died during it"
+    text.add("{title} {printf.replace_control_chars(outcome)}\n")
+    if trial.outcome?.has_started() is not none { number += 1 }
   }
 
   if found.is_hopeless() { return "{text}{hopeless}\n" }

@@ -242,7 +242,7 @@ fn Restorer.run_trial<C: Compositor>(edit self, edit desktop: C) -> Result? {
 
   outcome = @outcome_of(startup)
   number = @search.number_of(@search.trials.size)
-  say("{report.trial_title(number, plan, @saved)} {outcome.describe()}")
+  say("{report.trial_title(number, plan.items.size, @saved.item_count())} {outcome.describe()}")
   if outcome.has_started() is some(has_started) { @search.record(has_started) }
   if is_final and outcome is :started { return :ended(@leave_running(edit desktop, startup)) }
 

@@ -1,0 +1,55 @@
+// What the searches of earlier versions of the session showed. A save moves the items about, so
+// their trials can't be replayed, and blame is handed on by id.
+import ./journal { Journal, Outcome }
+import ./search { OldBlame, Search }
+import ./session { Session }
+
+// A trial, as it's listed: it had `given` of the `total` items in the session of its day.
+pub data Tried { given: Size, total: Int, outcome: Outcome? }
+
+// The item failed in the trial with this number, whose other items had started without it.
+pub data Blamed { id: Text, number: Int, others: List<Text> }
+
+pub data History { trials: List<Tried> = [], blames: List<Blamed> = [] }
+
+// Begins the search of the present version.
+pub fn History.search(self, saved: Session) -> Search {
+  claim saved.has_needs(result.needs) and result.trials.is_empty()
+
+  var position_of = Map<Text, Size>()
+  if not @blames.is_empty() {
+    for position, item in saved.items { position_of[item.id] = position }
+  }
+
+  old_blames = @blames.map(blamed => OldBlame {
+    item: copy position_of.get(blamed.id),
+    number: blamed.number,
+    others: blamed.others.filter_map(id => copy position_of.get(id)),
+  })
+
+  count = @trials.count(trial => trial.outcome?.has_started() is not none)
+  Search.new(saved.needs(), count, old_blames)
+}
+
+// Returns all the trials so far, given the notes of the present version.
+pub fn History.trials_with(self, notes: Journal, saved: Session) -> List<Tried> {
+  @trials + notes.attempts.map(attempt => Tried {
+    given: attempt.plan.items.size,
+    total: saved.item_count(),
+    outcome: attempt.outcome,
+  })
+}
+
+// Returns the history that the next version begins with. If the notes are damaged there's none, and
+// the search starts over.
+pub fn History.after(self, notes: Journal, saved: Session) -> History {
+  found = notes.replay(saved, self) else return History {}
+  standing = @blames.filter(blamed => found.old_blames.any(blame => blame.number == blamed.number))
+  fresh = found.blames.map(blame => Blamed {
+    id: saved.items[blame.item].id,
+    number: found.number_of(blame.trial),
+    others: saved.ids_of(found.trials[blame.trial - 1].items),
+  })
+
+  History { trials: @trials_with(notes, saved), blames: standing + fresh }
+}
