@@ -11,6 +11,9 @@ pub data Carried {
   members: List<Member>,
   items: List<Item>,
 }
+  where every item in items {
+    if item.origin is some(at) { at < base.items.size }
+  }
 
 // Returns session.json as it is before anything has been carried.
 pub fn Carried.of(file: [u8]) -> Carried {
@@ -146,9 +149,8 @@ pub fn Carried.take_edit(edit self, take edited: Contents) {
     if not is_untouched and not placed.has(now) { items.push(Item { saved, origin: now }) }
   }
 
-  @members = members_after_edit(@members, @base.members, edited.members)
-  @items = items
-  @base = edited
+  members = members_after_edit(@members, @base.members, edited.members)
+  self = Carried { base: edited, members, items }
 }
 
 // The members that share a name are matched as one.

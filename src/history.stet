@@ -40,16 +40,21 @@ pub fn History.trials_with(self, notes: Journal, saved: Session) -> List<Tried> 
   })
 }
 
-// Returns the history that the next version begins with. If the notes are damaged there's none, and
-// the search starts over.
-pub fn History.after(self, notes: Journal, saved: Session) -> History {
-  found = notes.replay(saved, self) else return History {}
-  standing = @blames.filter(blamed => found.old_blames.any(blame => blame.number == blamed.number))
+// Adds what the present version's search has shown, for the next version to begin with. If the
+// notes are damaged, the search starts over.
+pub fn History.add(edit self, notes: Journal, saved: Session) {
+  found = notes.replay(saved, self) else {
+    self = History {}
+    return
+  }
+
+  @blames.retain(blamed => found.old_blames.any(blame => blame.number == blamed.number))
   fresh = found.blames.map(blame => Blamed {
     id: saved.items[blame.item].id,
     number: found.number_of(blame.trial),
     others: saved.ids_of(found.trials[blame.trial - 1].items),
   })
 
-  History { trials: @trials_with(notes, saved), blames: standing + fresh }
+  @blames.append(fresh)
+  @trials = @trials_with(notes, saved)
 }

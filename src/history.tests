@@ -26,7 +26,7 @@ fn History.log_in(edit self, words: Str, bad: Str) {
     if has_started and is_final { break }
   }
 
-  self = @after(notes, saved)
+  @add(notes, saved)
 }
 
 fn History.status(self, words: Str) -> Text {

@@ -17,6 +17,12 @@ pub fn read_journal(top: Path) -> Journal? {
   journal.parse(io.read("{top}/unloop/journal") catch io.Error { reason: :missing, .. } { [] })
 }
 
+pub const carried_file = "carried"
+
+pub fn read_carried(top: Path) -> List<u8>? {
+  some(io.read("{top}/unloop/{carried_file}")) catch io.Error { reason: :missing, .. } { none }
+}
+
 pub type Home {
   pub readonly top: Path,
   // Whatever is written through this handle stays inside unloop/, away from the saved session.
@@ -78,9 +84,10 @@ pub fn Home.add_note(self, note: Note) {
   @own.append_lines("journal", note.line())
 }
 
-pub fn Home.start_journal(self, digest: journal.Digest) -> Journal {
+pub fn Home.start_journal(self, digest: journal.Digest, carried: Int) -> Journal {
   claim if succeeds { result.session == digest and result.attempts.is_empty() }
 
-  @save("journal", Note.session(digest).line())
-  Journal { session: digest }
+  second_line = if carried == 0 { "" } else { Note.carried(carried).line() }
+  @save("journal", Note.session(digest).line() + second_line)
+  Journal { session: digest, carried }
 }

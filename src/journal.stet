@@ -1,7 +1,7 @@
-// The notes that outlive a crash. They're lines of JSON: one names the session, and then each trial
-// has one from before it began, one for its outcome, and one once what it saved has been collected.
-// Blame isn't written down. It's worked out again from the outcomes, so it always has its evidence
-// in the notes.
+// The notes that outlive a crash. They're lines of JSON: one names session.json, another any
+// carried session, and then each trial has one from before it began, one for its outcome, and one
+// once what it saved has been collected. Blame isn't written here. It's worked out again from the
+// outcomes, so it always has its evidence in the notes, until a save hands it on.
 import codec
 import json { Json }
 import sha256
@@ -22,7 +22,7 @@ pub data Plan {
   digest: Digest,     // of the file that the command is given
 }
 
-pub type Note = session(Digest) | trial(Plan) | outcome(Outcome) | collected
+pub type Note = session(Digest) | carried(Int) | trial(Plan) | outcome(Outcome) | collected
 pub Note is Json { is_saved = true }
 
 // The SHA-256 of a file, in hex.
@@ -44,7 +44,12 @@ pub spec fn is_line_of(line: [u8], note: Note) -> Bool {
 // A trial has no outcome while it's under way, or if the restorer died during it.
 pub data Attempt { plan: Plan, outcome: Outcome? = none, is_collected: Bool = false }
 
-pub data Journal { session: Digest, attempts: List<Attempt> = [] }
+// `carried` is the version of the carried session that the trials are of, or 0 if there's none.
+pub data Journal { session: Digest, carried: Int = 0, attempts: List<Attempt> = [] }
+
+pub fn Journal.is_of(self, digest: Digest, carried: Int) -> Bool {
+  @session == digest and @carried == carried
+}
 
 // Returns none if the notes don't begin by naming a session.
 pub fn parse(contents: [u8]) -> Journal? { Journal.of(notes_in(contents)) }
@@ -100,6 +105,7 @@ spec fn has_own_outcome(notes: [Note], position: Int, attempt: Attempt) -> Bool 
 pub fn Journal.add(edit self, take note: Note) {
   match take note {
     :session(digest) => self = Journal { session: digest }
+    :carried(version) => @carried = version
     :trial(plan) => @attempts.push(Attempt { plan })
     :outcome(outcome) => {
       edit attempt = @attempts.last() else return

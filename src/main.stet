@@ -5,6 +5,7 @@ import exec
 import io
 import json
 import sockets
+import ./carrying
 import ./compositor { Supervisor }
 import ./home { Home }
 import ./journal { Journal }
@@ -147,9 +148,15 @@ fn run(top: Path, words: [Text], options: Run) -> u8 {
 fn status(top: Path) -> u8 {
   contents = home.read_session(top)
   digest = journal.digest_of(contents)
+  carried = carrying.foresee(top, contents)
   var notes = Journal { session: digest }
-  if home.read_journal(top) is some(kept) and kept.session == digest { notes = kept }
-  io.write_stdout(report.status(session.parse(contents), notes))
+  if home.read_journal(top) is some(kept) and kept.is_of(digest, carrying.version_of(carried)) {
+    notes = kept
+  }
+
+  var text = report.status(carrying.session_of(contents, carried), notes, carrying.past_of(carried))
+  if carried is some(kept) { text.add(report.carried_over(kept.session.changes())) }
+  io.write_stdout(text)
   0
 }
 

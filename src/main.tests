@@ -316,3 +316,149 @@ test "a file that's empty, cut short or damaged outside its items is refused and
     expect read_file("home/session.json") == contents
   })
 }
+
+// Runs a desktop that may save, after trials that exit with these codes.
+fn log_in(codes: [Int] = [], saves: Str? = none) -> CommandResult {
+  for code in codes { Exec.register_once("desk", Script { code }) }
+  Exec.register("desk", lasting(1h))
+  desktop = start_command("run home desk")
+  wait(1m)
+  if saves is some(contents) { write_file(desktop_file(), contents) }
+  exit_code = desktop.wait_for_exit(2h) else panic("the desktop ends")
+  CommandResult { exit_code, stdout: desktop.stdout(), stderr: desktop.stderr() }
+}
+
+fn desktop_file() -> Text {
+  is_whole = read_file("home/unloop/withheld.txt") == ""
+  if is_whole { "home/unloop/whole.json" } else { "home/unloop/partial.json" }
+}
+
+// Returns what's in the copy that a message ends by naming.
+fn copy_named_in(messages: Str) -> Text? {
+  line = try messages.lines().first_where(each => each.contains("/copy-"))
+  read_file("home/unloop/{try line.cut_last('/').1}")
+}
+
+const with_no_columns = `{"items":[{"id":"s","kind":"screen","mode":"800x600"},`
+  + `{"id":"w","kind":"workspace","needs":["s"],"columns":0},`
+  + `{"id":"x","kind":"window","needs":["w"]},{"id":"m","kind":"window","needs":["s"]}]}`
+
+const days_work = `{"zoom":2,"items":[{"id":"b","kind":"plugin"},`
+  + `{"id":"s","kind":"screen","mode":"1920x1080"},{"id":"a","kind":"window","needs":["s"]}]}`
+
+const w_and_x = """
+  withheld workspace "w": trial 6 failed with it, and trial 5 started without it
+  withheld window "x": it needs "w", which is withheld
+
+  """
+
+fn carry_a_days_work() {
+  write_file("home/session.json", with_no_columns)
+  result = log_in([1, 1, 1, 0, 0, 1], saves: days_work)
+  expect result.exit_code == 0 and result.stdout == w_and_x
+}
+
+test "changes are carried while a workspace is withheld, and it's back once it's mended" {
+  with_tool(() => {
+    carry_a_days_work()
+    expect log_in()
+      == CommandResult { stdout: w_and_x, stderr: "unloop: trial 8, with 3 of 5 items, started\n" }
+    expect read_file("home/session.json") == with_no_columns
+    expect read_file(desktop_file()) == """
+      \{"zoom":2,"items":[
+        \{"id":"b","kind":"plugin"},
+        \{"id":"s","kind":"screen","mode":"1920x1080"},
+        \{"id":"a","kind":"window","needs":["s"]}
+      ]}
+
+      """
+    expect run_command("status home").stdout == """
+      trial 1, with 4 of 4 items, failed: it exited with 1
+      trial 2, with 4 of 4 items, failed: it exited with 1
+      trial 3, with 2 of 4 items, failed: it exited with 1
+      trial 4, with 1 of 4 items, started
+      trial 5, with 1 of 4 items, started
+      trial 6, with 2 of 4 items, failed: it exited with 1
+      trial 7, with 2 of 4 items, started
+      trial 8, with 3 of 5 items, started
+      {w_and_x}carried over: 2 added, 1 altered, 1 removed
+
+      """
+
+    mended = with_no_columns
+      .replace(`"columns":0`, `"columns":2`)
+      .replace(`"s","kind":"screen",`, `"s", "kind":"screen", `)
+      .replace(`"m","kind":"window","needs":`, ` "m","kind": "window","needs": `)
+    write_file("home/session.json", mended)
+    expect run_command("status home").stdout
+      == "no trials of this session yet\ncarried over: 2 added, 1 altered, 1 removed\n"
+    expect log_in() == CommandResult { stderr: "unloop: trial 1, with 5 of 5 items, started\n" }
+    expect read_file(desktop_file()) == """
+      \{"zoom":2,"items":[
+        \{"id":"b","kind":"plugin"},
+        \{"id":"s","kind":"screen","mode":"1920x1080"},
+        \{"id":"a","kind":"window","needs":["s"]},
+        \{"id":"w","kind":"workspace","needs":["s"],"columns":2},
+        \{"id":"x","kind":"window","needs":["w"]}
+      ]}
+
+      """
+
+    // That desktop saved nothing, so carrying goes on until one does.
+    expect read_file("home/session.json") == mended
+    expect log_in(saves: two_items).stderr == "unloop: trial 2, with 5 of 5 items, started\n"
+    expect read_file("home/session.json") == two_items
+    expect run_command("status home").stdout == "no trials of this session yet\n"
+  })
+}
+
+const with_lost_need = `{"items":[{"id":"n","kind":"window","scale":NaN},`
+  + `{"id":"s","kind":"screen","mode":"800x600"},{"id":"w","kind":"workspace","needs":["gone"]},`
+  + `{"id":"x","kind":"window","needs":["w"]}]}`
+
+const n_w_and_x = """
+  withheld item 1: it isn't valid JSON
+  withheld workspace "w": it needs "gone", which isn't in the session
+  withheld window "x": it needs "w", which is withheld
+
+  """
+
+const with_new_w = `{"items":[{"id":"s","kind":"screen","mode":"800x600"},`
+  + `{"id":"a","kind":"window","needs":["s"]},{"id":"w","kind":"workspace","needs":["s"]}]}`
+
+test "a workspace that's made again replaces the withheld one, which is kept in a copy" {
+  with_tool(() => {
+    write_file("home/session.json", with_lost_need)
+    result = log_in(saves: with_new_w)
+    expect result.stdout == n_w_and_x and result.stderr.contains(`a new "w" has replaced`)
+    expect copy_named_in(result.stderr)
+      == "\{\"items\":[\n  \{\"id\":\"w\",\"kind\":\"workspace\",\"needs\":[\"gone\"]}\n]}\n"
+
+    expect log_in().stdout == "withheld item 1: it isn't valid JSON\n"
+    expect read_file(desktop_file()) == """
+      \{"items":[
+        \{"id":"s","kind":"screen","mode":"800x600"},
+        \{"id":"a","kind":"window","needs":["s"]},
+        \{"id":"w","kind":"workspace","needs":["s"]},
+        \{"id":"x","kind":"window","needs":["w"]}
+      ]}
+
+      """
+  })
+}
+
+test "a replacement doesn't have the old item's blame" {
+  with_tool(() => {
+    write_file("home/session.json", with_no_columns)
+    _ = log_in([1, 1, 1, 0, 0, 1], saves: with_new_w)
+    expect log_in() == CommandResult { stderr: "unloop: trial 8, with 4 of 4 items, started\n" }
+  })
+}
+
+test "a retry tries all of the carried session" {
+  with_tool(() => {
+    carry_a_days_work()
+    expect run_command("retry home") == CommandResult {}
+    expect log_in() == CommandResult { stderr: "unloop: trial 1, with 5 of 5 items, started\n" }
+  })
+}

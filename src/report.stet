@@ -2,6 +2,7 @@
 import io
 import json
 import printf
+import ./carried { Changes }
 import ./history { History }
 import ./journal { Journal }
 import ./search { Search }
@@ -62,7 +63,7 @@ pub fn trial_title(number: Int, given: Int, total: Int) -> Text {
 }
 
 // Lists the trials of this session, and what they've shown.
-pub fn status(saved: Session, notes: Journal, past: History = History {}) -> Text {
+pub fn status(saved: Session, notes: Journal, past: History) -> Text {
   found =
     notes.replay(saved, past) else return "the notes are damaged, so the search will start over\n"
   trials = past.trials_with(notes, saved)
@@ -78,6 +79,10 @@ pub fn status(saved: Session, notes: Journal, past: History = History {}) -> Tex
   if found.is_hopeless() { return "{text}{hopeless}\n" }
   if found.is_erratic() { return "{text}{erratic}\n" }
   text + withheld_list(saved, found)
+}
+
+pub fn carried_over(changes: Changes) -> Text {
+  "carried over: {changes.added} added, {changes.altered} altered, {changes.removed} removed\n"
 }
 
 pub const hopeless = "the compositor fails even with no items, so none is to blame"

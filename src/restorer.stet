@@ -1,5 +1,6 @@
 // Runs trials until the user has a desktop, and then waits for that to end.
 import io
+import ./carrying
 import ./compositor { Compositor, Ending, Startup }
 import ./home { Home }
 import ./journal { Attempt, Journal, Note, Outcome, Plan }
@@ -16,7 +17,7 @@ pub type Result =
   | told_to_end
   | cannot_run(Text)
 
-// `contents` is the file that `saved` was read from.
+// `contents` is session.json. `saved` was read from that, unless there's a carried session.
 type Restorer {
   home: read Home,
   contents: List<u8>,
@@ -31,10 +32,10 @@ type Restorer {
 pub fn restore<C: Compositor>(folder: Home, edit desktop: C) -> Result {
   // What a trial saved is judged by that trial's own plan and outcome, and the session that was
   // read.
-  claim before saves.collect(_, full, attempt) {
+  claim before saves.collect(_, notes, attempt) {
     if Restorer.run_trial called {
       last Restorer.resume returned resumed
-        and full == journal.digest_of(resumed.contents)
+        and notes.session == journal.digest_of(resumed.contents)
         and is_latest_trial(attempt)
     }
   }
@@ -81,8 +82,11 @@ fn Restorer.resume(folder: Home) -> Restorer {
   claim if succeeds {
     last home.read_session returned contents
       and contents == result.contents
-      and last session.parse(parsed) returned saved
+      and last carrying.resume(_, file) returned carried
+      and file == contents
+      and last carrying.session_of(parsed, chosen) returned saved
       and parsed == contents
+      and identical(chosen, carried)
       and identical(saved, result.saved)
   }
 
@@ -97,20 +101,27 @@ fn Restorer.resume(folder: Home) -> Restorer {
 
   requests.clear_accepted(folder)
   contents = home.read_session(folder.top)
-  saved = session.parse(contents)
+  var carried = carrying.resume(folder, contents)
+  saved = carrying.session_of(contents, carried)
   digest = journal.digest_of(contents)
-  if earlier is some(notes) and notes.session == digest and not requests.is_retry_asked(folder) {
-    match notes.replay(saved) {
+  var starts_over = requests.is_retry_asked(folder)
+  if earlier is some(notes)
+      and notes.is_of(digest, carrying.version_of(carried))
+      and not starts_over {
+    match notes.replay(saved, carrying.past_of(carried)) {
       // Once the user has been told that there's no hope, they may have mended the compositor.
       some(found) => if has_died or not found.has_given_up() {
         return Restorer { home: folder, contents, saved, search: found, journal: notes }
       }
       none => say("the notes are damaged, so the search starts over")
     }
+
+    starts_over = true
   }
 
-  found = Search.new(saved.needs())
-  notes = folder.start_journal(digest)
+  if starts_over and edit carried is some(kept) { kept.start_over(folder) }
+  found = carrying.past_of(carried).search(saved)
+  notes = folder.start_journal(digest, carrying.version_of(carried))
   requests.clear_retry(folder)
   Restorer { home: folder, contents, saved, search: found, journal: notes }
 }
@@ -153,14 +164,14 @@ fn finish_last_run(folder: Home, edit notes: Journal) -> Bool {
 // Deals with what the latest trial saved, unless that's been done.
 fn collect(folder: Home, edit notes: Journal) {
   claim before Home.add_note(_, note) { note is :collected }
-  claim before saves.collect(_, full, attempt) {
-    full == old notes.session and (old notes).attempts.last() == attempt
+  claim before saves.collect(_, given, attempt) {
+    given == old notes and (old notes).attempts.last() == attempt
   }
 
   claim notes.session == old notes.session
 
   if notes.attempts.last() is some(last) and not last.is_collected {
-    saves.collect(folder, notes.session, last)
+    saves.collect(folder, notes, last)
     add_note(folder, edit notes, :collected)
   }
 }

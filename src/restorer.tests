@@ -262,10 +262,17 @@ test "saving nothing, or half a file, leaves the session as it was" {
   expect text_of("session.json") == full_session
 }
 
-test "what's saved with items withheld is kept apart" {
+test "what's saved with items withheld is carried, and the next login takes one trial" {
   var desktop = FakeDesktop { bad: ["blur"], saves: newer_session }
   _ = desktop.log_in()
-  expect text_of("session.json") == full_session and text_of("unloop/reduced.json") == newer_session
+  desktop.starts.clear()
+  _ = desktop.log_in()
+  expect text_of("session.json") == full_session and desktop.starts == [["right"]]
+  expect text_of("unloop/withheld.txt") == """
+    withheld plugin "blur": trial 6 failed with it, and trial 5 started without it
+    withheld window "clock": it needs "mail", which isn't in the session
+
+    """
 }
 
 test "an item that can't be used counts as withheld" {
@@ -313,7 +320,11 @@ test "a damaged copy isn't put back in place of the session" {
   digest = journal.digest_of(full_session)
   Fs.files["home/unloop/copy-{digest}.json"] = "damaged".bytes
   Fs.files["home/session.json"] = newer_session.bytes
-  saves.collect(Home.open("home"), digest, last_attempt() else panic("there was a trial"))
+  saves.collect(
+    Home.open("home"),
+    Journal { session: digest },
+    last_attempt() else panic("there was a trial"),
+  )
   expect text_of("session.json") == newer_session
 }
 
@@ -329,7 +340,7 @@ test "what's saved in mid-search isn't taken for the user's desktop" {
   var desktop = FakeDesktop { bad: ["blur"], saves: newer_session, mishaps }
   expect desktop.log_in() fails io.Error { .. }
   Disk.restart(0)
-  expect desktop.successes.size == 1 and text_of("unloop/reduced.json") is none
+  expect desktop.successes.size == 1 and text_of("unloop/carried") is none
 }
 
 test "a start that can't be noted at once keeps its desktop, and is noted afterward" {
@@ -345,7 +356,7 @@ test "an edit that's made while a whole desktop runs isn't overwritten" {
 
   attempt = last_attempt() else panic("there was a trial")
   Fs.files["home/unloop/whole.json"] = newer_session.bytes
-  saves.collect(Home.open("home"), journal.digest_of(full_session), attempt)
+  saves.collect(Home.open("home"), Journal { session: journal.digest_of(full_session) }, attempt)
   expect text_of("session.json") == "edited" and has_copy_of(newer_session)
 }
 
@@ -363,8 +374,21 @@ test "wherever the power fails, a trial with items withheld doesn't cost the ful
   desktop.saves = newer_session
   desktop.save_path = each(none, some("home/session.json"))
   Fs.power_loss_after = each(0..70)
-  _ = desktop.boot_until_restored(each(0..4))
-  expect desktop.restored() == "left mail inbox" and text_of("session.json") == full_session
+  seed = each(0..4)
+  var is_carried = false
+  _ = desktop.log_in() catch _ {
+    Disk.restart(seed)
+    is_carried = desktop.save_path is none and desktops_noted() == 2
+    desktop.log_in()
+  }
+
+  expect desktop.restored() == if is_carried { "right" } else { "left mail inbox" }
+  expect text_of("session.json") == full_session
+}
+
+fn desktops_noted() -> Int {
+  notes = journal.parse(Fs.files["home/unloop/journal"]) else panic("there are notes")
+  notes.attempts.count(attempt => attempt.plan.is_final and attempt.outcome is some(:started))
 }
 
 test "wherever the power fails, a whole desktop leaves the old session or the new one" {

@@ -1,7 +1,8 @@
 // What becomes of the session that the compositor saves. Nothing else writes the saved session.
 import io
+import ./carrying
 import ./home { Home }
-import ./journal { Attempt, Digest, Outcome, Plan, digest_of }
+import ./journal { Attempt, Digest, Journal, Outcome, Plan, digest_of }
 import ./report { say }
 import ./requests
 import ./session
@@ -11,9 +12,6 @@ import ./session
 pub fn trial_file(plan: Plan) -> Str {
   if plan.is_whole { "whole.json" } else { "partial.json" }
 }
-
-// Where the latest save of a desktop with items withheld is kept.
-const reduced_file = "reduced.json"
 
 // The session from before the latest whole trial. A lasting copy at each login would fill the disk.
 const spare_file = "spare.json"
@@ -40,18 +38,25 @@ pub fn keep_copy(folder: Home, contents: [u8]) -> Text {
   folder.path_of(name)
 }
 
-// Deals with what a trial wrote, once its processes are gone. `full` is the digest of the session
-// that its items came from. It's safe to repeat this after a crash.
-pub fn collect(folder: Home, full: Digest, attempt: Attempt) {
+// Returns none if the copy is missing or damaged.
+pub fn read_copy(folder: Home, digest: Digest) -> List<u8>? {
+  contents = try folder.read(copy_file(digest))
+  if digest_of(contents) == digest { contents } else { none }
+}
+
+// Deals with what a trial wrote, once its processes are gone. `attempt` is the latest in the notes.
+// It's safe to repeat this after a crash.
+pub fn collect(folder: Home, notes: Journal, attempt: Attempt) {
   // The saved session is only replaced after a trial that had every item and started, or else with
   // the very contents of the user's full session.
   claim before Home.replace_session(_, contents) {
-    (attempt.plan.is_whole and attempt.outcome is some(:started)) or is_users_own(contents, full)
+    (attempt.plan.is_whole and attempt.outcome is some(:started))
+      or is_users_own(contents, notes.session)
   }
 
   // What replaces it then is what's in the file that only whole trials are given.
   claim before Home.replace_session(_, contents) {
-    is_users_own(contents, full)
+    is_users_own(contents, notes.session)
       or any Home.read(_, name) returned some(saved) { name == "whole.json" and saved == contents }
   }
 
@@ -64,6 +69,7 @@ pub fn collect(folder: Home, full: Digest, attempt: Attempt) {
         and kept == current)
   }
 
+  full = notes.session
   if not attempt.plan.is_whole {
     protect(folder, full, "while items were withheld")
   } else if attempt.outcome is not some(:started) {
@@ -74,10 +80,9 @@ pub fn collect(folder: Home, full: Digest, attempt: Attempt) {
   folder.remove(changed_file)
   contents = what_was_saved(folder, attempt.plan) else return
   if attempt.plan.is_whole {
-    adopt(folder, full, contents)
+    if adopt(folder, full, contents) and notes.carried != 0 { carrying.end(folder) }
   } else {
-    folder.save(reduced_file, contents)
-    say("items were withheld, so the desktop was saved as {folder.path_of(reduced_file)}")
+    carrying.carry(folder, notes, attempt.plan, contents)
   }
 }
 
@@ -111,17 +116,18 @@ fn what_was_saved(folder: Home, plan: Plan) -> List<u8>? {
   contents
 }
 
-fn adopt(folder: Home, full: Digest, contents: [u8]) {
+// Returns whether the save is now session.json.
+fn adopt(folder: Home, full: Digest, contents: [u8]) -> Bool {
   current = home.read_session(folder.top)
-  if current == contents { return }
+  if current == contents { return true }
   if digest_of(current) != full {
     say("session.json changed meanwhile, so the desktop was saved as {keep_copy(folder, contents)}")
-    return
+    return false
   }
 
-  if not try_to_replace(folder, contents) {
-    say("the desktop was saved as {keep_copy(folder, contents)}")
-  }
+  if try_to_replace(folder, contents) { return true }
+  say("the desktop was saved as {keep_copy(folder, contents)}")
+  false
 }
 
 // Returns whether session.json was replaced. It may be read-only, or a mount of its own.
@@ -142,7 +148,7 @@ fn protect(folder: Home, full: Digest, when: Str) {
   digest = digest_of(current)
   wanted = requests.accepted(folder) else full
   if digest == full or digest == wanted { return }
-  if folder.read(copy_file(wanted)) is some(original) and digest_of(original) == wanted {
+  if read_copy(folder, wanted) is some(original) {
     other = keep_copy(folder, current)
     remedy = if try_to_replace(folder, original) {
       "was put back. The change is in {other}"

@@ -1,0 +1,124 @@
+// Keeps the carried session from one login to the next. It's in one file with all that goes with
+// it, so that a power cut leaves the old or the new.
+import bytes { Bytes }
+import json
+import ./carried { Carried, Replaced }
+import ./history { History }
+import ./home { Home }
+import ./journal { Digest, Journal, Plan, digest_of }
+import ./report { say }
+import ./saves
+import ./session { Contents, Session }
+
+pub data Carrying {
+  // Each change adds one, so that the notes can say which version they're of. 0 is session.json.
+  version: Int,
+  // The digest of the session.json that the changes were made to.
+  base: Digest,
+  session: Carried,
+  past: History,
+}
+
+pub Carrying is Bytes { is_saved = true }
+
+// These three give what a run goes by, whether or not anything is carried. `file` is session.json.
+pub fn session_of(file: [u8], carrying: Carrying?) -> Session {
+  if carrying is some(kept) { kept.session.session() } else { session.parse(file) }
+}
+
+pub fn version_of(carrying: Carrying?) -> Int { carrying?.version else 0 }
+
+pub fn past_of(carrying: Carrying?) -> History { carrying?.past else History {} }
+
+fn read(top: Path) -> Carrying? { bytes.try_decode<Carrying>(try home.read_carried(top)) }
+
+fn Carrying.write(self, folder: Home) { folder.save(home.carried_file, bytes.encode(self)) }
+
+pub fn end(folder: Home) { folder.remove(home.carried_file) }
+
+// Returns what a run goes by, if it isn't just `file`, which is session.json.
+pub fn resume(folder: Home, file: [u8]) -> Carrying? {
+  kept = try home.read_carried(folder.top)
+  var carrying = bytes.try_decode<Carrying>(kept) else {
+    say("the carried session is damaged, so it's set aside as {saves.keep_copy(folder, kept)}")
+    end(folder)
+    return none
+  }
+
+  if carrying.follow(file) { carrying.write(folder) }
+  carrying
+}
+
+// Returns what the next run will go by, as `resume` does, but changes nothing.
+pub fn foresee(top: Path, file: [u8]) -> Carrying? {
+  var carrying = try read(top)
+  _ = carrying.follow(file)
+  carrying
+}
+
+// Takes in session.json, and returns whether it has changed.
+fn Carrying.follow(edit self, file: [u8]) -> Bool {
+  digest = digest_of(file)
+  if digest == @base { return false }
+  @session.take_edit(session.contents_of(file))
+  @base = digest
+  @forget()
+  true
+}
+
+fn Carrying.forget(edit self) {
+  @past = History {}
+  @version += 1
+}
+
+// Forgets the blame and the trials, but not the changes.
+pub fn Carrying.start_over(edit self, folder: Home) {
+  @forget()
+  @write(folder)
+}
+
+// Carries what the desktop of the latest trial saved. It's safe to repeat this after a crash.
+pub fn carry(folder: Home, notes: Journal, plan: Plan, save: [u8]) {
+  kept = read(folder.top)
+  if kept is some(newer) and newer.version > notes.carried { return }
+  var carrying = tried_version(folder, notes, kept) else {
+    path = saves.keep_copy(folder, save)
+    say("the session that the desktop came from is missing or damaged, so it was saved as {path}")
+    return
+  }
+
+  replaced = carrying.take_save(notes, plan, session.contents_of(save))
+  if not replaced.is_empty() { keep_replaced(folder, replaced) }
+  carrying.write(folder)
+  say("what the desktop saved is carried over to the next login")
+}
+
+// Returns the version that the notes are of. `kept` is the one on disk.
+fn tried_version(folder: Home, notes: Journal, take kept: Carrying?) -> Carrying? {
+  if kept is some(carrying) {
+    return if carrying.version == notes.carried { carrying } else { none }
+  }
+
+  if notes.carried != 0 { return none }
+  var file = home.read_session(folder.top)
+  if digest_of(file) != notes.session { file = try saves.read_copy(folder, notes.session) }
+  Carrying { version: 0, base: notes.session, session: Carried.of(file), past: History {} }
+}
+
+fn Carrying.take_save(edit self, notes: Journal, plan: Plan, save: Contents) -> List<Replaced> {
+  @past.add(notes, @session.session())
+  replaced = @session.take_save(Set.of(plan.items), save)
+  ids = Set.of(replaced.map(item => copy item.id))
+  @past.blames.retain(blamed => not ids.has(blamed.id))
+  @version += 1
+  replaced
+}
+
+// The copy has nothing else, so an item that's replaced at each login doesn't fill the disk.
+fn keep_replaced(folder: Home, replaced: [Replaced]) {
+  old_items = Contents { members: [], items: replaced.map(item => copy item.saved) }
+  path = saves.keep_copy(folder, old_items.file())
+  for item in replaced {
+    say("a new {json.quote(item.id)} has replaced the one that was withheld, which is in {path}")
+  }
+}
