@@ -72,6 +72,12 @@ pub fn Home.save(self, name: Str, contents: [u8]) {
   @own.save(name, contents)
 }
 
+// For a file that the compositor wrote, perhaps by a rename.
+pub fn Home.sync(self, name: Str) {
+  @own.sync(name)
+  @own.sync()
+}
+
 pub fn Home.remove(self, name: Str) { @own.remove_tree(name) }
 
 pub fn Home.add_note(self, note: Note) {

@@ -45,6 +45,7 @@ claim never uses files except [
   Home.lock,
   Home.replace_session,
   Home.save,
+  Home.sync,
   Home.remove,
   Home.add_note,
   exec.start,  // What the command itself writes is beyond any claim here.

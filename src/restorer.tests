@@ -58,6 +58,8 @@ type FakeDesktop {
   saves: Text? = none,
   save_path: Text? = none,
   leaves: Leftover = :plain_file,
+  // If set, the desktop saves this as it ends, and doesn't sync it.
+  saves_at_end: Text? = none,
   // If set, each start writes a new count of starts straight into session.json.
   counts_starts: Bool = false,
   // The starts, from 1, that don't after all.
@@ -78,6 +80,9 @@ type FakeDesktop {
   successes: List<List<Text>> = [],
   failures: List<List<Text>> = [],
   is_running: Bool = false,
+  // The path of the latest start's file, and what it had.
+  file: Text = "",
+  loaded: Text = "",
 }
 
 FakeDesktop is Compositor {
@@ -93,6 +98,8 @@ FakeDesktop is Compositor {
 
     mishap = @mishaps.get(@starts.size) else :nothing
     @starts.push(ids)
+    @file = given
+    @loaded = Fs.files[given].utf8_lossy()
     if @saves is some(contents) { Fs.write_file(@save_path else given, contents) }
     if @counts_starts { @count_start(given) }
     @leaves.make(@save_path else given) catch e { panic("{e}") }
@@ -118,6 +125,11 @@ FakeDesktop is Compositor {
   fn stop(edit self) { @is_running = false }
 
   fn wait(edit self) -> Ending {
+    if @saves_at_end is some(contents) {
+      // The power may be off by now.
+      io.save(system.any_path(@file), contents, durable: false) catch _ {}
+    }
+
     @is_running = false
     :normal
   }
@@ -720,4 +732,90 @@ test "a first change that's put back for leaving no session is still the first" 
   write_session("")
   _ = desktop.boot_until_restored()
   expect stored_session() == full_session
+}
+
+fn windows(ids: Str) -> Text {
+  items = ids.words().map(id => "\{\"id\":\"{id}\",\"kind\":\"window\"}")
+  "\{\"items\":[{items.join(",")}]}"
+}
+
+// Leaves "a b bad" in session.json, and "n a bad" carried.
+fn carrying_desktop() -> FakeDesktop {
+  write_session(windows("a b bad"))
+  var desktop = FakeDesktop { bad: ["bad"], saves_at_end: windows("n a") }
+  expect desktop.log_in() == :ended(:normal)
+  FakeDesktop { bad: ["bad"] }
+}
+
+// Logs in, with a power cut or a failed write at some step, and then again to save nothing.
+fn FakeDesktop.log_in_after_fault(edit self, steps: Int) {
+  step = each(0..steps)
+  is_power_cut = each(true, false)
+  before = Fs.changes_tried
+  if is_power_cut { Fs.power_loss_after = step } else { Fs.failing_changes = [step] }
+  _ = @log_in() catch _ { Result.told_to_end }
+  expect Fs.changes_tried - before < steps or step < steps - 1  // Every step gets its turn.
+
+  Fs.failing_changes = []
+  if is_power_cut { Disk.restart(each(0..4)) }
+  @saves_at_end = none
+  expect @log_in() == :ended(:normal)
+}
+
+fn withheld_ids() -> Text {
+  list = text_of("unloop/withheld.txt") else panic("a desktop has a list")
+  list.lines().filter_map(line => line.split('"').get(1)).join(" ")
+}
+
+test "wherever a save is cut short, the next login has the old carried session or the new" {
+  var desktop = FakeDesktop { ..carrying_desktop(), saves_at_end: windows("m a") }
+  desktop.log_in_after_fault(70)
+  expect desktop.restored() == "n a" or desktop.restored() == "m a"
+  expect withheld_ids() == "bad" and desktop.failures.is_empty()
+  expect stored_session() == windows("a b bad")
+}
+
+test "wherever a replacement is cut short, the old item is still withheld or is in a copy" {
+  write_session(windows("a bad"))
+  var desktop = FakeDesktop { bad: ["bad"] }
+  _ = desktop.log_in()
+  desktop = FakeDesktop { saves_at_end: windows("bad n").replace("window", "plugin") }
+  desktop.log_in_after_fault(80)
+  if desktop.restored() == "a" {
+    expect withheld_ids() == "bad"
+  } else {
+    expect desktop.restored() == "bad n" and withheld_ids() == ""
+    expect has_copy_of(session.contents_of(windows("bad")).file().utf8_lossy())
+  }
+}
+
+test "wherever the merging of an edit is cut short, the next login has the edit and the changes" {
+  var desktop = carrying_desktop()
+  write_session(windows("a b mended"))
+  desktop.log_in_after_fault(70)
+  expect desktop.restored() == "n a mended"
+}
+
+test "wherever the end of carrying is cut short, the next login has the old session or the save" {
+  _ = carrying_desktop()
+  requests.ask_retry(Home.open("home"))
+  var desktop = FakeDesktop { saves_at_end: windows("m bad") }
+  desktop.log_in_after_fault(90)
+  if stored_session() == windows("a b bad") {
+    expect desktop.restored() == "n a bad"
+  } else {
+    expect stored_session() == windows("m bad") and desktop.restored() == "m bad"
+    expect text_of("unloop/carried") is none
+  }
+}
+
+test "one failed write doesn't keep a save from being carried" {
+  var desktop = FakeDesktop { ..carrying_desktop(), saves: windows("m a") }
+  Fs.failing_changes = [each(0..70)]
+  _ = desktop.log_in() catch _ { Result.told_to_end }
+  if desktop.successes.is_empty() { return }
+
+  Fs.failing_changes = []
+  desktop.saves = none
+  expect desktop.log_in() == :ended(:normal) and desktop.restored() == "m a"
 }

@@ -79,10 +79,15 @@ pub fn collect(folder: Home, notes: Journal, attempt: Attempt) {
   if not attempt.plan.is_final or attempt.outcome is not some(:started) { return }
   folder.remove(changed_file)
   contents = what_was_saved(folder, attempt.plan) else return
-  if attempt.plan.is_whole {
-    if adopt(folder, full, contents) and notes.carried != 0 { carrying.end(folder) }
-  } else {
+  if not attempt.plan.is_whole {
     carrying.carry(folder, notes, attempt.plan, contents)
+  } else if notes.carried == 0 {
+    _ = adopt(folder, full, contents)
+  } else {
+    // If the power fails between the next two steps, the save is how the next run knows to finish.
+    // Without it, the new session.json would be merged into the old carried session, as an edit.
+    folder.sync(trial_file(attempt.plan))
+    if adopt(folder, full, contents) { carrying.end(folder) }
   }
 }
 
