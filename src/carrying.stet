@@ -7,6 +7,7 @@ import ./history { History }
 import ./home { Home }
 import ./journal { Digest, Journal, Plan, digest_of }
 import ./report { say }
+import ./requests
 import ./saves
 import ./session { Contents, Session }
 
@@ -35,6 +36,21 @@ fn read(top: Path) -> Carrying? { bytes.try_decode<Carrying>(try home.read_carri
 fn Carrying.write(self, folder: Home) { folder.save(home.carried_file, bytes.encode(self)) }
 
 pub fn end(folder: Home) { folder.remove(home.carried_file) }
+
+// Gives up the changes, if the user has asked. It's safe to repeat this after a crash.
+pub fn revert_if_asked(folder: Home) {
+  if not requests.is_revert_asked(folder) { return }
+  if read(folder.top) is some(carrying) {
+    path = saves.keep_copy(folder, carrying.session.contents().file())
+    say("starting over from session.json. The carried session is kept as {path}")
+
+    // The notes may still be those of session.json, from before the first save.
+    requests.ask_retry(folder)
+    end(folder)
+  }
+
+  requests.clear_revert(folder)
+}
 
 // Returns what a run goes by, if it isn't just `file`, which is session.json.
 pub fn resume(folder: Home, file: [u8]) -> Carrying? {
@@ -90,7 +106,7 @@ pub fn carry(folder: Home, notes: Journal, plan: Plan, save: [u8]) {
   replaced = carrying.take_save(notes, plan, session.contents_of(save))
   if not replaced.is_empty() { keep_replaced(folder, replaced) }
   carrying.write(folder)
-  say("what the desktop saved is carried over to the next login")
+  say("what the desktop saved is now in the carried session")
 }
 
 // Returns the version that the notes are of. `kept` is the one on disk.

@@ -1,5 +1,5 @@
 // unloop run [--settle DURATION] [--ready-within DURATION] FOLDER COMMAND [ARGUMENT...]
-// unloop status | retry | accept FOLDER
+// unloop status | retry | accept | revert FOLDER
 import cli
 import exec
 import io
@@ -22,6 +22,7 @@ type Unloop =
   | status(folder: cli.File)  // list the trials so far, and what's withheld
   | retry(folder: cli.File)  // give the withheld items another chance at the next start
   | accept(folder: cli.File)  // keep your own edit of session.json from being undone
+  | revert(folder: cli.File)  // give up the changes that are carried, at the next start
 
 data Run {
   settle: Period = 10s,   // how long the command has to stay up to count as started
@@ -108,6 +109,15 @@ fn complain(exit_code: u8, message: Str) -> u8 {
   exit_code
 }
 
+fn give_up(top: Path, reason: Str) -> u8 {
+  say(reason)
+  if home.read_carried(top) is not none {
+    say("changes are being carried over. To start without them, run: unloop revert {top.display()}")
+  }
+
+  3
+}
+
 fn run(top: Path, words: [Text], options: Run) -> u8 {
   command = if words.first() == "--" { words[1..] } else { words }
   if command.is_empty() {
@@ -139,8 +149,8 @@ fn run(top: Path, words: [Text], options: Run) -> u8 {
       :ended(:normal) | :told_to_end => 0
       :ended(:crashed(how)) => complain(1, "the compositor had started, but then {how}")
       :cannot_run(why) => complain(2, "can't run {command[0]}: {why}")
-      :hopeless => complain(3, report.hopeless)
-      :erratic => complain(3, report.erratic)
+      :hopeless => give_up(top, report.hopeless)
+      :erratic => give_up(top, report.erratic)
     }
   })
 }
@@ -177,6 +187,11 @@ fn accept(top: Path) -> u8 {
   0
 }
 
+fn revert(top: Path) -> u8 {
+  requests.ask_revert(Home.open(top))
+  0
+}
+
 fn main() -> u8 {
   request = cli.read<Unloop>("unloop") catch e { return cli.report(e) }
   {
@@ -185,6 +200,7 @@ fn main() -> u8 {
       :status(folder) => status(folder.path())
       :retry(folder) => retry(folder.path())
       :accept(folder) => accept(folder.path())
+      :revert(folder) => revert(folder.path())
     }
   } catch e {
     match e {

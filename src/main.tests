@@ -317,12 +317,13 @@ test "a file that's empty, cut short or damaged outside its items is refused and
   })
 }
 
-// Runs a desktop that may save, after trials that exit with these codes.
-fn log_in(codes: [Int] = [], saves: Str? = none) -> CommandResult {
+// Runs a desktop, after trials that exit with these codes. In it, the user may run a command.
+fn log_in(codes: [Int] = [], saves: Str? = none, runs: Str? = none) -> CommandResult {
   for code in codes { Exec.register_once("desk", Script { code }) }
   Exec.register("desk", lasting(1h))
   desktop = start_command("run home desk")
   wait(1m)
+  if runs is some(line) { expect run_command(line) == CommandResult {} }
   if saves is some(contents) { write_file(desktop_file(), contents) }
   exit_code = desktop.wait_for_exit(2h) else panic("the desktop ends")
   CommandResult { exit_code, stdout: desktop.stdout(), stderr: desktop.stderr() }
@@ -460,5 +461,78 @@ test "a retry tries all of the carried session" {
     carry_a_days_work()
     expect run_command("retry home") == CommandResult {}
     expect log_in() == CommandResult { stderr: "unloop: trial 1, with 5 of 5 items, started\n" }
+  })
+}
+
+test "a revert keeps the carried session as a copy, and goes back to session.json, once" {
+  with_tool(() => {
+    write_file("home/session.json", with_lost_need)
+    _ = log_in(saves: with_new_w)
+    _ = log_in()
+    expect run_command("revert home") == CommandResult {}
+    result = log_in()
+    expect result.stdout == n_w_and_x
+    expect result.stderr.ends_with("trial 1, with 1 of 4 items, started\n")
+    expect read_file(desktop_file())
+      == "\{\"items\":[\n  \{\"id\":\"s\",\"kind\":\"screen\",\"mode\":\"800x600\"}\n]}\n"
+    expect copy_named_in(result.stderr) == """
+      \{"items":[
+        \{"id":"s","kind":"screen","mode":"800x600"},
+        \{"id":"a","kind":"window","needs":["s"]},
+        \{"id":"w","kind":"workspace","needs":["s"]},
+        \{"id":"n","kind":"window","scale":NaN},
+        \{"id":"x","kind":"window","needs":["w"]}
+      ]}
+
+      """
+
+    _ = log_in(saves: with_new_w)
+    expect log_in().stderr == "unloop: trial 3, with 4 of 5 items, started\n"
+  })
+}
+
+test "a revert from inside a desktop covers its save, even if it had all that was carried" {
+  is_whole = each(false, true)
+  with_tool(() => {
+    if is_whole {
+      carry_a_days_work()
+      _ = run_command("retry home")
+      _ = log_in(saves: with_new_w, runs: "revert home")
+    } else {
+      write_file("home/session.json", with_no_columns)
+      _ = log_in([1, 1, 1, 0, 0, 1], saves: with_new_w, runs: "revert home")
+    }
+
+    result = log_in()
+    expect result.stderr.ends_with("trial 1, with 4 of 4 items, started\n")
+    expect copy_named_in(result.stderr) is some(kept)
+      and kept.contains(`"s"]},` + "\n  " + `{"id":"w"`)
+    expect read_file("home/session.json") == with_no_columns
+    expect not run_command("status home").stdout.contains("carried over")
+  })
+}
+
+test "with nothing carried, a revert changes nothing, then or later" {
+  with_tool(() => {
+    _ = log_in(saves: with_no_columns, runs: "revert home")
+    expect read_file("home/session.json") == with_no_columns
+    _ = log_in([1, 1, 1, 0, 0, 1], runs: "revert home")
+    expect log_in(saves: days_work).stdout == w_and_x
+    expect log_in().stderr == "unloop: trial 9, with 3 of 5 items, started\n"
+    expect run_command("revert away").exit_code == 2
+  })
+}
+
+test "a run that gives up suggests a revert if changes are carried, and they still are" {
+  with_tool(() => {
+    Exec.register("desk", Script { code: 9 })
+    expect not run_command("run home desk").stderr.contains("revert")
+    carry_a_days_work()
+    Exec.register("desk", Script { code: 9 })
+    result = run_command("run home desk")
+    expect result.exit_code == 3 and result.stderr.ends_with("unloop revert home\n")
+    expect run_command("status home").stdout
+      .ends_with("{report.hopeless}\ncarried over: 2 added, 1 altered, 1 removed\n")
+    expect log_in().stderr == "unloop: trial 1, with 5 of 5 items, started\n"
   })
 }

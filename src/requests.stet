@@ -8,6 +8,11 @@ pub fn ask_retry(folder: Home) { folder.save("retry", []) }
 
 pub fn is_retry_asked(folder: Home) -> Bool { folder.read("retry") is not none }
 
+// Asks the next run to give up the carried session, if it finds one.
+pub fn ask_revert(folder: Home) { folder.save("revert", []) }
+
+pub fn is_revert_asked(folder: Home) -> Bool { folder.read("revert") is not none }
+
 // Says that the saved session, as it is now, is the user's own edit and isn't to be undone.
 pub fn accept(folder: Home, contents: [u8]) { folder.save("accepted", digest_of(contents)) }
 
@@ -16,6 +21,9 @@ pub fn accepted(folder: Home) -> Digest? { (try folder.read("accepted")).into_te
 
 // Called once a run has begun a new search.
 pub fn clear_retry(folder: Home) { folder.remove("retry") }
+
+// Called once a run has nothing left to revert.
+pub fn clear_revert(folder: Home) { folder.remove("revert") }
 
 // Called before a run reads the session, which is then the user's own, whatever it has.
 pub fn clear_accepted(folder: Home) { folder.remove("accepted") }

@@ -819,3 +819,12 @@ test "one failed write doesn't keep a save from being carried" {
   desktop.saves = none
   expect desktop.log_in() == :ended(:normal) and desktop.restored() == "m a"
 }
+
+test "wherever a revert is cut short, it's finished, and the carried session is in a copy" {
+  _ = carrying_desktop()
+  requests.ask_revert(Home.open("home"))
+  var desktop = FakeDesktop {}
+  desktop.log_in_after_fault(100)
+  expect desktop.starts.all(ids => ids.join(" ") == "a b bad")
+  expect has_copy_of(session.contents_of(windows("n a bad")).file().utf8_lossy())
+}

@@ -79,7 +79,10 @@ pub fn collect(folder: Home, notes: Journal, attempt: Attempt) {
   if not attempt.plan.is_final or attempt.outcome is not some(:started) { return }
   folder.remove(changed_file)
   contents = what_was_saved(folder, attempt.plan) else return
-  if not attempt.plan.is_whole {
+
+  // A revert covers this save too, so it mustn't replace the session.json that's to be gone back
+  // to.
+  if not attempt.plan.is_whole or (notes.carried != 0 and requests.is_revert_asked(folder)) {
     carrying.carry(folder, notes, attempt.plan, contents)
   } else if notes.carried == 0 {
     _ = adopt(folder, full, contents)
