@@ -66,9 +66,24 @@ pub fn resume(folder: Home, file: [u8]) -> Carrying? {
 }
 
 // Returns what the next run will go by, as `resume` does, but changes nothing.
-pub fn foresee(top: Path, file: [u8]) -> Carrying? {
-  var carrying = try read(top)
+pub fn foresee(top: Path, file: [u8], notes: Journal?) -> Carrying? {
+  var carrying = try (with_uncollected_save(top, notes) else read(top))
   _ = carrying.follow(file)
+  carrying
+}
+
+// A desktop that's still running, or whose unloop died, may have made a save that isn't in the file
+// yet. Returns what that will make.
+fn with_uncollected_save(top: Path, kept_notes: Journal?) -> Carrying? {
+  notes = try kept_notes
+  last = try notes.attempts.last()
+  if last.is_collected or last.plan.is_whole or not last.is_desktop() { return none }
+
+  // A bad save may only be half written, and it's for a run to report.
+  folder = Home.open(top)
+  save = try (saves.read_save(folder, last.plan) catch _ { none })
+  var carrying = try tried_version(folder, notes, read(top))
+  _ = carrying.take_save(notes, last.plan, session.contents_of(save))
   carrying
 }
 

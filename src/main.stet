@@ -159,11 +159,10 @@ fn run(top: Path, words: [Text], options: Run) -> u8 {
 fn status(top: Path) -> u8 {
   contents = home.read_session(top)
   digest = journal.digest_of(contents)
-  carried = carrying.foresee(top, contents)
+  earlier = home.read_journal(top)
+  carried = carrying.foresee(top, contents, earlier)
   var notes = Journal { session: digest }
-  if home.read_journal(top) is some(kept) and kept.is_of(digest, carrying.version_of(carried)) {
-    notes = kept
-  }
+  if earlier is some(kept) and kept.is_of(digest, carrying.version_of(carried)) { notes = kept }
 
   var text = report.status(carrying.session_of(contents, carried), notes, carrying.past_of(carried))
   if carried is some(kept) { text.add(report.carried_over(kept.session.changes())) }

@@ -536,3 +536,26 @@ test "a run that gives up suggests a revert if changes are carried, and they sti
     expect log_in().stderr == "unloop: trial 1, with 5 of 5 items, started\n"
   })
 }
+
+test "status counts a good save at once, and it's carried though the desktop or unloop dies" {
+  is_unloop_killed = each(true, false)
+  with_tool(() => {
+    write_file("home/session.json", with_no_columns)
+    for code in [1, 1, 1, 0, 0, 1] { Exec.register_once("desk", Script { code }) }
+    Exec.register("desk", lasting(1h, code: 9))
+    desktop = start_command("run home desk")
+    wait(1m)
+    before = run_command("status home")
+    expect before.stdout.ends_with(w_and_x)
+    write_file(desktop_file(), days_work[..30])
+    expect run_command("status home") == before
+
+    write_file(desktop_file(), days_work)
+    after = CommandResult { stdout: "{before.stdout}carried over: 2 added, 1 altered, 1 removed\n" }
+    expect run_command("status home") == after
+    if is_unloop_killed { desktop.signal(unix.SignalKind.kill) }
+    expect desktop.wait_for_exit(2h) == if is_unloop_killed { 137 } else { 1 }
+    expect run_command("status home") == after
+    expect log_in().stderr.ends_with("unloop: trial 8, with 3 of 5 items, started\n")
+  })
+}

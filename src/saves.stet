@@ -1,5 +1,6 @@
 // What becomes of the session that the compositor saves. Nothing else writes the saved session.
 import io
+import json
 import ./carrying
 import ./home { Home }
 import ./journal { Attempt, Digest, Journal, Outcome, Plan, digest_of }
@@ -76,7 +77,7 @@ pub fn collect(folder: Home, notes: Journal, attempt: Attempt) {
     judge_change(folder, full, attempt.outcome)
   }
 
-  if not attempt.plan.is_final or attempt.outcome is not some(:started) { return }
+  if not attempt.is_desktop() { return }
   folder.remove(changed_file)
   contents = what_was_saved(folder, attempt.plan) else return
 
@@ -106,22 +107,28 @@ fn is_lasting(failure: io.Error) -> Bool {
   failure.reason is not :full | :too_many | :canceled | :changed | :other
 }
 
-// Returns the session that the command saved, if it saved one.
-fn what_was_saved(folder: Home, plan: Plan) -> List<u8>? {
-  left = folder.read(trial_file(plan)) catch e {
-    if not is_lasting(e) { fail e }
-    say("what the compositor saved can't be read, so it's not kept: {e}")
-    return none
-  }
-
-  contents = try left
+// Returns the session that the command saved, if it saved anything. Fails if that's no good.
+pub fn read_save(folder: Home, plan: Plan) -> List<u8>? {
+  contents = try folder.read(trial_file(plan))
   if digest_of(contents) == plan.digest { return none }
-  _ = session.parse(contents) catch e {
-    say("what the compositor saved isn't a session, so it's not kept: {e}")
-    return none
-  }
-
+  _ = session.parse(contents)
   contents
+}
+
+// Returns a good save, and tells the user of a bad one.
+fn what_was_saved(folder: Home, plan: Plan) -> List<u8>? {
+  read_save(folder, plan) catch e {
+    match e {
+      io.Error(failure) => {
+        if not is_lasting(failure) { fail failure }
+        say("what the compositor saved can't be read, so it's not kept: {failure}")
+      }
+      json.Error(reason) =>
+        say("what the compositor saved isn't a session, so it's not kept: {reason}")
+    }
+
+    none
+  }
 }
 
 // Returns whether the save is now session.json.
