@@ -51,6 +51,8 @@ fn Leftover.make(self, name: Str) {
 
 type FakeDesktop {
   bad: List<Text> = [],
+  // If set, it also crashes on a file that has this anywhere.
+  bad_text: Text? = none,
   is_broken: Bool = false,
   // If set, a crash is a power cut, which loses what wasn't synced.
   takes_machine_down: Bool = false,
@@ -106,7 +108,9 @@ FakeDesktop is Compositor {
     @has_signal = mishap is :ctrl_c
     if @has_signal { return :interrupted }
 
-    is_bad = @is_broken or ids.any(id => @bad.has(id))
+    is_bad = @is_broken
+      or ids.any(id => @bad.has(id))
+      or (@bad_text is some(text) and @loaded.contains(text))
     if mishap is :crash | :power_cut | :sigterm or (is_bad and mishap is not :lucky_start) {
       fate = @fates[@failures.size % @fates.size]
       @failures.push(ids)
@@ -827,4 +831,212 @@ test "wherever a revert is cut short, it's finished, and the carried session is 
   desktop.log_in_after_fault(100)
   expect desktop.starts.all(ids => ids.join(" ") == "a b bad")
   expect has_copy_of(session.contents_of(windows("n a bad")).file().utf8_lossy())
+}
+
+fn copy_count() -> Int { Fs.files.count((path, _) => path.contains("/copy-")) }
+
+test "saves leave no lasting copy each, even if each replaces an item with the same one" {
+  var desktop = carrying_desktop()
+  var counts = List<Int>()
+  for day in 0..5 {
+    desktop.saves_at_end = windows("day{day} a").replace("]}", `,{"id":"nan","x":NaN}]}`)
+    expect desktop.log_in() == :ended(:normal)
+    counts.push(copy_count())
+  }
+
+  expect counts == [1, 2, 2, 2, 2] and desktop.restored() == "day3 a"
+}
+
+test "a bad save leaves the carried session as it was" {
+  var desktop = FakeDesktop { ..carrying_desktop(), saves_at_end: each("", `{"items":[{"id"`) }
+  for _ in 0..2 {
+    expect desktop.log_in() == :ended(:normal) and desktop.restored() == "n a"
+  }
+}
+
+test "a carried item that crashes the compositor is searched for, and trial numbers go on" {
+  var desktop = FakeDesktop { ..carrying_desktop(), bad: ["bad", "n"], fates: [each(Fate.all)] }
+  _ = desktop.boot_until_restored()
+  expect desktop.restored() == "a"
+  expect text_of("unloop/withheld.txt") == """
+    withheld window "n": trial 13 failed with it, and trial 12 started without it
+    withheld window "bad": trial 6 failed with it, and trial 5 started without it
+
+    """
+}
+
+test "a change to session.json that's put back costs no carried change or blame" {
+  var desktop = FakeDesktop {
+    ..carrying_desktop(),
+    saves: newer_session,
+    save_path: "home/session.json",
+  }
+
+  for _ in 0..2 { expect desktop.log_in() == :ended(:normal) }
+  expect desktop.starts == [["n", "a"], ["n", "a"]] and stored_session() == windows("a b bad")
+}
+
+test "an edit that's accepted in a desktop is merged with its save, even the first" {
+  write_session(windows("a b bad"))
+  var desktop = FakeDesktop { bad: ["bad"] }
+  _ = desktop.log_in()
+  notes = text_of("unloop/journal") else panic("there are notes")
+
+  // It's as if unloop had died in that desktop.
+  Fs.write_file("home/unloop/journal", notes.trim_suffix(Note.collected.line()))
+  Fs.write_file(desktop.file, windows("n a"))
+  write_session(windows("a b mended"))
+  accept_session()
+  has_copy = each(true, false)
+  if not has_copy {
+    io.remove("home/unloop/copy-{journal.digest_of(windows("a b bad"))}.json")
+  }
+
+  expect desktop.log_in() == :ended(:normal)
+  expect desktop.restored() == if has_copy { "n a mended" } else { "a b mended" }
+  expect has_copy or has_copy_of(windows("n a"))
+}
+
+test "carrying goes on if a whole desktop's save can't replace session.json" {
+  _ = carrying_desktop()
+  requests.ask_retry(Home.open("home"))
+  file_details.chmod("home/session.json", 0o444)
+  var desktop = FakeDesktop { saves_at_end: newer_session }
+  for _ in 0..2 {
+    expect desktop.log_in() == :ended(:normal) and desktop.restored() == "n a bad"
+  }
+
+  expect stored_session() == windows("a b bad") and has_copy_of(newer_session)
+}
+
+test "damaged notes don't cost the carried session" {
+  var desktop = carrying_desktop()
+  _ = desktop.log_in()
+  notes = text_of("unloop/journal") else panic("there are notes")
+  Fs.write_file("home/unloop/journal", each("", notes.replace(`"n"`, `"m"`)))
+  expect desktop.log_in() == :ended(:normal) and desktop.restored() == "n a"
+  expect withheld_ids() == "bad"
+}
+
+test "a carried session that can't be read is set aside" {
+  var desktop = carrying_desktop()
+  Fs.write_file("home/unloop/carried", "damaged")
+  expect desktop.log_in() == :ended(:normal) and desktop.restored() == "a b"
+  expect has_copy_of("damaged") and text_of("unloop/carried") is none
+}
+
+test "no damaged byte in the carried session keeps the user from a desktop" (
+  position: u16,
+  byte: u8,
+  is_edited: Bool,
+) {
+  var desktop = FakeDesktop { ..carrying_desktop(), saves_at_end: windows("m") }
+  var damaged = copy Fs.files["home/unloop/carried"]
+  damaged[Int(position) % damaged.size] = byte
+  Fs.write_file("home/unloop/carried", damaged)
+  if is_edited { write_session(windows("c bad")) }
+  for _ in 0..2 { expect desktop.log_in() == :ended(:normal) }
+}
+
+// A plain model of carrying, from the ticket's words. A window with mark 0 crashes the compositor.
+type Mark = Int where 0 <= it <= 2
+data Window { id: Id, mark: Mark }
+type Step = log_in(List<Window>?) | edit_to(List<Window>) | retry | revert
+type Steps = List<Step> where it.size <= 10
+
+data Model { stored: List<Window>, carried: List<Window>? = none, is_blame_known: Bool = false }
+
+fn with_id(items: [Window], id: Id) -> Window? { copy items.first_where(item => item.id == id) }
+
+fn without_repeats(items: [Window]) -> List<Window> {
+  var firsts = List<Window>()
+  for item in items {
+    if with_id(firsts, item.id) is none { firsts.push(item) }
+  }
+
+  firsts
+}
+
+fn file_with(items: [Window]) -> Text {
+  lines = items.map(item => "\{\"id\":\"{item.id.name}\",\"kind\":\"window\",\"mark\":{item.mark}}")
+  "\{\"items\":[{lines.join(",")}]}"
+}
+
+fn Model.session(self) -> List<Window> { @carried else @stored }
+
+fn Model.save(edit self, saved: [Window]) {
+  withheld = @session().filter(item => item.mark == 0)
+  if withheld.is_empty() {
+    self = Model { stored: saved }
+  } else {
+    @carried = saved + withheld.filter(item => with_id(saved, item.id) is none)
+    @is_blame_known = saved.all(item => item.mark != 0)
+  }
+}
+
+fn Model.edit_to(edit self, edited: [Window]) {
+  if edited == @stored { return }
+  if @carried is some(carried) {
+    var merged = List<Window>()
+    for item in carried {
+      (was, now) = (with_id(@stored, item.id), with_id(edited, item.id))
+      if was == now {
+        merged.push(item)
+      } else if was is not none and now is some(it_is) {
+        merged.push(it_is)
+      }
+    }
+
+    @carried = merged + edited.filter(item => not @stored.has(item) and not merged.has(item))
+  }
+
+  @stored = edited
+  @is_blame_known = false
+}
+
+test "through any saves, edits, retries and reverts, each desktop is the model's" (
+  first: List<Window>,
+  steps: Steps,
+  fate: Fate,
+) {
+  set_time_limit(120s)
+  var model = Model { stored: without_repeats(first) }
+  write_session(file_with(model.stored))
+  for step in steps + [Step.log_in(none)] {
+    var saved: List<Window>? = none
+    match step {
+      :log_in(items) => saved = items.map(drawn => without_repeats(drawn))
+      :edit_to(items) => {
+        model.edit_to(without_repeats(items))
+        write_session(file_with(model.stored))
+      }
+      :retry => {
+        model.is_blame_known = false
+        requests.ask_retry(Home.open("home"))
+      }
+      :revert => {
+        if model.carried is not none { model = Model { stored: model.stored } }
+        requests.ask_revert(Home.open("home"))
+      }
+    }
+
+    // Each step is followed by a login. If its desktop saves, so does every other trial.
+    var desktop = FakeDesktop { bad_text: `"mark":0`, fates: [fate] }
+    if saved is some(items) {
+      desktop.saves = newer_session
+      desktop.saves_at_end = file_with(items)
+    }
+
+    _ = desktop.boot_until_restored()
+    (good, bad) =
+      (model.session().filter(w => w.mark != 0), model.session().filter(w => w.mark == 0))
+    expect session.contents_of(desktop.loaded) == session.contents_of(file_with(good))
+    expect withheld_ids() == bad.map(item => item.id.name).join(" ")
+    if model.is_blame_known { expect desktop.starts.size == 1 }
+
+    model.is_blame_known = true
+    if saved is some(items) { model.save(items) }
+    expect stored_session() == file_with(model.stored)
+    expect (text_of("unloop/carried") is none) == (model.carried is none)
+  }
 }
