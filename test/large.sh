@@ -22,3 +22,13 @@ cp home/session.json original
 [ "$(wc -l < err)" -le 42 ]
 "$PROGRAM" status home | grep withheld | cmp - out
 cmp original home/session.json
+
+# A desktop alters every item that it has, and then an edit mends the two bad ones.
+"$PROGRAM" run --settle 1m home sh -c 'sed -i s/window/plugin/ "$UNLOOP_SESSION"' 2> err | cmp - out
+"$PROGRAM" run --settle 1m home true 2> err | cmp - out
+[ "$(wc -l < err)" = 1 ]
+[ "$("$PROGRAM" status home | tail -n 1)" = "carried over: 0 added, 48999 altered, 0 removed" ]
+sed 's/is_bad/is_good/' original > home/session.json
+"$PROGRAM" run --settle 1m home sh -c 'echo >> "$UNLOOP_SESSION"' > out 2> err
+[ ! -s out ]
+[ "$(grep -c plugin home/session.json) $(grep -c window home/session.json)" = "48999 1001" ]

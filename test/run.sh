@@ -124,3 +124,23 @@ expect_exit 0 "$PROGRAM" run home sh -c '
   cp "$UNLOOP_SESSION" "$UNLOOP_SESSION.1"; ln -sf "$UNLOOP_SESSION.1" "$UNLOOP_SESSION"'
 expect_exit 0 "$PROGRAM" run home sh -c 'cat "$UNLOOP_SESSION"'
 expect_text out inbox
+
+echo "a save with items withheld is carried, though the restorer is killed"
+fresh_session
+"$PROGRAM" run --settle 1s home sh -c '
+  if grep -q "\"id\": \"blur\"" "$UNLOOP_SESSION"; then exit 1; fi
+  if grep -q inbox "$UNLOOP_SESSION"; then sed -i s/inbox/drafts/ "$UNLOOP_SESSION"; sleep 30; fi
+' > list 2> err &
+for _ in $(seq 300); do [ -s list ] || sleep 0.1; done
+kill -KILL $!
+expect_exit 0 "$PROGRAM" run home sh -c 'cp "$UNLOOP_SESSION" given'
+expect_blur_withheld
+expect_text given drafts
+[ "$(grep -c trial err)" = 1 ]
+
+echo "a revert from inside the desktop goes back to session.json"
+expect_exit 0 "$PROGRAM" run home sh -c '
+  "$0" revert home; sed -i s/drafts/sent/ "$UNLOOP_SESSION"' "$PROGRAM"
+expect_exit 0 "$PROGRAM" run home sh -c 'cp "$UNLOOP_SESSION" given'
+expect_text given inbox
+expect_text "$(grep -o '/.*/copy-.*json' err)" sent
