@@ -37,8 +37,21 @@ pub fn Carried.session(self) -> Session {
 
 // Returns each item's id, if it's the first to have it.
 fn own_ids(items: [List<u8>]) -> List<Text?> {
+  claim result.size == items.size
+  claim every at, item in items {
+    result[at] == if is_repeat(items, at) { none } else { session.id_of(item) }
+  }
+
   var ids = List<Text?>(), seen = Set<Text>()
-  for item in items {
+  for done, item in items {
+    invariant every id: Text {
+      seen.has(id) == any at in 0..done { session.id_of(items[at]) == id }
+    }
+
+    invariant ids.size == done and every at in 0..done {
+      ids[at] == if is_repeat(items, at) { none } else { session.id_of(items[at]) }
+    }
+
     if session.id_of(item) is some(id) and not seen.has(id) {
       seen.add(id)
       ids.push(id)
@@ -50,15 +63,42 @@ fn own_ids(items: [List<u8>]) -> List<Text?> {
   ids
 }
 
+spec fn is_repeat(items: [List<u8>], at: Int) -> Bool {
+  items.get(at) is some(item)
+    and any earlier in 0..at { session.id_of(items[earlier]) == session.id_of(item) }
+}
+
 // A withheld item whose id a save has given to a new one.
 pub data Replaced { id: Text, saved: List<u8> }
 
 // Takes in what a desktop saved. `given` has the ids of the items that it was started with.
 pub fn Carried.take_save(edit self, given: Set<Text>, save: Contents) -> List<Replaced> {
+  // The save comes first, as it is.
+  claim @members == save.members and @base == old @base
+  claim @items.size >= save.items.size
+    and every at, saved in save.items { @items[at].saved == saved }
+
+  // No item is lost or altered, unless it was the one that the desktop was given for its id, or the
+  // save has a new one with its id. Then it's handed back.
+  claim every at, item in old @items {
+    @items.has(item)
+      or (session.id_of(item.saved) is some(id)
+        and not is_repeat((old @items).map(each => each.saved), at)
+        and (given.has(id) or result.has(Replaced { id, saved: item.saved })))
+  }
+
+  claim every item in result { save.items.any(saved => session.id_of(saved) == item.id) }
+
   saved_ids = Set.of(save.items.filter_map(item => session.id_of(item)))
   ids = own_ids(@contents().items)
   var items = save.items.map(saved => Item { saved, origin: none }), replaced = List<Replaced>()
   for at, item in @items {
+    invariant every earlier in 0..at {
+      items.has(@items[earlier])
+        or (ids[earlier] is some(id)
+          and (given.has(id) or replaced.has(Replaced { id, saved: @items[earlier].saved })))
+    }
+
     match ids[at] {
       some(id) if given.has(id) => {}  // It's as the save has it, or else it was closed.
       some(id) if saved_ids.has(id) => replaced.push(Replaced { id, saved: item.saved })

@@ -24,6 +24,16 @@ pub Carrying is Bytes { is_saved = true }
 
 // These three give what a run goes by, whether or not anything is carried. `file` is session.json.
 pub fn session_of(file: [u8], carrying: Carrying?) -> Session {
+  claim if succeeds and carrying is none {
+    last session.parse(parsed) returned saved and parsed == file and identical(saved, result)
+  }
+
+  claim if succeeds and carrying is some(kept) {
+    last Carried.session(from_disk) returned saved
+      and from_disk == kept.session
+      and identical(saved, result)
+  }
+
   if carrying is some(kept) { kept.session.session() } else { session.parse(file) }
 }
 
@@ -39,6 +49,18 @@ pub fn end(folder: Home) { folder.remove(home.carried_file) }
 
 // Gives up the changes, if the user has asked. It's safe to repeat this after a crash.
 pub fn revert_if_asked(folder: Home) {
+  // The carried session is only given up when it's been asked for, and a copy has been kept.
+  claim before end(_) {
+    last requests.is_revert_asked returned true
+      and last read returned some(carrying)
+      and last Carried.contents(whole) returned contents
+      and whole == carrying.session
+      and last Contents.file(written) returned file
+      and written == contents
+      and last saves.keep_copy(_, kept) returned _
+      and kept == file
+  }
+
   if not requests.is_revert_asked(folder) { return }
   if read(folder.top) is some(carrying) {
     path = saves.keep_copy(folder, carrying.session.contents().file())
@@ -110,6 +132,13 @@ pub fn Carrying.start_over(edit self, folder: Home) {
 
 // Carries what the desktop of the latest trial saved. It's safe to repeat this after a crash.
 pub fn carry(folder: Home, notes: Journal, plan: Plan, save: [u8]) {
+  // The carried session is written once at most, and not before the items that it drops are kept.
+  claim Carrying.write.calls.size <= 1
+  claim before Carrying.write(_, _) {
+    last Carrying.take_save returned replaced
+      and (replaced.is_empty() or (last keep_replaced(_, items) returned _ and items == replaced))
+  }
+
   kept = read(folder.top)
   if kept is some(newer) and newer.version > notes.carried { return }
   var carrying = tried_version(folder, notes, kept) else {

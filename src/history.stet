@@ -43,6 +43,13 @@ pub fn History.trials_with(self, notes: Journal, saved: Session) -> List<Tried> 
 // Adds what the present version's search has shown, for the next version to begin with. If the
 // notes are damaged, the search starts over.
 pub fn History.add(edit self, notes: Journal, saved: Session) {
+  // No blame is handed on but one that was there, or that the notes' own search found.
+  claim every blamed in @blames {
+    (old @blames).has(blamed)
+      or (last Journal.replay returned some(found)
+        and found.blames.any(blame => saved.items.get(blame.item)?.id == blamed.id))
+  }
+
   found = notes.replay(saved, self) else {
     self = History {}
     return

@@ -256,6 +256,9 @@ fn Restorer.run_trial<C: Compositor>(edit self, edit desktop: C) -> Result? {
   number = @search.number_of(@search.trials.size)
   say("{report.trial_title(number, plan.items.size, @saved.item_count())} {outcome.describe()}")
   if outcome.has_started() is some(has_started) { @search.record(has_started) }
+
+  // This step keeps the proof about the latest trial short.
+  prove @journal.attempts.last() is some(noted) and noted.plan == plan and noted.outcome is none
   if is_final and outcome is :started { return :ended(@leave_running(edit desktop, startup)) }
 
   add_note(@home, edit @journal, :outcome(outcome))
@@ -338,6 +341,11 @@ fn Restorer.outcome_of(self, startup: Startup) -> Outcome {
 // The user has a desktop now, and neither a full disk nor a closed pipe should take it away.
 fn Restorer.leave_running<C: Compositor>(edit self, edit desktop: C, startup: Startup) -> Ending {
   from constants
+
+  // The start is noted as that of the trial that's under way.
+  claim if succeeds and (old @journal).attempts.last() is some(was) and was.outcome is none {
+    @journal.attempts.last() is some(now) and now.plan == was.plan and now.outcome is some(:started)
+  }
 
   var is_noted = true
   add_note(@home, edit @journal, :outcome(:started)) catch e {

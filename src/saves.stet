@@ -70,6 +70,13 @@ pub fn collect(folder: Home, notes: Journal, attempt: Attempt) {
         and kept == current)
   }
 
+  // Only a desktop's save is carried, and carrying only ends here once session.json has taken over.
+  claim before carrying.carry(_, _, _, _) {
+    attempt.plan.is_final and attempt.outcome is some(:started)
+  }
+
+  claim before carrying.end(_) { attempt.plan.is_whole and last adopt returned true }
+
   full = notes.session
   if not attempt.plan.is_whole {
     protect(folder, full, "while items were withheld")
