@@ -79,7 +79,8 @@
   that's been withheld ever since it was in session.json is always matched with its original.
 - In an edit of session.json, a new order is no alteration, but joining two words, as in `tr ue`, is.
   An item that the edit alters comes back even if I'd closed it, and goes among the added ones. An
-  item that it adds goes last, in place of any carried item that matches it.
+  item that it adds goes last, in place of any carried item that matches it. If an edit overrides
+  an item from a save, the carried session from before it is kept as a copy, and I'm told.
 - Whenever the search starts over, trial numbers start from 1. Changes still carry, except at a revert.
 - `status` counts a save by a desktop with items withheld as soon as it's made. A revert or a retry
   doesn't show in it until the next run.

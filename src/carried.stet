@@ -35,6 +35,8 @@ pub fn Carried.session(self) -> Session {
   @contents().session(names)
 }
 
+pub fn Carried.count_from_saves(self) -> Int { @items.count(item => item.origin is none) }
+
 // Returns each item's id, if it's the first to have it.
 fn own_ids(items: [List<u8>]) -> List<Text?> {
   claim result.size == items.size

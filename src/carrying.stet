@@ -83,14 +83,24 @@ pub fn resume(folder: Home, file: [u8]) -> Carrying? {
     return none
   }
 
-  if carrying.follow(file) { carrying.write(folder) }
+  if carrying.base == digest_of(file) { return carrying }
+  before = carrying.session
+  carrying.take_edit(file)
+
+  // The change may be a crashing compositor's, and an item from a save is in no other file.
+  if carrying.session.count_from_saves() < before.count_from_saves() {
+    path = saves.keep_copy(folder, before.contents().file())
+    say("the change to session.json overrides some carried items. They're still in {path}")
+  }
+
+  carrying.write(folder)
   carrying
 }
 
 // Returns what the next run will go by, as `resume` does, but changes nothing.
 pub fn foresee(top: Path, file: [u8], notes: Journal?) -> Carrying? {
   var carrying = try (with_uncollected_save(top, notes) else read(top))
-  _ = carrying.follow(file)
+  if carrying.base != digest_of(file) { carrying.take_edit(file) }
   carrying
 }
 
@@ -109,14 +119,11 @@ fn with_uncollected_save(top: Path, kept_notes: Journal?) -> Carrying? {
   carrying
 }
 
-// Takes in session.json, and returns whether it has changed.
-fn Carrying.follow(edit self, file: [u8]) -> Bool {
-  digest = digest_of(file)
-  if digest == @base { return false }
+// Takes in a new version of session.json.
+fn Carrying.take_edit(edit self, file: [u8]) {
   @session.take_edit(session.contents_of(file))
-  @base = digest
+  @base = digest_of(file)
   @forget()
-  true
 }
 
 fn Carrying.forget(edit self) {

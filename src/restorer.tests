@@ -1040,3 +1040,18 @@ test "through any saves, edits, retries and reverts, each desktop is the model's
     expect (text_of("unloop/carried") is none) == (model.carried is none)
   }
 }
+
+test "a crashing compositor's change that stands doesn't cost the only copy of a carried item" {
+  _ = carrying_desktop()
+  requests.ask_retry(Home.open("home"))
+  var desktop = FakeDesktop {
+    bad: ["bad"],
+    fates: [:dies],
+    saves: windows("b"),
+    save_path: "home/session.json",
+  }
+
+  _ = desktop.boot_until_restored()
+  expect desktop.restored() == "n" and stored_session() == windows("b")
+  expect has_copy_of(session.contents_of(windows("n a bad")).file().utf8_lossy())
+}
