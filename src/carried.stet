@@ -198,12 +198,13 @@ pub fn Carried.take_edit(edit self, take edited: Contents) {
 // The members that share a name are matched as one.
 fn members_after_edit(members: [Member], base: [Member], edited: [Member]) -> List<Member> {
   (was, now) = (values_by_name(base), values_by_name(edited))
+  changed = Set.of((was.keys() + now.keys()).filter(name => was.get(name) != now.get(name)))
   var unplaced = edited.group_by(member => member.name)
-  unplaced.retain((name, _) => was.get(name) != now.get(name))
+  unplaced.retain((name, _) => changed.has(name))
 
   var merged = List<Member>()
   for member in members {
-    if was.get(member.name) == now.get(member.name) {
+    if not changed.has(member.name) {
       merged.push(member)
     } else if edit unplaced.get(member.name) is some(group) {
       merged.append(replace(edit group, []))

@@ -182,3 +182,10 @@ test "no withheld item is lost to an edit that only adds items, or to a save of 
     if withheld.has("item {at + 1}") { expect carried.items.has(Item { saved, origin: at }) }
   }
 }
+
+test "a name that's repeated many times doesn't make an edit slow" {
+  members = `"a":1,`.repeat(50_000)
+  var carried = Carried.of(file_of("", members))
+  carried.edit_to("a1", members)
+  expect carried.has_just("a1", members)
+}
