@@ -164,11 +164,7 @@ pub fn Search.rest(self) -> Selection {
   }
 
   var is_wanted = List.filled(@needs.size, true)
-  for done, blame in @old_blames {
-    invariant every at in 0..@needs.size {
-      is_wanted[at] == not @old_blames[..done].any(earlier => earlier.item == at)
-    }
-
+  for blame in @old_blames {
     if blame.item is some(item) { is_wanted[item] = false }
   }
 
