@@ -432,17 +432,20 @@ type Id = left | mail | blur | inbox | clock
 type Mishaps = List<Mishap> where it.size <= 16
 
 // Holds the list against what the compositor itself saw, and not against the notes.
-fn FakeDesktop.expect_fair_list(self) {
+fn FakeDesktop.expect_fair_list(self) { @expect_fair_list_of(Id.all.map(id => copy id.name)) }
+
+fn FakeDesktop.expect_fair_list_of(self, session_ids: [Text]) {
   list = text_of("unloop/withheld.txt") else panic("a desktop has a list")
   restored = @successes.last() else panic("a desktop has started")
-  for id in Id.all {
-    line = list.lines().first_where(each => each.cut(':').0.ends_with("\"{id.name}\""))
-    expect (line is none) == restored.has(id.name)
+  expect restored.size + list.count("\n") == session_ids.size
+  for id in session_ids {
+    line = list.lines().first_where(each => each.cut(':').0.ends_with("\"{id}\""))
+    expect (line is none) == restored.has(id)
     if line is some(found) and found.contains("failed with it") {
       expect @failures.any(ids => {
-        ids.has(id.name)
+        ids.has(id)
           and @failures.count(each => each == ids) >= 2
-          and @successes.count(each => each == ids.filter(other => other != id.name)) >= 2
+          and @successes.count(each => each == ids.filter(other => other != id)) >= 2
       })
     }
   }
@@ -453,7 +456,20 @@ test "through any mishaps, the list is fair and only a whole desktop replaces th
   mishaps: Mishaps,
   takes_machine_down: Bool,
 ) {
+  expect_fair_logins(bad, mishaps, takes_machine_down)
+}
+
+test "the list is fair through a crash that follows a carried save" {
+  expect_fair_logins(
+    :clock,
+    [:nothing, :nothing, :nothing, :crash, :nothing, :crash, :nothing],
+    false,
+  )
+}
+
+fn expect_fair_logins(bad: Id, mishaps: [Mishap], takes_machine_down: Bool) {
   var desktop = FakeDesktop { bad: [bad.name], mishaps, takes_machine_down, saves: newer_session }
+  var session_ids = Id.all.map(id => copy id.name)
   for _ in 0..60 {
     result = desktop.log_in() catch _ {
       Disk.restart(0)
@@ -462,11 +478,15 @@ test "through any mishaps, the list is fair and only a whole desktop replaces th
     }
 
     if result is :ended(_) {
-      desktop.expect_fair_list()
-      if desktop.restored() == "left mail blur inbox clock" {
+      desktop.expect_fair_list_of(session_ids)
+      restored = desktop.successes.last() else panic("a desktop has started")
+      if restored.size == session_ids.size {
         expect text_of("session.json") == newer_session
         return
       }
+
+      // The save has closed all that was restored, and opened one screen.
+      session_ids = ["right"] + session_ids.filter(id => id != "right" and not restored.has(id))
     }
 
     expect text_of("session.json") == full_session
