@@ -1,14 +1,9 @@
 # Notes
 
 ## Open questions
-- **Does `revert` cover the save of a desktop that has all of the carried session?** The ticket says
-  that such a save becomes session.json, and also that a revert covers the desktop's save. Here the
-  revert wins, since otherwise there'd be nothing to go back to. The save is kept in the copy.
-- **Should a withheld repeat of an id come back when I close the first item with that id?** Here it
-  does, as it's a different item and mustn't be lost. But an exact twin looks like the one I closed.
-- **How should I give up or mend a withheld item that came from a save?** Until it's gone, no desktop
-  has everything, so carrying goes on. It isn't in session.json to edit, so README.md says to revert
-  and edit the copy.
+- **What about the items that need one that I forget?** The ticket says that the login gives me every
+  other item that I'd have had, but rule 2 says that none is restored without what it needs. Here
+  rule 2 wins: they're kept, and listed as needing one that isn't in the session, as after closing it.
 
 ## What must always hold
 1. My full saved session is never overwritten by a trial that had items withheld.
@@ -21,10 +16,12 @@
 7. One item that always crashes the compositor can't keep me from a desktop for ever, even if every
    start rewrites session.json and every crash kills unloop, so long as unloop can replace the file.
 8. When session.json is put back, the version that it replaces is kept.
-9. Carrying never loses or alters a withheld item, unless I replace it, edit it or revert.
+9. Carrying never loses or alters a withheld item, unless I replace it, edit it, forget it or revert.
 10. What a desktop with items withheld saves reaches session.json only through a later desktop that
     had nothing withheld.
 11. Wherever the power is cut, the next login has the old carried session or the new one, never a mix.
+12. Forgetting removes only items with an id that I named, and only after they're in a copy.
+13. Wherever the power is cut, a forget that exited with 0 still takes effect, unless I cancel it.
 
 ## Other rules
 - The command is given a copy of the session's JSON that has only the trial's items, which it reads
@@ -39,10 +36,10 @@
 - If in mid-search the same items start and fail by turns, three times each, all blame is withdrawn.
   Until there's a desktop, a failure then only narrows the search if it's repeated straight away,
   and two starts without an item are enough.
-- Otherwise blame lasts until session.json changes, a retry is asked for, the item is replaced,
-  carrying is reverted, or another item of the trial that it failed in is blamed. It outlasts the
-  closing of what the item needs. A change of command doesn't reset it, since a command's arguments
-  may differ at each boot.
+- Otherwise blame lasts until session.json changes, a retry is asked for, the item is replaced or
+  forgotten, carrying is reverted, or another item of the trial that it failed in is blamed. It
+  outlasts the closing or forgetting of what the item needs. A change of command doesn't reset it,
+  since a command's arguments may differ at each boot.
 - If the compositor fails twice in a row with no items, unloop says so and gives up. It also does
   when items that had started have gone on to fail twice in a row 100 times, with no desktop in
   between. The run after that starts over.
@@ -73,17 +70,27 @@
   a further change, or after its first trial with items withheld.
 - Copies are named unloop/copy-DIGEST.json, and are never removed. One is made of session.json before
   anything is withheld, and of each edit that's accepted. unloop/spare.json has session.json as it
-  was before the latest whole trial. The copy for a save that replaces items has just the old items.
+  was before the latest whole trial. The copy for a save that replaces items has just the old items,
+  and the one for a forget has just those that were taken out.
 - Only the first item with an id has it as its own, so a save never replaces a withheld repeat, and
   a repeat is matched by its bytes. Items with the same bytes are matched one for one. An item
   that's been withheld ever since it was in session.json is always matched with its original.
+- A withheld repeat comes back when I close the first item with its id.
 - In an edit of session.json, a new order is no alteration, but joining two words, as in `tr ue`, is.
-  An item that the edit alters comes back even if I'd closed it, and goes among the added ones. An
-  item that it adds goes last, in place of any carried item that matches it. If an edit overrides
-  an item from a save, the carried session from before it is kept as a copy, and I'm told.
+  An item that the edit alters comes back even if I'd closed or forgotten it, and goes among the
+  added ones. An item that it adds goes last, in place of any carried item that matches it. If an
+  edit overrides an item from a save, the carried session from before it is kept as a copy, and I'm
+  told.
 - Whenever the search starts over, trial numbers start from 1. Changes still carry, except at a revert.
-- `status` counts a save by a desktop with items withheld as soon as it's made. A revert or a retry
-  doesn't show in it until the next run.
+- A revert from inside a desktop that has all of the carried session wins over its save becoming
+  session.json. The save is kept in the copy.
+- `status` counts a save by a desktop with items withheld as soon as it's made. A revert, a retry or
+  a forget doesn't show in it until the next run.
+- A run forgets items last, after any save, revert, edit of session.json or retry. So if it would
+  have started over anyway, it still does. If every id is gone by then, no carrying begins.
+- A forget that's asked while a run is searching waits for the next run.
+- A revert and its canceling of the earlier forgets happen together or not at all, even if nothing is
+  carried. A forget that's asked after a revert applies to session.json.
 - A carried session that's too damaged to read is kept as a copy, and the run goes by session.json.
 - The command gets no standard input, and 10 s to exit after SIGTERM. When it ends, whatever it
   started is ended too, with 2 s to exit. If unloop is killed, they all get just 2 s.
