@@ -113,6 +113,18 @@ pub fn Carried.take_save(edit self, given: Set<Text>, save: Contents) -> List<Re
   replaced
 }
 
+// Removes every item that has one of these ids, even a repeat or a damaged one, and returns them.
+pub fn Carried.take_out(edit self, ids: Set<Text>) -> Contents {
+  var kept = List<Item>(), taken = List<List<u8>>()
+  for item in @items {
+    is_named = session.id_of(item.saved) is some(id) and ids.has(id)
+    if is_named { taken.push(item.saved) } else { kept.push(item) }
+  }
+
+  @items = kept
+  Contents { members: [], items: taken }
+}
+
 // What an item is matched by, between versions: its own id, or else its bytes, with a count of the
 // earlier items that have the same.
 type Key = id(Text) | bytes(List<u8>, Int)

@@ -147,6 +147,38 @@ test "the changes are counted by matching items in the same way" {
   expect carried.changes() == Changes { added: 2, altered: 0, removed: 0 }
 }
 
+test "every item with a named id is taken out, and the rest keep their order and numbers" {
+  var carried = Carried.of(file_of("a! b1 _! a1 c1 b! a1", `"zoom":1,`))
+  expect carried.take_out(Set.of(["c", "a", "x"])) == session.contents_of(file_of("a! a1 c1 a1"))
+  expect carried.has_just("b1 _! b!", `"zoom":1,`) and carried.unusable() == ["item 3", "item 6"]
+  expect carried.changes() == Changes { added: 0, altered: 0, removed: 4 }
+}
+
+test "an item is only taken out for its own id, spelled exactly" {
+  (item, is_taken) = each(
+    (`{"id":"\u0061b","kind":"window"}`, true),
+    (`{"id":"ab","kind":"sofa"}`, true),
+    (`{"id":"Ab","kind":"window"}`, false),
+    (`{"id":"ab ","kind":"window"}`, false),
+    (`{"id":"a","kind":"window"}`, false),
+    (`{"id":"x","kind":"window","needs":["ab"],"tab":{"id":"ab"}}`, false),
+    (`{"x":NaN,"tab":{"id":"ab"}}`, false),
+    (`{"id":"ab","id":"x","kind":"window"}`, false),
+    (`"ab"`, false),
+  )
+  var carried = Carried.of("\{\"items\":[{item}]}")
+  expect carried.take_out(Set.of(["ab"])).items.size == if is_taken { 1 } else { 0 }
+  expect carried.items.is_empty() == is_taken
+}
+
+test "an item that was taken out only comes back with an edit that alters it" {
+  var carried = Carried.of(file_of("a1 b1 a!"))
+  _ = carried.take_out(Set.of(["a"]))
+  (edited, expected) = each(("a1 b2 a! c1", "b2 c1"), ("a2 b1 a!", "b1 a2"))
+  carried.edit_to(edited)
+  expect carried.has_just(expected)
+}
+
 // Few ids and marks, so that repeats and twins are common.
 type Letter = Int where 0 <= it <= 3
 data Word { id: Letter, mark: Letter }

@@ -65,3 +65,9 @@ pub fn History.add(edit self, notes: Journal, saved: Session) {
   @blames.append(fresh)
   @trials = @trials_with(notes, saved)
 }
+
+// Leaves no trace of these items in the blame, so that a new one with such an id is like any other.
+pub fn History.take_out(edit self, ids: Set<Text>) {
+  @blames.retain(blamed => not ids.has(blamed.id))
+  for edit blamed in @blames { blamed.others.retain(id => not ids.has(id)) }
+}

@@ -68,6 +68,15 @@ test "blame ends when another item of its trial is blamed, however many versions
   expect history.blames.map(blame => blame.id).join(" ") == blamed
 }
 
+test "a new item with the id of one that was taken out has no part in any blame" {
+  var history = History {}
+  history.log_in("a v w", bad: "v w")
+  history.take_out(Set.of(["a", "v"]))
+  expect history.blames.map(blame => blame.id) == ["w"]
+  history.log_in("a v w", bad: "a w")
+  expect history.blames.map(blame => blame.id) == ["w", "a"]
+}
+
 test "a trial that didn't count takes no number" {
   history = History { trials: [Tried { given: 1, total: 1, outcome: :terminated }] }
   expect history.search(session_of("a")).number_of(0) == 1
