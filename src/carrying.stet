@@ -22,6 +22,11 @@ pub data Carrying {
 
 pub Carrying is Bytes { is_saved = true }
 
+// Returns session.json as it is before anything has been carried.
+fn Carrying.of(file: [u8]) -> Carrying {
+  Carrying { version: 0, base: digest_of(file), session: Carried.of(file), past: History {} }
+}
+
 // These three give what a run goes by, whether or not anything is carried. `file` is session.json.
 pub fn session_of(file: [u8], carrying: Carrying?) -> Session {
   claim if succeeds and carrying is none {
@@ -74,6 +79,31 @@ pub fn revert_if_asked(folder: Home) {
   requests.clear_revert(folder)
 }
 
+// Takes out the items that the user has asked to forget, and returns whether there were any.
+// `notes` are of the session as it is now, and `file` is session.json. It's safe to repeat this
+// after a crash.
+pub fn forget_if_asked(folder: Home, file: [u8], notes: Journal) -> Bool {
+  ids = requests.ids_to_forget(folder)
+  if ids.is_empty() { return false }
+
+  var carrying = read(folder.top) else Carrying.of(file)
+  taken = carrying.take_out(notes, ids)
+  if not taken.items.is_empty() {
+    say("what you asked to forget is kept as {saves.keep_copy(folder, taken.file())}")
+    carrying.write(folder)
+  }
+
+  requests.clear_forgets(folder)
+  not taken.items.is_empty()
+}
+
+fn Carrying.take_out(edit self, notes: Journal, ids: Set<Text>) -> Contents {
+  @past.add(notes, @session.session())
+  @past.take_out(ids)
+  @version += 1
+  @session.take_out(ids)
+}
+
 // Returns what a run goes by, if it isn't just `file`, which is session.json.
 pub fn resume(folder: Home, file: [u8]) -> Carrying? {
   kept = try home.read_carried(folder.top)
@@ -123,17 +153,17 @@ fn with_uncollected_save(top: Path, kept_notes: Journal?) -> Carrying? {
 fn Carrying.take_edit(edit self, file: [u8]) {
   @session.take_edit(session.contents_of(file))
   @base = digest_of(file)
-  @forget()
+  @clear_past()
 }
 
-fn Carrying.forget(edit self) {
+fn Carrying.clear_past(edit self) {
   @past = History {}
   @version += 1
 }
 
 // Forgets the blame and the trials, but not the changes.
 pub fn Carrying.start_over(edit self, folder: Home) {
-  @forget()
+  @clear_past()
   @write(folder)
 }
 
@@ -169,7 +199,7 @@ fn tried_version(folder: Home, notes: Journal, take kept: Carrying?) -> Carrying
   if notes.carried != 0 { return none }
   var file = home.read_session(folder.top)
   if digest_of(file) != notes.session { file = try saves.read_copy(folder, notes.session) }
-  Carrying { version: 0, base: notes.session, session: Carried.of(file), past: History {} }
+  Carrying.of(file)
 }
 
 fn Carrying.take_save(edit self, notes: Journal, plan: Plan, save: Contents) -> List<Replaced> {

@@ -1,5 +1,6 @@
 // unloop run [--settle DURATION] [--ready-within DURATION] FOLDER COMMAND [ARGUMENT...]
 // unloop status | retry | accept | revert FOLDER
+// unloop forget FOLDER ID
 import cli
 import exec
 import io
@@ -22,6 +23,7 @@ type Unloop =
   | status(folder: cli.File)  // list the trials so far, and what's withheld
   | retry(folder: cli.File)  // give the withheld items another chance at the next start
   | accept(folder: cli.File)  // keep your own edit of session.json from being undone
+  | forget(folder: cli.File, id: cli.AnyText)  // give up the item with this id, at the next start
   | revert(folder: cli.File)  // give up the changes that are carried, at the next start
 
 data Run {
@@ -186,6 +188,23 @@ fn accept(top: Path) -> u8 {
   0
 }
 
+fn forget(top: Path, id: Str) -> u8 {
+  contents = home.read_session(top)
+  carried = carrying.foresee(top, contents, home.read_journal(top))
+  current = if carried is some(kept) {
+    kept.session.contents()
+  } else {
+    session.contents_of(contents)
+  }
+
+  if not current.items.any(item => session.id_of(item) == id) {
+    return complain(2, "no item in the session has the id {json.quote(id)}")
+  }
+
+  requests.ask_forget(Home.open(top), id)
+  0
+}
+
 fn revert(top: Path) -> u8 {
   requests.ask_revert(Home.open(top))
   0
@@ -199,6 +218,7 @@ fn main() -> u8 {
       :status(folder) => status(folder.path())
       :retry(folder) => retry(folder.path())
       :accept(folder) => accept(folder.path())
+      :forget(folder, id) => forget(folder.path(), id.text())
       :revert(folder) => revert(folder.path())
     }
   } catch e {

@@ -1,5 +1,6 @@
 // What the user asks of the restorer. They ask from inside the desktop, whose run has the lock, so
 // each request is left as a file for a run to find.
+import json
 import ./home { Home }
 import ./journal { Digest, digest_of }
 
@@ -13,6 +14,19 @@ pub fn ask_revert(folder: Home) { folder.save("revert", []) }
 
 pub fn is_revert_asked(folder: Home) -> Bool { folder.read("revert") is not none }
 
+// Asks the next run to take out the items with this id.
+pub fn ask_forget(folder: Home, id: Str) {
+  var ids = ids_to_forget(folder)
+  ids.add(id)
+  folder.save("forget", ids.map(each => "{json.quote(each)}\n").join(""))
+}
+
+// Each id has a line of its own, so damage to one doesn't cost the others.
+pub fn ids_to_forget(folder: Home) -> Set<Text> {
+  lines = folder.read("forget") else return Set()
+  Set.of(lines.split('\n').filter_map(line => json.unquote(try line.utf8())))
+}
+
 // Says that the saved session, as it is now, is the user's own edit and isn't to be undone.
 pub fn accept(folder: Home, contents: [u8]) { folder.save("accepted", digest_of(contents)) }
 
@@ -24,6 +38,9 @@ pub fn clear_retry(folder: Home) { folder.remove("retry") }
 
 // Called once a run has nothing left to revert.
 pub fn clear_revert(folder: Home) { folder.remove("revert") }
+
+// Called once a run's session has no item with any of those ids.
+pub fn clear_forgets(folder: Home) { folder.remove("forget") }
 
 // Called before a run reads the session, which is then the user's own, whatever it has.
 pub fn clear_accepted(folder: Home) { folder.remove("accepted") }

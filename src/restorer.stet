@@ -51,6 +51,12 @@ pub fn restore<C: Compositor>(folder: Home, edit desktop: C) -> Result {
   }
 
   var restorer = Restorer.resume(folder)
+
+  // This comes after all else that changes the session, or starts the search over.
+  if carrying.forget_if_asked(folder, restorer.contents, restorer.journal) {
+    restorer = Restorer.resume(folder)
+  }
+
   while not restorer.search.is_hopeless() {
     invariant last Restorer.resume returned resumed and restorer.contents == resumed.contents
 
