@@ -78,6 +78,8 @@ pub fn Home.sync(self, name: Str) {
   @own.sync()
 }
 
+pub fn Home.rename(self, name: Str, new_name: Str) { @own.rename(name, new_name) }
+
 pub fn Home.remove(self, name: Str) { @own.remove_tree(name) }
 
 pub fn Home.add_note(self, note: Note) {

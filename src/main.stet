@@ -24,7 +24,7 @@ type Unloop =
   | retry(folder: cli.File)  // give the withheld items another chance at the next start
   | accept(folder: cli.File)  // keep your own edit of session.json from being undone
   | forget(folder: cli.File, id: cli.AnyText)  // give up the item with this id, at the next start
-  | revert(folder: cli.File)  // give up the changes that are carried, at the next start
+  | revert(folder: cli.File)  // give up the carried changes at the next start, and cancel forgets
 
 data Run {
   settle: Period = 10s,   // how long the command has to stay up to count as started
@@ -49,10 +49,13 @@ claim never uses files except [
   Home.replace_session,
   Home.save,
   Home.sync,
+  Home.rename,
   Home.remove,
   Home.add_note,
   exec.start,  // What the command itself writes is beyond any claim here.
 ]
+
+claim before Home.rename(_, name, new_name) { name == "forget" and new_name == "revert" }
 
 // The command is only run when the latest note on disk is of a trial that's about to begin. That
 // note lists just the items of the file that was last saved, which is the one that the command is

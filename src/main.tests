@@ -765,3 +765,25 @@ test "once the last withheld item is forgotten, the desktop's save ends carrying
     expect run_command("status home").stdout == "no trials of this session yet\n"
   })
 }
+
+test "a revert cancels the forgets before it and not those after, whether or not any is carried" {
+  is_carried = each(true, false)
+  with_tool(() => {
+    if is_carried { carry_a_days_work() } else { write_file("home/session.json", with_no_columns) }
+    expect_forget("s")
+    expect run_command("revert home") == CommandResult {}
+    expect_forget("x")
+    expect log_in().stderr.ends_with("unloop: trial 1, with 3 of 3 items, started\n")
+    expect ids_given() == "s w m"
+    expect log_in() == CommandResult { stderr: "unloop: trial 2, with 3 of 3 items, started\n" }
+  })
+}
+
+test "a revert brings back a forgotten item that's still in session.json" {
+  with_tool(() => {
+    expect_forget("w")
+    _ = log_in(runs: "revert home")
+    expect ids_given() == "s"
+    expect log_in().stderr.ends_with("unloop: trial 1, with 2 of 2 items, started\n")
+  })
+}

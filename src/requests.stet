@@ -9,8 +9,16 @@ pub fn ask_retry(folder: Home) { folder.save("retry", []) }
 
 pub fn is_retry_asked(folder: Home) -> Bool { folder.read("retry") is not none }
 
-// Asks the next run to give up the carried session, if it finds one.
-pub fn ask_revert(folder: Home) { folder.save("revert", []) }
+// Asks the next run to give up the carried session, if it finds one, and cancels the forgets so
+// far. Only the file's name matters, so a rename does both, and a power cut can't leave just one
+// done.
+pub fn ask_revert(folder: Home) {
+  if folder.read("forget") is none {
+    folder.save("revert", [])
+  } else {
+    folder.rename("forget", "revert")
+  }
+}
 
 pub fn is_revert_asked(folder: Home) -> Bool { folder.read("revert") is not none }
 
