@@ -83,9 +83,13 @@ pub fn revert_if_asked(folder: Home) {
 // `notes` are of the session as it is now, and `file` is session.json. It's safe to repeat this
 // after a crash.
 pub fn forget_if_asked(folder: Home, file: [u8], notes: Journal) -> Bool {
-  ids = requests.ids_to_forget(folder)
-  if ids.is_empty() { return false }
+  if requests.ids_to_forget(folder).is_empty() { return false }
+  _lock = requests.lock_forgets(folder)
 
+  // A revert that has come since this run began would undo the forgets that followed it.
+  if requests.is_revert_asked(folder) { return false }
+
+  ids = requests.ids_to_forget(folder)
   var carrying = read(folder.top) else Carrying.of(file)
   taken = carrying.take_out(notes, ids)
   if not taken.items.is_empty() {

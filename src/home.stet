@@ -40,7 +40,9 @@ pub fn Home.open(top: Path) -> Home {
 }
 
 // The system releases the lock however its holders end, so it's never left stale.
-pub fn Home.lock(self, wait: Duration) -> io.Lock { io.lock("{@top}/unloop/lock", wait) }
+pub fn Home.lock(self, name: Str, wait: Duration) -> io.Lock {
+  io.lock("{@top}/unloop/{name}", wait)
+}
 
 // Returns the absolute path of one of this program's files.
 pub fn Home.path_of(self, name: Str) -> Text { "{@own_path}/{name}" }

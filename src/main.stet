@@ -130,7 +130,7 @@ fn run(top: Path, words: [Text], options: Run) -> u8 {
   }
 
   folder = Home.open(top)
-  lock = folder.lock(lock_wait) catch io.Error { reason: :busy, .. } {
+  lock = folder.lock("lock", lock_wait) catch io.Error { reason: :busy, .. } {
     return complain(2, "another unloop is using {top.display()}")
   }
 

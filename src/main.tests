@@ -2,8 +2,8 @@
 import exec { Script }
 import unix
 import server/scenarios {
-  CommandResult, main_host, read_file, read_file_bytes, run_command, start_command, wait,
-  write_file,
+  CommandResult, check_concurrent, main_host, read_file, read_file_bytes, run_command,
+  start_command, wait, write_file,
 }
 
 with scenarios
@@ -785,5 +785,27 @@ test "a revert brings back a forgotten item that's still in session.json" {
     _ = log_in(runs: "revert home")
     expect ids_given() == "s"
     expect log_in().stderr.ends_with("unloop: trial 1, with 2 of 2 items, started\n")
+  })
+}
+
+// The list of what's withheld shows which of the screens are forgotten.
+const three_screens = `{"items":[{"id":"a","kind":"screen"},{"id":"b","kind":"screen"},`
+  + `{"id":"c","kind":"screen"},{"id":"wa","kind":"window","needs":["a"]},`
+  + `{"id":"wb","kind":"window","needs":["b"]},{"id":"wc","kind":"window","needs":["c"]}]}`
+
+test "a forget isn't lost, or brought back, by another command at the same time" {
+  set_time_limit(120s)
+  (first, second) = each(
+    ("forget home b", "forget home c"),
+    ("forget home b", "revert home"),
+    ("revert home", "forget home b"),
+    ("run home desk", "forget home b"),
+    ("forget home b", "run home desk"),
+  )
+  with_tool(() => {
+    write_file("home/session.json", three_screens)
+    Exec.register("desk", Script {})
+    expect_forget("a")
+    check_concurrent(first, second, reads: ["run home desk"])
   })
 }

@@ -1,5 +1,6 @@
 // What the user asks of the restorer. They ask from inside the desktop, whose run has the lock, so
 // each request is left as a file for a run to find.
+import io
 import json
 import ./home { Home }
 import ./journal { Digest, digest_of }
@@ -13,6 +14,7 @@ pub fn is_retry_asked(folder: Home) -> Bool { folder.read("retry") is not none }
 // far. Only the file's name matters, so a rename does both, and a power cut can't leave just one
 // done.
 pub fn ask_revert(folder: Home) {
+  _lock = lock_forgets(folder)
   if folder.read("forget") is none {
     folder.save("revert", [])
   } else {
@@ -24,10 +26,14 @@ pub fn is_revert_asked(folder: Home) -> Bool { folder.read("revert") is not none
 
 // Asks the next run to take out the items with this id.
 pub fn ask_forget(folder: Home, id: Str) {
+  _lock = lock_forgets(folder)
   var ids = ids_to_forget(folder)
   ids.add(id)
   folder.save("forget", ids.map(each => "{json.quote(each)}\n").join(""))
 }
+
+// Whoever changes the list of ids holds this, from reading it onward. No one does during a trial.
+pub fn lock_forgets(folder: Home) -> io.Lock { folder.lock("forget.lock", forever) }
 
 // Each id has a line of its own, so damage to one doesn't cost the others.
 pub fn ids_to_forget(folder: Home) -> Set<Text> {

@@ -1075,3 +1075,15 @@ test "a crashing compositor's change that stands doesn't cost the only copy of a
   expect desktop.restored() == "n" and stored_session() == windows("b")
   expect has_copy_of(session.contents_of(windows("n a bad")).file().utf8_lossy())
 }
+
+test "a forget isn't undone by an earlier revert, if both come just as a run begins" {
+  _ = carrying_desktop()
+  folder = Home.open("home")
+  resumed = Restorer.resume(folder)
+  requests.ask_revert(folder)
+  requests.ask_forget(folder, "a")
+  _ = carrying.forget_if_asked(folder, resumed.contents, resumed.journal)
+
+  var desktop = FakeDesktop {}
+  expect desktop.log_in() == :ended(:normal) and desktop.restored() == "b bad"
+}
