@@ -62,6 +62,8 @@ type FakeDesktop {
   leaves: Leftover = :plain_file,
   // If set, the desktop saves this as it ends, and doesn't sync it.
   saves_at_end: Text? = none,
+  // If set, the user asks to forget this from inside the desktop. It's cleared once they have.
+  forgets: Text? = none,
   // If set, each start writes a new count of starts straight into session.json.
   counts_starts: Bool = false,
   // The starts, from 1, that don't after all.
@@ -129,6 +131,13 @@ FakeDesktop is Compositor {
   fn stop(edit self) { @is_running = false }
 
   fn wait(edit self) -> Ending {
+    if @forgets is some(id) {
+      {
+        requests.ask_forget(Home.open("home"), id)
+        @forgets = none
+      } catch _ {}
+    }
+
     if @saves_at_end is some(contents) {
       // The power may be off by now.
       io.save(system.any_path(@file), contents, durable: false) catch _ {}
@@ -961,10 +970,23 @@ test "no damaged byte in the carried session keeps the user from a desktop" (
 // A plain model of carrying, from the ticket's words. A window with mark 0 crashes the compositor.
 type Mark = Int where 0 <= it <= 2
 data Window { id: Id, mark: Mark }
-type Step = log_in(List<Window>?) | edit_to(List<Window>) | retry | revert
+
+type Step =
+  | log_in(List<Window>?)
+  | edit_to(List<Window>)
+  | retry
+  | revert
+  | forget(Id)
+  | revert_and_forget(Id)
+
 type Steps = List<Step> where it.size <= 10
 
-data Model { stored: List<Window>, carried: List<Window>? = none, is_blame_known: Bool = false }
+data Model {
+  stored: List<Window>,
+  carried: List<Window>? = none,
+  is_blame_known: Bool = false,
+  to_forget: List<Id> = [],
+}
 
 fn with_id(items: [Window], id: Id) -> Window? { copy items.first_where(item => item.id == id) }
 
@@ -1014,7 +1036,26 @@ fn Model.edit_to(edit self, edited: [Window]) {
   @is_blame_known = false
 }
 
-test "through any saves, edits, retries and reverts, each desktop is the model's" (
+fn Model.ask_revert(edit self) {
+  if @carried is not none { self = Model { stored: @stored } }
+  @to_forget = []
+  requests.ask_revert(Home.open("home"))
+}
+
+fn Model.ask_forget(edit self, id: Id) {
+  @to_forget.push(id)
+  requests.ask_forget(Home.open("home"), id.name)
+}
+
+// Returns the items that a run takes out.
+fn Model.forget(edit self) -> List<Window> {
+  taken = @session().filter(item => @to_forget.has(item.id))
+  if not taken.is_empty() { @carried = @session().filter(item => not taken.has(item)) }
+  @to_forget = []
+  taken
+}
+
+test "through any saves, edits, retries, reverts and forgets, each desktop is the model's" (
   first: List<Window>,
   steps: Steps,
   fate: Fate,
@@ -1034,13 +1075,18 @@ test "through any saves, edits, retries and reverts, each desktop is the model's
         model.is_blame_known = false
         requests.ask_retry(Home.open("home"))
       }
-      :revert => {
-        if model.carried is not none { model = Model { stored: model.stored } }
-        requests.ask_revert(Home.open("home"))
+      :revert => model.ask_revert()
+      :forget(id) => {
+        model.ask_forget(id)
+        continue
+      }
+      :revert_and_forget(id) => {
+        model.ask_revert()
+        model.ask_forget(id)
       }
     }
 
-    // Each step is followed by a login. If its desktop saves, so does every other trial.
+    // Each other step is followed by a login. If its desktop saves, so does every other trial.
     var desktop = FakeDesktop { bad_text: `"mark":0`, fates: [fate] }
     if saved is some(items) {
       desktop.saves = newer_session
@@ -1048,6 +1094,8 @@ test "through any saves, edits, retries and reverts, each desktop is the model's
     }
 
     _ = desktop.boot_until_restored()
+    taken = model.forget()
+    expect taken.is_empty() or has_copy_of_items(file_with(taken))
     (good, bad) =
       (model.session().filter(w => w.mark != 0), model.session().filter(w => w.mark == 0))
     expect session.contents_of(desktop.loaded) == session.contents_of(file_with(good))
@@ -1086,4 +1134,104 @@ test "a forget isn't undone by an earlier revert, if both come just as a run beg
 
   var desktop = FakeDesktop {}
   expect desktop.log_in() == :ended(:normal) and desktop.restored() == "b bad"
+}
+
+fn has_copy_of_items(file: Str) -> Bool {
+  contents = session.contents_of(file) catch e { panic("{e}") }
+  has_copy_of(contents.file().utf8_lossy())
+}
+
+test "wherever a run is cut short, no trial has a forgotten item, and it's in a copy" {
+  set_time_limit(120s)
+  var desktop = carrying_desktop()
+  (id, rest, withheld) = each(("n", "a", "bad"), ("bad", "n a", ""))
+  requests.ask_forget(Home.open("home"), id)
+  desktop.log_in_after_fault(100)
+  expect desktop.starts.all(ids => ids.join(" ") == rest) and withheld_ids() == withheld
+  expect has_copy_of_items(windows(id)) and stored_session() == windows("a b bad")
+
+  // It has happened just once.
+  desktop = FakeDesktop { saves_at_end: windows("m {id}") }
+  for _ in 0..2 { _ = desktop.log_in() }
+  expect desktop.restored() == "m {id}"
+}
+
+test "wherever a run is cut short, a forget takes effect with nothing carried, or after a revert" {
+  set_time_limit(120s)
+  if each(true, false) {
+    _ = carrying_desktop()
+    requests.ask_revert(Home.open("home"))
+  } else {
+    write_session(windows("a b bad"))
+  }
+
+  requests.ask_forget(Home.open("home"), "bad")
+  var desktop = FakeDesktop { bad: ["bad"] }
+  desktop.log_in_after_fault(140)
+  expect desktop.starts.all(ids => ids.join(" ") == "a b") and has_copy_of_items(windows("bad"))
+}
+
+// Cuts the power at some step of the work, or else after it. Returns whether the work succeeded.
+fn has_beaten_power_cut<E>(steps: Int, work: fn() fails E) -> Bool {
+  step = each(0..steps)
+  Fs.power_loss_after = step
+  var has_succeeded = true
+  work() catch _ { has_succeeded = false }
+  expect has_succeeded or step < steps - 1  // Every step gets its turn.
+
+  Disk.restart(each(0..4))
+  has_succeeded
+}
+
+test "wherever a desktop is cut short, a forget from inside it covers the old session or the save" {
+  set_time_limit(120s)
+  _ = carrying_desktop()
+  is_whole = each(true, false)
+  if is_whole { requests.ask_retry(Home.open("home")) }
+  var desktop = FakeDesktop { forgets: "a", saves_at_end: windows("m a") }
+  _ = has_beaten_power_cut(110, () => { _ = desktop.log_in() })
+  if desktop.forgets is not none { return }
+
+  desktop = FakeDesktop {}
+  expect desktop.log_in() == :ended(:normal) and has_copy_of_items(windows("a"))
+  expect desktop.restored() == "m" or desktop.restored() == if is_whole { "n bad" } else { "n" }
+}
+
+test "the very first forget outlasts a power cut, straight after it or during another" {
+  write_session(windows("a b c"))
+  requests.ask_forget(Home.open("home"), "a")
+  is_asked = has_beaten_power_cut(15, () => requests.ask_forget(Home.open("home"), "b"))
+
+  var desktop = FakeDesktop {}
+  expect desktop.log_in() == :ended(:normal)
+  expect desktop.restored() == "c" or (desktop.restored() == "b c" and not is_asked)
+}
+
+test "wherever the power fails, a revert that cancels a forget does all of it or none" {
+  _ = carrying_desktop()
+  requests.ask_forget(Home.open("home"), "a")
+  is_asked = has_beaten_power_cut(15, () => requests.ask_revert(Home.open("home")))
+
+  var desktop = FakeDesktop {}
+  expect desktop.log_in() == :ended(:normal)
+  expect desktop.restored() == "a b bad" or (desktop.restored() == "n" and not is_asked)
+}
+
+test "a forget in mid-search holds through the crashes that follow, and trial numbers go on" {
+  write_session(windows("a b bad"))
+  var desktop = FakeDesktop { bad: ["bad"], fates: [:dies] }
+  for _ in 0..2 { desktop.die_in_a_trial() }
+  requests.ask_forget(Home.open("home"), "a")
+  _ = desktop.boot_until_restored()
+  expect desktop.restored() == "b" and desktop.starts[2..].all(ids => not ids.has("a"))
+  expect text_of("unloop/withheld.txt")
+    == "withheld window \"bad\": trial 7 failed with it, and trial 6 started without it\n"
+}
+
+test "a damaged line among the forgets costs no other" {
+  write_session(windows("a b c"))
+  for id in ["a", "b"] { requests.ask_forget(Home.open("home"), id) }
+  Fs.write_file("home/unloop/forget", Fs.files["home/unloop/forget"].replace("a", [0xff]))
+  var desktop = FakeDesktop {}
+  expect desktop.log_in() == :ended(:normal) and desktop.restored() == "a c"
 }
