@@ -32,3 +32,9 @@ sed 's/is_bad/is_good/' original > home/session.json
 "$PROGRAM" run --settle 1m home sh -c 'echo >> "$UNLOOP_SESSION"' > out 2> err
 [ ! -s out ]
 [ "$(grep -c plugin home/session.json) $(grep -c window home/session.json)" = "48999 1001" ]
+
+# Forgetting a link of the chain leaves the 999 after it without what they need.
+for id in w24000 w49999; do "$PROGRAM" forget home $id; done
+"$PROGRAM" run --settle 1m home true > out 2> err
+[ "$(wc -l < out)" = 999 ]
+[ "$("$PROGRAM" status home | tail -n 1)" = "carried over: 0 added, 0 altered, 2 removed" ]

@@ -144,3 +144,16 @@ expect_exit 0 "$PROGRAM" run home sh -c '
 expect_exit 0 "$PROGRAM" run home sh -c 'cp "$UNLOOP_SESSION" given'
 expect_text given inbox
 expect_text "$(grep -o '/.*/copy-.*json' err)" sent
+
+echo "forgets from inside the desktop, all at once, cover its save though the restorer is killed"
+fresh_session
+"$PROGRAM" run --settle 200ms home sh -c '
+  for id in blur clock inbox; do "$0" forget home $id & done; wait
+  sed -i s/window/plugin/ "$UNLOOP_SESSION"; touch asked; sleep 30' "$PROGRAM" 2> err &
+for _ in $(seq 300); do { [ -e asked ] && grep -qs started home/unloop/journal; } || sleep 0.1; done
+kill -KILL $!
+expect_exit 0 "$PROGRAM" run home sh -c 'cp "$UNLOOP_SESSION" given'
+[ "$(grep '"id"' given | cut -d '"' -f 4 | xargs)" = "left mail" ]
+[ "$(grep -c plugin "$(grep -o '/.*/copy-.*json' err)")" = 3 ]
+expect_exit 2 "$PROGRAM" forget home blur
+expect_text err blur
