@@ -115,6 +115,14 @@ pub fn Carried.take_save(edit self, given: Set<Text>, save: Contents) -> List<Re
 
 // Removes every item that has one of these ids, even a repeat or a damaged one, and returns them.
 pub fn Carried.take_out(edit self, ids: Set<Text>) -> Contents {
+  claim @members == old @members and @base == old @base
+  claim @items == (old @items).filter(item => not is_named_in(ids, item.saved))
+
+  // No item is lost or altered: it's still there, or else it was named and is handed back.
+  claim every item in old @items {
+    @items.has(item) or (is_named_in(ids, item.saved) and result.items.has(item.saved))
+  }
+
   var kept = List<Item>(), taken = List<List<u8>>()
   for item in @items {
     is_named = session.id_of(item.saved) is some(id) and ids.has(id)
@@ -123,6 +131,10 @@ pub fn Carried.take_out(edit self, ids: Set<Text>) -> Contents {
 
   @items = kept
   Contents { members: [], items: taken }
+}
+
+pub spec fn is_named_in(ids: Set<Text>, item: [u8]) -> Bool {
+  session.id_of(item) is some(id) and ids.has(id)
 }
 
 // What an item is matched by, between versions: its own id, or else its bytes, with a count of the

@@ -83,6 +83,24 @@ pub fn revert_if_asked(folder: Home) {
 // `notes` are of the session as it is now, and `file` is session.json. It's safe to repeat this
 // after a crash.
 pub fn forget_if_asked(folder: Home, file: [u8], notes: Journal) -> Bool {
+  // What's written lacks just the items whose ids were asked for, and those are in a copy by then.
+  claim before Carrying.write(written, _) {
+    last requests.ids_to_forget returned ids
+      and last Carrying.take_out(left, _, named) returned taken
+      and named == ids
+      and left == written
+      and last keep_forgotten(_, kept) returned _
+      and kept == taken
+  }
+
+  // The request stays on disk until the session without them is, unless there were none.
+  claim before requests.clear_forgets(_) {
+    last requests.ids_to_forget returned ids
+      and last Carrying.take_out(_, _, named) returned taken
+      and named == ids
+      and (taken.items.is_empty() or Carrying.write returned _)
+  }
+
   if requests.ids_to_forget(folder).is_empty() { return false }
   _lock = requests.lock_forgets(folder)
 
@@ -93,7 +111,7 @@ pub fn forget_if_asked(folder: Home, file: [u8], notes: Journal) -> Bool {
   var carrying = read(folder.top) else Carrying.of(file)
   taken = carrying.take_out(notes, ids)
   if not taken.items.is_empty() {
-    say("what you asked to forget is kept as {saves.keep_copy(folder, taken.file())}")
+    keep_forgotten(folder, taken)
     carrying.write(folder)
   }
 
@@ -101,7 +119,25 @@ pub fn forget_if_asked(folder: Home, file: [u8], notes: Journal) -> Bool {
   not taken.items.is_empty()
 }
 
+fn keep_forgotten(folder: Home, items: Contents) {
+  claim if succeeds {
+    last Contents.file(copied) returned file
+      and copied == items
+      and last saves.keep_copy(_, kept) returned _
+      and kept == file
+  }
+
+  path = saves.keep_copy(folder, items.file())
+  say("what you asked to forget is kept as {path}")
+}
+
 fn Carrying.take_out(edit self, notes: Journal, ids: Set<Text>) -> Contents {
+  claim @session.items
+    == (old @session.items).filter(item => not carried.is_named_in(ids, item.saved))
+  claim every item in old @session.items {
+    @session.items.has(item) or result.items.has(item.saved)
+  }
+
   @past.add(notes, @session.session())
   @past.take_out(ids)
   @version += 1

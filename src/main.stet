@@ -6,6 +6,7 @@ import exec
 import io
 import json
 import sockets
+import ./carried { Carried }
 import ./carrying
 import ./compositor { Supervisor }
 import ./home { Home }
@@ -56,6 +57,10 @@ claim never uses files except [
 ]
 
 claim before Home.rename(_, name, new_name) { name == "forget" and new_name == "revert" }
+
+// Items are only taken out, and forgets only dropped as done, where the claims say when.
+claim never uses Carried.take_out except [carrying.forget_if_asked]
+claim never uses requests.clear_forgets except [carrying.forget_if_asked]
 
 // The command is only run when the latest note on disk is of a trial that's about to begin. That
 // note lists just the items of the file that was last saved, which is the one that the command is
@@ -192,6 +197,10 @@ fn accept(top: Path) -> u8 {
 }
 
 fn forget(top: Path, id: Str) -> u8 {
+  // It exits with 0 just when it has asked for this id, and it asks for no other.
+  claim before requests.ask_forget(_, asked) { asked == id }
+  claim if succeeds { (result == 0) == (requests.ask_forget returned _) }
+
   contents = home.read_session(top)
   carried = carrying.foresee(top, contents, home.read_journal(top))
   current = if carried is some(kept) {
