@@ -16,7 +16,8 @@ After eight trials, the demo prints:
 | `unloop status FOLDER` | Lists the trials so far, what's withheld, and how much is carried over. |
 | `unloop retry FOLDER` | Has the next run try everything again, as after a fix to the compositor. |
 | `unloop accept FOLDER` | Says that session.json, as it is now, is your own edit. Run it after mending the file by hand (see When session.json changes). |
-| `unloop revert FOLDER` | Has the next run give up the changes that are carried, and start over from session.json. |
+| `unloop forget FOLDER ID` | Has the next run take out the item with that id, and keep it in a copy. |
+| `unloop revert FOLDER` | Has the next run give up the changes that are carried, and start over from session.json. It cancels the forgets asked before it. |
 
 `run` exits with 0 if the desktop ended normally, 1 if it crashed after it had started, 2 for a problem with the arguments, the files or running the command, and 3 if the compositor fails even with no items, or too erratically to blame any.
 
@@ -59,7 +60,18 @@ While there's a carried session, `status` ends by comparing its items with sessi
 
 **To undo it all, run `unloop revert FOLDER`.** If the next run finds a carried session, it keeps that as a copy, says where, and starts over from session.json. Otherwise nothing changes. You can ask from inside the desktop, and that covers its save too. A run that exits with 3 while changes are carried suggests this.
 
-To mend a withheld item or give it up for good, edit session.json. If it came from a save and isn't there, revert and log in, and then put an edited version of that copy in place of session.json and accept it. The carried session itself, FOLDER/unloop/carried, isn't for editing.
+To mend a withheld item, edit session.json. If it came from a save and isn't there, revert and log in, and then put an edited version of that copy in place of session.json and accept it. The carried session itself, FOLDER/unloop/carried, isn't for editing.
+
+## Giving up an item
+    unloop forget FOLDER ID
+
+This prints nothing. The next run takes out every item with exactly that id before its first trial, whether it's healthy, withheld or damaged. It keeps them in a copy, and says where. If no item has the id in the session that `status` goes by, `forget` exits with 2 and changes nothing. So an item that's new in a desktop with nothing withheld can only be named once that desktop has ended, and a damaged item only if its id can still be read.
+
+- **It's a carried change, like closing the item,** even if nothing was carried before. Other blame stays, and trial numbers go on. `status` shows it after the next run.
+- **What needs the item is kept, but withheld,** as needing one that isn't in the session. Forget that too, or make a new item with the id.
+- You can forget several items before a run, and ask from inside the desktop, which covers its save too. Asking twice is the same as once, and an id that's gone by then is passed over.
+- It happens once. An item that you make with that id after that run is an ordinary one.
+- `revert` cancels the forgets asked before it, and `retry` doesn't.
 
 ## When session.json changes
 If a change to session.json stands, blame is forgotten, but your changes still carry. Whatever the edit added, altered or removed is as the edit left it, with added items last, and the rest stays as carried. Other members are matched by name, and items by id, or by their bytes if they have no id of their own. Spacing outside strings is no alteration.
@@ -80,7 +92,8 @@ Each proof is about one run of unloop. That a run finds on disk what the last on
 | Blame has evidence | A blamed item's trial has failed twice, and the same trial without it has started twice. No other blamed item was in that trial. Short of a signal, a file error or a command that can't be run, unloop gives up only after two failures in a row with no items, or at least 100 failures in all. | That the search ends, finds the bad items and gets past one fluke. Handing blame and its evidence on to a carried session. It can be wrong about crashes that come and go, as above. |
 | The evidence is what happened | The search and the notes are told how each start was judged, for the items that it had. A resumed search has just the trials that were noted as started or failed, in order, and none has another's outcome. A trial with no outcome counts as failed, and one that SIGTERM or SIGHUP cut short may. | Judging whether a process started, that SIGTERM or SIGHUP counts only the second time in a row, that no note is passed over, and when to resume. Notes have no checksum, so damage that leaves valid notes is believed. |
 | The full session is safe | Before each trial, session.json has been saved in a second file. unloop replaces it only with what's in the file of a trial that had every item (of the carried session, if there is one) and started, or with contents whose SHA-256 is the full session's, which is that of your accepted edit if there is one. After a restart, it goes by the notes for that. Before it puts a session back, it saves a copy of what it last read in session.json. | Putting back a session that the compositor overwrote, telling a first change from a further one, which edit was accepted, keeping a good save, and that unloop's other files stay in FOLDER/unloop. |
-| Carrying loses no withheld item | Only the save of a trial that started as your desktop is carried. The carried session begins with that save's items, as they are. Every item from before is still in it, unaltered, unless it was the first with its id, and the desktop was given that id or the save has it. A revert only removes the carried session when you've asked, and after keeping a copy. | Reading an item's id, the order of withheld items and the count of identical ones, that closed items stay closed, the copy of a replaced item, merging an edit, the counts in `status`, and that a power cut leaves the old carried session or the new. |
+| Carrying loses no withheld item | Only the save of a trial that started as your desktop is carried. The carried session begins with that save's items, as they are. After a save, every item from before is still in it, unaltered, unless it was the first with its id, and the desktop was given that id or the save has it. A revert only removes the carried session when you've asked, and after keeping a copy. | Reading an item's id, the order of withheld items and the count of identical ones, that closed items stay closed, the copy of a replaced item, merging an edit, the counts in `status`, and that a power cut leaves the old carried session or the new. |
+| Forgetting takes only what you named | `forget` only exits with 0 after asking for the id that you gave. The session that a run writes for a forget lacks just the items whose ids it read from the requests, and a copy of those has been saved first. It doesn't drop the requests until that's written, unless no item had those ids. | Reading an item's id, writing and reading the list of requests, that a run acts on them before its first trial and just once, refusing an unknown id, that other blame stays, canceling by a revert, commands that run at the same time, and that a forget outlasts a power cut. |
 | You get the rest, and a list | The desktop that you're left with has every usable item but the blamed ones and those that need them. A list has been saved by then, made from entries for just the items that it lacks. | Which items are unusable, that damage in one costs no others, and turning the entries into lines with reasons. |
 
-The tests cut the power and fail a write at each step on a fake disk, and check the list against what a fake compositor saw, through random crashes, power cuts and signals. They check that the search ends in every rhythm of failures up to six starts long, and when starts rewrite session.json and crashes end unloop. They check runs of saves, edits, retries and reverts against a plain model of carrying. They put a stray byte at each place in a session. The scripts in test/ use real crashes, kills and hangs, and a session of 50,000 items. It hasn't been tried with a real compositor.
+The tests cut the power and fail a write at each step on a fake disk, and check the list against what a fake compositor saw, through random crashes, power cuts and signals. They check that the search ends in every rhythm of failures up to six starts long, and when starts rewrite session.json and crashes end unloop. They check runs of saves, edits, retries, reverts and forgets against a plain model of carrying. They put a stray byte at each place in a session. The scripts in test/ use real crashes, kills and hangs, and a session of 50,000 items. It hasn't been tried with a real compositor.
