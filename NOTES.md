@@ -88,7 +88,8 @@
   a forget doesn't show in it until the next run.
 - A run forgets items last, after any save, revert, edit of session.json or retry. So if it would
   have started over anyway, it still does. If every id is gone by then, no carrying begins.
-- A forget that's asked while a run is searching waits for the next run.
+- A forget that's asked while a run is searching waits for the next run. Taking an item out in
+  mid-search makes a new session, so the narrowing begins again, with the blame so far.
 - A revert and its canceling of the earlier forgets happen together or not at all, even if nothing is
   carried. A forget that's asked after a revert applies to session.json.
 - A carried session that's too damaged to read is kept as a copy, and the run goes by session.json.

@@ -65,7 +65,7 @@ To mend a withheld item, edit session.json. If it came from a save and isn't the
 ## Giving up an item
     unloop forget FOLDER ID
 
-This prints nothing. The next run takes out every item with exactly that id before its first trial, whether it's healthy, withheld or damaged. It keeps them in a copy, and says where. If no item has the id in the session that `status` goes by, `forget` exits with 2 and changes nothing. So an item that's new in a desktop with nothing withheld can only be named once that desktop has ended, and a damaged item only if its id can still be read.
+This prints nothing. The next run takes out every item with exactly that id before its first trial, whether it's healthy, withheld or damaged. It keeps them in a copy, and says where. If no item has the id in the session that `status` goes by, `forget` exits with 2 and changes nothing. So an item that's new in a desktop with nothing withheld can only be named once that desktop's save has become session.json, and a damaged item only if its id can still be read.
 
 - **It's a carried change, like closing the item,** even if nothing was carried before. Other blame stays, and trial numbers go on. `status` shows it after the next run.
 - **What needs the item is kept, but withheld,** as needing one that isn't in the session. Forget that too, or make a new item with the id.
