@@ -83,17 +83,23 @@ The first time that session.json changes during or just after a failed trial tha
 **A read-only session.json is never replaced, even to put it back.** So a compositor that leaves a new read-only one at each crash has the search start over each time, and can keep you from a desktop. And if carrying would have ended, it goes on, and the desktop's save is kept as a copy.
 
 ## How sure it is
-Each proof is about one run of unloop. That a run finds on disk what the last one left there is only tested, and so is working out a file's path or its SHA-256.
+Part of each rule below is proved, and the rest is only tested. These jobs, which several rules rely on, are only tested:
+- **Getting from one run to the next.** Each proof is about one run. None says that a write survives a power cut, that a run finds what the last one left, or that only one run uses a folder. The notes and the carried session have no checksum, so damage that leaves them readable is believed.
+- **Reading a session:** splitting it into its items and other members, and finding an item's id in order to carry or forget it.
+- **Storing the carried session.** What a save or a forget does to a list of items is proved. That unloop starts from the right list, writes the result to disk and makes its trials from that is not.
+- **What's in the copy** that a forget, a revert or a replaced item leaves.
+- **Working out a file's path or its SHA-256.**
 
-| Rule | Proved | Where the proof stops, and tests take over |
+| Rule | Proved | Only tested |
 |-|-|-|
-| No item without what it needs | The file that the command is pointed to has just the trial's items, as they were saved. Each comes after items with all the ids in its `needs`. | Cutting session.json into its items and other members, and that no two items have one id. |
-| A note before each trial | Before each start, a note of its own has been added, which lists the ids of just the items in that file. | That a write survives a power cut, and that only one run uses a folder. |
-| Blame has evidence | A blamed item's trial has failed twice, and the same trial without it has started twice. No other blamed item was in that trial. Short of a signal, a file error or a command that can't be run, unloop gives up only after two failures in a row with no items, or at least 100 failures in all. | That the search ends, finds the bad items and gets past one fluke. Handing blame and its evidence on to a carried session. It can be wrong about crashes that come and go, as above. |
-| The evidence is what happened | The search and the notes are told how each start was judged, for the items that it had. A resumed search has just the trials that were noted as started or failed, in order, and none has another's outcome. A trial with no outcome counts as failed, and one that SIGTERM or SIGHUP cut short may. | Judging whether a process started, that SIGTERM or SIGHUP counts only the second time in a row, that no note is passed over, and when to resume. Notes have no checksum, so damage that leaves valid notes is believed. |
-| The full session is safe | Before each trial, session.json has been saved in a second file. unloop replaces it only with what's in the file of a trial that had every item (of the carried session, if there is one) and started, or with contents whose SHA-256 is the full session's, which is that of your accepted edit if there is one. After a restart, it goes by the notes for that. Before it puts a session back, it saves a copy of what it last read in session.json. | Putting back a session that the compositor overwrote, telling a first change from a further one, which edit was accepted, keeping a good save, and that unloop's other files stay in FOLDER/unloop. |
-| Carrying loses no withheld item | Only the save of a trial that started as your desktop is carried. The carried session begins with that save's items, as they are. After a save, every item from before is still in it, unaltered, unless it was the first with its id, and the desktop was given that id or the save has it. A revert only removes the carried session when you've asked, and after keeping a copy. | Reading an item's id, the order of withheld items and the count of identical ones, that closed items stay closed, the copy of a replaced item, merging an edit, the counts in `status`, and that a power cut leaves the old carried session or the new. |
-| Forgetting takes only what you named | `forget` only exits with 0 after asking for the id that you gave. The session that a run writes for a forget lacks just the items whose ids it read from the requests, and a copy of those has been saved first. It doesn't drop the requests until that's written, unless no item had those ids. | Reading an item's id, writing and reading the list of requests, that a run acts on them before its first trial and just once, refusing an unknown id, that other blame stays, canceling by a revert, commands that run at the same time, and that a forget outlasts a power cut. |
-| You get the rest, and a list | The desktop that you're left with has every usable item but the blamed ones and those that need them. A list has been saved by then, made from entries for just the items that it lacks. | Which items are unusable, that damage in one costs no others, and turning the entries into lines with reasons. |
+| No item is restored without what it needs | The compositor's file has just the trial's items, unaltered. Each comes after all that it needs. | That no two of them have the same id. |
+| Each trial is noted first | Each start has its own note, added beforehand, which lists just that trial's items. | Just the jobs above. |
+| Blame has evidence | When an item is blamed, its trial has failed twice, and the same trial without it has started twice. No other blamed item was in that trial. | That the search ends, finds the bad items and gets past one fluke. Handing blame on to a carried session. Blame can be wrong for crashes that come and go, as above. |
+| unloop doesn't give up early | It only gives up the search after two failures in a row with no items, or at least 100 failures in all. A signal, a bad file or a command that can't be run can still end a run. | That the next run starts over. |
+| The evidence is what happened | The search and the notes get each trial's own outcome. A resumed search has the trials that were read from the notes, in order, each with its own outcome. A trial that unloop died in counts as failed. | Judging whether the compositor started, that SIGTERM or SIGHUP is a failure only the second time in a row, that every note is read, and when to resume. |
+| The full session is safe | Before each trial, the session.json that the run began with is saved in a second file. unloop only replaces session.json with the save of a trial that started with nothing withheld, or to put back the full session or your accepted edit. Before it puts one back, it keeps a copy of the version that it found there. | That an overwritten session does get put back, and a good save does get kept. Telling a first change from a further one, and which edit you accepted. That unloop's other files stay in FOLDER/unloop. |
+| Carrying loses no withheld item | Merging a save gives the save's items first, and keeps every withheld item unaltered, unless the save has a new one with its id. A save is only carried after a trial that became your desktop. A revert only happens when you've asked, and after a copy is saved. | That the merge is given the right save, and told rightly what was withheld. The order of withheld items, that identical ones all stay, and that closed ones stay closed. Merging an edit, and the counts in `status`. |
+| Forgetting takes only what you named | `forget` passes on just the id that you gave. A run takes out just the items with the ids that it finds requested. If there are any, it saves a copy, then writes the session, and only then drops the requests. | Storing and reading the requests, even from commands that run at the same time. That a run acts on them once, before its first trial. Refusing an unknown id, that other blame stays, and that a revert cancels them. |
+| You get the rest, and a list | Your desktop has every usable item but the blamed ones and those that need them. unloop works out exactly which items it lacks, and saves a list before leaving you with it. | Which items are unusable, that damage in one costs no others, and the text of the list. |
 
 The tests cut the power and fail a write at each step on a fake disk, and check the list against what a fake compositor saw, through random crashes, power cuts and signals. They check that the search ends in every rhythm of failures up to six starts long, and when starts rewrite session.json and crashes end unloop. They check runs of saves, edits, retries, reverts and forgets against a plain model of carrying. They put a stray byte at each place in a session. The scripts in test/ use real crashes, kills and hangs, and a session of 50,000 items. It hasn't been tried with a real compositor.
