@@ -319,9 +319,14 @@ test "a file that's empty, cut short or damaged outside its items is refused and
 }
 
 // Runs a desktop, after trials that exit with these codes. In it, the user may run a command.
-fn log_in(codes: [Int] = [], saves: Str? = none, runs: Str? = none) -> CommandResult {
+fn log_in(
+  codes: [Int] = [],
+  saves: Str? = none,
+  runs: Str? = none,
+  exits_with: Int = 0,
+) -> CommandResult {
   for code in codes { Exec.register_once("desk", Script { code }) }
-  Exec.register("desk", lasting(1h))
+  Exec.register("desk", lasting(1h, exits_with))
   desktop = start_command("run home desk")
   wait(1m)
   if runs is some(line) { expect run_command(line) == CommandResult {} }
@@ -807,5 +812,37 @@ test "a forget isn't lost, or brought back, by another command at the same time"
     Exec.register("desk", Script {})
     expect_forget("a")
     check_concurrent(first, second, reads: ["run home desk"])
+  })
+}
+
+const one_screen = `{"items":[{"id":"s","kind":"screen"}]}`
+
+test "a desktop that saves half of its items and crashes leaves a copy of them all" {
+  with_tool(() => {
+    result = log_in(saves: one_screen, exits_with: 1)
+    expect result.exit_code == 1 and read_file("home/session.json") == one_screen
+    expect log_in() == CommandResult { stderr: "unloop: trial 1, with 1 of 1 item, started\n" }
+    expect copy_named_in(result.stderr) == two_items
+  })
+}
+
+fn with_zoom(zoom: Int) -> Text { "\{\"zoom\":{zoom},{two_items[1..]}" }
+
+fn fail_to_log_in() -> Text {
+  Exec.register("desk", Script { code: 1 })
+  result = run_command("run home desk")
+  expect result.exit_code == 3 and result.stdout == ""
+  result.stderr
+}
+
+test "until a save has given a desktop, each run that gives up names the session before it" {
+  with_tool(() => {
+    write_file("home/session.json", with_zoom(1))
+    expect log_in(saves: with_zoom(0))
+      == CommandResult { stderr: "unloop: trial 1, with 2 of 2 items, started\n" }
+    for _ in 0..3 { expect copy_named_in(fail_to_log_in()) == with_zoom(1) }
+
+    expect log_in().exit_code == 0 and read_file("home/session.json") == with_zoom(0)
+    expect not fail_to_log_in().contains("copy-")
   })
 }
