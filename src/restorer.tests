@@ -33,6 +33,9 @@ type Mishap = nothing | crash | lucky_start | power_cut | sigterm | ctrl_c
 // What a bad item's crash does to unloop.
 type Fate = lives | dies | gets_sigterm
 
+// How a desktop ends.
+type End = logout | crash | power_cut
+
 // What a start can leave at the name that it saved to.
 type Leftover = plain_file | read_only_file | unreadable_file | link | folder | pipe | no_file
 
@@ -60,8 +63,9 @@ type FakeDesktop {
   saves: Text? = none,
   save_path: Text? = none,
   leaves: Leftover = :plain_file,
-  // If set, the desktop saves this as it ends, and doesn't sync it.
+  // If set, the desktop saves this as it ends. It only syncs it if it ends in a power cut.
   saves_at_end: Text? = none,
+  end: End = :logout,
   // If set, the user asks to forget this from inside the desktop. It's cleared once they have.
   forgets: Text? = none,
   // If set, each start writes a new count of starts straight into session.json.
@@ -140,11 +144,12 @@ FakeDesktop is Compositor {
 
     if @saves_at_end is some(contents) {
       // The power may be off by now.
-      io.save(system.any_path(@file), contents, durable: false) catch _ {}
+      io.save(system.any_path(@save_path else @file), contents, @end is :power_cut) catch _ {}
     }
 
     @is_running = false
-    :normal
+    if @end is :power_cut { Fs.power_loss_after = 0 }
+    if @end is :crash { :crashed("it crashed") } else { :normal }
   }
 }
 
@@ -1234,4 +1239,60 @@ test "a damaged line among the forgets costs no other" {
   Fs.write_file("home/unloop/forget", Fs.files["home/unloop/forget"].replace("a", [0xff]))
   var desktop = FakeDesktop {}
   expect desktop.log_in() == :ended(:normal) and desktop.restored() == "a c"
+}
+
+// A save with the mark 0, in an item or outside them, crashes the compositor.
+data Save { items: List<Window>, mark: Mark, is_in_place: Bool }
+data Day { save: Save?, end: End }
+type Days = List<Day> where it.size <= 6
+
+fn Save.file(self, day: Int) -> Text {
+  "\{\"day\":{day},\"mark\":{@mark},{file_with(without_repeats(@items))[1..]}"
+}
+
+// Whether the user has been told of a copy that has all that's in this session.
+fn is_told_of_copy_with(file: Str) -> Bool {
+  wanted = session.contents_of(file) catch e { panic("{e}") }
+  Fs.files.any((path, bytes) => {
+    if not path.contains("/copy-") or not Stderr.bytes.contains(path) { return false }
+    kept = session.contents_of(bytes) catch _ { return false }
+    kept.members == wanted.members and wanted.items.all(item => kept.items.has(item))
+  })
+}
+
+test "whatever is saved, a crash or a failed start never costs the last session that worked" (
+  first: List<Window>,
+  days: Days,
+) {
+  set_time_limit(120s)
+  write_session(file_with(without_repeats(first)))
+
+  // What the last desktop was given, if its save has taken the place of that.
+  var replaced: Text? = none, has_died = false, is_ordinary = true
+  for number, day in days + [Day { save: none, end: :logout }] {
+    var desktop = FakeDesktop { bad_text: `"mark":0`, end: day.end }
+    if day.save is some(save) {
+      desktop.saves_at_end = save.file(number)
+      if save.is_in_place { desktop.save_path = "home/session.json" }
+    }
+
+    Stderr.bytes.clear()
+    _ = desktop.log_in() catch _ {
+      Disk.restart(0)
+      Result.told_to_end
+    }
+
+    if replaced is some(file) and (has_died or not desktop.failures.is_empty()) {
+      expect is_told_of_copy_with(file)
+    }
+
+    is_ordinary = is_ordinary and desktop.failures.is_empty() and day.end is :logout
+    if is_ordinary { expect copy_count() == 0 }
+    has_died = day.end is :power_cut
+    if desktop.successes.is_empty() { continue }
+
+    is_put_back = desktop.save_path is not none and withheld_ids() != ""
+    replaced = if day.save is none or is_put_back { none } else { desktop.loaded }
+    if replaced is some(file) and day.end is :crash { expect is_told_of_copy_with(file) }
+  }
 }
