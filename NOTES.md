@@ -1,9 +1,9 @@
 # Notes
 
 ## Open questions
-- **What about the items that need one that I forget?** The ticket says that the login gives me every
-  other item that I'd have had, but rule 2 says that none is restored without what it needs. Here
-  rule 2 wins: they're kept, and listed as needing one that isn't in the session, as after closing it.
+- **Is a bad save by a desktop with items withheld covered too?** The ticket speaks of a desktop with
+  nothing withheld, but rule 14 speaks of any save. Here it's covered, as is one that goes straight
+  into session.json.
 
 ## What must always hold
 1. My full saved session is never overwritten by a trial that had items withheld.
@@ -22,6 +22,7 @@
 11. Wherever the power is cut, the next login has the old carried session or the new one, never a mix.
 12. Forgetting removes only items with an id that I named, and only after they're in a copy.
 13. Wherever the power is cut, a forget that exited with 0 still takes effect, unless I cancel it.
+14. A save that crashes my desktop as it starts never costs me the last session that worked.
 
 ## Other rules
 - The command is given a copy of the session's JSON that has only the trial's items, which it reads
@@ -68,6 +69,9 @@
   empty session, so that stands.
 - A run that outlives a first change carries on with the session that it read. It puts that back at
   a further change, or after its first trial with items withheld.
+- A desktop that leaves the session as it was leaves no copy of it, even if it crashes. Nor does one
+  whose carried save I revert from inside it. An edit that's made while a desktop runs, and stands,
+  counts as its save. An edit after a bad save doesn't stop the copy from being named.
 - Copies are named unloop/copy-DIGEST.json, and are never removed. One is made of session.json before
   anything is withheld, and of each edit that's accepted. unloop/spare.json has session.json as it
   was before the latest whole trial. The copy for a save that replaces items has just the old items,

@@ -47,7 +47,9 @@ The same goes for a compositor that fails after each good start, as it may if SI
 ## Saving
 What a desktop saves becomes session.json only if nothing was withheld. Otherwise it makes the **carried session**: all that the desktop saved, and then every item that was withheld from it, byte for byte. That's so even if the desktop or unloop then dies. What the search's other trials save never counts, and session.json isn't touched.
 
-Later runs, `status` and `retry` go by the carried session, and each such save updates it. Once a desktop has all of it, as after a mend or a retry, that desktop's save becomes session.json and carrying ends. If it saves nothing, carrying goes on.
+**A bad save doesn't cost the last session that worked.** The save still takes over. But the session that its desktop began with is kept as a copy in FOLDER/unloop, and you're told where, if the desktop crashed, unloop died in it, or the save fails a trial before it has given you a desktop. Until it has, each run that exits with 3 names that copy. To go back to it, revert if changes are carried, put the copy in place of session.json, and accept it. Ordinary logins leave no copy.
+
+Later runs, `status` and `retry` go by the carried session, and each save with items withheld updates it. Once a desktop has all of it, as after a mend or a retry, that desktop's save becomes session.json and carrying ends. If it saves nothing, carrying goes on.
 
 - **Blame carries too,** so the next login takes one trial, and trial numbers go on. A carried item that crashes the compositor is searched for like any other.
 - **What you closed stays closed.** A withheld item that needs it is listed as needing one that isn't in the session.

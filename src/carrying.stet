@@ -242,6 +242,19 @@ fn tried_version(folder: Home, notes: Journal, take kept: Carrying?) -> Carrying
   Carrying.of(file)
 }
 
+// Returns the session that the notes are of, as a file, unless it's gone.
+pub fn tried_file(folder: Home, notes: Journal) -> List<u8>? {
+  if notes.carried == 0 { return saves.read_version(folder, notes.session) }
+  (try tried_version(folder, notes, read(folder.top))).session.contents().file()
+}
+
+// Whether a save has changed the carried session, or ended it, since these notes began. One that a
+// revert is about to give up doesn't count.
+pub fn has_moved_on(folder: Home, notes: Journal) -> Bool {
+  kept = read(folder.top)
+  version_of(kept) != notes.carried and (kept is none or not requests.is_revert_asked(folder))
+}
+
 fn Carrying.take_save(edit self, notes: Journal, plan: Plan, save: Contents) -> List<Replaced> {
   @past.add(notes, @session.session())
   replaced = @session.take_save(Set.of(plan.items), save)

@@ -44,6 +44,8 @@ pub spec fn is_line_of(line: [u8], note: Note) -> Bool {
 // A trial has no outcome while it's under way, or if the restorer died during it.
 pub data Attempt { plan: Plan, outcome: Outcome? = none, is_collected: Bool = false }
 
+pub fn Attempt.has_failed(self) -> Bool { @outcome is some(:failed(_)) }
+
 pub fn Attempt.is_desktop(self) -> Bool { @plan.is_final and @outcome is some(:started) }
 
 // `carried` is the version of the carried session that the trials are of, or 0 if there's none.

@@ -9,6 +9,7 @@ import sockets
 import ./carried { Carried }
 import ./carrying
 import ./compositor { Supervisor }
+import ./fallback
 import ./home { Home }
 import ./journal { Journal }
 import ./report { say }
@@ -119,8 +120,10 @@ fn complain(exit_code: u8, message: Str) -> u8 {
   exit_code
 }
 
-fn give_up(top: Path, reason: Str) -> u8 {
+fn give_up(folder: Home, reason: Str) -> u8 {
   say(reason)
+  fallback.keep(folder)
+  top = folder.top
   if home.read_carried(top) is not none {
     say("changes are being carried over. To start without them, run: unloop revert {top.display()}")
   }
@@ -159,8 +162,8 @@ fn run(top: Path, words: [Text], options: Run) -> u8 {
       :ended(:normal) | :told_to_end => 0
       :ended(:crashed(how)) => complain(1, "the compositor had started, but then {how}")
       :cannot_run(why) => complain(2, "can't run {command[0]}: {why}")
-      :hopeless => give_up(top, report.hopeless)
-      :erratic => give_up(top, report.erratic)
+      :hopeless => give_up(folder, report.hopeless)
+      :erratic => give_up(folder, report.erratic)
     }
   })
 }

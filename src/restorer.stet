@@ -32,7 +32,7 @@ type Restorer {
 pub fn restore<C: Compositor>(folder: Home, edit desktop: C) -> Result {
   // What a trial saved is judged by that trial's own plan and outcome, and the session that was
   // read.
-  claim before saves.collect(_, notes, attempt) {
+  claim before saves.collect(_, notes, attempt, _) {
     if Restorer.run_trial called {
       last Restorer.resume returned resumed
         and notes.session == journal.digest_of(resumed.contents)
@@ -63,7 +63,7 @@ pub fn restore<C: Compositor>(folder: Home, edit desktop: C) -> Result {
     if restorer.search.is_erratic() { return :erratic }
     if has_signal(edit desktop) { return :told_to_end }
     ending = restorer.run_trial(edit desktop)
-    collect(folder, edit restorer.journal)
+    collect(folder, edit restorer.journal, has_crashed: ending is some(:ended(:crashed(_))))
     if ending is some(result) { return result }
   }
 
@@ -164,21 +164,21 @@ fn finish_last_run(folder: Home, edit notes: Journal) -> Bool {
     say("the last trial {outcome.describe()}")
   }
 
-  collect(folder, edit notes)
+  collect(folder, edit notes, has_crashed: true)
   has_died
 }
 
 // Deals with what the latest trial saved, unless that's been done.
-fn collect(folder: Home, edit notes: Journal) {
+fn collect(folder: Home, edit notes: Journal, has_crashed: Bool) {
   claim before Home.add_note(_, note) { note is :collected }
-  claim before saves.collect(_, given, attempt) {
+  claim before saves.collect(_, given, attempt, _) {
     given == old notes and (old notes).attempts.last() == attempt
   }
 
   claim notes.session == old notes.session
 
   if notes.attempts.last() is some(last) and not last.is_collected {
-    saves.collect(folder, notes, last)
+    saves.collect(folder, notes, last, has_crashed)
     add_note(folder, edit notes, :collected)
   }
 }

@@ -354,6 +354,7 @@ test "a damaged copy isn't put back in place of the session" {
     Home.open("home"),
     Journal { session: digest },
     last_attempt() else panic("there was a trial"),
+    has_crashed: false,
   )
   expect text_of("session.json") == newer_session
 }
@@ -386,7 +387,8 @@ test "an edit that's made while a whole desktop runs isn't overwritten" {
 
   attempt = last_attempt() else panic("there was a trial")
   Fs.files["home/unloop/whole.json"] = newer_session.bytes
-  saves.collect(Home.open("home"), Journal { session: journal.digest_of(full_session) }, attempt)
+  notes = Journal { session: journal.digest_of(full_session) }
+  saves.collect(Home.open("home"), notes, attempt, has_crashed: false)
   expect text_of("session.json") == "edited" and has_copy_of(newer_session)
 }
 
@@ -1295,4 +1297,27 @@ test "whatever is saved, a crash or a failed start never costs the last session 
     replaced = if day.save is none or is_put_back { none } else { desktop.loaded }
     if replaced is some(file) and day.end is :crash { expect is_told_of_copy_with(file) }
   }
+}
+
+test "wherever a bad save's taking over is cut short, the session before it isn't lost" {
+  set_time_limit(120s)
+  (is_carried, is_whole) = each((false, true), (true, true), (true, false))
+  if is_carried { _ = carrying_desktop() }
+  if is_carried and is_whole { requests.ask_retry(Home.open("home")) }
+  bad_save = Save { items: [], mark: 0, is_in_place: false }.file(1)
+  var desktop = FakeDesktop { bad_text: `"mark":0`, saves_at_end: bad_save }
+  _ = has_beaten_power_cut(110, () => { _ = desktop.log_in() })
+
+  // If the save was lost, the old session gives a desktop again.
+  worked = copy desktop.loaded
+  desktop.saves_at_end = none
+  if desktop.log_in() == :hopeless { expect is_told_of_copy_with(worked) }
+}
+
+test "a save that's as the session was, or can't take its place, leaves no copy of that" {
+  is_read_only = each(true, false)
+  if is_read_only { file_details.chmod("home/session.json", 0o444) }
+  saved = if is_read_only { newer_session } else { full_session }
+  var desktop = FakeDesktop { saves_at_end: saved, end: :crash }
+  expect desktop.log_in() == :ended(:crashed("it crashed")) and not has_copy_of(full_session)
 }

@@ -2,6 +2,7 @@
 import io
 import json
 import ./carrying
+import ./fallback
 import ./home { Home }
 import ./journal { Attempt, Digest, Journal, Outcome, Plan, digest_of }
 import ./report { say }
@@ -45,9 +46,20 @@ pub fn read_copy(folder: Home, digest: Digest) -> List<u8>? {
   if digest_of(contents) == digest { contents } else { none }
 }
 
+// Returns the version of session.json with this digest, from its copy or the spare.
+pub fn read_version(folder: Home, digest: Digest) -> List<u8>? {
+  read_copy(folder, digest) else read_spare(folder, digest)
+}
+
+fn read_spare(folder: Home, digest: Digest) -> List<u8>? {
+  contents = try folder.read(spare_file)
+  if digest_of(contents) == digest { contents } else { none }
+}
+
 // Deals with what a trial wrote, once its processes are gone. `attempt` is the latest in the notes.
-// It's safe to repeat this after a crash.
-pub fn collect(folder: Home, notes: Journal, attempt: Attempt) {
+// `has_crashed` is whether the desktop or unloop died after the start. It's safe to repeat this
+// after a crash.
+pub fn collect(folder: Home, notes: Journal, attempt: Attempt, has_crashed: Bool) {
   // The saved session is only replaced after a trial that had every item and started, or else with
   // the very contents of the user's full session.
   claim before Home.replace_session(_, contents) {
@@ -84,22 +96,44 @@ pub fn collect(folder: Home, notes: Journal, attempt: Attempt) {
     judge_change(folder, full, attempt.outcome)
   }
 
+  // A save starts new notes, so this is the first trial that it has failed.
+  if attempt.has_failed() and notes.attempts.count(each => each.has_failed()) == 1 {
+    fallback.keep(folder)
+  }
+
   if not attempt.is_desktop() { return }
   folder.remove(changed_file)
-  contents = what_was_saved(folder, attempt.plan) else return
+  save = what_was_saved(folder, attempt.plan)
+  if save is not none or has_moved_on(folder, notes) { fallback.hold(folder, notes) }
+  if save is some(contents) { take_save(folder, notes, attempt.plan, contents) }
+  if not has_moved_on(folder, notes) {
+    fallback.release(folder)
+  } else if has_crashed {
+    fallback.keep(folder)
+  }
+}
 
+fn take_save(folder: Home, notes: Journal, plan: Plan, contents: [u8]) {
   // A revert covers this save too, so it mustn't replace the session.json that's to be gone back
   // to.
-  if not attempt.plan.is_whole or (notes.carried != 0 and requests.is_revert_asked(folder)) {
-    carrying.carry(folder, notes, attempt.plan, contents)
+  if not plan.is_whole or (notes.carried != 0 and requests.is_revert_asked(folder)) {
+    carrying.carry(folder, notes, plan, contents)
   } else if notes.carried == 0 {
-    _ = adopt(folder, full, contents)
+    _ = adopt(folder, notes.session, contents)
   } else {
     // If the power fails between the next two steps, the save is how the next run knows to finish.
     // Without it, the new session.json would be merged into the old carried session, as an edit.
-    folder.sync(trial_file(attempt.plan))
-    if adopt(folder, full, contents) { carrying.end(folder) }
+    folder.sync(trial_file(plan))
+    if adopt(folder, notes.session, contents) { carrying.end(folder) }
   }
+}
+
+// Whether the next run will try another session than the notes are of. The compositor may have
+// saved straight into session.json.
+fn has_moved_on(folder: Home, notes: Journal) -> Bool {
+  current = home.read_session(folder.top)
+  (digest_of(current) != notes.session and is_session(current))
+    or carrying.has_moved_on(folder, notes)
 }
 
 // Whether this is the edit that the user has accepted, or if there's none, the session as it was
@@ -195,9 +229,7 @@ fn judge_change(folder: Home, full: Digest, outcome: Outcome?) {
 
   // This is also the copy that `protect` puts back.
   var old_path: Text? = none
-  if folder.read(spare_file) is some(original) and digest_of(original) == full {
-    old_path = keep_copy(folder, original)
-  }
+  if read_spare(folder, full) is some(original) { old_path = keep_copy(folder, original) }
 
   // SIGTERM or SIGHUP counts here, since it may be how each crash ends unloop.
   if outcome is not some(:skipped(_)) {

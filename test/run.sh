@@ -154,6 +154,7 @@ for _ in $(seq 300); do { [ -e asked ] && grep -qs started home/unloop/journal; 
 kill -KILL $!
 expect_exit 0 "$PROGRAM" run home sh -c 'cp "$UNLOOP_SESSION" given'
 [ "$(grep '"id"' given | cut -d '"' -f 4 | xargs)" = "left mail" ]
-[ "$(grep -c plugin "$(grep -o '/.*/copy-.*json' err)")" = 3 ]
+[ "$(grep -c plugin "$(grep forget err | grep -o '/.*/copy-.*json')")" = 3 ]
+cmp original "$(grep 'last desktop' err | grep -o '/.*/copy-.*json')"
 expect_exit 2 "$PROGRAM" forget home blur
 expect_text err blur

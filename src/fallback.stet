@@ -1,0 +1,24 @@
+// The last session that worked: the one that the latest desktop began with. Once a save has taken
+// its place, it's held here until there's another desktop. It only becomes a lasting copy if
+// something goes wrong, since one for each login would fill the disk.
+import ./carrying
+import ./home { Home }
+import ./journal { Journal }
+import ./report { say }
+import ./saves
+
+const file_name = "fallback.json"
+
+// Holds the session that the notes are of. If that's gone, this is a repeat after a crash, and it's
+// held already.
+pub fn hold(folder: Home, notes: Journal) {
+  if carrying.tried_file(folder, notes) is some(file) { folder.save(file_name, file) }
+}
+
+// Keeps the session that's held, if any, as a copy, and says where.
+pub fn keep(folder: Home) {
+  file = folder.read(file_name) else return
+  say("the session that your last desktop began with is kept as {saves.keep_copy(folder, file)}")
+}
+
+pub fn release(folder: Home) { folder.remove(file_name) }
