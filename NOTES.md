@@ -72,6 +72,8 @@
 - A desktop that leaves the session as it was leaves no copy of it, even if it crashes. Nor does one
   whose carried save I revert from inside it. An edit that's made while a desktop runs, and stands,
   counts as its save. An edit after a bad save doesn't stop the copy from being named.
+- A desktop that unloop has told to end has crashed if a signal such as SIGSEGV kills it. It hasn't
+  if it exits, with any code, or is so slow that it's ended by force.
 - Copies are named unloop/copy-DIGEST.json, and are never removed. One is made of session.json before
   anything is withheld, and of each edit that's accepted. unloop/spare.json has session.json as it
   was before the latest whole trial. The copy for a save that replaces items has just the old items,

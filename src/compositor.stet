@@ -93,12 +93,13 @@ pub Supervisor is Compositor {
 
   fn wait(edit self) -> Ending {
     child = @child.take() else panic("only a running command is waited for")
-    end = @watch(child, forever) else {
-      _ = exec.stop(child, :term, grace)
-      return :normal
+    end = @watch(child, forever) else match exec.stop(child, :term, grace) {
+      :killed(number) if number == unix.SignalKind.kill.number => return :normal
+      other => other
     }
 
-    if end is :exited(0) or @received is not none { :normal } else { :crashed(describe(end)) }
+    has_failed = @received is none and end is not :exited(0)
+    if has_failed or is_crash(end) { :crashed(describe(end)) } else { :normal }
   }
 }
 
@@ -182,10 +183,13 @@ fn Supervisor.watch_startup(edit self, take child: exec.Child) -> Startup {
 // Judges a command that ended as it was starting. If this program got a signal too, as all do at a
 // shutdown, an exit shows nothing either way, though a crash is still a crash.
 fn verdict(end: exec.StopResult, was_ready: Bool, received: unix.SignalKind?) -> Startup {
-  has_crashed = end is :killed(number) and stop_signals.all(signal => signal.number != number)
-  if received is some(signal) and not has_crashed { return cut_short_by(signal) }
+  if received is some(signal) and not is_crash(end) { return cut_short_by(signal) }
   if end is not :exited(0) { return :failed(describe(end)) }
   if was_ready { :finished } else { :failed("it exited before it was ready") }
+}
+
+fn is_crash(end: exec.StopResult) -> Bool {
+  end is :killed(number) and stop_signals.all(signal => signal.number != number)
 }
 
 fn cut_short_by(signal: unix.SignalKind) -> Startup {

@@ -108,6 +108,19 @@ code=0
 wait $! || code=$?
 [ $code = 143 ]
 expect_text home/session.json drafts
+[ "$(ls home/unloop | grep -c copy-)" = 0 ]
+
+echo "a desktop that crashes as it saves at SIGTERM leaves a copy of what it began with"
+fresh_session
+: > err
+"$PROGRAM" run --settle 200ms home sh -c 'ulimit -c 0
+  trap "sed -i s/inbox/drafts/ \$UNLOOP_SESSION; kill -SEGV $$" TERM
+  touch trapped; sleep 30 & wait' 2> err &
+for _ in $(seq 100); do { [ -e trapped ] && grep -q started err; } || sleep 0.1; done
+kill -TERM $!
+wait $! || true
+expect_text home/session.json drafts
+cmp original "$(grep -o '/.*/copy-.*json' err)"
 
 echo "what a desktop saved before the restorer was killed isn't lost"
 fresh_session
