@@ -846,3 +846,38 @@ test "until a save has given a desktop, each run that gives up names the session
     expect not fail_to_log_in().contains("copy-")
   })
 }
+
+test "a session.json that a desktop empties as it crashes is put back at the next login" {
+  with_tool(() => {
+    Exec.register("desk", lasting(1h, code: 1))
+    desktop = start_command("run home desk")
+    wait(1m)
+    write_file("home/session.json", "")
+    expect desktop.wait_for_exit(2h) == 1
+
+    result = log_in()
+    expect result.exit_code == 0 and read_file("home/session.json") == two_items
+    expect result.stderr.contains("put back") and copy_named_in(result.stderr) == ""
+    expect result.stderr.ends_with("unloop: trial 2, with 2 of 2 items, started\n")
+  })
+}
+
+const screen_and_plugin = `{"items":[{"id":"s","kind":"screen"},{"id":"p","kind":"plugin"}]}`
+const just_p = "withheld plugin \"p\": trial 5 failed with it, and trial 4 started without it\n"
+const cut_short = `{"items":[{"id":"cut`
+
+fn blame_the_plugin() {
+  write_file("home/session.json", screen_and_plugin)
+  expect log_in([1, 1, 0, 0, 1]).stdout == just_p
+}
+
+test "a session.json that's cut short between logins is put back, and blame stays" {
+  with_tool(() => {
+    blame_the_plugin()
+    write_file("home/session.json", cut_short)
+    result = log_in()
+    expect result.exit_code == 0 and result.stdout == just_p and ids_given() == "s"
+    expect read_file("home/session.json") == screen_and_plugin
+    expect result.stderr.contains("put back") and copy_named_in(result.stderr) == cut_short
+  })
+}
