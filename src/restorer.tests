@@ -985,6 +985,16 @@ type Step =
   | revert
   | forget(Id)
   | revert_and_forget(Id)
+  | damage(Damage)
+  | damage_in_desktop(Damage, End)
+  | accept_and_damage(List<Window>, Damage)
+
+table Damage | text: Str {
+  emptied    | ""
+  cut_short  | `{"items":[{"id":"cut`
+  no_items   | `{"zoom":1}`
+  zeroed     | "\0\0\0\0"
+}
 
 type Steps = List<Step> where it.size <= 10
 
@@ -1062,7 +1072,26 @@ fn Model.forget(edit self) -> List<Window> {
   taken
 }
 
-test "through any saves, edits, retries, reverts and forgets, each desktop is the model's" (
+fn FakeDesktop.is_refused(take self) -> Bool {
+  _ = @log_in() catch json.Error(_) { return true }
+  false
+}
+
+fn damage_in_desktop(damage: Damage, end: End) {
+  var desktop = FakeDesktop {
+    bad_text: `"mark":0`,
+    saves_at_end: damage.text,
+    save_path: "home/session.json",
+    end,
+  }
+
+  _ = desktop.log_in() catch io.Error(_) {
+    Disk.restart(0)
+    return
+  }
+}
+
+test "through any saves, edits, requests and damage, each desktop is the model's" (
   first: List<Window>,
   steps: Steps,
   fate: Fate,
@@ -1070,8 +1099,9 @@ test "through any saves, edits, retries, reverts and forgets, each desktop is th
   set_time_limit(120s)
   var model = Model { stored: without_repeats(first) }
   write_session(file_with(model.stored))
+  var is_known = false
   for step in steps + [Step.log_in(none)] {
-    var saved: List<Window>? = none
+    var saved: List<Window>? = none, damaged: Damage? = none
     match step {
       :log_in(items) => saved = items.map(drawn => without_repeats(drawn))
       :edit_to(items) => {
@@ -1091,6 +1121,26 @@ test "through any saves, edits, retries, reverts and forgets, each desktop is th
         model.ask_revert()
         model.ask_forget(id)
       }
+      :damage(damage) => {
+        write_session(damage.text)
+        if is_known {
+          damaged = damage
+        } else {
+          expect FakeDesktop {}.is_refused() and stored_session() == damage.text
+          write_session(file_with(model.stored))
+        }
+      }
+      :damage_in_desktop(damage, end) => {
+        damage_in_desktop(damage, end)
+        damaged = damage
+      }
+      :accept_and_damage(items, damage) => {
+        model.edit_to(without_repeats(items))
+        write_session(file_with(model.stored))
+        accept_session()
+        write_session(damage.text)
+        damaged = damage
+      }
     }
 
     // Each other step is followed by a login. If its desktop saves, so does every other trial.
@@ -1101,6 +1151,8 @@ test "through any saves, edits, retries, reverts and forgets, each desktop is th
     }
 
     _ = desktop.boot_until_restored()
+    is_known = true
+    if damaged is some(damage) { expect has_copy_of(damage.text) }
     taken = model.forget()
     expect taken.is_empty() or has_copy_of_items(file_with(taken))
     (good, bad) =
