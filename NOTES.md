@@ -55,8 +55,11 @@
 - In finding where an item ends, either kind of bracket closes the other. A bare word in the list,
   such as NaN, is an item too. A missing or extra comma between items is damage outside them.
 - A session that has more than one `items` list has the items of them all.
-- A missing session.json is an empty session. One that isn't a session at all, or is a link that
-  leads out of the folder, is refused and left alone.
+- A missing session.json is an empty session. One that can't be read, or is a link that leads out
+  of the folder, is refused and left alone.
+- The session that's put back in a damaged session.json is the last that `run` or `accept` saw there,
+  which may be the empty one of a missing file. What only `status` or `forget` has read doesn't
+  count. Damage in a whole desktop is put right by the next run, so that desktop's save is only a copy.
 - A save that isn't a session, or isn't a plain file that can be read, is dropped. If session.json
   is read-only, or was changed while a whole desktop ran, the desktop's save is kept as a copy
   instead, and any carrying goes on without it. A session.json that's been overwritten and can't be

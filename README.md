@@ -24,7 +24,9 @@ After eight trials, the demo prints:
 ## What the compositor has to do
 A session is JSON, like [demo/session.json](demo/session.json). Each of its `items` has an `id`, a `kind` (screen, workspace, window or plugin) and perhaps the ids that it `needs`. Everything else is passed on untouched.
 
-An item that isn't valid JSON, as with a NaN or a title that isn't UTF-8, is withheld without a trial, and stays in session.json as it is. It ends where its quotes and brackets close, with a backslash in quotes escaping the next byte. **A file that's empty, is cut short or is damaged outside its items is refused** and left alone, as is one with an item that doesn't close, so you have to mend that yourself, unless a trial left it so and it's put back (see below).
+An item that isn't valid JSON, as with a NaN or a title that isn't UTF-8, is withheld without a trial, and stays in session.json as it is. It ends where its quotes and brackets close, with a backslash in quotes escaping the next byte.
+
+A file that's empty, is cut short, is damaged outside its items or has an item that doesn't close isn't a session. **A run keeps such a file as a copy, puts back the last session that unloop read or wrote there, tells you, and goes on.** That's so whoever damaged it, so look in the copy if a slip of yours has cost you an edit. Blame, carrying and trial numbers stay. If unloop knows no such session, or can't replace the file, it refuses the file and leaves it alone.
 
 - **Load the file that `$UNLOOP_SESSION` names, and save over that file.** Each item in it comes after those that it needs. It may have no items.
 - **Don't fork into the background, or use the terminal for anything but printing.** It has started once it has stayed up for `--settle` (10s by default), or exited with 0. A later crash isn't a failed start, so allow enough time.

@@ -41,8 +41,8 @@ Run is cli.Cli {
   settle as "--settle DURATION", ready_within as "--ready-within DURATION"
 }
 
-// Only `saves.collect` replaces the saved session, and every other write is inside unloop/.
-claim never uses Home.replace_session except [saves.collect]
+// Only these two replace the saved session, and every other write is inside unloop/.
+claim never uses Home.replace_session except [saves.collect, saves.mend]
 
 claim never uses files except [
   files.read,
@@ -192,10 +192,7 @@ fn accept(top: Path) -> u8 {
   contents = home.read_session(top)
   _ = session.parse(contents)
 
-  // The copy is what's put back, if the compositor goes on to overwrite the edit.
-  folder = Home.open(top)
-  _ = saves.keep_copy(folder, contents)
-  requests.accept(folder, contents)
+  saves.accept(Home.open(top), contents)
   0
 }
 

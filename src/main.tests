@@ -73,16 +73,17 @@ test "one chance failure with no items doesn't end the run" {
 test "mistakes exit with 2, and count against no item" {
   with_tool(() => {
     Exec.register("desk", Script { runnable: false })
+    write_file("home/session.json", "[")
+    expect run_command("run home desk").stderr.contains("session.json isn't a session")
+    expect read_file("home/session.json") == "["
+
+    write_file("home/session.json", two_items)
     for line in ["run home", "run --settle 0s home desk", "run away desk", "run home desk"] {
       expect run_command(line).exit_code == 2
     }
 
     Exec.register("desk", Script {})
     expect run_command("run home desk").stderr == "unloop: trial 1, with 2 of 2 items, started\n"
-
-    write_file("home/session.json", "[")
-    expect run_command("run home desk").stderr.contains("session.json isn't a session")
-    expect read_file("home/session.json") == "["
   })
 }
 
@@ -302,7 +303,7 @@ test "a save is kept though one of its titles isn't UTF-8" {
   })
 }
 
-test "a file that's empty, cut short or damaged outside its items is refused and left alone" {
+test "a file that's empty, cut short or damaged outside its items is refused, if it's the first" {
   contents = each(
     "",
     `{"items":[{"id":"s","kind":"screen"},{"id":"w","kind":"window","title":"ha`,

@@ -4,6 +4,7 @@ import ./carrying
 import ./compositor { Compositor, Ending, Startup }
 import ./home { Home }
 import ./journal { Attempt, Journal, Note, Outcome, Plan }
+import ./known
 import ./report { say }
 import ./requests
 import ./saves
@@ -105,9 +106,11 @@ fn Restorer.resume(folder: Home) -> Restorer {
   var has_died = false
   if edit earlier is some(notes) { has_died = finish_last_run(folder, edit notes) }
 
+  saves.mend(folder)
   carrying.revert_if_asked(folder)
   requests.clear_accepted(folder)
   contents = home.read_session(folder.top)
+  known.remember(folder, contents)
   var carried = carrying.resume(folder, contents)
   saved = carrying.session_of(contents, carried)
   digest = journal.digest_of(contents)
@@ -179,6 +182,7 @@ fn collect(folder: Home, edit notes: Journal, has_crashed: Bool) {
 
   if notes.attempts.last() is some(last) and not last.is_collected {
     saves.collect(folder, notes, last, has_crashed)
+    known.remember(folder, home.read_session(folder.top))
     add_note(folder, edit notes, :collected)
   }
 }

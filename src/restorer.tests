@@ -693,10 +693,7 @@ test "a first change that's been put back doesn't stand when it's made again" {
   expect desktop.restored() == "left mail blur inbox" and stored_session() == full_session
 }
 
-fn accept_session() {
-  _ = saves.keep_copy(Home.open("home"), stored_session())
-  requests.accept(Home.open("home"), stored_session())
-}
+fn accept_session() { saves.accept(Home.open("home"), stored_session()) }
 
 test "an accepted edit counts as the first change, so what overwrites it is put back" {
   var desktop = FakeDesktop { bad: ["clock"], fates: [:dies] }
@@ -1372,4 +1369,48 @@ test "a save that's as the session was, or can't take its place, leaves no copy 
   saved = if is_read_only { newer_session } else { full_session }
   var desktop = FakeDesktop { saves_at_end: saved, end: :crash }
   expect desktop.log_in() == :ended(:crashed("it crashed")) and not has_copy_of(full_session)
+}
+
+test "wherever a putting back is cut short, the damage is in a copy and nothing else changes" {
+  var desktop = carrying_desktop()
+  write_session(Damage.cut_short.text)
+  desktop.log_in_after_fault(90)
+  expect desktop.restored() == "n a" and withheld_ids() == "bad" and desktop.failures.is_empty()
+  expect stored_session() == windows("a b bad") and has_copy_of(Damage.cut_short.text)
+}
+
+test "what's put back is the latest session, even if the compositor wrote it in place" {
+  var desktop = FakeDesktop { saves: newer_session, save_path: "home/session.json" }
+  _ = desktop.log_in()
+  write_session("")
+  desktop = FakeDesktop {}
+  expect desktop.log_in() == :ended(:normal) and stored_session() == newer_session
+}
+
+test "a damaged session.json that can't be replaced is refused" {
+  var desktop = FakeDesktop {}
+  _ = desktop.log_in()
+  write_session("")
+  file_details.chmod("home/session.json", 0o444)
+  expect desktop.is_refused() and stored_session() == ""
+}
+
+test "without its own record of the last session, a run finds that by the notes" {
+  var desktop = FakeDesktop { bad: [each("none", "blur")], saves: each(none, some(newer_session)) }
+  _ = desktop.log_in()
+  if each(true, false) {
+    write_session(windows("edited"))
+    accept_session()
+  }
+
+  expected = stored_session()
+  if each(true, false) {
+    io.remove("home/unloop/known.json")
+  } else {
+    Fs.write_file("home/unloop/known.json", "damaged")
+  }
+
+  write_session("")
+  desktop.saves = none
+  expect desktop.log_in() == :ended(:normal) and stored_session() == expected
 }

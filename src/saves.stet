@@ -5,9 +5,10 @@ import ./carrying
 import ./fallback
 import ./home { Home }
 import ./journal { Attempt, Digest, Journal, Outcome, Plan, digest_of }
+import ./known
 import ./report { say }
 import ./requests
-import ./session
+import ./session { is_session }
 
 // The file that a trial's command reads, and saves over. A trial with items withheld is never told
 // the name of the one that can become the saved session.
@@ -38,6 +39,13 @@ pub fn keep_copy(folder: Home, contents: [u8]) -> Text {
   name = copy_file(digest_of(contents))
   folder.save(name, contents)
   folder.path_of(name)
+}
+
+// Makes this edit the version that's put back, if session.json is overwritten or damaged.
+pub fn accept(folder: Home, contents: [u8]) {
+  _ = keep_copy(folder, contents)
+  requests.accept(folder, contents)
+  known.remember(folder, contents)
 }
 
 // Returns none if the copy is missing or damaged.
@@ -250,13 +258,31 @@ fn judge_change(folder: Home, full: Digest, outcome: Outcome?) {
   }
 }
 
-fn is_session(contents: [u8]) -> Bool {
-  _ = session.parse(contents) catch _ { return false }
-  true
-}
-
 // An accepted edit is a change too, even if it was overwritten before unloop saw it in place.
 fn is_further_change(folder: Home, full: Digest, current: Digest) -> Bool {
   folder.read(changed_file) != current.bytes
     or (requests.accepted(folder) is some(edited) and edited != full and edited != current)
+}
+
+// If session.json isn't a session, whoever damaged it, this puts back the last one that it had.
+pub fn mend(folder: Home) {
+  // Only what isn't a session is replaced, by the last that's known, and once it's in a copy.
+  claim before Home.replace_session(_, contents) {
+    last home.read_session returned current
+      and last is_session(judged) returned false
+      and judged == current
+      and last known.last returned some(original)
+      and contents == original
+      and last Home.save(_, name, kept) returned _
+      and name == copy_file(digest_of(current))
+      and kept == current
+  }
+
+  current = home.read_session(folder.top)
+  if is_session(current) { return }
+  original = known.last(folder) else return
+  damaged = keep_copy(folder, current)
+  if try_to_replace(folder, original) {
+    say("session.json was damaged, so its last session was put back. The damage is in {damaged}")
+  }
 }

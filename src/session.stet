@@ -79,6 +79,11 @@ pub fn contents_of(contents: [u8]) -> Contents {
   Contents { members, items: take parts.items }
 }
 
+pub fn is_session(contents: [u8]) -> Bool {
+  _ = contents_of(contents) catch _ { return false }
+  true
+}
+
 fn Member.line(self) -> Text { "{json.quote(@name)}:{@value}" }
 
 // An item that can't be known by its id is called by its place in `names`, or else by its number.

@@ -1,0 +1,35 @@
+// The last session that unloop read or wrote in session.json, to put back if that file is damaged.
+import ./home { Home }
+import ./requests
+import ./saves
+import ./session
+
+const file_name = "known.json"
+
+// `contents` is what's in session.json now. It's passed over if it isn't a session.
+pub fn remember(folder: Home, contents: [u8]) {
+  if folder.read(file_name) != contents and session.is_session(contents) {
+    folder.save(file_name, contents)
+  }
+}
+
+pub fn last(folder: Home) -> List<u8>? {
+  if folder.read(file_name) is some(kept) and session.is_session(kept) { return kept }
+  last_by_notes(folder)
+}
+
+// Earlier releases didn't keep the file, but their notes show which version they left in place.
+fn last_by_notes(folder: Home) -> List<u8>? {
+  notes = try home.read_journal(folder.top)
+  digest = requests.accepted(folder) else notes.session
+  if digest == notes.session
+      and home.read_carried(folder.top) is none
+      and notes.attempts.last() is some(attempt)
+      and attempt.is_desktop()
+      and attempt.plan.is_whole
+      and (saves.read_save(folder, attempt.plan) catch _ { none }) is some(save) {
+    return save
+  }
+
+  saves.read_version(folder, digest)
+}
