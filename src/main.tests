@@ -882,3 +882,39 @@ test "a session.json that's cut short between logins is put back, and blame stay
     expect result.stderr.contains("put back") and copy_named_in(result.stderr) == cut_short
   })
 }
+
+const trials_of_p = """
+  trial 1, with 2 of 2 items, failed: it exited with 1
+  trial 2, with 2 of 2 items, failed: it exited with 1
+  trial 3, with 1 of 2 items, started
+  trial 4, with 1 of 2 items, started
+  trial 5, with 2 of 2 items, failed: it exited with 1
+  trial 6, with 1 of 2 items, started
+
+  """
+
+test "status and forget go by the session that will be put back after the desktop" {
+  with_tool(() => {
+    blame_the_plugin()
+    desktop = start_command("run home desk")
+    wait(1m)
+    write_file("home/session.json", one_screen)
+    expect run_command("status home")
+      == CommandResult { stdout: "{trials_of_p}trial 7, with 1 of 2 items, started\n{just_p}" }
+    expect_forget("p")
+    expect read_file("home/session.json") == one_screen
+
+    expect desktop.wait_for_exit(2h) == 0
+    expect log_in().stdout == "" and ids_given() == "s"
+  })
+}
+
+test "status and forget go by the session that will be put back in a damaged file" {
+  with_tool(() => {
+    blame_the_plugin()
+    write_file("home/session.json", cut_short)
+    expect run_command("status home") == CommandResult { stdout: trials_of_p + just_p }
+    expect_forget("p")
+    expect read_file("home/session.json") == cut_short
+  })
+}
