@@ -918,3 +918,59 @@ test "status and forget go by the session that will be put back in a damaged fil
     expect read_file("home/session.json") == cut_short
   })
 }
+
+// Returns the trials that status lists, and the ids that forget takes. The forgets are canceled.
+fn session_as_seen() -> (List<Text>, List<Text>) {
+  before = read_file("home/session.json")
+  trials = run_command("status home").stdout
+    .replace("is under way, or unloop died during it", "failed: unloop died too")
+    .lines()
+    .filter(line => line.starts_with("trial") and not line.contains("couldn't be run"))
+    .map(line => copy line)
+  ids: List<Text> = ["p", "edited", "written"]
+  taken = ids.filter(id => run_command("forget home {id}").exit_code == 0)
+  expect run_command("revert home") == CommandResult {} and read_file("home/session.json") == before
+  (trials, taken)
+}
+
+fn kill(process: scenarios.HostProcess) {
+  process.signal(unix.SignalKind.kill)
+  expect process.wait_for_exit(1m) == 137
+  wait(1m)
+}
+
+// A run whose command can't be run does just what any run does before its first trial.
+test "whenever session.json changes, status and forget go by what the next run goes by" {
+  set_time_limit(120s)
+  (trials_before, time) = each((0, 1s), (0, 1m), (1, 1s), (2, 1s), (4, 1s), (5, 1s), (5, 1m))
+  (has_changed_before, is_edit_accepted) = (each(false, true), each(false, true))
+  written = each(screen_and_plugin.replace(`"p"`, `"written"`), copy cut_short)
+  with_tool(() => {
+    Exec.register("desk", lasting(1h))
+    if has_changed_before {
+      first = start_command("run home desk")
+      wait(1s)
+      write_file("home/session.json", screen_and_plugin)
+      kill(first)
+    } else {
+      write_file("home/session.json", screen_and_plugin)
+    }
+
+    for code in [1, 1, 0, 0, 1][..trials_before] { Exec.register_once("desk", Script { code }) }
+    process = start_command("run home desk")
+    wait(time)
+    if is_edit_accepted {
+      write_file("home/session.json", screen_and_plugin.replace(`"p"`, `"edited"`))
+      expect run_command("accept home") == CommandResult {}
+    }
+
+    write_file("home/session.json", written)
+    seen = session_as_seen()
+    kill(process)
+    expect session_as_seen() == seen
+
+    Exec.register("desk", Script { runnable: false })
+    expect run_command("run home desk").exit_code == 2
+    expect session_as_seen() == seen
+  })
+}
