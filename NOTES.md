@@ -4,6 +4,8 @@
 - **Is a bad save by a desktop with items withheld covered too?** The ticket speaks of a desktop with
   nothing withheld, but rule 14 speaks of any save. Here it's covered, as is one that goes straight
   into session.json.
+- **Should `status` and `forget` foresee a revert?** Rule 15 could be read so, but the earlier tickets
+  have them go by the carried session until the next run. Here rule 15 is about session.json alone.
 
 ## What must always hold
 1. My full saved session is never overwritten by a trial that had items withheld.
@@ -23,6 +25,7 @@
 12. Forgetting removes only items with an id that I named, and only after they're in a copy.
 13. Wherever the power is cut, a forget that exited with 0 still takes effect, unless I cancel it.
 14. A save that crashes my desktop as it starts never costs me the last session that worked.
+15. `status` and `forget` never go by a change to session.json that the next run will undo.
 
 ## Other rules
 - The command is given a copy of the session's JSON that has only the trial's items, which it reads
@@ -95,6 +98,8 @@
   session.json. The save is kept in the copy.
 - `status` counts a save by a desktop with items withheld as soon as it's made. A revert, a retry or
   a forget doesn't show in it until the next run.
+- In telling whether a change to session.json will be undone, `status` and `forget` take a trial
+  that's under way to fail.
 - A run forgets items last, after any save, revert, edit of session.json or retry. So if it would
   have started over anyway, it still does. If every id is gone by then, no carrying begins.
 - A forget that's asked while a run is searching waits for the next run. Taking an item out in

@@ -84,6 +84,8 @@ If session.json changes while items are withheld, unloop assumes that the compos
 
 The first time that session.json changes during or just after a failed trial that had every item, the next run goes by the new version, and the old one is kept in FOLDER/unloop. From then until you've had a desktop, a further such change is handled as one is while items are withheld: the full session is put back, the other version is kept, you're told, and the search carries on. So **after you mend the file by hand, run `unloop accept FOLDER`.** unloop never undoes an accepted edit. A first change that leaves no session at all, such as an empty file, is put back like a further one.
 
+While session.json is waiting to be put back, for any reason, `status` and `forget` go by the version that will be put back, and leave the file alone.
+
 **A read-only session.json is never replaced, even to put it back.** So a compositor that leaves a new read-only one at each crash has the search start over each time, and can keep you from a desktop. And if carrying would have ended, it goes on, and the desktop's save is kept as a copy.
 
 ## How sure it is

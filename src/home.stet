@@ -1,5 +1,6 @@
 // The folder that has the saved session, and this program's own folder inside it.
 import io
+import unix { FileInfo }
 import ./journal { Journal, Note }
 
 // Before the first logout there's no file, which is the same as having saved nothing.
@@ -11,6 +12,15 @@ fn check_exists(top: Path) { _ = io.Folder.open_to_read(top) }
 pub fn read_session(top: Path) -> List<u8> {
   check_exists(top)
   io.read("{top}/session.json") catch io.Error { reason: :missing, .. } { copy no_session.bytes }
+}
+
+// Whether unloop has been used here, and may replace session.json.
+pub fn can_put_back(top: Path) -> Bool {
+  io.exists("{top}/unloop") and not is_read_only(top) and not is_read_only("{top}/session.json")
+}
+
+fn is_read_only(path: Path) -> Bool {
+  FileInfo.check_access(path, :write) is :failed(:denied | :read_only)
 }
 
 pub fn read_journal(top: Path) -> Journal? {

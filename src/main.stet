@@ -170,9 +170,9 @@ fn run(top: Path, words: [Text], options: Run) -> u8 {
 
 // It takes no lock, so that it works from inside the desktop.
 fn status(top: Path) -> u8 {
-  contents = home.read_session(top)
-  digest = journal.digest_of(contents)
   earlier = home.read_journal(top)
+  contents = saves.foresee(top, earlier)
+  digest = journal.digest_of(contents)
   carried = carrying.foresee(top, contents, earlier)
   var notes = Journal { session: digest }
   if earlier is some(kept) and kept.is_of(digest, carrying.version_of(carried)) { notes = kept }
@@ -201,8 +201,9 @@ fn forget(top: Path, id: Str) -> u8 {
   claim before requests.ask_forget(_, asked) { asked == id }
   claim if succeeds { (result == 0) == (requests.ask_forget returned _) }
 
-  contents = home.read_session(top)
-  carried = carrying.foresee(top, contents, home.read_journal(top))
+  notes = home.read_journal(top)
+  contents = saves.foresee(top, notes)
+  carried = carrying.foresee(top, contents, notes)
   current = if carried is some(kept) {
     kept.session.contents()
   } else {

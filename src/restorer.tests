@@ -1414,3 +1414,15 @@ test "without its own record of the last session, a run finds that by the notes"
   desktop.saves = none
   expect desktop.log_in() == :ended(:normal) and stored_session() == expected
 }
+
+test "a version isn't foreseen if the file that it would go back to can't be replaced" {
+  var desktop = FakeDesktop { bad: ["blur"] }
+  _ = desktop.log_in()
+  written = each(newer_session, "")
+  desktop = FakeDesktop { saves_at_end: written, save_path: "home/session.json", end: :power_cut }
+  desktop.die_in_a_trial()
+  is_read_only = each(true, false)
+  if is_read_only { file_details.chmod("home/session.json", 0o444) }
+  foreseen = saves.foresee("home", home.read_journal("home"))
+  expect foreseen == if is_read_only { written.bytes } else { full_session.bytes }
+}

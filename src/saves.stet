@@ -97,11 +97,8 @@ pub fn collect(folder: Home, notes: Journal, attempt: Attempt, has_crashed: Bool
 
   claim before carrying.end(_) { attempt.plan.is_whole and last adopt returned true }
 
-  full = notes.session
-  if not attempt.plan.is_whole {
-    protect(folder, full, "while items were withheld")
-  } else if attempt.outcome is not some(:started) {
-    judge_change(folder, full, attempt.outcome)
+  if not attempt.plan.is_whole or attempt.outcome is not some(:started) {
+    judge_change(folder, notes.session, attempt)
   }
 
   // A save starts new notes, so this is the first trial that it has failed.
@@ -226,42 +223,50 @@ fn protect(folder: Home, full: Digest, when: Str) {
   }
 }
 
+// Returns why a change to session.json since this trial began is to be undone, or none if it
+// stands.
+//
 // A whole trial that didn't start may have saved what it had loaded so far. The first time, that
 // isn't undone, as it's just as likely that the user has been mending the session after the crash.
 // If it never were, a compositor that writes at each start would have the search start over for
-// ever. What isn't a session is undone even the first time, or every later login would be refused.
-fn judge_change(folder: Home, full: Digest, outcome: Outcome?) {
-  current = home.read_session(folder.top)
-  digest = digest_of(current)
-  if digest == full { return }
-
-  // This is also the copy that `protect` puts back.
-  var old_path: Text? = none
-  if read_spare(folder, full) is some(original) { old_path = keep_copy(folder, original) }
+// ever. What isn't a session is undone even the first time.
+fn reason_to_undo(folder: Home, full: Digest, attempt: Attempt, current: [u8]) -> Text? {
+  if not attempt.plan.is_whole { return "while items were withheld" }
 
   // SIGTERM or SIGHUP counts here, since it may be how each crash ends unloop.
-  if outcome is not some(:skipped(_)) {
-    if folder.read(changed_file) is none { folder.save(changed_file, digest) }
-    if is_further_change(folder, full, digest) {
-      protect(folder, full, "again since a trial that didn't start")
-      return
-    }
-
-    if not is_session(current) {
-      protect(folder, full, "to something that isn't a session")
-      return
-    }
+  if attempt.outcome is some(:started | :skipped(_)) { return none }
+  if is_further_change(folder, full, digest_of(current)) {
+    return "again since a trial that didn't start"
   }
 
-  if old_path is some(path) {
-    say("session.json has changed since a trial that didn't start. It used to be {path}")
-  }
+  if is_session(current) { none } else { "to something that isn't a session" }
 }
 
 // An accepted edit is a change too, even if it was overwritten before unloop saw it in place.
 fn is_further_change(folder: Home, full: Digest, current: Digest) -> Bool {
-  folder.read(changed_file) != current.bytes
+  (folder.read(changed_file) is some(first) and first != current.bytes)
     or (requests.accepted(folder) is some(edited) and edited != full and edited != current)
+}
+
+fn judge_change(folder: Home, full: Digest, attempt: Attempt) {
+  current = home.read_session(folder.top)
+  digest = digest_of(current)
+  if digest == full { return }
+
+  var old_path: Text? = none
+  if attempt.plan.is_whole {
+    // This is also the copy that `protect` puts back.
+    if read_spare(folder, full) is some(original) { old_path = keep_copy(folder, original) }
+    if attempt.outcome is not some(:skipped(_)) and folder.read(changed_file) is none {
+      folder.save(changed_file, digest)
+    }
+  }
+
+  if reason_to_undo(folder, full, attempt, current) is some(when) {
+    protect(folder, full, when)
+  } else if old_path is some(path) {
+    say("session.json has changed since a trial that didn't start. It used to be {path}")
+  }
 }
 
 // If session.json isn't a session, whoever damaged it, this puts back the last one that it had.
@@ -285,4 +290,28 @@ pub fn mend(folder: Home) {
   if try_to_replace(folder, original) {
     say("session.json was damaged, so its last session was put back. The damage is in {damaged}")
   }
+}
+
+// Returns session.json as `collect` and `mend` will leave it, but for a desktop's save, and changes
+// nothing. A trial that's under way is taken to fail, as it will have if unloop dies now.
+pub fn foresee(top: Path, kept_notes: Journal?) -> List<u8> {
+  current = home.read_session(top)
+  if kept_notes?.session == digest_of(current) or not home.can_put_back(top) { return current }
+
+  folder = Home.open(top)
+  if kept_notes is some(notes)
+      and notes.attempts.last() is some(attempt)
+      and not attempt.is_collected
+      and reason_to_undo(folder, notes.session, attempt, current) is not none {
+    wanted = requests.accepted(folder) else notes.session
+    original = if attempt.plan.is_whole {
+      read_version(folder, wanted)
+    } else {
+      read_copy(folder, wanted)
+    }
+
+    if original is some(contents) { return contents }
+  }
+
+  if is_session(current) { current } else { known.last(folder) else current }
 }
