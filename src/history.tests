@@ -81,3 +81,8 @@ test "a trial that didn't count takes no number" {
   history = History { trials: [Tried { given: 1, total: 1, outcome: :terminated }] }
   expect history.search(session_of("a")).number_of(0) == 1
 }
+
+test "both counts of a trial's items have commas" {
+  history = History { trials: [Tried { given: 1000, total: 1000, outcome: :started }] }
+  expect history.status("a") == "trial 1, with 1,000 of 1,000 items, started\n"
+}
