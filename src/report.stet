@@ -59,7 +59,7 @@ pub fn withheld_list(saved: Session, found: Search) -> Text {
 }
 
 pub fn trial_title(number: Int, given: Int, total: Int) -> Text {
-  "trial {number}, with {given} of {total.with_noun("item", "items")},"
+  "trial {number}, with {given.with_commas()} of {total.with_noun("item", "items")},"
 }
 
 // Lists the trials of this session, and what they've shown.
