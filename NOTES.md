@@ -59,7 +59,8 @@
   such as NaN, is an item too. A missing or extra comma between items is damage outside them.
 - A session that has more than one `items` list has the items of them all.
 - A missing session.json is an empty session. One that can't be read, or is a link that leads out
-  of the folder, is refused and left alone.
+  of the folder, is refused and left alone. So is a link that only gets back in by way of another
+  link outside, unless that's how the command line spells the folder's absolute path.
 - The session that's put back in a damaged session.json is the last that `run` or `accept` saw there,
   which may be the empty one of a missing file. What only `status` or `forget` has read doesn't
   count. Damage in a whole desktop is put right by the next run, so that desktop's save is only a copy.

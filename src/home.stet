@@ -2,6 +2,7 @@
 import io
 import unix { FileInfo }
 import ./journal { Journal, Note }
+import ./links
 
 // Before the first logout there's no file, which is the same as having saved nothing.
 const no_session = `{"items":[]}`
@@ -9,8 +10,11 @@ const no_session = `{"items":[]}`
 // A mistyped folder is reported, and not created or taken for an empty one.
 fn check_exists(top: Path) { _ = io.Folder.open_to_read(top) }
 
+pub data LinksOut {}
+
 pub fn read_session(top: Path) -> List<u8> {
   check_exists(top)
+  if links.leads_out(top, "session.json") { fail LinksOut {} }
   io.read("{top}/session.json") catch io.Error { reason: :missing, .. } { copy no_session.bytes }
 }
 

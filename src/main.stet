@@ -237,6 +237,7 @@ fn main() -> u8 {
   } catch e {
     match e {
       io.Error(reason) => complain(2, "{reason}")
+      home.LinksOut(_) => complain(2, "session.json is a link that leads out of the folder")
       json.Error(reason) => complain(2, "session.json isn't a session: {reason}")
     }
   }
