@@ -57,6 +57,7 @@ type FakeDesktop {
   // If set, it also crashes on a file that has this anywhere.
   bad_text: Text? = none,
   is_broken: Bool = false,
+  needs_screen: Bool = false,
   // If set, a crash is a power cut, which loses what wasn't synced.
   takes_machine_down: Bool = false,
   // If set, each start saves this, in the file that it was given or else at `save_path`.
@@ -115,6 +116,7 @@ FakeDesktop is Compositor {
     if @has_signal { return :interrupted }
 
     is_bad = @is_broken
+      or (@needs_screen and not fed.items.any(item => item.kind is :screen))
       or ids.any(id => @bad.has(id))
       or (@bad_text is some(text) and @loaded.contains(text))
     if mishap is :crash | :power_cut | :sigterm or (is_bad and mishap is not :lucky_start) {
@@ -1425,4 +1427,30 @@ test "a version isn't foreseen if the file that it would go back to can't be rep
   if is_read_only { file_details.chmod("home/session.json", 0o444) }
   foreseen = saves.foresee("home", home.read_journal("home"))
   expect foreseen == if is_read_only { written.bytes } else { full_session.bytes }
+}
+
+// Each word is an item's kind and id, such as screen:left.
+fn session_with(words: Str) -> Text {
+  items = words.words().map(word => {
+    (kind, id) = word.cut(':')
+    json.object().put("id", id else kind).put("kind", kind).finish()
+  })
+
+  "\{\"items\":[{items.join(",")}]}"
+}
+
+test "a compositor that needs a screen gets the rest, wherever the bad item is" {
+  (words, rest) = each(
+    ("plugin:a plugin:b screen:s window:bad", "a b s"),
+    ("plugin:bad screen:s screen:t window:w", "s t w"),
+    ("screen:bad screen:t window:w", "t w"),
+  )
+  write_session(session_with(words))
+  var desktop = FakeDesktop { bad: ["bad"], needs_screen: true, fates: [each(Fate.all)] }
+  _ = desktop.boot_until_restored()
+  expect desktop.restored() == rest and withheld_ids() == "bad"
+  desktop.expect_fair_list_of(rest.words().map(id => copy id) + ["bad"])
+
+  desktop.starts.clear()
+  expect desktop.log_in() == :ended(:normal) and desktop.starts.size == 1
 }
