@@ -1454,3 +1454,55 @@ test "a compositor that needs a screen gets the rest, wherever the bad item is" 
   desktop.starts.clear()
   expect desktop.log_in() == :ended(:normal) and desktop.starts.size == 1
 }
+
+data Part { kind: session.Kind, needs: u8?, is_bad: Bool }
+type Parts = List<Part> where it.size <= 7
+
+// Returns how the first login ends that unloop sees through.
+fn FakeDesktop.boot_until_done(edit self) -> Result {
+  for _ in 0..200 {
+    result = @log_in() catch _ {
+      Disk.restart(0)
+      continue
+    }
+
+    if result is not :told_to_end { return result }
+  }
+
+  panic("the crash loop never ended")
+}
+
+test "a compositor that needs a screen gets all that's good if any screen is, even after a fluke" (
+  parts: Parts,
+  fate: Fate,
+  fluke: Start?,
+) {
+  set_time_limit(120s)
+  var items = List<Text>(), bad = List<Text>(), good = List<Text>(), has_good_screen = false
+  for at, part in parts {
+    needs: List<Text> = if at > 0 and part.needs is some(n) { ["{Int(n) % at}"] } else { [] }
+    items.push(
+      json.object().put("id", "{at}").put("kind", part.kind.name).texts("needs", needs).finish()
+    )
+
+    if part.is_bad {
+      bad.push("{at}")
+    } else if needs.all(id => good.has(id)) {
+      good.push("{at}")
+      if part.kind is :screen { has_good_screen = true }
+    }
+  }
+
+  write_session("\{\"items\":[{items.join(",")}]}")
+  var desktop = FakeDesktop { bad, needs_screen: true, fates: [fate] }
+  if fluke is some(start) {
+    desktop.mishaps = List.filled(start - 1, Mishap.nothing) + [:crash]
+  }
+
+  if has_good_screen {
+    expect desktop.boot_until_done() == :ended(:normal) and desktop.restored() == good.join(" ")
+    desktop.expect_fair_list_of(List.filled_by(parts.size, at => "{at}"))
+  } else {
+    expect desktop.boot_until_done() == :hopeless and desktop.successes.is_empty()
+  }
+}
