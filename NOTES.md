@@ -44,8 +44,9 @@
   forgotten, carrying is reverted, or another item of the trial that it failed in is blamed. It
   outlasts the closing or forgetting of what the item needs. A change of command doesn't reset it,
   since a command's arguments may differ at each boot.
-- If the compositor fails twice in a row with no items, unloop says so and gives up. It also does
-  when items that had started have gone on to fail twice in a row 100 times, with no desktop in
+- If the compositor fails twice in a row with no items, each screen that isn't withheld is tried
+  alone, in order, until it has failed twice. If none starts, unloop says so and gives up. It also
+  does when items that had started have gone on to fail twice in a row 100 times, with no desktop in
   between. The run after that starts over.
 - A trial that unloop died in counts as failed. One that Ctrl-C cut short never counts. One that
   SIGTERM or SIGHUP cut short counts as failed the second time in a row, since a bad item can bring

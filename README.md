@@ -19,7 +19,7 @@ After eight trials, the demo prints:
 | `unloop forget FOLDER ID` | Has the next run take out the item with that id, and keep it in a copy. |
 | `unloop revert FOLDER` | Has the next run give up the changes that are carried, and start over from session.json. It cancels the forgets asked before it. |
 
-`run` exits with 0 if the desktop ended normally, 1 if it crashed after it had started, 2 for a problem with the arguments, the files or running the command, and 3 if the compositor fails even with no items, or too erratically to blame any.
+`run` exits with 0 if the desktop ended normally, 1 if it crashed after it had started, 2 for a problem with the arguments, the files or running the command, and 3 if the compositor fails even with no items and with each screen alone, or too erratically to blame any.
 
 ## What the compositor has to do
 A session is JSON, like [demo/session.json](demo/session.json). Each of its `items` has an `id`, a `kind` (screen, workspace, window or plugin) and perhaps the ids that it `needs`. Everything else is passed on untouched.
@@ -29,10 +29,11 @@ An item that isn't valid JSON, as with a NaN or a title that isn't UTF-8, is wit
 A file that's empty, is cut short, is damaged outside its items or has an item that doesn't close isn't a session. **A run keeps such a file as a copy, puts back the last session that unloop read or wrote there, tells you, and goes on.** That's so whoever damaged it, so look in the copy if a slip of yours has cost you an edit. Blame, carrying and trial numbers stay. If unloop knows no such session, or can't replace the file, it refuses the file and leaves it alone.
 
 - **Load the file that `$UNLOOP_SESSION` names, and save over that file.** Each item in it comes after those that it needs. It may have no items.
+- **Start with no items, or else with one screen.** Before giving up, unloop tries each screen alone, with what it needs, and goes on from the first that starts. A compositor that needs more, such as two screens or a workspace, may get no desktop while any item is bad.
 - **Don't fork into the background, or use the terminal for anything but printing.** It has started once it has stayed up for `--settle` (10s by default), or exited with 0. A later crash isn't a failed start, so allow enough time.
 - **To have hangs found too,** pass `--ready-within 30s`, and write a byte to descriptor `$UNLOOP_READY_FD` when the items are loaded. The settling time begins then.
 
-One bad item among n takes about log₂ n + 5 trials. A trial that starts while the search is still going is ended with SIGTERM. FOLDER/unloop/withheld.txt has the list, for the desktop to show.
+One bad item among n takes about log₂ n + 5 trials, or about three times that if a screen has to be tried alone. A trial that starts while the search is still going is ended with SIGTERM. FOLDER/unloop/withheld.txt has the list, for the desktop to show.
 
 ## Crashes that come and go
 One chance failure, such as a power cut, can cost some trials but doesn't change who's blamed. But an item that crashes only some of the time can start twice by luck, and then **an innocent item may be blamed.** That one is tried again when the bad item is found, or after `unloop retry`. In a simulation of 300 users, each with one such item among 60, this many had an innocent item withheld:

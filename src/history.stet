@@ -28,7 +28,7 @@ pub fn History.search(self, saved: Session) -> Search {
   })
 
   count = @trials.count(trial => trial.outcome?.has_started() is not none)
-  Search.new(saved.needs(), count, old_blames)
+  Search.new(saved.needs(), count, old_blames, saved.screens())
 }
 
 // Returns all the trials so far, given the notes of the present version.

@@ -153,6 +153,8 @@ test "status numbers only the trials that count, and only those of this session"
       trial 3, with 1 of 2 items, failed: it exited with 9
       trial 4, with 0 of 2 items, failed: it exited with 9
       trial 5, with 0 of 2 items, failed: it exited with 9
+      trial 6, with 1 of 2 items, failed: it exited with 9
+      trial 7, with 1 of 2 items, failed: it exited with 9
       the compositor fails even with no items, so none is to blame
 
       """

@@ -13,7 +13,7 @@ import ./session { Session }
 
 pub type Result =
   | ended(Ending)  // The user had a desktop.
-  | hopeless       // The compositor fails with no items at all.
+  | hopeless       // The compositor fails with no items at all, and with each screen alone.
   | erratic        // It fails so often with items that have started that none can be singled out.
   | told_to_end
   | cannot_run(Text)

@@ -436,12 +436,13 @@ test "wherever the power fails, a whole desktop leaves the old session or the ne
 
 test "a compositor that takes the machine down even with no items is given up on" {
   var desktop = FakeDesktop { is_broken: true, takes_machine_down: true }
-  for _ in 0..6 {
+  for _ in 0..8 {
     expect desktop.log_in() fails io.Error { .. }
     Disk.restart(0)
   }
 
-  expect desktop.log_in() == :hopeless and desktop.starts.size == 6
+  expect desktop.log_in() == :hopeless and desktop.starts.size == 8
+  expect desktop.starts[4..] == [[], [], ["left"], ["left"]]
   desktop.is_broken = false
   expect desktop.log_in() == :ended(:normal) and desktop.restored() == "left mail blur inbox clock"
 }

@@ -5,6 +5,9 @@
 // suspect is left, it runs the others without it, and then straight away with it. So a single
 // fluke, such as a power cut or a lucky start, can cost some trials but can't get an item blamed.
 // Two lucky starts can, so a blame is withdrawn if one of those others turns out to be bad.
+//
+// A compositor may need a screen. So if it fails with no items, each screen is tried alone, and the
+// first that starts is what the suspects are added to.
 
 // How many times in a row the base has to start and then fail before the search turns wary.
 const alternations = 3
@@ -33,6 +36,7 @@ pub data OldBlame { item: Size?, number: Int, others: List<Size> }
 
 pub type Search {
   pub readonly needs: Needs,
+  pub readonly screens: List<Size>,
   pub readonly trials: List<Trial> = [],
   pub readonly blames: List<Blame> = [],
   // What the searches of earlier versions left: a count of trials, and the blames that still stand.
@@ -46,6 +50,8 @@ pub type Search {
   is_wary: Bool = false,
   // How many times the base has failed twice in a row since the user last had a desktop.
   restarts: Int = 0,
+  // From two failures in a row with no items until the next start, the screens still to try alone.
+  screens_left: List<Size>? = none,
 }
   claim @base.size == @needs.size
   claim every trial in @trials { trial.items.size == @needs.size }
@@ -83,6 +89,26 @@ pub type Search {
   claim if @failing is some(failing) { @trials.has(Trial { items: failing, has_started: false }) }
   claim if @trials.last() is some(last) and last.has_started { last.items == @base }
   claim 0 <= @restarts <= failures(@trials)
+  claim if @screens_left is some(left) {
+    @failing is none
+      and has_only_failed_since_empty(@trials)
+      and every screen in left { @screens.has(screen) }
+  }
+  claim if fails_twice_empty(@trials, @trials.size - 1) { @screens_left is not none }
+
+// Whether the trial at this position and the one before it both failed with no items.
+spec fn fails_twice_empty(trials: [Trial], at: Int) -> Bool {
+  1 <= at < trials.size and every each in at - 1..=at {
+    not trials[each].has_started and not trials[each].items.has(true)
+  }
+}
+
+spec fn has_only_failed_since_empty(trials: [Trial]) -> Bool {
+  any at in 1..trials.size {
+    fails_twice_empty(trials, at)
+      and every later in at..trials.size { not trials[later].has_started }
+  }
+}
 
 spec fn failures(trials: [Trial]) -> Int { trials.count(trial => not trial.has_started) }
 
@@ -116,12 +142,13 @@ pub fn Search.new(
   take needs: Needs,
   old_trial_count: Size = 0,
   take old_blames: List<OldBlame> = [],
+  take screens: List<Size> = [],
 ) -> Search {
   claim result.needs == old needs and result.trials.is_empty() and result.blames.is_empty()
   claim result.old_blames == old old_blames
 
   base = List.filled(needs.size, false)
-  Search { needs, old_trial_count, old_blames, base }
+  Search { needs, screens, old_trial_count, old_blames, base }
 }
 
 // Returns the number that the user knows the trial at this position by.
@@ -202,6 +229,7 @@ pub fn Search.next(self) -> Selection {
     }
   }
 
+  if @screens_left is some([screen, ..]) { return @alone(screen) }
   failing = @failing else return @rest()
   suspects = additions(@base, failing)
   var is_wanted = copy @base
@@ -210,6 +238,21 @@ pub fn Search.next(self) -> Selection {
     for suspect in suspects[..suspects.size / 2] { is_wanted[suspect] = true }
   } else if @is_base_cleared() {
     is_wanted = copy failing
+  }
+
+  with_needs_met(@needs, is_wanted)
+}
+
+// Returns as much of the rest as is this item, or is needed for it.
+fn Search.alone(self, item: Size) -> Selection {
+  var is_wanted = @rest(), is_needed = List.filled(@needs.size, false)
+  is_needed[item] = true
+  for at, needed in reverse @needs {
+    if is_needed[at] {
+      for need in needed { is_needed[need] = true }
+    } else {
+      is_wanted[at] = false
+    }
   }
 
   with_needs_met(@needs, is_wanted)
@@ -264,16 +307,20 @@ pub fn Search.record(edit self, has_started: Bool) {
   claim @trials == old @trials + [Trial { items: (old self).next(), has_started }]
   claim every blame in @old_blames { (old @old_blames).has(blame) }
 
-  items = @next()
+  (items, rest) = (@next(), @rest())
   has_failed_before = @failing == items
   if has_started {
-    if items == @rest() {
+    if items == rest {
       @is_wary = false
       @restarts = 0
     }
 
     @base = items
+    @screens_left = none
     if has_failed_before { @failing = none }  // That was a fluke.
+  } else if edit @screens_left is some(left) {
+    // One fluke mustn't cost the only good screen.
+    if not left.is_empty() and @trials.last()?.items == items { _ = left.remove(0) }
   } else if has_failed_before and @culprit(items) is some(item) {
     @blames.retain(blame => not @trials[blame.trial].items[item])
     @old_blames.retain(blame => not blame.others.has(item))
@@ -290,6 +337,10 @@ pub fn Search.record(edit self, has_started: Bool) {
   }
 
   @trials.push(Trial { items, has_started })
+  if @screens_left is none and has_just_failed_twice_empty(@trials) {
+    @screens_left = @screens.filter(screen => rest[screen])
+    @failing = none
+  }
 
   // Each good start may have been spoiling the next, so the failures so far show nothing.
   if not @is_wary and @failing is not none and @is_base_alternating() {
@@ -321,16 +372,22 @@ fn Search.is_first_failure(self, items: [Bool]) -> Bool {
   (items == @base or @is_wary) and (last.has_started or last.items != items)
 }
 
-// Whether the compositor fails with no items at all, so that withholding them can't help.
-pub fn Search.is_hopeless(self) -> Bool {
-  // One fluke can't end the search: the last two trials both have to have failed with no items.
-  claim result
-    == (@trials.size >= 2 and every at in @trials.size - 2..@trials.size {
-      not @trials[at].has_started and not @trials[at].items.has(true)
-    })
+fn has_just_failed_twice_empty(trials: [Trial]) -> Bool {
+  claim result == fails_twice_empty(trials, trials.size - 1)
 
-  @trials.size >= 2
-    and @trials.last_items(2).all(trial => not trial.has_started and not trial.items.has(true))
+  trials.size >= 2
+    and trials.last_items(2).all(trial => not trial.has_started and not trial.items.has(true))
+}
+
+// Whether the compositor fails with no items at all, and with each screen alone, so that
+// withholding items can't help.
+pub fn Search.is_hopeless(self) -> Bool {
+  // One fluke can't end the search: two trials in a row have to have failed with no items, and none
+  // has started since. With no screens to try, that's enough.
+  claim if result { has_only_failed_since_empty(@trials) }
+  claim if @screens.is_empty() and fails_twice_empty(@trials, @trials.size - 1) { result }
+
+  @screens_left is some([])
 }
 
 // Whether items that have started go on to fail so often that the search might never end.

@@ -368,3 +368,52 @@ test "an old blame is withdrawn when the same items start and fail by turns" {
 
   expect digits(search.rest()) == "11111"
 }
+
+test "before giving up, each screen that isn't withheld is tried twice, with just what it needs" {
+  blame = OldBlame { item: 4, number: 6, others: [] }
+  var search = Search.new([[], [], [0], [2], [], [4], []], 7, [blame], screens: [3, 4, 5, 6])
+  search.finish(_ => false)
+  expect search.is_hopeless()
+    and search.trials.last_items(6).map(trial => digits(trial.items))
+      == ["0000000", "0000000", "1011000", "1011000", "0000001", "0000001"]
+}
+
+test "screens make no difference to a search that gets a desktop without trying them" (
+  saved: List<Generated>,
+  outcomes: List<Bool>,
+) {
+  needs = needs_of(saved.first_items(20))
+  screens = List.filled_by(needs.size, at => Size(at)).filter(at => saved[at].is_bad)
+  var plain = Search.new(needs), with_screens = Search.new(needs, screens: screens)
+  for has_started in outcomes {
+    if plain.is_hopeless() { return }
+    expect with_screens.next() == plain.next() and not with_screens.is_hopeless()
+    plain.record(has_started)
+    with_screens.record(has_started)
+  }
+}
+
+test "the search ends in whatever rhythm a compositor that needs a screen fails" {
+  set_time_limit(120s)
+  var search = Search.new([[], [], [], []], screens: [1, 3]), number = -1
+  (rhythm, bad) = (each_rhythm(), each(0..4))
+  search.finish(max_trials: 3000, may_be_erratic: true, starts: items => {
+    number += 1
+    not rhythm[number % rhythm.size] and not items[bad] and (items[1] or items[3])
+  })
+}
+
+test "a screen is found again when an item goes bad after a desktop" {
+  var search = Search.new([[], [], [], [], []], screens: [3])
+  search.finish(items => items[3] and not items[4])
+  search.finish(items => items[3] and not items[4] and not items[0])
+  expect digits(search.rest()) == "01110" and not search.has_given_up()
+}
+
+// README.md gives this figure, so change them together.
+test "one bad item in 1,024 takes at most 45 trials if the only screen is the last" {
+  var search = Search.new(List.filled(1024, List<Size>()), screens: [1023])
+  bad = each(0, 511, 512, 1022)
+  search.finish(items => items[1023] and not items[bad])
+  expect search.blamed() == [bad] and search.trials.size <= 45
+}

@@ -224,6 +224,16 @@ pub fn Session.needs(self) -> List<List<Size>> {
   @items.map(item => copy item.needs)
 }
 
+// Returns the positions of the screens.
+pub fn Session.screens(self) -> List<Size> {
+  var positions = List<Size>()
+  for position, item in @items {
+    if item.kind is :screen { positions.push(position) }
+  }
+
+  positions
+}
+
 pub spec fn Session.has_needs(self, needs: [List<Size>]) -> Bool {
   needs.size == @items.size and every at, item in @items { needs[at] == item.needs }
 }
