@@ -976,3 +976,37 @@ test "whenever session.json changes, status and forget go by what the next run g
     expect session_as_seen() == seen
   })
 }
+
+test "ids and names that differ in half a surrogate pair are distinct, and passed on untouched" {
+  with_tool(() => {
+    write_file("home/session.json", concat([
+      `{"hi \ud83d":1,"items":[{"id":"caf\udce9","kind":"workspace"},`,
+      `{"id":"caf\udce7","kind":"workspace"},{"id":"x","kind":"window","needs":["caf\udce8"]},`,
+      `{"id":"y","kind":"window","needs":["caf\uDCE7"]}]}`,
+    ]))
+    expect run_command("forget home caf\u{fffd}").exit_code == 2
+    (list, given) = restore_with_items_withheld()
+    expect list == `withheld window "x": it needs "caf\udce8", which isn't in the session` + "\n"
+    expect given == """
+      \{"hi \\ud83d":1,"items":[
+        \{"id":"caf\\udce9","kind":"workspace"},
+        \{"id":"caf\\udce7","kind":"workspace"},
+        \{"id":"y","kind":"window","needs":["caf\\uDCE7"]}
+      ]}
+
+      """
+  })
+}
+
+test "a saved id doesn't replace a withheld one that differs in half a surrogate pair" {
+  withheld = `withheld plugin "a\ud83d": trial 5 failed with it, and trial 4 started without it`
+  with_tool(() => {
+    write_file("home/session.json", screen_and_plugin.replace(`"p"`, `"a\uD83D"`))
+    result = log_in([1, 1, 0, 0, 1], saves: screen_and_plugin.replace(`"p"`, `"a\ud83c"`))
+    expect result.stdout == "{withheld}\n" and not result.stderr.contains("replaced")
+    expect log_in() == CommandResult {
+      stdout: "{withheld}\n",
+      stderr: "unloop: trial 7, with 2 of 3 items, started\n",
+    }
+  })
+}
