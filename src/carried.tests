@@ -1,3 +1,5 @@
+import json
+
 // An item is written here as its id and a mark, such as a1. With the mark ! it isn't valid JSON,
 // and with the id _ it has none.
 fn item_of(word: Str) -> Text {
@@ -220,4 +222,74 @@ test "a name that's repeated many times doesn't make an edit slow" {
   var carried = Carried.of(file_of("", members))
   carried.edit_to("a1", members)
   expect carried.has_just("a1", members)
+}
+
+// What a string is made of. `meant` tells the units apart, and `shown` is for messages. Some are
+// what a reader might put in place of half a pair.
+table Unit    | meant: Str | shown: Str  | written: Str | respelled: Str {
+  high        | "H"        | `\ud83d`    | `\ud83d`     | `\uD83D`
+  other_high  | "I"        | `\udbff`    | `\udbff`     | `\uDbFf`
+  low         | "L"        | `\ude00`    | `\ude00`     | `\uDE00`
+  pair        | "HL"       | "\u{1f600}" | "\u{1f600}"  | `\ud83d\uDE00`
+  replacement | "R"        | "\u{fffd}"  | "\u{fffd}"   | `\ufffd`
+  nul         | "N"        | `\u0000`    | `\u0000`     | `\u0000`
+  backslash   | "B"        | `\\`        | `\\`         | `\u005c`
+  letter      | "u"        | "u"         | "u"          | `\u0075`
+  digits      | "d"        | "d83d"      | "d83d"       | `\u006483d`
+}
+
+type Units = List<Unit> where it.size <= 3
+
+fn written(units: [Unit]) -> Text { "\"{units.map(unit => unit.written).join("")}\"" }
+
+fn respelled(units: [Unit]) -> Text { "\"{units.map(unit => unit.respelled).join("")}\"" }
+
+fn meant(units: [Unit]) -> Text { units.map(unit => unit.meant).join("") }
+
+fn shown(units: [Unit]) -> Text {
+  text = units.map(unit => unit.shown).join("")
+  "\"{text.replace(`\ud83d\ude00`, "\u{1f600}").replace(`\udbff\ude00`, "\u{10fe00}")}\""
+}
+
+fn window_with(id: Str, rest: Str = "") -> Text { "\{\"id\":{id},\"kind\":\"window\"{rest}}" }
+
+fn carrying(items: [Text]) -> Carried { Carried.of("\{\"items\":[{items.join(",")}]}") }
+
+fn expect_told_apart(a: [Unit], b: [Unit]) {
+  is_same = meant(a) == meant(b)
+  (first, second) = (window_with(written(a)), window_with(respelled(b)))
+  needy = window_with(`"needy"`, ",\"needs\":[{respelled(b)}]")
+  missing = "it needs {shown(b)}, which isn't in the session"
+  expect carrying([first, needy]).session().unusable.map(item => item.reason)
+    == if is_same { [] } else { [missing] }
+
+  // An item that isn't valid JSON has its id read in another way.
+  for earlier in [first, window_with(written(a), `,"x":NaN`)] {
+    reasons = carrying([earlier, second]).session().unusable.map(item => item.reason)
+    expect reasons.has("an earlier item has the id {shown(a)}") == is_same
+
+    var carried = carrying([earlier])
+    expect carried.take_save(Set(), carrying([second]).contents()).is_empty() != is_same
+    expect carried.items.size == if is_same { 1 } else { 2 }
+  }
+
+  // An edit adds a member beside the one that was saved, unless they have one name.
+  var carried = carrying([])
+  _ = carried.save("", "", "{written(a)}:1,")
+  carried.edit_to("", "{respelled(b)}:2,")
+  file = carried.session().with_only([])
+  expect carried.members.size == if is_same { 1 } else { 2 }
+  expect file.contains("{respelled(b)}:2") or not json.has_lone_surrogate(respelled(b))
+  expect file.contains("{respelled(b)}:2") or file.contains("{shown(b)}:2")
+}
+
+test "two strings are one id or name just when they have the same code units" (a: Units, b: Units) {
+  expect_told_apart(a, b)
+  expect_told_apart(a, a)
+}
+
+test "nothing that could stand in for half a pair is taken for it" {
+  (a, b, c) = (each(Unit.all), each(Unit.all), each(Unit.all))
+  expect_told_apart([:high], [a, b, c])
+  expect_told_apart([a], [b, c])
 }
