@@ -9,7 +9,7 @@
 
 ## What must always hold
 1. My full saved session is never overwritten by a trial that had items withheld.
-2. No item is restored without the items that it depends on.
+2. No item is restored without the very items that it depends on.
 3. An item is blamed only after a trial with it failed, and the same trial without it started.
 4. Every trial is on disk before it begins, so the search goes on even if the restorer dies too.
 5. I get all the rest of my session back, with a list of what was withheld and why.

@@ -22,7 +22,7 @@ After eight trials, the demo prints:
 `run` exits with 0 if the desktop ended normally, 1 if it crashed after it had started, 2 for a problem with the arguments, the files or running the command, and 3 if the compositor fails even with no items and with each screen alone, or too erratically to blame any.
 
 ## What the compositor has to do
-A session is JSON, like [demo/session.json](demo/session.json). Each of its `items` has an `id`, a `kind` (screen, workspace, window or plugin) and perhaps the ids that it `needs`. Everything else is passed on untouched.
+A session is JSON, like [demo/session.json](demo/session.json). Each of its `items` has an `id`, a `kind` (screen, workspace, window or plugin) and perhaps the ids that it `needs`. Everything else is passed on untouched. Two spellings of one string are one id. Ids and names that differ in half a surrogate pair, such as `"caf\udce9"` and `"caf\udce8"`, are distinct, and messages show the half as a lowercase escape.
 
 An item that isn't valid JSON, as with a NaN or a title that isn't UTF-8, is withheld without a trial, and stays in session.json as it is. It ends where its quotes and brackets close, with a backslash in quotes escaping the next byte.
 
@@ -70,7 +70,7 @@ To mend a withheld item, edit session.json. If it came from a save and isn't the
 ## Giving up an item
     unloop forget FOLDER ID
 
-This prints nothing. The next run takes out every item with exactly that id before its first trial, whether it's healthy, withheld or damaged. It keeps them in a copy, and says where. If no item has the id in the session that `status` goes by, `forget` exits with 2 and changes nothing. So an item that's new in a desktop with nothing withheld can only be named once that desktop's save has become session.json, and a damaged item only if its id can still be read.
+This prints nothing. The next run takes out every item with exactly that id before its first trial, whether it's healthy, withheld or damaged. It keeps them in a copy, and says where. If no item has the id in the session that `status` goes by, `forget` exits with 2 and changes nothing. So an item that's new in a desktop with nothing withheld can only be named once that desktop's save has become session.json, and a damaged item only if its id can still be read. `forget` can't name an id that has NUL or half a surrogate pair.
 
 - **It's a carried change, like closing the item,** even if nothing was carried before. Other blame stays, and trial numbers go on. `status` shows it after the next run.
 - **What needs the item is kept, but withheld,** as needing one that isn't in the session. Forget that too, or make a new item with the id.

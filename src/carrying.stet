@@ -1,8 +1,8 @@
 // Keeps the carried session from one login to the next. It's in one file with all that goes with
 // it, so that a power cut leaves the old or the new.
 import bytes { Bytes }
-import json
 import ./carried { Carried, Replaced }
+import ./halves
 import ./history { History }
 import ./home { Home }
 import ./journal { Digest, Journal, Plan, digest_of }
@@ -269,6 +269,6 @@ fn keep_replaced(folder: Home, replaced: [Replaced]) {
   old_items = Contents { members: [], items: replaced.map(item => copy item.saved) }
   path = saves.keep_copy(folder, old_items.file())
   for item in replaced {
-    say("a new {json.quote(item.id)} has replaced the one that was withheld, which is in {path}")
+    say("a new {halves.quote(item.id)} has replaced the one that was withheld, which is in {path}")
   }
 }

@@ -1,6 +1,6 @@
 // Finds a session's items by their quotes and brackets alone, so that damage inside one can't spoil
 // the rest. Whether anything is valid is left to the JSON parser.
-import json
+import ./halves
 
 // `outline` is the file with {} in place of each item.
 pub data Parts { outline: List<u8>, items: List<List<u8>> }
@@ -34,6 +34,17 @@ pub fn id_of(item: [u8]) -> Text? {
   id.string(item)
 }
 
+// Returns the names of a valid object's own members, as they're written.
+pub fn names_in(object: [u8]) -> List<Text> {
+  pieces = pieces_in(object, object.find('{') else return [])
+  var names = List<Text>()
+  for at in 1..pieces.size {
+    if pieces[at].of(object) == ":" { names.push(pieces[at - 1].of(object).utf8_lossy()) }
+  }
+
+  names
+}
+
 // Returns the bytes less their spacing outside strings. A space stays between two words, since
 // taking that one out can mend an item.
 pub fn without_spacing(bytes: [u8]) -> List<u8> {
@@ -64,7 +75,7 @@ fn Piece.of(self, bytes: [u8]) -> [u8] {
   bytes[@start..@end]
 }
 
-fn Piece.string(self, bytes: [u8]) -> Text? { json.unquote(try @of(bytes).utf8()) }
+fn Piece.string(self, bytes: [u8]) -> Text? { halves.unquote(@of(bytes)) }
 
 // Returns the values of the outermost object's own members that have this name.
 fn values_named(bytes: [u8], name: Str) -> List<Piece> {

@@ -1,8 +1,8 @@
 // What the user is told.
 import io
-import json
 import printf
 import ./carried { Changes }
+import ./halves
 import ./history { History }
 import ./journal { Journal }
 import ./search { Search }
@@ -38,7 +38,7 @@ fn withheld(saved: Session, found: Search) -> List<Withheld> {
       "trial {number} failed with it, and trial {number - 1} started without it"
     } else {
       absent = item.needs.first_where(need => not rest[need]) else panic("nothing else withholds")
-      "it needs {json.quote(saved.items[absent].id)}, which is withheld"
+      "it needs {halves.quote(saved.items[absent].id)}, which is withheld"
     }
 
     list.push(Withheld { name: item.name(), reason })

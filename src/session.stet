@@ -2,12 +2,13 @@
 // them.
 import graph
 import json { Json }
+import ./halves
 import ./outline
 
 pub type Kind = screen | workspace | window | plugin
 
 // `saved` is the item's JSON, just as it was read. `needs` has the position of each of `needed_ids`
-// in the session's items.
+// in the session's items. Ids are as `halves` spells them, so show one with `halves.quote`.
 pub data Item { id: Text, kind: Kind, needed_ids: List<Text>, needs: List<Size>, saved: Text }
 
 // An item that isn't restored, with the reason in the user's words.
@@ -27,7 +28,7 @@ pub type Session {
   claim every at in 0..@items.size { points_to_needs(@items, at) }
 
 spec fn is_as_saved(item: Item) -> Bool {
-  json.means(json.unmarked(item.saved), Header {
+  json.means(json.unmarked(halves.spell_out(item.saved)), Header {
     id: item.id,
     kind: item.kind,
     needs: item.needed_ids,
@@ -44,10 +45,11 @@ spec fn points_to_needs(items: [Item], at: Int) -> Bool {
 data Header is Json { id: Text, kind: Kind, needs: List<Text> = [] }
 
 type Entry { header: Header, saved: Text }
-  claim json.means(json.unmarked(@saved), @header)
+  claim json.means(json.unmarked(halves.spell_out(@saved)), @header)
 
-// A top-level member other than `items`. `value` is its JSON.
-pub data Member { name: Text, value: Text }
+// A top-level member other than `items`. `value` is its JSON. If `halves` has spelled out any of
+// its name, `written` is the name's JSON.
+pub data Member { name: Text, value: Text, written: Text? = none }
 
 // All that a session file has, in the file's order, whether or not its items make sense.
 pub data Contents { members: List<Member>, items: List<List<u8>> }
@@ -67,11 +69,12 @@ pub fn contents_of(contents: [u8]) -> Contents {
 
   // If the name is repeated, a list that was passed over would be lost at the next save.
   var item_count = 0, members = List<Member>()
-  for member in doc.root().entries() {
+  names = outline.names_in(parts.outline)
+  for at, member in doc.root().entries().list() {
     if member.name == "items" {
       item_count += member.value.items().count()
     } else {
-      members.push(Member { name: member.name, value: member.value.raw().text() })
+      members.push(Member.of(names[at], member.value.raw().text()))
     }
   }
 
@@ -84,7 +87,12 @@ pub fn is_session(contents: [u8]) -> Bool {
   true
 }
 
-fn Member.line(self) -> Text { "{json.quote(@name)}:{@value}" }
+fn Member.of(written: Str, value: Str) -> Member {
+  name = halves.unquote(written) else panic("a name is a string")
+  Member { name, value, written: if name.has('\0') { written } else { none } }
+}
+
+fn Member.line(self) -> Text { "{@written else json.quote(@name)}:{@value}" }
 
 // An item that can't be known by its id is called by its place in `names`, or else by its number.
 pub fn Contents.session(self, names: [Text] = []) -> Session {
@@ -100,9 +108,11 @@ pub fn Contents.file(self) -> List<u8> {
 
 // Returns the id that a session takes an item to have, even if the item is malformed.
 pub fn id_of(item: [u8]) -> Text? {
-  header = json.decode<Header>(item) catch _ { return outline.id_of(item) }
+  header = read_header(item) catch _ { return outline.id_of(item) }
   header.id
 }
+
+fn read_header(item: [u8]) -> Header { json.decode<Header>(halves.spell_out(item)) }
 
 fn read_json(contents: [u8]) -> json.Doc {
   json.parse_with(contents, json.Options { allow_duplicates: true, keep_deeper_raw: true })
@@ -126,7 +136,7 @@ fn Session.of(saved_items: [List<u8>], names: [Text], take other_members: List<T
       entries.size == index and every at in 0..index { entries[at].saved.bytes == saved_items[at] }
     }
 
-    header = json.decode<Header>(bytes) catch e {
+    header = read_header(bytes) catch e {
       reason = if is_json(bytes) { "it can't be read: {e}" } else { "it isn't valid JSON" }
       unusable.push(Withheld { name: name_at(names, index), reason })
       if outline.id_of(bytes) is some(id) { ids.add(id) }
@@ -134,7 +144,7 @@ fn Session.of(saved_items: [List<u8>], names: [Text], take other_members: List<T
     }
 
     if ids.has(header.id) {
-      reason = "an earlier item has the id {json.quote(header.id)}"
+      reason = "an earlier item has the id {halves.quote(header.id)}"
       unusable.push(Withheld { name: name_at(names, index), reason })
     } else {
       ids.add(header.id)
@@ -191,9 +201,9 @@ fn in_dependency_order(
       reason = if needs.is_on_cycle(components, index) {
         "its dependencies lead back to itself"
       } else if ids.has(absent) {
-        "it needs {json.quote(absent)}, which is withheld"
+        "it needs {halves.quote(absent)}, which is withheld"
       } else {
-        "it needs {json.quote(absent)}, which isn't in the session"
+        "it needs {halves.quote(absent)}, which isn't in the session"
       }
 
       unusable.push(Withheld { name: name_of(kind, id), reason })
@@ -208,7 +218,7 @@ fn in_dependency_order(
   items
 }
 
-fn name_of(kind: Kind, id: Str) -> Text { "{kind.name} {json.quote(id)}" }
+fn name_of(kind: Kind, id: Str) -> Text { "{kind.name} {halves.quote(id)}" }
 
 fn name_at(names: [Text], index: Size) -> Text {
   if names.get(index) is some(name) { name } else { "item {index + 1}" }
