@@ -1,5 +1,6 @@
 // The last session that unloop read or wrote in session.json, to put back if that file is damaged.
 import ./home { Home }
+import ./journal { Journal }
 import ./requests
 import ./saves
 import ./session
@@ -13,14 +14,13 @@ pub fn remember(folder: Home, contents: [u8]) {
   }
 }
 
-pub fn last(folder: Home) -> List<u8>? {
+pub fn last(folder: Home, notes: Journal?) -> List<u8>? {
   if folder.read(file_name) is some(kept) and session.is_session(kept) { return kept }
-  last_by_notes(folder)
+  last_by_notes(folder, try notes)
 }
 
 // Earlier releases didn't keep the file, but their notes show which version they left in place.
-fn last_by_notes(folder: Home) -> List<u8>? {
-  notes = try home.read_journal(folder.top)
+fn last_by_notes(folder: Home, notes: Journal) -> List<u8>? {
   digest = requests.accepted(folder) else notes.session
   if digest == notes.session
       and home.read_carried(folder.top) is none

@@ -77,15 +77,17 @@ claim before exec.start(_, options) {
 }
 
 // A trial that lacks any item isn't noted as whole, or given the file that can become the session.
-claim before Home.add_note(_, note) {
-  if note is :trial(plan) {
-    last Session.with_only(saved, items) returned file
-      and plan.is_whole == (saved.unusable.is_empty() and not items.has(false))
-      and last Home.save(_, name, contents) returned _
-      and contents == file.bytes
-      and (name == "whole.json") == plan.is_whole
+claim before Home.add_note(_, note) inside restorer.Restorer.run_trial,
+  restorer.finish_last_run,
+  restorer.collect {
+    if note is :trial(plan) {
+      last Session.with_only(saved, items) returned file
+        and plan.is_whole == (saved.unusable.is_empty() and not items.has(false))
+        and last Home.save(_, name, contents) returned _
+        and contents == file.bytes
+        and (name == "whole.json") == plan.is_whole
+    }
   }
-}
 
 // No two starts share a note.
 claim before exec.start(_, _) inside restorer.Restorer.run_trial {

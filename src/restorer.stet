@@ -106,7 +106,7 @@ fn Restorer.resume(folder: Home) -> Restorer {
   var has_died = false
   if edit earlier is some(notes) { has_died = finish_last_run(folder, edit notes) }
 
-  saves.mend(folder)
+  saves.mend(folder, earlier)
   carrying.revert_if_asked(folder)
   requests.clear_accepted(folder)
   contents = home.read_session(folder.top)

@@ -270,12 +270,11 @@ fn judge_change(folder: Home, full: Digest, attempt: Attempt) {
 }
 
 // If session.json isn't a session, whoever damaged it, this puts back the last one that it had.
-pub fn mend(folder: Home) {
+pub fn mend(folder: Home, notes: Journal?) {
   // Only what isn't a session is replaced, by the last that's known, and once it's in a copy.
   claim before Home.replace_session(_, contents) {
     last home.read_session returned current
-      and last is_session(judged) returned false
-      and judged == current
+      and (any is_session(judged) returned false { judged == current })
       and last known.last returned some(original)
       and contents == original
       and last Home.save(_, name, kept) returned _
@@ -285,7 +284,7 @@ pub fn mend(folder: Home) {
 
   current = home.read_session(folder.top)
   if is_session(current) { return }
-  original = known.last(folder) else return
+  original = known.last(folder, notes) else return
   damaged = keep_copy(folder, current)
   if try_to_replace(folder, original) {
     say("session.json was damaged, so its last session was put back. The damage is in {damaged}")
@@ -313,5 +312,5 @@ pub fn foresee(top: Path, kept_notes: Journal?) -> List<u8> {
     if original is some(contents) { return contents }
   }
 
-  if is_session(current) { current } else { known.last(folder) else current }
+  if is_session(current) { current } else { known.last(folder, kept_notes) else current }
 }

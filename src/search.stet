@@ -235,7 +235,13 @@ pub fn Search.next(self) -> Selection {
   var is_wanted = copy @base
   if suspects.size > 1 {
     // An item needs only earlier ones, so the first half can do without the second.
-    for suspect in suspects[..suspects.size / 2] { is_wanted[suspect] = true }
+    for suspect in suspects[..suspects.size / 2] {
+      invariant every at in 0..is_wanted.size {
+        if is_wanted[at] { @base[at] or failing[at] }
+      }
+
+      is_wanted[suspect] = true
+    }
   } else if @is_base_cleared() {
     is_wanted = copy failing
   }
