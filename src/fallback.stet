@@ -12,6 +12,14 @@ const file_name = "fallback.json"
 // Holds the session that the notes are of. If that's gone, this is a repeat after a crash, and it's
 // held already.
 pub fn hold(folder: Home, notes: Journal) {
+  claim if succeeds {
+    Home.save returned _ or last carrying.tried_file returned none
+  }
+
+  claim before Home.save(_, name, contents) {
+    last carrying.tried_file returned some(file) and name == file_name and contents == file
+  }
+
   if carrying.tried_file(folder, notes) is some(file) { folder.save(file_name, file) }
 }
 

@@ -59,6 +59,9 @@ claim never uses files except [
 
 claim before Home.rename(_, name, new_name) { name == "forget" and new_name == "revert" }
 
+// The last session that worked is only let go where the claims say when.
+claim never uses fallback.release except [saves.collect]
+
 // Items are only taken out, and forgets only dropped as done, where the claims say when.
 claim never uses Carried.take_out except [carrying.forget_if_asked]
 claim never uses requests.clear_forgets except [carrying.forget_if_asked]

@@ -1010,3 +1010,15 @@ test "a saved id doesn't replace a withheld one that differs in half a surrogate
     }
   })
 }
+
+test "a forget isn't refused or lost while a run is putting a damaged session.json back" {
+  set_time_limit(120s)
+  (first, second) = each(("run home desk", "forget home b"), ("forget home b", "run home desk"))
+  with_tool(() => {
+    write_file("home/session.json", three_screens)
+    Exec.register("desk", Script {})
+    expect run_command("run home desk").exit_code == 0
+    write_file("home/session.json", cut_short)
+    check_concurrent(first, second, reads: ["run home desk"])
+  })
+}

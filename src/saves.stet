@@ -97,6 +97,10 @@ pub fn collect(folder: Home, notes: Journal, attempt: Attempt, has_crashed: Bool
 
   claim before carrying.end(_) { attempt.plan.is_whole and last adopt returned true }
 
+  // No save takes over before the session that it replaces is held, and only a desktop frees that.
+  claim before take_save(_, _, _, _) { last fallback.hold(_, held) returned _ and held == notes }
+  claim before fallback.release(_) { attempt.plan.is_final and attempt.outcome is some(:started) }
+
   if not attempt.plan.is_whole or attempt.outcome is not some(:started) {
     judge_change(folder, notes.session, attempt)
   }
