@@ -38,3 +38,19 @@ for id in w24000 w49999; do "$PROGRAM" forget home $id; done
 "$PROGRAM" run --settle 1m home true > out 2> err
 [ "$(wc -l < out)" = 999 ]
 [ "$("$PROGRAM" status home | tail -n 1)" = "carried over: 0 added, 0 altered, 2 removed" ]
+
+# A file that's cut short is put back, and status goes by that meanwhile.
+"$PROGRAM" status home > before
+cp home/session.json whole
+head -c 1000000 whole > home/session.json
+"$PROGRAM" status home | cmp - before
+"$PROGRAM" run --settle 1m home true 2> err | cmp - out
+cmp whole home/session.json
+
+# A compositor needs a screen, the only one is last, and every id has half a surrogate pair.
+rm -r home/unloop
+sed 's/"w\([0-9]\)/"\\udce9\1/g; s/24000"\(.*\), "is_bad": true/24000"\1/
+  s/^]}/, {"id": "s", "kind": "screen"}]}/' original > home/session.json
+"$PROGRAM" run --settle 1m home sh -c '
+  grep -q screen "$UNLOOP_SESSION" && ! grep -q is_bad "$UNLOOP_SESSION"' > out 2> err
+[ "$(cut -d : -f 1 out)" = 'withheld window "\udce931337"' ]
