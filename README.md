@@ -87,12 +87,12 @@ The first time that session.json changes during or just after a failed trial tha
 
 While session.json is waiting to be put back, for any reason, `status` and `forget` go by the version that will be put back, and leave the file alone.
 
-**A read-only session.json is never replaced, even to put it back.** So a compositor that leaves a new read-only one at each crash has the search start over each time, and can keep you from a desktop. And if carrying would have ended, it goes on, and the desktop's save is kept as a copy.
+**A read-only session.json is never replaced, even to put it back,** unless unloop runs as root. So a compositor that leaves a new read-only one at each crash has the search start over each time, and can keep you from a desktop. And if carrying would have ended, it goes on, and the desktop's save is kept as a copy.
 
 ## How sure it is
 Part of each rule below is proved, and the rest is only tested. These jobs, which several rules rely on, are only tested:
 - **Getting from one run to the next.** Each proof is about one run. None says that a write survives a power cut, that a run finds what the last one left, or that only one run uses a folder. The notes and the carried session have no checksum, so damage that leaves them readable is believed.
-- **Reading a session:** splitting it into its items and other members, and finding an item's id in order to carry or forget it.
+- **Reading a session:** splitting it into its items and other members, finding an item's id in order to carry or forget it, and keeping halves of surrogate pairs apart.
 - **Storing the carried session.** What a save or a forget does to a list of items is proved. That unloop starts from the right list, writes the result to disk and makes its trials from that is not.
 - **What's in the copy** that a forget, a revert or a replaced item leaves.
 - **Working out a file's path or its SHA-256.**
@@ -102,11 +102,12 @@ Part of each rule below is proved, and the rest is only tested. These jobs, whic
 | No item is restored without what it needs | The compositor's file has just the trial's items, unaltered. Each comes after all that it needs. | That no two of them have the same id. |
 | Each trial is noted first | Each start has its own note, added beforehand, which lists just that trial's items. | Just the jobs above. |
 | Blame has evidence | When an item is blamed, its trial has failed twice, and the same trial without it has started twice. No other blamed item was in that trial. | That the search ends, finds the bad items and gets past one fluke. Handing blame on to a carried session. Blame can be wrong for crashes that come and go, as above. |
-| unloop doesn't give up early | It only gives up the search after two failures in a row with no items, or at least 100 failures in all. A signal, a bad file or a command that can't be run can still end a run. | That the next run starts over. |
+| unloop doesn't give up early | It only gives up the search after two failures in a row with no items and no start since, or at least 100 failures in all. A signal, a bad file or a command that can't be run can still end a run. | That each screen is tried alone first, and that the next run starts over. |
 | The evidence is what happened | The search and the notes get each trial's own outcome. A resumed search has the trials that were read from the notes, in order, each with its own outcome. A trial that unloop died in counts as failed. | Judging whether the compositor started, that SIGTERM or SIGHUP is a failure only the second time in a row, that every note is read, and when to resume. |
-| The full session is safe | Before each trial, the session.json that the run began with is saved in a second file. unloop only replaces session.json with the save of a trial that started with nothing withheld, or to put back the full session or your accepted edit. Before it puts one back, it keeps a copy of the version that it found there. | That an overwritten session does get put back, and a good save does get kept. Telling a first change from a further one, and which edit you accepted. That unloop's other files stay in FOLDER/unloop. |
+| The full session is safe | Before each trial, the session.json that the run began with is saved in a second file. unloop only replaces session.json with the save of a trial that started with nothing withheld, to put back the full session or your accepted edit, or when it has found no session there. Before it puts one back, it keeps a copy of the version that it found there. | That an overwritten session does get put back, and a good save does get kept. Telling a first change from a further one, which edit you accepted, and which session was the last in a damaged file. That `status` and `forget` go by what will be put back. That unloop's other files stay in FOLDER/unloop. |
+| A bad save doesn't cost the last session that worked | Before unloop takes in a desktop's save, it writes the session that the desktop began with to a second file, if it finds that session. It only lets go of that file after a desktop. | Finding that session, that it's still held when the save fails, that it then becomes a copy and is named, and that ordinary logins leave none. |
 | Carrying loses no withheld item | Merging a save gives the save's items first, and keeps every withheld item unaltered, unless the save has a new one with its id. A save is only carried after a trial that became your desktop. A revert only happens when you've asked, and after a copy is saved. | That the merge is given the right save, and told rightly what was withheld. The order of withheld items, that identical ones all stay, and that closed ones stay closed. Merging an edit, and the counts in `status`. |
 | Forgetting takes only what you named | `forget` passes on just the id that you gave. A run takes out just the items with the ids that it finds requested. If there are any, it saves a copy, then writes the session, and only then drops the requests. | Storing and reading the requests, even from commands that run at the same time. That a run acts on them once, before its first trial. Refusing an unknown id, that other blame stays, and that a revert cancels them. |
 | You get the rest, and a list | Your desktop has every usable item but the blamed ones and those that need them. unloop works out exactly which items it lacks, and saves a list before leaving you with it. | Which items are unusable, that damage in one costs no others, and the text of the list. |
 
-The tests cut the power and fail a write at each step on a fake disk, and check the list against what a fake compositor saw, through random crashes, power cuts and signals. They check that the search ends in every rhythm of failures up to six starts long, and when starts rewrite session.json and crashes end unloop. They check runs of saves, edits, retries, reverts and forgets against a plain model of carrying. They put a stray byte at each place in a session. The scripts in test/ use real crashes, kills and hangs, and a session of 50,000 items. It hasn't been tried with a real compositor.
+The tests cut the power and fail a write at each step on a fake disk, and check the list against what a fake compositor saw, through random crashes, power cuts and signals. They check that the search ends in every rhythm of failures up to six starts long, and when starts rewrite session.json and crashes end unloop. They check runs of saves, edits, retries, reverts, forgets and damage against a plain model of carrying. They draw runs of good and bad saves, sessions for a compositor that needs a screen, and ids with halves of surrogate pairs. They put a stray byte at each place in a session. The scripts in test/ use real crashes, kills, hangs and links, and a session of 50,000 items. It hasn't been tried with a real compositor.
