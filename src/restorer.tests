@@ -548,7 +548,7 @@ test "until all of it has started, the full session isn't lost, wherever the com
 
 test "wherever the power fails, a failed start that overwrites the session doesn't cost it" {
   var desktop = FakeDesktop { bad: ["blur"], saves: newer_session, save_path: "home/session.json" }
-  Fs.power_loss_after = each(0..270)
+  Fs.power_loss_after = each(0..300)
   _ = desktop.boot_until_restored(each(0..3))
   expect text_of("session.json") == full_session or has_copy_of(full_session)
 }
@@ -651,7 +651,7 @@ test "wherever else the power or a write fails, the first change stands and no o
   bad = each(Id.blur, :clock)
   var desktop = FakeDesktop { bad: [bad.name], counts_starts: true, fates: [:dies] }
   for _ in 0..each(1, 2) { desktop.die_in_a_trial() }
-  changes = each(0..70)
+  changes = each(0..90)
   if each(true, false) { Fs.power_loss_after = changes } else { Fs.failing_changes = [changes] }
   _ = desktop.boot_until_restored(each(0..3))
   desktop.expect_one_change_at_most(bad)
