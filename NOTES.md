@@ -64,10 +64,10 @@
   link outside, unless that's how the command line spells the folder's absolute path.
 - The session that's put back in a damaged session.json is the last that `run` or `accept` saw there,
   which may be the empty one of a missing file. What only `status` or `forget` has read doesn't
-  count. Damage in a whole desktop is put right by the next run, so that desktop's save is only a
-  copy.
+  count. Damage in a whole desktop waits for the next run, unless that desktop has saved. Then it's
+  put right first, and the save takes over as usual.
 - A save that isn't a session, or isn't a plain file that can be read, is dropped. If session.json
-  is read-only, or was changed while a whole desktop ran, the desktop's save is kept as a copy
+  is read-only, or was edited while a whole desktop ran, the desktop's save is kept as a copy
   instead, and any carrying goes on without it. A session.json that's been overwritten and can't be
   put back is used as it is.
 - For the rule on a first change to session.json and further ones, a trial that SIGTERM or SIGHUP

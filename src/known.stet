@@ -25,9 +25,7 @@ fn last_by_notes(folder: Home, notes: Journal) -> List<u8>? {
   if digest == notes.session
       and home.read_carried(folder.top) is none
       and notes.attempts.last() is some(attempt)
-      and attempt.is_desktop()
-      and attempt.plan.is_whole
-      and (saves.read_save(folder, attempt.plan) catch _ { none }) is some(save) {
+      and saves.whole_save(folder, attempt) is some(save) {
     return save
   }
 

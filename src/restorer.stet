@@ -181,6 +181,8 @@ fn collect(folder: Home, edit notes: Journal, has_crashed: Bool) {
   claim notes.session == old notes.session
 
   if notes.attempts.last() is some(last) and not last.is_collected {
+    // Damage would be taken for an edit, and have the save set aside.
+    if saves.whole_save(folder, last) is not none { saves.mend(folder, notes) }
     saves.collect(folder, notes, last, has_crashed)
     known.remember(folder, home.read_session(folder.top))
     add_note(folder, edit notes, :collected)

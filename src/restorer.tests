@@ -67,6 +67,8 @@ type FakeDesktop {
   // If set, the desktop saves this as it ends. It only syncs it if it ends in a power cut.
   saves_at_end: Text? = none,
   end: End = :logout,
+  // If set, the desktop empties session.json as it ends.
+  damages_session: Bool = false,
   // If set, the user asks to forget this from inside the desktop. It's cleared once they have.
   forgets: Text? = none,
   // If set, each start writes a new count of starts straight into session.json.
@@ -149,6 +151,7 @@ FakeDesktop is Compositor {
       io.save(system.any_path(@save_path else @file), contents, @end is :power_cut) catch _ {}
     }
 
+    if @damages_session { write_session("") }
     @is_running = false
     if @end is :power_cut { Fs.power_loss_after = 0 }
     if @end is :crash { :crashed("it crashed") } else { :normal }
@@ -1506,4 +1509,17 @@ test "a compositor that needs a screen gets all that's good if any screen is, ev
   } else {
     expect desktop.boot_until_done() == :hopeless and desktop.successes.is_empty()
   }
+}
+
+test "damage to session.json doesn't keep a whole desktop's save from taking its place" {
+  end = each(End.all)
+  var desktop = FakeDesktop { saves_at_end: newer_session, end, damages_session: true }
+  _ = desktop.log_in() catch _ {
+    Disk.restart(0)
+    Result.told_to_end
+  }
+
+  desktop = FakeDesktop {}
+  expect desktop.log_in() == :ended(:normal) and stored_session() == newer_session
+  expect has_copy_of("") and has_copy_of(full_session) == (end is not :logout)
 }

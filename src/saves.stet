@@ -165,6 +165,12 @@ pub fn read_save(folder: Home, plan: Plan) -> List<u8>? {
   contents
 }
 
+// Returns what this trial saved, if it was a desktop with nothing withheld, and the save is good.
+pub fn whole_save(folder: Home, attempt: Attempt) -> List<u8>? {
+  if not attempt.is_desktop() or not attempt.plan.is_whole { return none }
+  read_save(folder, attempt.plan) catch _ { none }
+}
+
 // Returns a good save, and tells the user of a bad one.
 fn what_was_saved(folder: Home, plan: Plan) -> List<u8>? {
   read_save(folder, plan) catch e {
