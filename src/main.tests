@@ -1022,3 +1022,28 @@ test "a forget isn't refused or lost while a run is putting a damaged session.js
     check_concurrent(first, second, reads: ["run home desk"])
   })
 }
+
+test "a session that only accept has seen is put back in a damaged file" {
+  window_first = `{"items":[{"id":"a","kind":"window","needs":["s"]},{"id":"s","kind":"screen"}]}`
+  with_tool(() => {
+    write_file("home/session.json", window_first)
+    expect run_command("accept home") == CommandResult {}
+    write_file("home/session.json", "[]\n")
+    result = log_in()
+    expect result.exit_code == 0 and result.stderr.contains("put back")
+    expect ids_given() == "s a" and read_file("home/session.json") == window_first
+  })
+}
+
+test "a desktop with an item withheld that saves and crashes leaves a copy too" {
+  with_cycle = `{"items":[{"id":"s","kind":"screen"},{"id":"a","kind":"window","needs":["s"]},`
+    + `{"id":"c","kind":"window","needs":["c"]}]}`
+  with_tool(() => {
+    write_file("home/session.json", with_cycle)
+    result = log_in(saves: one_screen, exits_with: 1)
+    expect result.exit_code == 1
+    expect result.stdout == "withheld window \"c\": its dependencies lead back to itself\n"
+    expect result.stderr.contains("your last desktop began with")
+    expect copy_named_in(result.stderr) == with_cycle
+  })
+}

@@ -1523,3 +1523,20 @@ test "damage to session.json doesn't keep a whole desktop's save from taking its
   expect desktop.log_in() == :ended(:normal) and stored_session() == newer_session
   expect has_copy_of("") and has_copy_of(full_session) == (end is not :logout)
 }
+
+test "the search goes on from a screen that starts alone, and a retry brings everything back" {
+  write_session(
+    `{"items":[{"id":"p","kind":"plugin"},{"id":"q","kind":"plugin"},`
+      + `{"id":"s","kind":"screen"},{"id":"a","kind":"window","needs":["s"]}]}`
+  )
+  var desktop = FakeDesktop { bad: ["a"], needs_screen: true }
+  expect desktop.log_in() == :ended(:normal)
+  expect Stderr.bytes.ends_with("trial 17, with 3 of 4 items, started\n")
+  expect text_of("unloop/withheld.txt")
+    == "withheld window \"a\": trial 16 failed with it, and trial 15 started without it\n"
+
+  requests.ask_retry(Home.open("home"))
+  desktop = FakeDesktop {}
+  expect desktop.log_in() == :ended(:normal) and desktop.restored() == "p q s a"
+  expect Stderr.bytes.ends_with("trial 1, with 4 of 4 items, started\n")
+}

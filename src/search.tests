@@ -67,6 +67,12 @@ test "of two items that only crash together, just the later is withheld" {
   expect digits(search.rest()) == "111101"
 }
 
+test "if the only two items crash together, the second is blamed in the fifth trial" {
+  var search = independent(2)
+  search.finish(items => not (items[0] and items[1]))
+  expect digits(search.rest()) == "10" and search.blamed_in(1) == 5
+}
+
 test "a compositor that never starts gets nothing blamed" {
   var search = independent(each(0..10))
   search.finish(_ => false)

@@ -12,7 +12,7 @@ echo "an item that hangs the compositor is found"
   if grep -q blur "$UNLOOP_SESSION"; then sleep 30; fi
   echo >&$UNLOOP_READY_FD; sleep 0.5' > out 2> err
 grep -q "failed: it wasn't ready in time" err
-grep -q 'withheld plugin "blur"' out
+[ "$(cat out)" = 'withheld plugin "blur": trial 5 failed with it, and trial 4 started without it' ]
 
 # expect_first_trial TEXT SCRIPT
 expect_first_trial() {
