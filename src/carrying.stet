@@ -6,6 +6,7 @@ import ./halves
 import ./history { History }
 import ./home { Home }
 import ./journal { Digest, Journal, Plan, digest_of }
+import ./layout
 import ./report { say }
 import ./requests
 import ./saves
@@ -48,9 +49,9 @@ pub fn past_of(carrying: Carrying?) -> History { carrying?.past else History {} 
 
 fn read(top: Path) -> Carrying? { bytes.try_decode<Carrying>(try home.read_carried(top)) }
 
-fn Carrying.write(self, folder: Home) { folder.save(home.carried_file, bytes.encode(self)) }
+fn Carrying.write(self, folder: Home) { folder.save(layout.carried_session, bytes.encode(self)) }
 
-pub fn end(folder: Home) { folder.remove(home.carried_file) }
+pub fn end(folder: Home) { folder.remove(layout.carried_session) }
 
 // Gives up the changes, if the user has asked. It's safe to repeat this after a crash.
 pub fn revert_if_asked(folder: Home) {

@@ -4,10 +4,9 @@
 import ./carrying
 import ./home { Home }
 import ./journal { Journal }
+import ./layout
 import ./report { say }
 import ./saves
-
-const file_name = "fallback.json"
 
 // Holds the session that the notes are of. If that's gone, this is a repeat after a crash, and it's
 // held already.
@@ -17,16 +16,16 @@ pub fn hold(folder: Home, notes: Journal) {
   }
 
   claim before Home.save(_, name, contents) {
-    last carrying.tried_file returned some(file) and name == file_name and contents == file
+    last carrying.tried_file returned some(file) and name == layout.fallback and contents == file
   }
 
-  if carrying.tried_file(folder, notes) is some(file) { folder.save(file_name, file) }
+  if carrying.tried_file(folder, notes) is some(file) { folder.save(layout.fallback, file) }
 }
 
 // Keeps the session that's held, if any, as a copy, and says where.
 pub fn keep(folder: Home) {
-  file = folder.read(file_name) else return
+  file = folder.read(layout.fallback) else return
   say("the session that your last desktop began with is kept as {saves.keep_copy(folder, file)}")
 }
 
-pub fn release(folder: Home) { folder.remove(file_name) }
+pub fn release(folder: Home) { folder.remove(layout.fallback) }

@@ -2,6 +2,7 @@
 import io
 import unix { FileInfo }
 import ./journal { Journal, Note }
+import ./layout
 import ./links
 
 // Before the first logout there's no file, which is the same as having saved nothing.
@@ -27,14 +28,14 @@ fn is_read_only(path: Path) -> Bool {
   FileInfo.check_access(path, :write) is :failed(:denied | :read_only)
 }
 
+// These two don't need unloop/ to be made first. They spell out their names from `layout`, since a
+// name that's filled in to a path is taken for data, and has stricter rules about links.
 pub fn read_journal(top: Path) -> Journal? {
   journal.parse(io.read("{top}/unloop/journal") catch io.Error { reason: :missing, .. } { [] })
 }
 
-pub const carried_file = "carried"
-
 pub fn read_carried(top: Path) -> List<u8>? {
-  some(io.read("{top}/unloop/{carried_file}")) catch io.Error { reason: :missing, .. } { none }
+  some(io.read("{top}/unloop/carried")) catch io.Error { reason: :missing, .. } { none }
 }
 
 pub type Home {
@@ -105,13 +106,13 @@ pub fn Home.add_note(self, note: Note) {
     }
   }
 
-  @own.append_lines("journal", note.line())
+  @own.append_lines(layout.notes, note.line())
 }
 
 pub fn Home.start_journal(self, digest: journal.Digest, carried: Int) -> Journal {
   claim if succeeds { result.session == digest and result.attempts.is_empty() }
 
   second_line = if carried == 0 { "" } else { Note.carried(carried).line() }
-  @save("journal", Note.session(digest).line() + second_line)
+  @save(layout.notes, Note.session(digest).line() + second_line)
   Journal { session: digest, carried }
 }

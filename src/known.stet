@@ -1,21 +1,20 @@
 // The last session that unloop read or wrote in session.json, to put back if that file is damaged.
 import ./home { Home }
 import ./journal { Journal }
+import ./layout
 import ./requests
 import ./saves
 import ./session
 
-const file_name = "known.json"
-
 // `contents` is what's in session.json now. It's passed over if it isn't a session.
 pub fn remember(folder: Home, contents: [u8]) {
-  if folder.read(file_name) != contents and session.is_session(contents) {
-    folder.save(file_name, contents)
+  if folder.read(layout.known) != contents and session.is_session(contents) {
+    folder.save(layout.known, contents)
   }
 }
 
 pub fn last(folder: Home, notes: Journal?) -> List<u8>? {
-  if folder.read(file_name) is some(kept) and session.is_session(kept) { return kept }
+  if folder.read(layout.known) is some(kept) and session.is_session(kept) { return kept }
   last_by_notes(folder, try notes)
 }
 

@@ -12,6 +12,7 @@ import ./compositor { Supervisor }
 import ./fallback
 import ./home { Home }
 import ./journal { Journal }
+import ./layout
 import ./report { say }
 import ./requests
 import ./restorer
@@ -143,7 +144,7 @@ fn run(top: Path, words: [Text], options: Run) -> u8 {
   }
 
   folder = Home.open(top)
-  lock = folder.lock("lock", lock_wait) catch io.Error { reason: :busy, .. } {
+  lock = folder.lock(layout.run_lock, lock_wait) catch io.Error { reason: :busy, .. } {
     return complain(2, "another unloop is using {top.display()}")
   }
 

@@ -5,6 +5,7 @@ import ./compositor { Compositor, Ending, Startup }
 import ./home { Home }
 import ./journal { Attempt, Journal, Note, Outcome, Plan }
 import ./known
+import ./layout
 import ./report { say }
 import ./requests
 import ./saves
@@ -257,7 +258,7 @@ fn Restorer.run_trial<C: Compositor>(edit self, edit desktop: C) -> Result? {
 
   // This is written first, so that the desktop can show it as it starts.
   if is_final {
-    @home.save("withheld.txt", report.withheld_list(@saved, @search))
+    @home.save(layout.withheld_list, report.withheld_list(@saved, @search))
   }
 
   plan = @prepare(items, is_final)

@@ -6,6 +6,7 @@ import ./fallback
 import ./home { Home }
 import ./journal { Attempt, Digest, Journal, Outcome, Plan, digest_of }
 import ./known
+import ./layout
 import ./report { say }
 import ./requests
 import ./session { is_session }
@@ -13,30 +14,20 @@ import ./session { is_session }
 // The file that a trial's command reads, and saves over. A trial with items withheld is never told
 // the name of the one that can become the saved session.
 pub fn trial_file(plan: Plan) -> Str {
-  if plan.is_whole { "whole.json" } else { "partial.json" }
+  if plan.is_whole { layout.whole_trial } else { layout.partial_trial }
 }
-
-// The session from before the latest whole trial. A lasting copy at each login would fill the disk.
-const spare_file = "spare.json"
-
-// This is there from the first time that the session changes in a failed whole trial, until the
-// user has had a desktop. It has the digest of the version that isn't a further change: the one
-// that the first change left, or that a later trial found. So `collect` can be repeated.
-const changed_file = "changed"
 
 // `contents` is the full session.
 pub fn prepare_for_whole_trial(folder: Home, contents: [u8]) {
-  folder.save(spare_file, contents)
-  if folder.read(changed_file) is not none {
-    folder.save(changed_file, digest_of(home.read_session(folder.top)))
+  folder.save(layout.spare, contents)
+  if folder.read(layout.changed) is not none {
+    folder.save(layout.changed, digest_of(home.read_session(folder.top)))
   }
 }
 
-fn copy_file(digest: Digest) -> Text { "copy-{digest}.json" }
-
 // Keeps a version of the session for good, and returns its path.
 pub fn keep_copy(folder: Home, contents: [u8]) -> Text {
-  name = copy_file(digest_of(contents))
+  name = layout.copy_of(digest_of(contents))
   folder.save(name, contents)
   folder.path_of(name)
 }
@@ -50,7 +41,7 @@ pub fn accept(folder: Home, contents: [u8]) {
 
 // Returns none if the copy is missing or damaged.
 pub fn read_copy(folder: Home, digest: Digest) -> List<u8>? {
-  contents = try folder.read(copy_file(digest))
+  contents = try folder.read(layout.copy_of(digest))
   if digest_of(contents) == digest { contents } else { none }
 }
 
@@ -60,7 +51,7 @@ pub fn read_version(folder: Home, digest: Digest) -> List<u8>? {
 }
 
 fn read_spare(folder: Home, digest: Digest) -> List<u8>? {
-  contents = try folder.read(spare_file)
+  contents = try folder.read(layout.spare)
   if digest_of(contents) == digest { contents } else { none }
 }
 
@@ -86,7 +77,7 @@ pub fn collect(folder: Home, notes: Journal, attempt: Attempt, has_crashed: Bool
     (attempt.plan.is_whole and attempt.outcome is some(:started))
       or (last home.read_session returned current
         and last Home.save(_, name, kept) returned _
-        and name == copy_file(digest_of(current))
+        and name == layout.copy_of(digest_of(current))
         and kept == current)
   }
 
@@ -111,7 +102,7 @@ pub fn collect(folder: Home, notes: Journal, attempt: Attempt, has_crashed: Bool
   }
 
   if not attempt.is_desktop() { return }
-  folder.remove(changed_file)
+  folder.remove(layout.changed)
   save = what_was_saved(folder, attempt.plan)
   if save is not none or has_moved_on(folder, notes) { fallback.hold(folder, notes) }
   if save is some(contents) { take_save(folder, notes, attempt.plan, contents) }
@@ -224,7 +215,7 @@ fn protect(folder: Home, full: Digest, when: Str) {
     remedy = if try_to_replace(folder, original) {
       "was put back. The change is in {other}"
     } else {
-      "used to be {folder.path_of(copy_file(wanted))}"
+      "used to be {folder.path_of(layout.copy_of(wanted))}"
     }
 
     say("session.json changed {when}, and {remedy}")
@@ -254,7 +245,7 @@ fn reason_to_undo(folder: Home, full: Digest, attempt: Attempt, current: [u8]) -
 
 // An accepted edit is a change too, even if it was overwritten before unloop saw it in place.
 fn is_further_change(folder: Home, full: Digest, current: Digest) -> Bool {
-  (folder.read(changed_file) is some(first) and first != current.bytes)
+  (folder.read(layout.changed) is some(first) and first != current.bytes)
     or (requests.accepted(folder) is some(edited) and edited != full and edited != current)
 }
 
@@ -267,8 +258,8 @@ fn judge_change(folder: Home, full: Digest, attempt: Attempt) {
   if attempt.plan.is_whole {
     // This is also the copy that `protect` puts back.
     if read_spare(folder, full) is some(original) { old_path = keep_copy(folder, original) }
-    if attempt.outcome is not some(:skipped(_)) and folder.read(changed_file) is none {
-      folder.save(changed_file, digest)
+    if attempt.outcome is not some(:skipped(_)) and folder.read(layout.changed) is none {
+      folder.save(layout.changed, digest)
     }
   }
 
@@ -288,7 +279,7 @@ pub fn mend(folder: Home, notes: Journal?) {
       and last known.last returned some(original)
       and contents == original
       and last Home.save(_, name, kept) returned _
-      and name == copy_file(digest_of(current))
+      and name == layout.copy_of(digest_of(current))
       and kept == current
   }
 
