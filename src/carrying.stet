@@ -2,6 +2,7 @@
 // it, so that a power cut leaves the old or the new.
 import bytes { Bytes }
 import ./carried { Carried, Replaced }
+import ./copies
 import ./halves
 import ./history { History }
 import ./home { Home }
@@ -63,13 +64,13 @@ pub fn revert_if_asked(folder: Home) {
       and whole == carrying.session
       and last Contents.file(written) returned file
       and written == contents
-      and last saves.keep_copy(_, kept) returned _
+      and last copies.keep(_, kept) returned _
       and kept == file
   }
 
   if not requests.is_revert_asked(folder) { return }
   if read(folder.top) is some(carrying) {
-    path = saves.keep_copy(folder, carrying.session.contents().file())
+    path = copies.keep(folder, carrying.session.contents().file())
     say("starting over from session.json. The carried session is kept as {path}")
 
     // The notes may still be those of session.json, from before the first save.
@@ -124,11 +125,11 @@ fn keep_forgotten(folder: Home, items: Contents) {
   claim if succeeds {
     last Contents.file(copied) returned file
       and copied == items
-      and last saves.keep_copy(_, kept) returned _
+      and last copies.keep(_, kept) returned _
       and kept == file
   }
 
-  path = saves.keep_copy(folder, items.file())
+  path = copies.keep(folder, items.file())
   say("what you asked to forget is kept as {path}")
 }
 
@@ -149,7 +150,7 @@ fn Carrying.take_out(edit self, notes: Journal, ids: Set<Text>) -> Contents {
 pub fn resume(folder: Home, file: [u8]) -> Carrying? {
   kept = try home.read_carried(folder.top)
   var carrying = bytes.try_decode<Carrying>(kept) else {
-    say("the carried session is damaged, so it's set aside as {saves.keep_copy(folder, kept)}")
+    say("the carried session is damaged, so it's set aside as {copies.keep(folder, kept)}")
     end(folder)
     return none
   }
@@ -160,7 +161,7 @@ pub fn resume(folder: Home, file: [u8]) -> Carrying? {
 
   // The change may be a crashing compositor's, and an item from a save is in no other file.
   if carrying.session.count_from_saves() < before.count_from_saves() {
-    path = saves.keep_copy(folder, before.contents().file())
+    path = copies.keep(folder, before.contents().file())
     say("the change to session.json overrides some carried items. They're still in {path}")
   }
 
@@ -220,7 +221,7 @@ pub fn carry(folder: Home, notes: Journal, plan: Plan, save: [u8]) {
   kept = read(folder.top)
   if kept is some(newer) and newer.version > notes.carried { return }
   var carrying = tried_version(folder, notes, kept) else {
-    path = saves.keep_copy(folder, save)
+    path = copies.keep(folder, save)
     say("the session that the desktop came from is missing or damaged, so it was saved as {path}")
     return
   }
@@ -239,13 +240,13 @@ fn tried_version(folder: Home, notes: Journal, take kept: Carrying?) -> Carrying
 
   if notes.carried != 0 { return none }
   var file = home.read_session(folder.top)
-  if digest_of(file) != notes.session { file = try saves.read_copy(folder, notes.session) }
+  if digest_of(file) != notes.session { file = try copies.read(folder, notes.session) }
   Carrying.of(file)
 }
 
 // Returns the session that the notes are of, as a file, unless it's gone.
 pub fn tried_file(folder: Home, notes: Journal) -> List<u8>? {
-  if notes.carried == 0 { return saves.read_version(folder, notes.session) }
+  if notes.carried == 0 { return copies.read_copy_or_spare(folder, notes.session) }
   (try tried_version(folder, notes, read(folder.top))).session.contents().file()
 }
 
@@ -268,7 +269,7 @@ fn Carrying.take_save(edit self, notes: Journal, plan: Plan, save: Contents) -> 
 // The copy has nothing else, so an item that's replaced at each login doesn't fill the disk.
 fn keep_replaced(folder: Home, replaced: [Replaced]) {
   old_items = Contents { members: [], items: replaced.map(item => copy item.saved) }
-  path = saves.keep_copy(folder, old_items.file())
+  path = copies.keep(folder, old_items.file())
   for item in replaced {
     say("a new {halves.quote(item.id)} has replaced the one that was withheld, which is in {path}")
   }

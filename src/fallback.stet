@@ -2,11 +2,11 @@
 // its place, it's held here until there's another desktop. It only becomes a lasting copy if
 // something goes wrong, since one for each login would fill the disk.
 import ./carrying
+import ./copies
 import ./home { Home }
 import ./journal { Journal }
 import ./layout
 import ./report { say }
-import ./saves
 
 // Holds the session that the notes are of. If that's gone, this is a repeat after a crash, and it's
 // held already.
@@ -25,7 +25,7 @@ pub fn hold(folder: Home, notes: Journal) {
 // Keeps the session that's held, if any, as a copy, and says where.
 pub fn keep(folder: Home) {
   file = folder.read(layout.fallback) else return
-  say("the session that your last desktop began with is kept as {saves.keep_copy(folder, file)}")
+  say("the session that your last desktop began with is kept as {copies.keep(folder, file)}")
 }
 
 pub fn release(folder: Home) { folder.remove(layout.fallback) }

@@ -1,4 +1,5 @@
 // The last session that unloop read or wrote in session.json, to put back if that file is damaged.
+import ./copies
 import ./home { Home }
 import ./journal { Journal }
 import ./layout
@@ -28,5 +29,5 @@ fn last_by_notes(folder: Home, notes: Journal) -> List<u8>? {
     return save
   }
 
-  saves.read_version(folder, digest)
+  copies.read_copy_or_spare(folder, digest)
 }

@@ -2,6 +2,7 @@
 import io
 import ./carrying
 import ./compositor { Compositor, Ending, Startup }
+import ./copies
 import ./home { Home }
 import ./journal { Attempt, Journal, Note, Outcome, Plan }
 import ./known
@@ -306,7 +307,7 @@ fn Restorer.prepare(self, items: [Bool], is_final: Bool) -> Plan {
   if is_whole {
     saves.prepare_for_whole_trial(@home, @contents)
   } else {
-    _ = saves.keep_copy(@home, @contents)
+    _ = copies.keep(@home, @contents)
   }
 
   file = @saved.with_only(items)

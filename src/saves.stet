@@ -2,6 +2,7 @@
 import io
 import json
 import ./carrying
+import ./copies
 import ./fallback
 import ./home { Home }
 import ./journal { Attempt, Digest, Journal, Outcome, Plan, digest_of }
@@ -25,34 +26,11 @@ pub fn prepare_for_whole_trial(folder: Home, contents: [u8]) {
   }
 }
 
-// Keeps a version of the session for good, and returns its path.
-pub fn keep_copy(folder: Home, contents: [u8]) -> Text {
-  name = layout.copy_of(digest_of(contents))
-  folder.save(name, contents)
-  folder.path_of(name)
-}
-
 // Makes this edit the version that's put back, if session.json is overwritten or damaged.
 pub fn accept(folder: Home, contents: [u8]) {
-  _ = keep_copy(folder, contents)
+  _ = copies.keep(folder, contents)
   requests.accept(folder, contents)
   known.remember(folder, contents)
-}
-
-// Returns none if the copy is missing or damaged.
-pub fn read_copy(folder: Home, digest: Digest) -> List<u8>? {
-  contents = try folder.read(layout.copy_of(digest))
-  if digest_of(contents) == digest { contents } else { none }
-}
-
-// Returns the version of session.json with this digest, from its copy or the spare.
-pub fn read_version(folder: Home, digest: Digest) -> List<u8>? {
-  read_copy(folder, digest) else read_spare(folder, digest)
-}
-
-fn read_spare(folder: Home, digest: Digest) -> List<u8>? {
-  contents = try folder.read(layout.spare)
-  if digest_of(contents) == digest { contents } else { none }
 }
 
 // Deals with what a trial wrote, once its processes are gone. `attempt` is the latest in the notes.
@@ -183,12 +161,14 @@ fn adopt(folder: Home, full: Digest, contents: [u8]) -> Bool {
   current = home.read_session(folder.top)
   if current == contents { return true }
   if digest_of(current) != full {
-    say("session.json changed meanwhile, so the desktop was saved as {keep_copy(folder, contents)}")
+    say(
+      "session.json changed meanwhile, so the desktop was saved as {copies.keep(folder, contents)}"
+    )
     return false
   }
 
   if try_to_replace(folder, contents) { return true }
-  say("the desktop was saved as {keep_copy(folder, contents)}")
+  say("the desktop was saved as {copies.keep(folder, contents)}")
   false
 }
 
@@ -210,8 +190,8 @@ fn protect(folder: Home, full: Digest, when: Str) {
   digest = digest_of(current)
   wanted = requests.accepted(folder) else full
   if digest == full or digest == wanted { return }
-  if read_copy(folder, wanted) is some(original) {
-    other = keep_copy(folder, current)
+  if copies.read(folder, wanted) is some(original) {
+    other = copies.keep(folder, current)
     remedy = if try_to_replace(folder, original) {
       "was put back. The change is in {other}"
     } else {
@@ -257,7 +237,10 @@ fn judge_change(folder: Home, full: Digest, attempt: Attempt) {
   var old_path: Text? = none
   if attempt.plan.is_whole {
     // This is also the copy that `protect` puts back.
-    if read_spare(folder, full) is some(original) { old_path = keep_copy(folder, original) }
+    if copies.read_spare(folder, full) is some(original) {
+      old_path = copies.keep(folder, original)
+    }
+
     if attempt.outcome is not some(:skipped(_)) and folder.read(layout.changed) is none {
       folder.save(layout.changed, digest)
     }
@@ -286,7 +269,7 @@ pub fn mend(folder: Home, notes: Journal?) {
   current = home.read_session(folder.top)
   if is_session(current) { return }
   original = known.last(folder, notes) else return
-  damaged = keep_copy(folder, current)
+  damaged = copies.keep(folder, current)
   if try_to_replace(folder, original) {
     say("session.json was damaged, so its last session was put back. The damage is in {damaged}")
   }
@@ -305,9 +288,9 @@ pub fn foresee(top: Path, kept_notes: Journal?) -> List<u8> {
       and reason_to_undo(folder, notes.session, attempt, current) is not none {
     wanted = requests.accepted(folder) else notes.session
     original = if attempt.plan.is_whole {
-      read_version(folder, wanted)
+      copies.read_copy_or_spare(folder, wanted)
     } else {
-      read_copy(folder, wanted)
+      copies.read(folder, wanted)
     }
 
     if original is some(contents) { return contents }
