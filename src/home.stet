@@ -4,6 +4,7 @@ import unix { FileInfo }
 import ./journal { Journal, Note }
 import ./layout
 import ./links
+import ./report { say }
 
 // Before the first logout there's no file, which is the same as having saved nothing.
 const no_session = `{"items":[]}`
@@ -36,6 +37,12 @@ pub fn read_journal(top: Path) -> Journal? {
 
 pub fn read_carried(top: Path) -> List<u8>? {
   some(io.read("{top}/unloop/carried")) catch io.Error { reason: :missing, .. } { none }
+}
+
+// Each run begins by finishing the last one's work, so a failure that will only happen again has to
+// be got past, or it would stop every later login. The others are left for the next run to retry.
+pub fn is_lasting(failure: io.Error) -> Bool {
+  failure.reason is not :full | :too_many | :canceled | :changed | :other
 }
 
 pub type Home {
@@ -77,6 +84,17 @@ pub fn Home.replace_session(self, contents: [u8]) {
   claim never uses files except [io.save]
 
   io.save("{@top}/session.json", contents)
+}
+
+// Returns whether session.json was replaced. It may be read-only, or a mount of its own.
+pub fn Home.try_to_replace_session(self, contents: [u8]) -> Bool {
+  @replace_session(contents) catch e {
+    if not is_lasting(e) { fail e }
+    say("session.json can't be replaced: {e}")
+    return false
+  }
+
+  true
 }
 
 pub fn Home.save(self, name: Str, contents: [u8]) {

@@ -13,6 +13,7 @@ import ./fallback
 import ./home { Home }
 import ./journal { Journal }
 import ./layout
+import ./put_back
 import ./report { say }
 import ./requests
 import ./restorer
@@ -43,7 +44,7 @@ Run is cli.Cli {
 }
 
 // Only these two replace the saved session, and every other write is inside unloop/.
-claim never uses Home.replace_session except [saves.collect, saves.mend]
+claim never uses Home.replace_session except [saves.collect, put_back.mend]
 
 claim never uses files except [
   files.read,
@@ -177,7 +178,7 @@ fn run(top: Path, words: [Text], options: Run) -> u8 {
 // It takes no lock, so that it works from inside the desktop.
 fn status(top: Path) -> u8 {
   earlier = home.read_journal(top)
-  contents = saves.foresee(top, earlier)
+  contents = put_back.expected_file(top, earlier)
   digest = journal.digest_of(contents)
   carried = carrying.foresee(top, contents, earlier)
   var notes = Journal { session: digest }
@@ -198,7 +199,7 @@ fn accept(top: Path) -> u8 {
   contents = home.read_session(top)
   _ = session.parse(contents)
 
-  saves.accept(Home.open(top), contents)
+  put_back.accept(Home.open(top), contents)
   0
 }
 
@@ -208,7 +209,7 @@ fn forget(top: Path, id: Str) -> u8 {
   claim if succeeds { (result == 0) == (requests.ask_forget returned _) }
 
   notes = home.read_journal(top)
-  contents = saves.foresee(top, notes)
+  contents = put_back.expected_file(top, notes)
   carried = carrying.foresee(top, contents, notes)
   current = if carried is some(kept) {
     kept.session.contents()

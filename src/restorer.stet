@@ -2,11 +2,10 @@
 import io
 import ./carrying
 import ./compositor { Compositor, Ending, Startup }
-import ./copies
 import ./home { Home }
 import ./journal { Attempt, Journal, Note, Outcome, Plan }
-import ./known
 import ./layout
+import ./put_back
 import ./report { say }
 import ./requests
 import ./saves
@@ -108,11 +107,11 @@ fn Restorer.resume(folder: Home) -> Restorer {
   var has_died = false
   if edit earlier is some(notes) { has_died = finish_last_run(folder, edit notes) }
 
-  saves.mend(folder, earlier)
+  put_back.mend(folder, earlier)
   carrying.revert_if_asked(folder)
   requests.clear_accepted(folder)
   contents = home.read_session(folder.top)
-  known.remember(folder, contents)
+  put_back.remember(folder, contents)
   var carried = carrying.resume(folder, contents)
   saved = carrying.session_of(contents, carried)
   digest = journal.digest_of(contents)
@@ -184,9 +183,9 @@ fn collect(folder: Home, edit notes: Journal, has_crashed: Bool) {
 
   if notes.attempts.last() is some(last) and not last.is_collected {
     // Damage would be taken for an edit, and have the save set aside.
-    if saves.whole_save(folder, last) is not none { saves.mend(folder, notes) }
+    if saves.whole_save(folder, last) is not none { put_back.mend(folder, notes) }
     saves.collect(folder, notes, last, has_crashed)
-    known.remember(folder, home.read_session(folder.top))
+    put_back.remember(folder, home.read_session(folder.top))
     add_note(folder, edit notes, :collected)
   }
 }
@@ -304,11 +303,7 @@ fn Restorer.prepare(self, items: [Bool], is_final: Bool) -> Plan {
   }
 
   is_whole = @saved.unusable.is_empty() and not items.has(false)
-  if is_whole {
-    saves.prepare_for_whole_trial(@home, @contents)
-  } else {
-    _ = copies.keep(@home, @contents)
-  }
+  put_back.prepare_for_trial(@home, @contents, is_whole)
 
   file = @saved.with_only(items)
   plan = Plan { items: @saved.ids_of(items), is_whole, is_final, digest: journal.digest_of(file) }

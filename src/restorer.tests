@@ -699,7 +699,7 @@ test "a first change that's been put back doesn't stand when it's made again" {
   expect desktop.restored() == "left mail blur inbox" and stored_session() == full_session
 }
 
-fn accept_session() { saves.accept(Home.open("home"), stored_session()) }
+fn accept_session() { put_back.accept(Home.open("home"), stored_session()) }
 
 test "an accepted edit counts as the first change, so what overwrites it is put back" {
   var desktop = FakeDesktop { bad: ["clock"], fates: [:dies] }
@@ -1429,7 +1429,7 @@ test "a version isn't foreseen if the file that it would go back to can't be rep
   desktop.die_in_a_trial()
   is_read_only = each(true, false)
   if is_read_only { file_details.chmod("home/session.json", 0o444) }
-  foreseen = saves.foresee("home", home.read_journal("home"))
+  foreseen = put_back.expected_file("home", home.read_journal("home"))
   expect foreseen == if is_read_only { written.bytes } else { full_session.bytes }
 }
 
