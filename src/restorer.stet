@@ -65,7 +65,7 @@ pub fn restore<C: Compositor>(folder: Home, edit desktop: C) -> Result {
     if restorer.search.is_erratic() { return :erratic }
     if has_signal(edit desktop) { return :told_to_end }
     ending = restorer.run_trial(edit desktop)
-    collect(folder, edit restorer.journal, has_crashed: ending is some(:ended(:crashed(_))))
+    collect(folder, edit restorer.journal, may_have_crashed: ending is some(:ended(:crashed(_))))
     if ending is some(result) { return result }
   }
 
@@ -168,12 +168,14 @@ fn finish_last_run(folder: Home, edit notes: Journal) -> Bool {
     say("the last trial {outcome.describe()}")
   }
 
-  collect(folder, edit notes, has_crashed: true)
+  // This does nothing if the last run saw its trial through. If it didn't, the notes don't say how
+  // a desktop ended, and a needless copy costs less than losing the last session that worked.
+  collect(folder, edit notes, may_have_crashed: true)
   has_died
 }
 
 // Deals with what the latest trial saved, unless that's been done.
-fn collect(folder: Home, edit notes: Journal, has_crashed: Bool) {
+fn collect(folder: Home, edit notes: Journal, may_have_crashed: Bool) {
   claim before Home.add_note(_, note) { note is :collected }
   claim before saves.collect(_, given, attempt, _) {
     given == old notes and (old notes).attempts.last() == attempt
@@ -182,10 +184,7 @@ fn collect(folder: Home, edit notes: Journal, has_crashed: Bool) {
   claim notes.session == old notes.session
 
   if notes.attempts.last() is some(last) and not last.is_collected {
-    // Damage would be taken for an edit, and have the save set aside.
-    if saves.whole_save(folder, last) is not none { put_back.mend(folder, notes) }
-    saves.collect(folder, notes, last, has_crashed)
-    put_back.remember(folder, home.read_session(folder.top))
+    saves.collect(folder, notes, last, may_have_crashed)
     add_note(folder, edit notes, :collected)
   }
 }

@@ -67,8 +67,8 @@ type FakeDesktop {
   // If set, the desktop saves this as it ends. It only syncs it if it ends in a power cut.
   saves_at_end: Text? = none,
   end: End = :logout,
-  // If set, the desktop empties session.json as it ends.
-  damages_session: Bool = false,
+  // If set, session.json is overwritten with this as the desktop ends.
+  overwrites_session: Text? = none,
   // If set, the user asks to forget this from inside the desktop. It's cleared once they have.
   forgets: Text? = none,
   // If set, each start writes a new count of starts straight into session.json.
@@ -151,7 +151,7 @@ FakeDesktop is Compositor {
       io.save(system.any_path(@save_path else @file), contents, @end is :power_cut) catch _ {}
     }
 
-    if @damages_session { write_session("") }
+    if @overwrites_session is some(contents) { write_session(contents) }
     @is_running = false
     if @end is :power_cut { Fs.power_loss_after = 0 }
     if @end is :crash { :crashed("it crashed") } else { :normal }
@@ -359,7 +359,7 @@ test "a damaged copy isn't put back in place of the session" {
     Home.open("home"),
     Journal { session: digest },
     last_attempt() else panic("there was a trial"),
-    has_crashed: false,
+    may_have_crashed: false,
   )
   expect text_of("session.json") == newer_session
 }
@@ -386,15 +386,15 @@ test "a start that can't be noted at once keeps its desktop, and is noted afterw
 }
 
 test "an edit that's made while a whole desktop runs isn't overwritten" {
-  var desktop = FakeDesktop { saves: "edited", save_path: "home/session.json" }
-  _ = desktop.log_in()
-  expect text_of("session.json") == "edited"
+  edited = windows("edited")
+  var desktop = FakeDesktop {
+    saves_at_end: each(none, some(newer_session)),
+    overwrites_session: edited,
+  }
 
-  attempt = last_attempt() else panic("there was a trial")
-  Fs.files["home/unloop/whole.json"] = newer_session.bytes
-  notes = Journal { session: journal.digest_of(full_session) }
-  saves.collect(Home.open("home"), notes, attempt, has_crashed: false)
-  expect text_of("session.json") == "edited" and has_copy_of(newer_session)
+  _ = desktop.log_in()
+  expect text_of("session.json") == edited
+  expect has_copy_of(newer_session) == (desktop.saves_at_end is not none)
 }
 
 test "a read-only session doesn't keep the user from logging in" {
@@ -1513,7 +1513,7 @@ test "a compositor that needs a screen gets all that's good if any screen is, ev
 
 test "damage to session.json doesn't keep a whole desktop's save from taking its place" {
   end = each(End.all)
-  var desktop = FakeDesktop { saves_at_end: newer_session, end, damages_session: true }
+  var desktop = FakeDesktop { saves_at_end: newer_session, end, overwrites_session: "" }
   _ = desktop.log_in() catch _ {
     Disk.restart(0)
     Result.told_to_end

@@ -20,9 +20,9 @@ pub fn trial_file(plan: Plan) -> Str {
 }
 
 // Deals with what a trial wrote, once its processes are gone. `attempt` is the latest in the notes.
-// `has_crashed` is whether the desktop or unloop died after the start. It's safe to repeat this
-// after a crash.
-pub fn collect(folder: Home, notes: Journal, attempt: Attempt, has_crashed: Bool) {
+// `may_have_crashed` is false if a desktop is known to have ended normally. It's safe to repeat
+// this after a crash.
+pub fn collect(folder: Home, notes: Journal, attempt: Attempt, may_have_crashed: Bool) {
   // The saved session is only replaced after a trial that had every item and started, or else with
   // the very contents of the user's full session.
   claim before Home.replace_session(_, contents) {
@@ -30,10 +30,12 @@ pub fn collect(folder: Home, notes: Journal, attempt: Attempt, has_crashed: Bool
       or put_back.is_users_own(contents, notes.session)
   }
 
-  // What replaces it then is what's in the file that only whole trials are given.
+  // What replaces it then is what's in the file that only whole trials are given. Before that, a
+  // file that isn't a session may be mended.
   claim before Home.replace_session(_, contents) {
     put_back.is_users_own(contents, notes.session)
       or any Home.read(_, name) returned some(saved) { name == "whole.json" and saved == contents }
+      or put_back.is_mended_with(contents)
   }
 
   // When the session is put back, the version that it replaces has been kept under its own digest.
@@ -65,14 +67,29 @@ pub fn collect(folder: Home, notes: Journal, attempt: Attempt, has_crashed: Bool
     fallback.keep(folder)
   }
 
-  if not attempt.is_desktop() { return }
+  if attempt.is_desktop() {
+    finish_desktop(folder, notes, attempt.plan, may_have_crashed)
+  }
+
+  put_back.remember(folder, home.read_session(folder.top))
+}
+
+// Has the desktop's save take over, and holds the session that it began with in case the save is
+// bad.
+fn finish_desktop(folder: Home, notes: Journal, plan: Plan, may_have_crashed: Bool) {
   put_back.clear_first_change(folder)
-  save = what_was_saved(folder, attempt.plan)
-  if save is not none or has_moved_on(folder, notes) { fallback.hold(folder, notes) }
-  if save is some(contents) { take_save(folder, notes, attempt.plan, contents) }
+  if what_was_saved(folder, plan) is some(save) {
+    // `adopt` would take damage for an edit, and set the save aside.
+    if plan.is_whole { put_back.mend(folder, notes) }
+    fallback.hold(folder, notes)
+    take_save(folder, notes, plan, save)
+  } else if has_moved_on(folder, notes) {
+    fallback.hold(folder, notes)
+  }
+
   if not has_moved_on(folder, notes) {
     fallback.release(folder)
-  } else if has_crashed {
+  } else if may_have_crashed {
     fallback.keep(folder)
   }
 }
