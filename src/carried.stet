@@ -74,7 +74,7 @@ spec fn is_repeat(items: [List<u8>], at: Int) -> Bool {
 pub data Replaced { id: Text, saved: List<u8> }
 
 // Takes in what a desktop saved. `given` has the ids of the items that it was started with.
-pub fn Carried.take_save(edit self, given: Set<Text>, save: Contents) -> List<Replaced> {
+pub fn Carried.merge_save(edit self, given: Set<Text>, save: Contents) -> List<Replaced> {
   // The save comes first, as it is.
   claim @members == save.members and @base == old @base
   claim @items.size >= save.items.size
@@ -183,7 +183,7 @@ fn Carried.keys_for_edit(self, base_keys: [Key]) -> List<Key?> {
 
 // Takes in a new version of session.json. What it adds, alters or removes is as it has it, and the
 // rest stays as carried.
-pub fn Carried.take_edit(edit self, take edited: Contents) {
+pub fn Carried.merge_edit(edit self, take edited: Contents) {
   (base_keys, edited_keys) = (keys_of(@base.items), keys_of(edited.items))
   (in_base, in_edit) = (positions_of(base_keys), positions_of(edited_keys))
   var items = List<Item>(), placed = Set<Size>()

@@ -18,7 +18,7 @@ fn Carried.has_just(self, words: Str, members: Str = "") -> Bool {
 // Returns the ids of the items that were replaced.
 fn Carried.save(edit self, given: Str, words: Str, members: Str = "") -> List<Text> {
   ids = Set.of(given.words().map(id => copy id))
-  @take_save(ids, session.contents_of(file_of(words, members))).map(item => item.id)
+  @merge_save(ids, session.contents_of(file_of(words, members))).map(item => item.id)
 }
 
 fn Carried.unusable(self) -> List<Text> { @session().unusable.map(item => item.name) }
@@ -63,7 +63,7 @@ test "a copy reads back as the carried session, whatever its items are" {
 }
 
 fn Carried.edit_to(edit self, words: Str, members: Str = "") {
-  @take_edit(session.contents_of(file_of(words, members)))
+  @merge_edit(session.contents_of(file_of(words, members)))
 }
 
 // The user has opened n, altered a and closed c, with w and _! withheld.
@@ -107,7 +107,7 @@ test "spacing is an alteration only in a string, or where it splits a word" {
     (`[1,2]`, `[1, 2]`, false),
   )
   var carried = Carried.of("\{\"items\":[{was}]}")
-  carried.take_edit(session.contents_of("\{\"items\":[{now}]}"))
+  carried.merge_edit(session.contents_of("\{\"items\":[{now}]}"))
   expect carried.contents().items == [if is_altered { now.bytes } else { was.bytes }]
 }
 
@@ -143,7 +143,7 @@ test "the changes are counted by matching items in the same way" {
   expect in_use().changes() == Changes { added: 1, altered: 1, removed: 1 }
 
   var carried = Carried.of(file_of("a1 a2 _1"))
-  carried.take_edit(session.contents_of(file_of("a1 a2 _1").replace(",", " , ")))
+  carried.merge_edit(session.contents_of(file_of("a1 a2 _1").replace(",", " , ")))
   expect carried.changes() == Changes { added: 0, altered: 0, removed: 0 }
   _ = carried.save("a", "_1 a1 a3")
   expect carried.changes() == Changes { added: 2, altered: 0, removed: 0 }
@@ -269,7 +269,7 @@ fn expect_told_apart(a: [Unit], b: [Unit]) {
     expect reasons.has("an earlier item has the id {shown(a)}") == is_same
 
     var carried = carrying([earlier])
-    expect carried.take_save(Set(), carrying([second]).contents()).is_empty() != is_same
+    expect carried.merge_save(Set(), carrying([second]).contents()).is_empty() != is_same
     expect carried.items.size == if is_same { 1 } else { 2 }
   }
 

@@ -147,7 +147,7 @@ fn Carrying.take_out(edit self, notes: Journal, ids: Set<Text>) -> Contents {
 }
 
 // Returns what a run goes by, if it isn't just `file`, which is session.json.
-pub fn resume(folder: Home, file: [u8]) -> Carrying? {
+pub fn catch_up(folder: Home, file: [u8]) -> Carrying? {
   kept = try home.read_carried(folder.top)
   var carrying = bytes.try_decode<Carrying>(kept) else {
     say("the carried session is damaged, so it's set aside as {copies.keep(folder, kept)}")
@@ -193,7 +193,7 @@ fn with_uncollected_save(top: Path, kept_notes: Journal?) -> Carrying? {
 
 // Takes in a new version of session.json.
 fn Carrying.take_edit(edit self, file: [u8]) {
-  @session.take_edit(session.contents_of(file))
+  @session.merge_edit(session.contents_of(file))
   @base = digest_of(file)
   @clear_past()
 }
@@ -219,7 +219,7 @@ pub fn carry(folder: Home, notes: Journal, plan: Plan, save: [u8]) {
   }
 
   kept = read(folder.top)
-  if kept is some(newer) and newer.version > notes.carried { return }
+  if kept is some(newer) and newer.version > notes.carried_version { return }
   var carrying = tried_version(folder, notes, kept) else {
     path = copies.keep(folder, save)
     say("the session that the desktop came from is missing or damaged, so it was saved as {path}")
@@ -235,10 +235,10 @@ pub fn carry(folder: Home, notes: Journal, plan: Plan, save: [u8]) {
 // Returns the version that the notes are of. `kept` is the one on disk.
 fn tried_version(folder: Home, notes: Journal, take kept: Carrying?) -> Carrying? {
   if kept is some(carrying) {
-    return if carrying.version == notes.carried { carrying } else { none }
+    return if carrying.version == notes.carried_version { carrying } else { none }
   }
 
-  if notes.carried != 0 { return none }
+  if notes.carried_version != 0 { return none }
   var file = home.read_session(folder.top)
   if digest_of(file) != notes.session { file = try copies.read(folder, notes.session) }
   Carrying.of(file)
@@ -246,20 +246,21 @@ fn tried_version(folder: Home, notes: Journal, take kept: Carrying?) -> Carrying
 
 // Returns the session that the notes are of, as a file, unless it's gone.
 pub fn tried_file(folder: Home, notes: Journal) -> List<u8>? {
-  if notes.carried == 0 { return copies.read_copy_or_spare(folder, notes.session) }
+  if notes.carried_version == 0 { return copies.read_copy_or_spare(folder, notes.session) }
   (try tried_version(folder, notes, read(folder.top))).session.contents().file()
 }
 
 // Whether a save has changed the carried session, or ended it, since these notes began. One that a
 // revert is about to give up doesn't count.
-pub fn has_moved_on(folder: Home, notes: Journal) -> Bool {
+pub fn has_changed_since(folder: Home, notes: Journal) -> Bool {
   kept = read(folder.top)
-  version_of(kept) != notes.carried and (kept is none or not requests.is_revert_asked(folder))
+  version_of(kept) != notes.carried_version
+    and (kept is none or not requests.is_revert_asked(folder))
 }
 
 fn Carrying.take_save(edit self, notes: Journal, plan: Plan, save: Contents) -> List<Replaced> {
   @past.add(notes, @session.session())
-  replaced = @session.take_save(Set.of(plan.items), save)
+  replaced = @session.merge_save(Set.of(plan.items), save)
   ids = Set.of(replaced.map(item => copy item.id))
   @past.blames.retain(blamed => not ids.has(blamed.id))
   @version += 1

@@ -132,5 +132,5 @@ pub fn Home.start_journal(self, digest: journal.Digest, carried: Int) -> Journal
 
   second_line = if carried == 0 { "" } else { Note.carried(carried).line() }
   @save(layout.notes, Note.session(digest).line() + second_line)
-  Journal { session: digest, carried }
+  Journal { session: digest, carried_version: carried }
 }

@@ -49,10 +49,10 @@ pub fn Attempt.has_failed(self) -> Bool { @outcome is some(:failed(_)) }
 pub fn Attempt.is_desktop(self) -> Bool { @plan.is_final and @outcome is some(:started) }
 
 // `carried` is the version of the carried session that the trials are of, or 0 if there's none.
-pub data Journal { session: Digest, carried: Int = 0, attempts: List<Attempt> = [] }
+pub data Journal { session: Digest, carried_version: Int = 0, attempts: List<Attempt> = [] }
 
 pub fn Journal.is_of(self, digest: Digest, carried: Int) -> Bool {
-  @session == digest and @carried == carried
+  @session == digest and @carried_version == carried
 }
 
 // Returns none if the notes don't begin by naming a session.
@@ -109,7 +109,7 @@ spec fn has_own_outcome(notes: [Note], position: Int, attempt: Attempt) -> Bool 
 pub fn Journal.add(edit self, take note: Note) {
   match take note {
     :session(digest) => self = Journal { session: digest }
-    :carried(version) => @carried = version
+    :carried(version) => @carried_version = version
     :trial(plan) => @attempts.push(Attempt { plan })
     :outcome(outcome) => {
       edit attempt = @attempts.last() else return

@@ -84,7 +84,7 @@ claim before exec.start(_, options) {
 // A trial that lacks any item isn't noted as whole, or given the file that can become the session.
 claim before Home.add_note(_, note) inside restorer.Restorer.run_trial,
   restorer.finish_last_run,
-  restorer.collect {
+  restorer.close_trial {
     if note is :trial(plan) {
       last Session.with_only(saved, items) returned file
         and plan.is_whole == (saved.unusable.is_empty() and not items.has(false))
@@ -106,7 +106,7 @@ claim never uses Search.record except [restorer.Restorer.run_trial, Journal.repl
 claim never uses Home.add_note except [
   restorer.Restorer.run_trial,
   restorer.finish_last_run,
-  restorer.collect,
+  restorer.close_trial,
 ]
 
 // The start that those claims speak of is the real command's.

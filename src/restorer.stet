@@ -65,7 +65,11 @@ pub fn restore<C: Compositor>(folder: Home, edit desktop: C) -> Result {
     if restorer.search.is_erratic() { return :erratic }
     if has_signal(edit desktop) { return :told_to_end }
     ending = restorer.run_trial(edit desktop)
-    collect(folder, edit restorer.journal, may_have_crashed: ending is some(:ended(:crashed(_))))
+    close_trial(
+      folder,
+      edit restorer.journal,
+      may_have_crashed: ending is some(:ended(:crashed(_))),
+    )
     if ending is some(result) { return result }
   }
 
@@ -90,7 +94,7 @@ fn Restorer.resume(folder: Home) -> Restorer {
   claim if succeeds {
     last home.read_session returned contents
       and contents == result.contents
-      and last carrying.resume(_, file) returned carried
+      and last carrying.catch_up(_, file) returned carried
       and file == contents
       and last carrying.session_of(parsed, chosen) returned saved
       and parsed == contents
@@ -112,7 +116,7 @@ fn Restorer.resume(folder: Home) -> Restorer {
   requests.clear_accepted(folder)
   contents = home.read_session(folder.top)
   put_back.remember(folder, contents)
-  var carried = carrying.resume(folder, contents)
+  var carried = carrying.catch_up(folder, contents)
   saved = carrying.session_of(contents, carried)
   digest = journal.digest_of(contents)
   var starts_over = requests.is_retry_asked(folder)
@@ -170,12 +174,12 @@ fn finish_last_run(folder: Home, edit notes: Journal) -> Bool {
 
   // This does nothing if the last run saw its trial through. If it didn't, the notes don't say how
   // a desktop ended, and a needless copy costs less than losing the last session that worked.
-  collect(folder, edit notes, may_have_crashed: true)
+  close_trial(folder, edit notes, may_have_crashed: true)
   has_died
 }
 
 // Deals with what the latest trial saved, unless that's been done.
-fn collect(folder: Home, edit notes: Journal, may_have_crashed: Bool) {
+fn close_trial(folder: Home, edit notes: Journal, may_have_crashed: Bool) {
   claim before Home.add_note(_, note) { note is :collected }
   claim before saves.collect(_, given, attempt, _) {
     given == old notes and (old notes).attempts.last() == attempt

@@ -55,7 +55,10 @@ pub fn collect(folder: Home, notes: Journal, attempt: Attempt, may_have_crashed:
   claim before carrying.end(_) { attempt.plan.is_whole and last adopt returned true }
 
   // No save takes over before the session that it replaces is held, and only a desktop frees that.
-  claim before take_save(_, _, _, _) { last fallback.hold(_, held) returned _ and held == notes }
+  claim before adopt_or_carry(_, _, _, _) {
+    last fallback.hold(_, held) returned _ and held == notes
+  }
+
   claim before fallback.release(_) { attempt.plan.is_final and attempt.outcome is some(:started) }
 
   if not attempt.plan.is_whole or attempt.outcome is not some(:started) {
@@ -82,7 +85,7 @@ fn finish_desktop(folder: Home, notes: Journal, plan: Plan, may_have_crashed: Bo
     // `adopt` would take damage for an edit, and set the save aside.
     if plan.is_whole { put_back.mend(folder, notes) }
     fallback.hold(folder, notes)
-    take_save(folder, notes, plan, save)
+    adopt_or_carry(folder, notes, plan, save)
   } else if has_moved_on(folder, notes) {
     fallback.hold(folder, notes)
   }
@@ -94,12 +97,12 @@ fn finish_desktop(folder: Home, notes: Journal, plan: Plan, may_have_crashed: Bo
   }
 }
 
-fn take_save(folder: Home, notes: Journal, plan: Plan, contents: [u8]) {
+fn adopt_or_carry(folder: Home, notes: Journal, plan: Plan, contents: [u8]) {
   // A revert covers this save too, so it mustn't replace the session.json that's to be gone back
   // to.
-  if not plan.is_whole or (notes.carried != 0 and requests.is_revert_asked(folder)) {
+  if not plan.is_whole or (notes.carried_version != 0 and requests.is_revert_asked(folder)) {
     carrying.carry(folder, notes, plan, contents)
-  } else if notes.carried == 0 {
+  } else if notes.carried_version == 0 {
     _ = adopt(folder, notes.session, contents)
   } else {
     // If the power fails between the next two steps, the save is how the next run knows to finish.
@@ -114,7 +117,7 @@ fn take_save(folder: Home, notes: Journal, plan: Plan, contents: [u8]) {
 fn has_moved_on(folder: Home, notes: Journal) -> Bool {
   current = home.read_session(folder.top)
   (digest_of(current) != notes.session and is_session(current))
-    or carrying.has_moved_on(folder, notes)
+    or carrying.has_changed_since(folder, notes)
 }
 
 // Returns the session that the command saved, if it saved anything. Fails if that's no good.
