@@ -1,6 +1,7 @@
 // Keeps the carried session from one login to the next. It's in one file with all that goes with
 // it, so that a power cut leaves the old or the new.
 import bytes { Bytes }
+import ./basis { Basis }
 import ./carried { Carried, Replaced }
 import ./copies
 import ./halves
@@ -11,10 +12,10 @@ import ./layout
 import ./report { say }
 import ./requests
 import ./saves
-import ./session { Contents, Session }
+import ./session { Contents }
 
 pub data Carrying {
-  // Each change adds one, so that the notes can say which version they're of. 0 is session.json.
+  // Each change adds one, so that the notes can say which version they're of.
   version: Int,
   // The digest of the session.json that the changes were made to.
   base: Digest,
@@ -24,29 +25,11 @@ pub data Carrying {
 
 pub Carrying is Bytes { is_saved = true }
 
-// Returns session.json as it is before anything has been carried.
+// Returns session.json as it is before anything has been carried. It's only written after a change,
+// so the first version on disk is 1.
 fn Carrying.of(file: [u8]) -> Carrying {
   Carrying { version: 0, base: digest_of(file), session: Carried.of(file), past: History {} }
 }
-
-// These three give what a run goes by, whether or not anything is carried. `file` is session.json.
-pub fn session_of(file: [u8], carrying: Carrying?) -> Session {
-  claim if succeeds and carrying is none {
-    last session.parse(parsed) returned saved and parsed == file and identical(saved, result)
-  }
-
-  claim if succeeds and carrying is some(kept) {
-    last Carried.session(from_disk) returned saved
-      and from_disk == kept.session
-      and identical(saved, result)
-  }
-
-  if carrying is some(kept) { kept.session.session() } else { session.parse(file) }
-}
-
-pub fn version_of(carrying: Carrying?) -> Int { carrying?.version else 0 }
-
-pub fn past_of(carrying: Carrying?) -> History { carrying?.past else History {} }
 
 fn read(top: Path) -> Carrying? { bytes.try_decode<Carrying>(try home.read_carried(top)) }
 
@@ -82,9 +65,8 @@ pub fn revert_if_asked(folder: Home) {
 }
 
 // Takes out the items that the user has asked to forget, and returns whether there were any.
-// `notes` are of the session as it is now, and `file` is session.json. It's safe to repeat this
-// after a crash.
-pub fn forget_if_asked(folder: Home, file: [u8], notes: Journal) -> Bool {
+// `notes` are those of `basis`. It's safe to repeat this after a crash.
+pub fn forget_if_asked(folder: Home, basis: Basis, notes: Journal) -> Bool {
   // What's written lacks just the items whose ids were asked for, and those are in a copy by then.
   claim before Carrying.write(written, _) {
     last requests.ids_to_forget returned ids
@@ -110,7 +92,7 @@ pub fn forget_if_asked(folder: Home, file: [u8], notes: Journal) -> Bool {
   if requests.is_revert_asked(folder) { return false }
 
   ids = requests.ids_to_forget(folder)
-  var carrying = read(folder.top) else Carrying.of(file)
+  var carrying = basis.carrying else Carrying.of(basis.file)
   taken = carrying.take_out(notes, ids)
   if not taken.items.is_empty() {
     keep_forgotten(folder, taken)
@@ -146,8 +128,9 @@ fn Carrying.take_out(edit self, notes: Journal, ids: Set<Text>) -> Contents {
   @session.take_out(ids)
 }
 
-// Returns what a run goes by, if it isn't just `file`, which is session.json.
-pub fn catch_up(folder: Home, file: [u8]) -> Carrying? {
+// Returns the carried session, if there is one, once it has taken in any edit. `file` is
+// session.json.
+pub fn read_and_update(folder: Home, file: [u8]) -> Carrying? {
   kept = try home.read_carried(folder.top)
   var carrying = bytes.try_decode<Carrying>(kept) else {
     say("the carried session is damaged, so it's set aside as {copies.keep(folder, kept)}")
@@ -169,8 +152,8 @@ pub fn catch_up(folder: Home, file: [u8]) -> Carrying? {
   carrying
 }
 
-// Returns what the next run will go by, as `resume` does, but changes nothing.
-pub fn foresee(top: Path, file: [u8], notes: Journal?) -> Carrying? {
+// Returns what `read_and_update` will in the next run, but changes nothing.
+pub fn expected_state(top: Path, file: [u8], notes: Journal?) -> Carrying? {
   var carrying = try (with_uncollected_save(top, notes) else read(top))
   if carrying.base != digest_of(file) { carrying.take_edit(file) }
   carrying
@@ -219,7 +202,7 @@ pub fn carry(folder: Home, notes: Journal, plan: Plan, save: [u8]) {
   }
 
   kept = read(folder.top)
-  if kept is some(newer) and newer.version > notes.carried_version { return }
+  if kept is some(on_disk) and on_disk.is_newer_than(notes) { return }
   var carrying = tried_version(folder, notes, kept) else {
     path = copies.keep(folder, save)
     say("the session that the desktop came from is missing or damaged, so it was saved as {path}")
@@ -232,13 +215,18 @@ pub fn carry(folder: Home, notes: Journal, plan: Plan, save: [u8]) {
   say("what the desktop saved is now in the carried session")
 }
 
+fn Carrying.is_newer_than(self, notes: Journal) -> Bool {
+  tried = notes.carried_version else return true
+  @version > tried
+}
+
 // Returns the version that the notes are of. `kept` is the one on disk.
 fn tried_version(folder: Home, notes: Journal, take kept: Carrying?) -> Carrying? {
   if kept is some(carrying) {
     return if carrying.version == notes.carried_version { carrying } else { none }
   }
 
-  if notes.carried_version != 0 { return none }
+  if notes.carried_version is not none { return none }
   var file = home.read_session(folder.top)
   if digest_of(file) != notes.session { file = try copies.read(folder, notes.session) }
   Carrying.of(file)
@@ -246,7 +234,7 @@ fn tried_version(folder: Home, notes: Journal, take kept: Carrying?) -> Carrying
 
 // Returns the session that the notes are of, as a file, unless it's gone.
 pub fn tried_file(folder: Home, notes: Journal) -> List<u8>? {
-  if notes.carried_version == 0 { return copies.read_copy_or_spare(folder, notes.session) }
+  if notes.carried_version is none { return copies.read_copy_or_spare(folder, notes.session) }
   (try tried_version(folder, notes, read(folder.top))).session.contents().file()
 }
 
@@ -254,8 +242,7 @@ pub fn tried_file(folder: Home, notes: Journal) -> List<u8>? {
 // revert is about to give up doesn't count.
 pub fn has_changed_since(folder: Home, notes: Journal) -> Bool {
   kept = read(folder.top)
-  version_of(kept) != notes.carried_version
-    and (kept is none or not requests.is_revert_asked(folder))
+  kept?.version != notes.carried_version and (kept is none or not requests.is_revert_asked(folder))
 }
 
 fn Carrying.take_save(edit self, notes: Journal, plan: Plan, save: Contents) -> List<Replaced> {

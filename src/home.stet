@@ -127,10 +127,11 @@ pub fn Home.add_note(self, note: Note) {
   @own.append_lines(layout.notes, note.line())
 }
 
-pub fn Home.start_journal(self, digest: journal.Digest, carried: Int) -> Journal {
-  claim if succeeds { result.session == digest and result.attempts.is_empty() }
+// Replaces the notes on disk with these, which have no trials yet.
+pub fn Home.start_journal(self, notes: Journal) {
+  proved require notes.attempts.is_empty()
 
-  second_line = if carried == 0 { "" } else { Note.carried(carried).line() }
-  @save(layout.notes, Note.session(digest).line() + second_line)
-  Journal { session: digest, carried_version: carried }
+  var lines = Note.session(notes.session).line()
+  if notes.carried_version is some(version) { lines.add(Note.carried(version).line()) }
+  @save(layout.notes, lines)
 }

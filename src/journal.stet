@@ -48,11 +48,11 @@ pub fn Attempt.has_failed(self) -> Bool { @outcome is some(:failed(_)) }
 
 pub fn Attempt.is_desktop(self) -> Bool { @plan.is_final and @outcome is some(:started) }
 
-// `carried` is the version of the carried session that the trials are of, or 0 if there's none.
-pub data Journal { session: Digest, carried_version: Int = 0, attempts: List<Attempt> = [] }
-
-pub fn Journal.is_of(self, digest: Digest, carried: Int) -> Bool {
-  @session == digest and @carried_version == carried
+pub data Journal {
+  // These two name the `Basis` that the trials are of.
+  session: Digest,               // of session.json
+  carried_version: Int? = none,  // none if nothing is carried
+  attempts: List<Attempt> = [],
 }
 
 // Returns none if the notes don't begin by naming a session.

@@ -6,6 +6,7 @@ import exec
 import io
 import json
 import sockets
+import ./basis { Basis }
 import ./carried { Carried }
 import ./carrying
 import ./compositor { Supervisor }
@@ -177,15 +178,16 @@ fn run(top: Path, words: [Text], options: Run) -> u8 {
 
 // It takes no lock, so that it works from inside the desktop.
 fn status(top: Path) -> u8 {
-  earlier = home.read_journal(top)
-  contents = put_back.expected_file(top, earlier)
-  digest = journal.digest_of(contents)
-  carried = carrying.foresee(top, contents, earlier)
-  var notes = Journal { session: digest }
-  if earlier is some(kept) and kept.is_of(digest, carrying.version_of(carried)) { notes = kept }
+  kept_notes = home.read_journal(top)
+  basis = Basis.foresee(top, kept_notes)
+  notes = if kept_notes is some(kept) and basis.is_subject_of(kept) {
+    kept
+  } else {
+    basis.empty_notes()
+  }
 
-  var text = report.status(carrying.session_of(contents, carried), notes, carrying.past_of(carried))
-  if carried is some(kept) { text.add(report.carried_over(kept.session.changes())) }
+  var text = report.status(basis.session(), notes, basis.past())
+  if basis.changes() is some(changes) { text.add(report.carried_over(changes)) }
   io.write_stdout(text)
   0
 }
@@ -208,15 +210,7 @@ fn forget(top: Path, id: Str) -> u8 {
   claim before requests.ask_forget(_, asked) { asked == id }
   claim if succeeds { (result == 0) == (requests.ask_forget returned _) }
 
-  notes = home.read_journal(top)
-  contents = put_back.expected_file(top, notes)
-  carried = carrying.foresee(top, contents, notes)
-  current = if carried is some(kept) {
-    kept.session.contents()
-  } else {
-    session.contents_of(contents)
-  }
-
+  current = Basis.foresee(top, home.read_journal(top)).contents()
   if not current.items.any(item => session.id_of(item) == id) {
     return complain(2, "no item in the session has the id {json.quote(id)}")
   }

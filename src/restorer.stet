@@ -1,5 +1,6 @@
 // Runs trials until the user has a desktop, and then waits for that to end.
 import io
+import ./basis { Basis }
 import ./carrying
 import ./compositor { Compositor, Ending, Startup }
 import ./home { Home }
@@ -19,16 +20,10 @@ pub type Result =
   | told_to_end
   | cannot_run(Text)
 
-// `contents` is session.json. `saved` was read from that, unless there's a carried session.
-type Restorer {
-  home: read Home,
-  contents: List<u8>,
-  saved: Session,
-  search: Search,
-  journal: Journal,
-}
+// `saved` is the session of `basis`, which is only worked out once.
+type Restorer { home: read Home, basis: Basis, saved: Session, search: Search, journal: Journal }
   claim @saved.has_needs(@search.needs)
-  claim @journal.session == journal.digest_of(@contents)
+  claim @journal.session == journal.digest_of(@basis.file)
 
 // The caller holds the folder's lock.
 pub fn restore<C: Compositor>(folder: Home, edit desktop: C) -> Result {
@@ -37,7 +32,7 @@ pub fn restore<C: Compositor>(folder: Home, edit desktop: C) -> Result {
   claim before saves.collect(_, notes, attempt, _) {
     if Restorer.run_trial called {
       last Restorer.resume returned resumed
-        and notes.session == journal.digest_of(resumed.contents)
+        and notes.session == journal.digest_of(resumed.basis.file)
         and is_latest_trial(attempt)
     }
   }
@@ -55,12 +50,12 @@ pub fn restore<C: Compositor>(folder: Home, edit desktop: C) -> Result {
   var restorer = Restorer.resume(folder)
 
   // This comes after all else that changes the session, or starts the search over.
-  if carrying.forget_if_asked(folder, restorer.contents, restorer.journal) {
+  if carrying.forget_if_asked(folder, restorer.basis, restorer.journal) {
     restorer = Restorer.resume(folder)
   }
 
   while not restorer.search.is_hopeless() {
-    invariant last Restorer.resume returned resumed and restorer.contents == resumed.contents
+    invariant last Restorer.resume returned resumed and restorer.basis.file == resumed.basis.file
 
     if restorer.search.is_erratic() { return :erratic }
     if has_signal(edit desktop) { return :told_to_end }
@@ -92,13 +87,10 @@ fn Restorer.resume(folder: Home) -> Restorer {
   }
 
   claim if succeeds {
-    last home.read_session returned contents
-      and contents == result.contents
-      and last carrying.catch_up(_, file) returned carried
-      and file == contents
-      and last carrying.session_of(parsed, chosen) returned saved
-      and parsed == contents
-      and identical(chosen, carried)
+    last Basis.catch_up returned found
+      and found.file == result.basis.file
+      and last Basis.session(chosen) returned saved
+      and identical(chosen, found)
       and identical(saved, result.saved)
   }
 
@@ -111,22 +103,14 @@ fn Restorer.resume(folder: Home) -> Restorer {
   var has_died = false
   if edit earlier is some(notes) { has_died = finish_last_run(folder, edit notes) }
 
-  put_back.mend(folder, earlier)
-  carrying.revert_if_asked(folder)
-  requests.clear_accepted(folder)
-  contents = home.read_session(folder.top)
-  put_back.remember(folder, contents)
-  var carried = carrying.catch_up(folder, contents)
-  saved = carrying.session_of(contents, carried)
-  digest = journal.digest_of(contents)
+  var basis = Basis.catch_up(folder, earlier)
+  saved = basis.session()
   var starts_over = requests.is_retry_asked(folder)
-  if earlier is some(notes)
-      and notes.is_of(digest, carrying.version_of(carried))
-      and not starts_over {
-    match notes.replay(saved, carrying.past_of(carried)) {
+  if earlier is some(notes) and basis.is_subject_of(notes) and not starts_over {
+    match notes.replay(saved, basis.past()) {
       // Once the user has been told that there's no hope, they may have mended the compositor.
       some(found) => if has_died or not found.has_given_up() {
-        return Restorer { home: folder, contents, saved, search: found, journal: notes }
+        return Restorer { home: folder, basis, saved, search: found, journal: notes }
       }
       none => say("the notes are damaged, so the search starts over")
     }
@@ -134,11 +118,12 @@ fn Restorer.resume(folder: Home) -> Restorer {
     starts_over = true
   }
 
-  if starts_over and edit carried is some(kept) { kept.start_over(folder) }
-  found = carrying.past_of(carried).search(saved)
-  notes = folder.start_journal(digest, carrying.version_of(carried))
+  if starts_over { basis.drop_past(folder) }
+  found = basis.past().search(saved)
+  notes = basis.empty_notes()
+  folder.start_journal(notes)
   requests.clear_retry(folder)
-  Restorer { home: folder, contents, saved, search: found, journal: notes }
+  Restorer { home: folder, basis, saved, search: found, journal: notes }
 }
 
 // Whether these are the same trials and outcomes, but that the latest has failed if it had none.
@@ -233,7 +218,7 @@ fn Restorer.run_trial<C: Compositor>(edit self, edit desktop: C) -> Result? {
   }
 
   // Nothing that's known is lost, and it's for `restore` to give up.
-  claim @contents == old @contents and identical(@saved, old @saved)
+  claim @basis.file == old @basis.file and identical(@saved, old @saved)
   claim (old @search.trials).is_prefix_of(@search.trials)
   claim if succeeds { result is not some(:hopeless | :erratic | :told_to_end) }
   claim if succeeds and result is some(:cannot_run(_)) { last launch returned :cannot_run(_) }
@@ -301,12 +286,12 @@ fn Restorer.prepare(self, items: [Bool], is_final: Bool) -> Plan {
   // Whatever the command goes on to write, the full session is in a second file.
   claim if succeeds {
     any Home.save(_, name, contents) returned _ {
-      contents == @contents and name != saves.trial_file(result)
+      contents == @basis.file and name != saves.trial_file(result)
     }
   }
 
   is_whole = @saved.unusable.is_empty() and not items.has(false)
-  put_back.prepare_for_trial(@home, @contents, is_whole)
+  put_back.prepare_for_trial(@home, @basis.file, is_whole)
 
   file = @saved.with_only(items)
   plan = Plan { items: @saved.ids_of(items), is_whole, is_final, digest: journal.digest_of(file) }

@@ -1192,7 +1192,7 @@ test "a forget isn't undone by an earlier revert, if both come just as a run beg
   resumed = Restorer.resume(folder)
   requests.ask_revert(folder)
   requests.ask_forget(folder, "a")
-  _ = carrying.forget_if_asked(folder, resumed.contents, resumed.journal)
+  _ = carrying.forget_if_asked(folder, resumed.basis, resumed.journal)
 
   var desktop = FakeDesktop {}
   expect desktop.log_in() == :ended(:normal) and desktop.restored() == "b bad"

@@ -98,11 +98,13 @@ fn finish_desktop(folder: Home, notes: Journal, plan: Plan, may_have_crashed: Bo
 }
 
 fn adopt_or_carry(folder: Home, notes: Journal, plan: Plan, contents: [u8]) {
+  was_carried = notes.carried_version is not none
+
   // A revert covers this save too, so it mustn't replace the session.json that's to be gone back
   // to.
-  if not plan.is_whole or (notes.carried_version != 0 and requests.is_revert_asked(folder)) {
+  if not plan.is_whole or (was_carried and requests.is_revert_asked(folder)) {
     carrying.carry(folder, notes, plan, contents)
-  } else if notes.carried_version == 0 {
+  } else if not was_carried {
     _ = adopt(folder, notes.session, contents)
   } else {
     // If the power fails between the next two steps, the save is how the next run knows to finish.
@@ -155,9 +157,8 @@ fn adopt(folder: Home, full: Digest, contents: [u8]) -> Bool {
   current = home.read_session(folder.top)
   if current == contents { return true }
   if digest_of(current) != full {
-    say(
-      "session.json changed meanwhile, so the desktop was saved as {copies.keep(folder, contents)}"
-    )
+    path = copies.keep(folder, contents)
+    say("session.json changed meanwhile, so the desktop was saved as {path}")
     return false
   }
 
