@@ -49,7 +49,8 @@ pub fn restore<C: Compositor>(folder: Home, edit desktop: C) -> Result {
 
   var restorer = Restorer.resume(folder)
 
-  // This comes after all else that changes the session, or starts the search over.
+  // A forget comes last, so that no save, revert or edit brings its items back. It changes the
+  // session, and the second `resume` begins the notes for that.
   if carrying.forget_if_asked(folder, restorer.basis, restorer.journal) {
     restorer = Restorer.resume(folder)
   }
@@ -99,31 +100,54 @@ fn Restorer.resume(folder: Home) -> Restorer {
     last home.read_journal returned some(kept) and is_finished_from(kept, result.journal)
   }
 
-  var earlier = home.read_journal(folder.top)
-  var has_died = false
+  // The last run is finished first. Its save has to be in the session before a revert or an edit is
+  // applied, and a change that it would have undone mustn't be taken for an edit.
+  var earlier = home.read_journal(folder.top), has_died = false
   if edit earlier is some(notes) { has_died = finish_last_run(folder, edit notes) }
 
-  var basis = Basis.catch_up(folder, earlier)
+  // The session is settled next, since any change to it puts the notes out of date.
+  basis = Basis.catch_up(folder, earlier)
   saved = basis.session()
-  var starts_over = requests.is_retry_asked(folder)
-  if earlier is some(notes) and basis.is_subject_of(notes) and not starts_over {
-    match notes.replay(saved, basis.past()) {
-      // Once the user has been told that there's no hope, they may have mended the compositor.
-      some(found) => if has_died or not found.has_given_up() {
-        return Restorer { home: folder, basis, saved, search: found, journal: notes }
-      }
-      none => say("the notes are damaged, so the search starts over")
-    }
 
-    starts_over = true
+  // A revert asks for a retry, so this can't be read any sooner.
+  if requests.is_retry_asked(folder) { return Restorer.start_over(folder, basis, saved) }
+
+  notes = earlier else return Restorer.begin(folder, basis, saved)
+  if not basis.is_subject_of(notes) { return Restorer.begin(folder, basis, saved) }
+  match search_to_continue(notes, basis, saved, has_died) {
+    some(found) => Restorer { home: folder, basis, saved, search: found, journal: notes }
+    none => Restorer.start_over(folder, basis, saved)
+  }
+}
+
+// Returns the search as the notes left it, unless it should start over.
+fn search_to_continue(notes: Journal, basis: Basis, saved: Session, has_died: Bool) -> Search? {
+  found = notes.replay(saved, basis.past()) else {
+    say("the notes are damaged, so the search starts over")
+    return none
   }
 
-  if starts_over { basis.drop_past(folder) }
+  // Once the user has been told that there's no hope, they may have mended the compositor. If the
+  // last run died, it never told them.
+  if found.has_given_up() and not has_died { none } else { found }
+}
+
+// Begins new notes, with whatever blame is carried.
+fn Restorer.begin(folder: Home, take basis: Basis, take saved: Session) -> Restorer {
   found = basis.past().search(saved)
   notes = basis.empty_notes()
   folder.start_journal(notes)
-  requests.clear_retry(folder)
   Restorer { home: folder, basis, saved, search: found, journal: notes }
+}
+
+// Begins new notes, with no blame.
+fn Restorer.start_over(folder: Home, take basis: Basis, take saved: Session) -> Restorer {
+  basis.drop_past(folder)
+  restorer = Restorer.begin(folder, basis, saved)
+
+  // This comes last, so that a retry outlasts a power cut before the old notes are gone.
+  requests.clear_retry(folder)
+  restorer
 }
 
 // Whether these are the same trials and outcomes, but that the latest has failed if it had none.
