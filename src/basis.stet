@@ -72,7 +72,7 @@ pub fn Basis.changes(self) -> Changes? { (try @carrying).session.changes() }
 
 // Returns the notes of this session as they are before its first trial.
 pub fn Basis.empty_notes(self) -> Journal {
-  claim result.session == digest_of(@file) and result.attempts.is_empty()
+  claim result.session == @digest and result.attempts.is_empty()
 
   Journal { session: @digest, carried_version: @carrying?.version }
 }

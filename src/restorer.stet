@@ -23,7 +23,7 @@ pub type Result =
 // `saved` is the session of `basis`, which is only worked out once.
 type Restorer { home: read Home, basis: Basis, saved: Session, search: Search, journal: Journal }
   claim @saved.has_needs(@search.needs)
-  claim @journal.session == journal.digest_of(@basis.file)
+  claim @journal.session == @basis.digest
 
 // The caller holds the folder's lock.
 pub fn restore<C: Compositor>(folder: Home, edit desktop: C) -> Result {

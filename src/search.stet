@@ -313,26 +313,76 @@ pub fn Search.record(edit self, has_started: Bool) {
   claim @trials == old @trials + [Trial { items: (old self).next(), has_started }]
   claim every blame in @old_blames { (old @old_blames).has(blame) }
 
-  (items, rest) = (@next(), @rest())
-  has_failed_before = @failing == items
+  items = @next()
   if has_started {
-    if items == rest {
-      @is_wary = false
-      @restarts = 0
-    }
+    @record_start(items)
+  } else if @is_down_to_screens(items) {
+    @go_through_screens(items)
+  } else if @culprit(items) is some(item) {
+    @blame(items, item)
+  } else {
+    @narrow(items)
+  }
 
-    @base = items
-    @screens_left = none
-    if has_failed_before { @failing = none }  // That was a fluke.
-  } else if edit @screens_left is some(left) {
-    // One fluke mustn't cost the only good screen.
+  @turn_wary_if_alternating()
+}
+
+// Whether this is a selection of the search's items, with none that's blamed.
+spec fn Search.may_try(self, items: [Bool]) -> Bool {
+  items.size == @needs.size
+    and (every blame in @blames { items.get(blame.item) != true })
+    and every blame in @old_blames {
+      if blame.item is some(item) { items.get(item) != true }
+    }
+}
+
+// Each of the next four adds the trial of `items`, along with what follows from it.
+fn Search.record_start(edit self, take items: Selection) {
+  proved require @may_try(items)
+
+  if items == @rest() {
+    @is_wary = false
+    @restarts = 0
+  }
+
+  if @failing == items { @failing = none }  // That was a fluke.
+  @base = items
+  @screens_left = none
+  @trials.push(Trial { items, has_started: true })
+}
+
+fn Search.go_through_screens(edit self, take items: Selection) {
+  proved require @may_try(items) and @is_down_to_screens(items)
+
+  if edit @screens_left is some(left) {
+    // Each has to fail twice, so that one fluke doesn't cost the only good screen.
     if not left.is_empty() and @trials.last()?.items == items { _ = left.remove(0) }
-  } else if has_failed_before and @culprit(items) is some(item) {
-    @blames.retain(blame => not @trials[blame.trial].items[item])
-    @old_blames.retain(blame => not blame.others.has(item))
-    @blames.push(Blame { item, trial: @trials.size })
+  } else {
+    rest = @rest()
+    @screens_left = @screens.filter(screen => rest[screen])
     @failing = none
-  } else if not @is_first_failure(items) {
+    @restarts += 1  // The base is empty, and has failed twice.
+  }
+
+  @trials.push(Trial { items, has_started: false })
+}
+
+fn Search.blame(edit self, take items: Selection, item: Size) {
+  proved require @may_try(items) and @culprit(items) == item
+  proved require @trials.count_of(Trial { items: @base, has_started: true }) >= 2
+
+  // This item may have caused any earlier crash that it was in.
+  @blames.retain(blame => not @trials[blame.trial].items[item])
+  @old_blames.retain(blame => not blame.others.has(item))
+  @blames.push(Blame { item, trial: @trials.size })
+  @failing = none
+  @trials.push(Trial { items, has_started: false })
+}
+
+fn Search.narrow(edit self, take items: Selection) {
+  proved require @may_try(items) and not @is_down_to_screens(items)
+
+  if not @is_first_failure(items) {
     // If the base itself fails, something has changed since it started, so all of it is suspect.
     if items == @base {
       @base = List.filled(items.size, false)
@@ -342,19 +392,24 @@ pub fn Search.record(edit self, has_started: Bool) {
     @failing = items
   }
 
-  @trials.push(Trial { items, has_started })
-  if @screens_left is none and has_just_failed_twice_empty(@trials) {
-    @screens_left = @screens.filter(screen => rest[screen])
-    @failing = none
-  }
+  @trials.push(Trial { items, has_started: false })
+}
 
-  // Each good start may have been spoiling the next, so the failures so far show nothing.
-  if not @is_wary and @failing is not none and @is_base_alternating() {
-    @is_wary = true
-    @failing = none
-    @blames.clear()
-    @old_blames.clear()
-  }
+// Whether only the screens are left to try, if these items fail now. That's so from the second
+// failure in a row with no items, until the next start.
+fn Search.is_down_to_screens(self, items: [Bool]) -> Bool {
+  if @screens_left is not none { return true }
+  last = @trials.last() else return false
+  not last.has_started and not last.items.has(true) and not items.has(true)
+}
+
+// Each good start may have been spoiling the next, so the failures so far show nothing.
+fn Search.turn_wary_if_alternating(edit self) {
+  if @is_wary or @failing is none or not @is_base_alternating() { return }
+  @is_wary = true
+  @failing = none
+  @blames.clear()
+  @old_blames.clear()
 }
 
 // Whether the latest trials are all of the base, and it has started and failed by turns.
@@ -367,7 +422,7 @@ fn Search.is_base_alternating(self) -> Bool {
 // Returns the item that's at fault if these items fail now.
 fn Search.culprit(self, items: [Bool]) -> Size? {
   last = try @trials.last()
-  if last.has_started { only_addition(last.items, items) } else { none }
+  if last.has_started and @failing == items { only_addition(last.items, items) } else { none }
 }
 
 // One failure of a session that's new isn't a crash loop yet, and one of the base doesn't undo
