@@ -1,4 +1,5 @@
-// The carried session: what the user has made of their session while items were withheld from it.
+// The carried session: session.json with the changes that can't be written to it yet. They come
+// from the saves of desktops that had items withheld, and from forgetting items.
 import ./outline { without_spacing }
 import ./session { Contents, Member, Session }
 

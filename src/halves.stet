@@ -41,6 +41,9 @@ fn unit_at(source: [u8], at: Int) -> Int? {
 // Reads one JSON string as an id or a name.
 pub fn unquote(quoted: [u8]) -> Text? { json.unquote(try spell_out(quoted).utf8()) }
 
+// Whether `spell_out` changed any of this id or name, so that `json.quote` wouldn't give it back.
+pub fn is_spelled_out(name: Str) -> Bool { name.has('\0') }
+
 // Writes an id or a name as a JSON string, with each half as a lowercase escape.
 pub fn quote(id: Str) -> Text {
   parts = id.split('\0').map(part => {

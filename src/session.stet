@@ -48,7 +48,7 @@ type Entry { header: Header, saved: Text }
   claim json.means(json.unmarked(halves.spell_out(@saved)), @header)
 
 // A top-level member other than `items`. `value` is its JSON. If `halves` has spelled out any of
-// its name, `written` is the name's JSON.
+// its name, `written` is the name's JSON, so that it can be passed on untouched.
 pub data Member { name: Text, value: Text, written: Text? = none }
 
 // All that a session file has, in the file's order, whether or not its items make sense.
@@ -89,7 +89,7 @@ pub fn is_session(contents: [u8]) -> Bool {
 
 fn Member.of(written: Str, value: Str) -> Member {
   name = halves.unquote(written) else panic("a name is a string")
-  Member { name, value, written: if name.has('\0') { written } else { none } }
+  Member { name, value, written: if halves.is_spelled_out(name) { written } else { none } }
 }
 
 fn Member.line(self) -> Text { "{@written else json.quote(@name)}:{@value}" }
