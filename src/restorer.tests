@@ -27,6 +27,9 @@ with Fs, Disk, Disks, FileInfo, FileControl = disk_with_session(),
   Stdout = FakeStdout.new(),
   Stderr = FakeStderr.new()
 
+// What makes a compositor crash, besides its bad items.
+type Flaw = broken | needs_screen | chokes_on(Text)
+
 // What can happen to one start, whatever its items.
 type Mishap = nothing | crash | lucky_start | power_cut | sigterm | ctrl_c
 
@@ -52,109 +55,126 @@ fn Leftover.make(self, name: Str) {
   }
 }
 
-type FakeDesktop {
-  bad: List<Text> = [],
-  // If set, it also crashes on a file that has this anywhere.
-  bad_text: Text? = none,
-  is_broken: Bool = false,
-  needs_screen: Bool = false,
-  // If set, a crash is a power cut, which loses what wasn't synced.
-  takes_machine_down: Bool = false,
-  // If set, each start saves this, in the file that it was given or else at `save_path`.
-  saves: Text? = none,
-  save_path: Text? = none,
+// A test sets how the compositor behaves, and afterward reads what happened in `seen`.
+data FakeDesktop {
+  // What it crashes on.
+  bad: List<Text> = [],  // items with these ids
+  flaw: Flaw? = none,
+  mishaps: List<Mishap> = [],    // one for each of the first starts
+  fates: List<Fate> = [:lives],  // one for each crash, over and over
+
+  // What it saves. It only syncs `saves_at_end` if it ends in a power cut.
+  saves: Text? = none,           // at each start
+  saves_at_end: Text? = none,    // as the desktop ends
+  saves_in_place: Bool = false,  // to session.json, and not to the file that it was given
   leaves: Leftover = :plain_file,
-  // If set, the desktop saves this as it ends. It only syncs it if it ends in a power cut.
-  saves_at_end: Text? = none,
-  end: End = :logout,
-  // If set, session.json is overwritten with this as the desktop ends.
-  overwrites_session: Text? = none,
-  // If set, the user asks to forget this from inside the desktop. It's cleared once they have.
-  forgets: Text? = none,
-  // If set, each start writes a new count of starts straight into session.json.
+
+  // Whether each start writes a new count of starts straight into session.json, and the starts,
+  // from 1, that don't after all.
   counts_starts: Bool = false,
-  // The starts, from 1, that don't after all.
   quiet_starts: List<Int> = [],
-  // The latest version that it wrote there.
-  written: Text? = none,
-  // The count that each start was given, which tells the versions apart.
-  counts_given: List<Int> = [],
-  // One for each crash, over and over.
-  fates: List<Fate> = [:lives],
-  has_signal: Bool = false,
-  // If set, the first write after a good start fails.
-  fills_disk: Bool = false,
-  // One for each of the first starts.
-  mishaps: List<Mishap> = [],
+
+  // What else happens once it has started.
+  fills_disk: Bool = false,          // The next write fails.
+  forgets: Text? = none,             // The user asks to forget this id.
+  overwrites_session: Text? = none,  // Someone writes this to session.json.
+  end: End = :logout,
+
+  seen: Seen = Seen {},
+}
+
+// What has happened to a FakeDesktop, over all its logins.
+data Seen {
   // The ids of the items of each start, and of those that stayed up and those that didn't.
   starts: List<List<Text>> = [],
   successes: List<List<Text>> = [],
   failures: List<List<Text>> = [],
+
+  // The latest start.
+  file: Text = "",    // the path that it was given
+  loaded: Text = "",  // what was in that file
   is_running: Bool = false,
-  // The path of the latest start's file, and what it had.
-  file: Text = "",
-  loaded: Text = "",
+  has_signal: Bool = false,
+
+  // With `counts_starts`, the count that each start was given, which tells the versions apart, and
+  // the latest version that it wrote.
+  counts_given: List<Int> = [],
+  written: Text? = none,
+
+  // With `forgets`, whether the request was stored.
+  has_asked_forget: Bool = false,
 }
 
 FakeDesktop is Compositor {
-  fn is_told_to_end(edit self) -> Bool { @has_signal }
+  fn is_told_to_end(edit self) -> Bool { @seen.has_signal }
 
   fn start(edit self, session_file: Str) -> Startup {
-    expect not @is_running
+    expect not @seen.is_running
     given = session_file.trim_prefix("/here/")
     fed = session.parse(Fs.files[given]) catch e { panic("{e}") }
     ids = fed.items.map(item => item.id)
     expect fed.unusable.is_empty()  // Nothing is without what it needs.
     expect last_attempt() is some(noted) and noted.plan.items == ids and noted.outcome is none
 
-    mishap = @mishaps.get(@starts.size) else :nothing
-    @starts.push(ids)
-    @file = given
-    @loaded = Fs.files[given].utf8_lossy()
-    if @saves is some(contents) { Fs.write_file(@save_path else given, contents) }
+    mishap = @mishaps.get(@seen.starts.size) else :nothing
+    @seen.starts.push(ids)
+    @seen.file = given
+    @seen.loaded = Fs.files[given].utf8_lossy()
+    if @saves is some(contents) { Fs.write_file(@save_path(), contents) }
     if @counts_starts { @count_start(given) }
-    @leaves.make(@save_path else given) catch e { panic("{e}") }
-    @has_signal = mishap is :ctrl_c
-    if @has_signal { return :interrupted }
+    @leaves.make(@save_path()) catch e { panic("{e}") }
+    @seen.has_signal = mishap is :ctrl_c
+    if @seen.has_signal { return :interrupted }
 
-    is_bad = @is_broken
-      or (@needs_screen and not fed.items.any(item => item.kind is :screen))
-      or ids.any(id => @bad.has(id))
-      or (@bad_text is some(text) and @loaded.contains(text))
+    is_bad = @crashes_on(fed.items)
     if mishap is :crash | :power_cut | :sigterm or (is_bad and mishap is not :lucky_start) {
-      fate = @fates[@failures.size % @fates.size]
-      @failures.push(ids)
-      @has_signal = fate is :gets_sigterm
-      if mishap is :sigterm or @has_signal { return :terminated }
-      if @takes_machine_down or mishap is :power_cut or fate is :dies { Fs.power_loss_after = 0 }
+      fate = @fates[@seen.failures.size % @fates.size]
+      @seen.failures.push(ids)
+      @seen.has_signal = fate is :gets_sigterm
+      if mishap is :sigterm or @seen.has_signal { return :terminated }
+      if mishap is :power_cut or fate is :dies { Fs.power_loss_after = 0 }
       return :failed("it crashed")
     }
 
-    @successes.push(ids)
+    @seen.successes.push(ids)
     if @fills_disk { Fs.failing_changes = [0] }
-    @is_running = true
+    @seen.is_running = true
     :running
   }
 
-  fn stop(edit self) { @is_running = false }
+  fn stop(edit self) { @seen.is_running = false }
 
   fn wait(edit self) -> Ending {
     if @forgets is some(id) {
       {
         requests.ask_forget(Home.open("home"), id)
-        @forgets = none
+        @seen.has_asked_forget = true
       } catch _ {}
     }
 
     if @saves_at_end is some(contents) {
       // The power may be off by now.
-      io.save(system.any_path(@save_path else @file), contents, @end is :power_cut) catch _ {}
+      io.save(system.any_path(@save_path()), contents, @end is :power_cut) catch _ {}
     }
 
     if @overwrites_session is some(contents) { write_session(contents) }
-    @is_running = false
+    @seen.is_running = false
     if @end is :power_cut { Fs.power_loss_after = 0 }
     if @end is :crash { :crashed("it crashed") } else { :normal }
+  }
+}
+
+fn FakeDesktop.save_path(self) -> Text {
+  if @saves_in_place { "home/session.json" } else { @seen.file }
+}
+
+fn FakeDesktop.crashes_on(self, items: [session.Item]) -> Bool {
+  if items.any(item => @bad.has(item.id)) { return true }
+  match @flaw {
+    some(:broken) => true
+    some(:needs_screen) => not items.any(item => item.kind is :screen)
+    some(:chokes_on(text)) => @seen.loaded.contains(text)
+    none => false
   }
 }
 
@@ -162,17 +182,19 @@ data Counted is json.Json { starts: Int = 0 }
 
 fn FakeDesktop.count_start(edit self, given: Str) {
   counted = json.decode<Counted>(Fs.files[given]) catch e { panic("{e}") }
-  @counts_given.push(counted.starts)
+  @seen.counts_given.push(counted.starts)
   @expect_nothing_lost()
-  if @quiet_starts.has(@starts.size) { return }
+  if @quiet_starts.has(@seen.starts.size) { return }
 
-  contents = with_count(stored_session(), @starts.size)
+  contents = with_count(stored_session(), @seen.starts.size)
   write_session(contents)
-  @written = contents
+  @seen.written = contents
 }
 
 fn FakeDesktop.expect_nothing_lost(self) {
-  if @written is some(contents) { expect stored_session() == contents or has_copy_of(contents) }
+  if @seen.written is some(contents) {
+    expect stored_session() == contents or has_copy_of(contents)
+  }
 }
 
 fn stored_session() -> Text { text_of("session.json") else panic("there's a session") }
@@ -190,8 +212,8 @@ fn last_attempt() -> journal.Attempt? {
 }
 
 fn FakeDesktop.log_in(edit self) -> Result {
-  @is_running = false
-  @has_signal = false
+  @seen.is_running = false
+  @seen.has_signal = false
   restore(Home.open("home"), edit self)
 }
 
@@ -203,7 +225,7 @@ fn FakeDesktop.boot_until_restored(edit self, seed: Int = 0) -> Int {
       continue
     }
 
-    if @has_signal and result is :told_to_end { continue }
+    if @seen.has_signal and result is :told_to_end { continue }
     expect result == :ended(:normal)
     return boots
   }
@@ -211,7 +233,7 @@ fn FakeDesktop.boot_until_restored(edit self, seed: Int = 0) -> Int {
   panic("the crash loop never ended")
 }
 
-fn FakeDesktop.restored(self) -> Text { (@starts.last() else panic("no start")).join(" ") }
+fn FakeDesktop.restored(self) -> Text { (@seen.starts.last() else panic("no start")).join(" ") }
 
 fn text_of(name: Str) -> Text? { Fs.files.get("home/{name}").map(bytes => bytes.utf8_lossy()) }
 
@@ -229,9 +251,9 @@ test "the user gets the rest, and a list of what's withheld" {
 test "the next login goes straight to what worked, until the session changes" {
   var desktop = FakeDesktop { bad: ["blur"] }
   _ = desktop.log_in()
-  desktop.starts.clear()
+  desktop.seen.starts.clear()
   _ = desktop.log_in()
-  expect desktop.starts == [["left", "mail", "inbox"]]
+  expect desktop.seen.starts == [["left", "mail", "inbox"]]
 
   Fs.files["home/session.json"] = full_session.replace("blur", "glow").bytes
   _ = desktop.log_in()
@@ -240,11 +262,11 @@ test "the next login goes straight to what worked, until the session changes" {
 
 test "crashes that take the machine down lead to the same trials as ones that don't" {
   bad: List<Text> = [each("left", "mail", "blur", "inbox", "clock"), each("blur", "inbox")]
-  var survivable = FakeDesktop { bad }, fatal = FakeDesktop { bad, takes_machine_down: true }
+  var survivable = FakeDesktop { bad }, fatal = FakeDesktop { bad, fates: [:dies] }
   expect fatal.boot_until_restored(each(0..4)) >= 3
   io.remove_tree("home/unloop")
   expect survivable.boot_until_restored() == 0
-  expect fatal.starts == survivable.starts
+  expect fatal.seen.starts == survivable.seen.starts
 }
 
 test "a power cut or a failed write at any moment doesn't change who's blamed" {
@@ -260,7 +282,7 @@ test "no trial begins if it can't be noted" {
   _ = desktop.log_in()
   Fs.denied = ["home/unloop/journal"]
   expect desktop.log_in() fails io.Error { reason: :denied, .. }
-  expect desktop.starts.size == 1
+  expect desktop.seen.starts.size == 1
 }
 
 test "damaged notes only cost the search again" {
@@ -274,7 +296,7 @@ test "damaged notes only cost the search again" {
 test "before anything has been saved, the desktop starts empty" {
   io.remove("home/session.json")
   var desktop = FakeDesktop {}
-  expect desktop.log_in() == :ended(:normal) and desktop.starts == [[]]
+  expect desktop.log_in() == :ended(:normal) and desktop.seen.starts == [[]]
 }
 
 const newer_session = `{"items":[{"id":"right","kind":"screen"}]}`
@@ -300,9 +322,9 @@ test "saving nothing, or half a file, leaves the session as it was" {
 test "what's saved with items withheld is carried, and the next login takes one trial" {
   var desktop = FakeDesktop { bad: ["blur"], saves: newer_session }
   _ = desktop.log_in()
-  desktop.starts.clear()
+  desktop.seen.starts.clear()
   _ = desktop.log_in()
-  expect text_of("session.json") == full_session and desktop.starts == [["right"]]
+  expect text_of("session.json") == full_session and desktop.seen.starts == [["right"]]
   expect text_of("unloop/withheld.txt") == """
     withheld plugin "blur": trial 6 failed with it, and trial 5 started without it
     withheld window "clock": it needs "mail", which isn't in the session
@@ -331,7 +353,7 @@ test "the list has a line for each item that can't be used" {
 }
 
 test "a compositor that writes the saved session itself is undone, and both versions are kept" {
-  var desktop = FakeDesktop { bad: ["blur"], saves: newer_session, save_path: "home/session.json" }
+  var desktop = FakeDesktop { bad: ["blur"], saves: newer_session, saves_in_place: true }
   _ = desktop.log_in()
   expect text_of("session.json") == full_session
   expect has_copy_of(full_session) and has_copy_of(newer_session)
@@ -340,9 +362,9 @@ test "a compositor that writes the saved session itself is undone, and both vers
 test "the full session survives a start that overwrites it and takes the machine down" {
   var desktop = FakeDesktop {
     bad: ["blur"],
-    takes_machine_down: true,
+    fates: [:dies],
     saves: newer_session,
-    save_path: "home/session.json",
+    saves_in_place: true,
   }
 
   _ = desktop.boot_until_restored()
@@ -366,7 +388,7 @@ test "a damaged copy isn't put back in place of the session" {
 
 test "an accepted edit doesn't let the compositor make the same one to a later session" {
   requests.accept(Home.open("home"), newer_session)
-  var desktop = FakeDesktop { bad: ["blur"], saves: newer_session, save_path: "home/session.json" }
+  var desktop = FakeDesktop { bad: ["blur"], saves: newer_session, saves_in_place: true }
   _ = desktop.log_in()
   expect text_of("session.json") == full_session
 }
@@ -376,7 +398,7 @@ test "what's saved in mid-search isn't taken for the user's desktop" {
   var desktop = FakeDesktop { bad: ["blur"], saves: newer_session, mishaps }
   expect desktop.log_in() fails io.Error { .. }
   Disk.restart(0)
-  expect desktop.successes.size == 1 and text_of("unloop/carried") is none
+  expect desktop.seen.successes.size == 1 and text_of("unloop/carried") is none
 }
 
 test "a start that can't be noted at once keeps its desktop, and is noted afterward" {
@@ -409,13 +431,13 @@ test "wherever the power fails, a trial with items withheld doesn't cost the ful
   _ = desktop.log_in()
 
   desktop.saves = newer_session
-  desktop.save_path = each(none, some("home/session.json"))
+  desktop.saves_in_place = each(false, true)
   Fs.power_loss_after = each(0..70)
   seed = each(0..4)
   var is_carried = false
   _ = desktop.log_in() catch _ {
     Disk.restart(seed)
-    is_carried = desktop.save_path is none and desktops_noted() == 2
+    is_carried = not desktop.saves_in_place and desktops_noted() == 2
     desktop.log_in()
   }
 
@@ -438,15 +460,15 @@ test "wherever the power fails, a whole desktop leaves the old session or the ne
 }
 
 test "a compositor that takes the machine down even with no items is given up on" {
-  var desktop = FakeDesktop { is_broken: true, takes_machine_down: true }
+  var desktop = FakeDesktop { flaw: :broken, fates: [:dies] }
   for _ in 0..8 {
     expect desktop.log_in() fails io.Error { .. }
     Disk.restart(0)
   }
 
-  expect desktop.log_in() == :hopeless and desktop.starts.size == 8
-  expect desktop.starts[4..] == [[], [], ["left"], ["left"]]
-  desktop.is_broken = false
+  expect desktop.log_in() == :hopeless and desktop.seen.starts.size == 8
+  expect desktop.seen.starts[4..] == [[], [], ["left"], ["left"]]
+  desktop.flaw = none
   expect desktop.log_in() == :ended(:normal) and desktop.restored() == "left mail blur inbox clock"
 }
 
@@ -458,16 +480,16 @@ fn FakeDesktop.expect_fair_list(self) { @expect_fair_list_of(Id.all.map(id => co
 
 fn FakeDesktop.expect_fair_list_of(self, session_ids: [Text]) {
   list = text_of("unloop/withheld.txt") else panic("a desktop has a list")
-  restored = @successes.last() else panic("a desktop has started")
+  restored = @seen.successes.last() else panic("a desktop has started")
   expect restored.size + list.count("\n") == session_ids.size
   for id in session_ids {
     line = list.lines().first_where(each => each.cut(':').0.ends_with("\"{id}\""))
     expect (line is none) == restored.has(id)
     if line is some(found) and found.contains("failed with it") {
-      expect @failures.any(ids => {
+      expect @seen.failures.any(ids => {
         ids.has(id)
-          and @failures.count(each => each == ids) >= 2
-          and @successes.count(each => each == ids.filter(other => other != id)) >= 2
+          and @seen.failures.count(each => each == ids) >= 2
+          and @seen.successes.count(each => each == ids.filter(other => other != id)) >= 2
       })
     }
   }
@@ -490,7 +512,8 @@ test "the list is fair through a crash that follows a carried save" {
 }
 
 fn expect_fair_logins(bad: Id, mishaps: [Mishap], takes_machine_down: Bool) {
-  var desktop = FakeDesktop { bad: [bad.name], mishaps, takes_machine_down, saves: newer_session }
+  var desktop = FakeDesktop { bad: [bad.name], mishaps, saves: newer_session }
+  if takes_machine_down { desktop.fates = [:dies] }
   var session_ids = Id.all.map(id => copy id.name)
   for _ in 0..60 {
     result = desktop.log_in() catch _ {
@@ -501,7 +524,7 @@ fn expect_fair_logins(bad: Id, mishaps: [Mishap], takes_machine_down: Bool) {
 
     if result is :ended(_) {
       desktop.expect_fair_list_of(session_ids)
-      restored = desktop.successes.last() else panic("a desktop has started")
+      restored = desktop.seen.successes.last() else panic("a desktop has started")
       if restored.size == session_ids.size {
         expect text_of("session.json") == newer_session
         return
@@ -512,7 +535,7 @@ fn expect_fair_logins(bad: Id, mishaps: [Mishap], takes_machine_down: Bool) {
     }
 
     expect text_of("session.json") == full_session
-    if result is :ended(_) and desktop.starts.size > mishaps.size { return }
+    if result is :ended(_) and desktop.seen.starts.size > mishaps.size { return }
   }
 
   panic("the crash loop never ended")
@@ -535,22 +558,22 @@ test "until all of it has started, the full session isn't lost, wherever the com
   takes_machine_down: Bool,
   saves_in_place: Bool,
 ) {
-  var desktop = FakeDesktop { mishaps, takes_machine_down, saves: newer_session }
+  var desktop = FakeDesktop { mishaps, saves: newer_session, saves_in_place }
+  if takes_machine_down { desktop.fates = [:dies] }
   if bad is some(id) { desktop.bad = [id.name] }
-  if saves_in_place { desktop.save_path = "home/session.json" }
   for _ in 0..20 {
     _ = desktop.log_in() catch _ {
       Disk.restart(0)
       continue
     }
 
-    if desktop.successes.any(ids => ids.size == Id.all.size) { return }
+    if desktop.seen.successes.any(ids => ids.size == Id.all.size) { return }
     expect text_of("session.json") == full_session or has_copy_of(full_session)
   }
 }
 
 test "wherever the power fails, a failed start that overwrites the session doesn't cost it" {
-  var desktop = FakeDesktop { bad: ["blur"], saves: newer_session, save_path: "home/session.json" }
+  var desktop = FakeDesktop { bad: ["blur"], saves: newer_session, saves_in_place: true }
   Fs.power_loss_after = each(0..300)
   _ = desktop.boot_until_restored(each(0..3))
   expect text_of("session.json") == full_session or has_copy_of(full_session)
@@ -568,11 +591,7 @@ test "whatever a start leaves in place of its file, the user gets a desktop at e
 test "a session that can't be put back doesn't keep the user from logging in" {
   var desktop = FakeDesktop { bad: ["blur"] }
   _ = desktop.log_in()
-  desktop = FakeDesktop {
-    saves: newer_session,
-    save_path: "home/session.json",
-    leaves: :read_only_file,
-  }
+  desktop = FakeDesktop { saves: newer_session, saves_in_place: true, leaves: :read_only_file }
 
   expect desktop.log_in() == :ended(:normal)
 
@@ -584,7 +603,7 @@ test "one failed write doesn't keep a whole desktop's save from being the next s
   var desktop = FakeDesktop { saves: newer_session }
   Fs.failing_changes = [each(0..70)]
   _ = desktop.log_in() catch _ { Result.told_to_end }
-  if desktop.successes.is_empty() { return }
+  if desktop.seen.successes.is_empty() { return }
 
   Fs.failing_changes = []
   desktop.saves = none
@@ -603,7 +622,7 @@ test "a damaged spare isn't passed off as the old session" {
 test "a compositor that rewrites the session and takes unloop down doesn't restart the search" {
   write_session(`{"items":[{"id":"s","kind":"screen"},{"id":"p","kind":"plugin"}]}`)
   first_change = with_count(stored_session(), 1)
-  var desktop = FakeDesktop { bad: ["p"], takes_machine_down: true, counts_starts: true }
+  var desktop = FakeDesktop { bad: ["p"], fates: [:dies], counts_starts: true }
   expect desktop.boot_until_restored() == 4
   expect desktop.restored() == "s" and stored_session() == first_change
   expect text_of("unloop/withheld.txt")
@@ -628,8 +647,9 @@ fn FakeDesktop.expect_one_change_at_most(self, bad: Id) {
   @expect_nothing_lost()
 
   // The search starts over once at most, and the version that it ends with is the one in place.
-  count = @counts_given.last() else panic("a desktop has started")
-  expect @counts_given.is_sorted() and @counts_given.all(given => given == 0 or given == count)
+  count = @seen.counts_given.last() else panic("a desktop has started")
+  expect @seen.counts_given.is_sorted()
+    and @seen.counts_given.all(given => given == 0 or given == count)
   expect stored_session() == if count == 0 { full_session } else { with_count(full_session, count) }
 }
 
@@ -684,7 +704,7 @@ test "a first change isn't taken for a further one by the next trial of the same
   var desktop = FakeDesktop { ..looping_desktop(), fates: [:lives, :dies], quiet_starts: [2] }
   desktop.die_in_a_trial()
   _ = desktop.boot_until_restored()
-  expect desktop.counts_given[..3] == [0, 0, 1]
+  expect desktop.seen.counts_given[..3] == [0, 0, 1]
 }
 
 test "a first change that's been put back doesn't stand when it's made again" {
@@ -692,7 +712,7 @@ test "a first change that's been put back doesn't stand when it's made again" {
     bad: ["clock"],
     fates: [:lives, :lives, :dies],
     saves: newer_session,
-    save_path: "home/session.json",
+    saves_in_place: true,
   }
 
   expect desktop.boot_until_restored() == 1
@@ -750,7 +770,7 @@ test "a change in a trial that Ctrl-C cut short is neither the first nor a furth
   }
 
   _ = desktop.boot_until_restored()
-  expect desktop.counts_given[..4] == [0, 1, 2, 3]
+  expect desktop.seen.counts_given[..4] == [0, 1, 2, 3]
   expect stored_session() == with_count(full_session, 3)
 }
 
@@ -760,7 +780,7 @@ test "a first change that leaves no session is put back, and kept" {
     bad: ["clock"],
     fates: [each(Fate.all)],
     saves: damaged,
-    save_path: "home/session.json",
+    saves_in_place: true,
   }
 
   _ = desktop.boot_until_restored()
@@ -814,7 +834,7 @@ test "wherever a save is cut short, the next login has the old carried session o
   var desktop = FakeDesktop { ..carrying_desktop(), saves_at_end: windows("m a") }
   desktop.log_in_after_fault(70)
   expect desktop.restored() == "n a" or desktop.restored() == "m a"
-  expect withheld_ids() == "bad" and desktop.failures.is_empty()
+  expect withheld_ids() == "bad" and desktop.seen.failures.is_empty()
   expect stored_session() == windows("a b bad")
 }
 
@@ -856,7 +876,7 @@ test "one failed write doesn't keep a save from being carried" {
   var desktop = FakeDesktop { ..carrying_desktop(), saves: windows("m a") }
   Fs.failing_changes = [each(0..70)]
   _ = desktop.log_in() catch _ { Result.told_to_end }
-  if desktop.successes.is_empty() { return }
+  if desktop.seen.successes.is_empty() { return }
 
   Fs.failing_changes = []
   desktop.saves = none
@@ -868,7 +888,7 @@ test "wherever a revert is cut short, it's finished, and the carried session is 
   requests.ask_revert(Home.open("home"))
   var desktop = FakeDesktop {}
   desktop.log_in_after_fault(100)
-  expect desktop.starts.all(ids => ids.join(" ") == "a b bad")
+  expect desktop.seen.starts.all(ids => ids.join(" ") == "a b bad")
   expect has_copy_of(session.contents_of(windows("n a bad")).file().utf8_lossy())
 }
 
@@ -905,14 +925,10 @@ test "a carried item that crashes the compositor is searched for, and trial numb
 }
 
 test "a change to session.json that's put back costs no carried change or blame" {
-  var desktop = FakeDesktop {
-    ..carrying_desktop(),
-    saves: newer_session,
-    save_path: "home/session.json",
-  }
+  var desktop = FakeDesktop { ..carrying_desktop(), saves: newer_session, saves_in_place: true }
 
   for _ in 0..2 { expect desktop.log_in() == :ended(:normal) }
-  expect desktop.starts == [["n", "a"], ["n", "a"]] and stored_session() == windows("a b bad")
+  expect desktop.seen.starts == [["n", "a"], ["n", "a"]] and stored_session() == windows("a b bad")
 }
 
 test "an edit that's accepted in a desktop is merged with its save, even the first" {
@@ -923,7 +939,7 @@ test "an edit that's accepted in a desktop is merged with its save, even the fir
 
   // It's as if unloop had died in that desktop.
   Fs.write_file("home/unloop/journal", notes.trim_suffix(Note.collected.line()))
-  Fs.write_file(desktop.file, windows("n a"))
+  Fs.write_file(desktop.seen.file, windows("n a"))
   write_session(windows("a b mended"))
   accept_session()
   has_copy = each(true, false)
@@ -980,6 +996,8 @@ test "no damaged byte in the carried session keeps the user from a desktop" (
 // A plain model of carrying, from the ticket's words. A window with mark 0 crashes the compositor.
 type Mark = Int where 0 <= it <= 2
 data Window { id: Id, mark: Mark }
+
+const bad_mark = `"mark":0`
 
 type Step =
   | log_in(List<Window>?)
@@ -1082,9 +1100,9 @@ fn FakeDesktop.is_refused(take self) -> Bool {
 
 fn damage_in_desktop(damage: Damage, end: End) {
   var desktop = FakeDesktop {
-    bad_text: `"mark":0`,
+    flaw: :chokes_on(bad_mark),
     saves_at_end: damage.text,
-    save_path: "home/session.json",
+    saves_in_place: true,
     end,
   }
 
@@ -1147,7 +1165,7 @@ test "through any saves, edits, requests and damage, each desktop is the model's
     }
 
     // Each other step is followed by a login. If its desktop saves, so does every other trial.
-    var desktop = FakeDesktop { bad_text: `"mark":0`, fates: [fate] }
+    var desktop = FakeDesktop { flaw: :chokes_on(bad_mark), fates: [fate] }
     if saved is some(items) {
       desktop.saves = newer_session
       desktop.saves_at_end = file_with(items)
@@ -1160,9 +1178,9 @@ test "through any saves, edits, requests and damage, each desktop is the model's
     expect taken.is_empty() or has_copy_of_items(file_with(taken))
     (good, bad) =
       (model.session().filter(w => w.mark != 0), model.session().filter(w => w.mark == 0))
-    expect session.contents_of(desktop.loaded) == session.contents_of(file_with(good))
+    expect session.contents_of(desktop.seen.loaded) == session.contents_of(file_with(good))
     expect withheld_ids() == bad.map(item => item.id.name).join(" ")
-    if model.is_blame_known { expect desktop.starts.size == 1 }
+    if model.is_blame_known { expect desktop.seen.starts.size == 1 }
 
     model.is_blame_known = true
     if saved is some(items) { model.save(items) }
@@ -1178,7 +1196,7 @@ test "a crashing compositor's change that stands doesn't cost the only copy of a
     bad: ["bad"],
     fates: [:dies],
     saves: windows("b"),
-    save_path: "home/session.json",
+    saves_in_place: true,
   }
 
   _ = desktop.boot_until_restored()
@@ -1209,7 +1227,7 @@ test "wherever a run is cut short, no trial has a forgotten item, and it's in a 
   (id, rest, withheld) = each(("n", "a", "bad"), ("bad", "n a", ""))
   requests.ask_forget(Home.open("home"), id)
   desktop.log_in_after_fault(100)
-  expect desktop.starts.all(ids => ids.join(" ") == rest) and withheld_ids() == withheld
+  expect desktop.seen.starts.all(ids => ids.join(" ") == rest) and withheld_ids() == withheld
   expect has_copy_of_items(windows(id)) and stored_session() == windows("a b bad")
 
   // It has happened just once.
@@ -1230,7 +1248,8 @@ test "wherever a run is cut short, a forget takes effect with nothing carried, o
   requests.ask_forget(Home.open("home"), "bad")
   var desktop = FakeDesktop { bad: ["bad"] }
   desktop.log_in_after_fault(140)
-  expect desktop.starts.all(ids => ids.join(" ") == "a b") and has_copy_of_items(windows("bad"))
+  expect desktop.seen.starts.all(ids => ids.join(" ") == "a b")
+    and has_copy_of_items(windows("bad"))
 }
 
 // Cuts the power at some step of the work, or else after it. Returns whether the work succeeded.
@@ -1252,7 +1271,7 @@ test "wherever a desktop is cut short, a forget from inside it covers the old se
   if is_whole { requests.ask_retry(Home.open("home")) }
   var desktop = FakeDesktop { forgets: "a", saves_at_end: windows("m a") }
   _ = has_beaten_power_cut(110, () => { _ = desktop.log_in() })
-  if desktop.forgets is not none { return }
+  if not desktop.seen.has_asked_forget { return }
 
   desktop = FakeDesktop {}
   expect desktop.log_in() == :ended(:normal) and has_copy_of_items(windows("a"))
@@ -1285,7 +1304,7 @@ test "a forget in mid-search holds through the crashes that follow, and trial nu
   for _ in 0..2 { desktop.die_in_a_trial() }
   requests.ask_forget(Home.open("home"), "a")
   _ = desktop.boot_until_restored()
-  expect desktop.restored() == "b" and desktop.starts[2..].all(ids => not ids.has("a"))
+  expect desktop.restored() == "b" and desktop.seen.starts[2..].all(ids => not ids.has("a"))
   expect text_of("unloop/withheld.txt")
     == "withheld window \"bad\": trial 7 failed with it, and trial 6 started without it\n"
 }
@@ -1327,10 +1346,10 @@ test "whatever is saved, a crash or a failed start never costs the last session 
   // What the last desktop was given, if its save has taken the place of that.
   var replaced: Text? = none, has_died = false, is_ordinary = true
   for number, day in days + [Day { save: none, end: :logout }] {
-    var desktop = FakeDesktop { bad_text: `"mark":0`, end: day.end }
+    var desktop = FakeDesktop { flaw: :chokes_on(bad_mark), end: day.end }
     if day.save is some(save) {
       desktop.saves_at_end = save.file(number)
-      if save.is_in_place { desktop.save_path = "home/session.json" }
+      desktop.saves_in_place = save.is_in_place
     }
 
     Stderr.bytes.clear()
@@ -1339,17 +1358,17 @@ test "whatever is saved, a crash or a failed start never costs the last session 
       Result.told_to_end
     }
 
-    if replaced is some(file) and (has_died or not desktop.failures.is_empty()) {
+    if replaced is some(file) and (has_died or not desktop.seen.failures.is_empty()) {
       expect is_told_of_copy_with(file)
     }
 
-    is_ordinary = is_ordinary and desktop.failures.is_empty() and day.end is :logout
+    is_ordinary = is_ordinary and desktop.seen.failures.is_empty() and day.end is :logout
     if is_ordinary { expect copy_count() == 0 }
     has_died = day.end is :power_cut
-    if desktop.successes.is_empty() { continue }
+    if desktop.seen.successes.is_empty() { continue }
 
-    is_put_back = desktop.save_path is not none and withheld_ids() != ""
-    replaced = if day.save is none or is_put_back { none } else { desktop.loaded }
+    is_put_back = desktop.saves_in_place and withheld_ids() != ""
+    replaced = if day.save is none or is_put_back { none } else { desktop.seen.loaded }
     if replaced is some(file) and day.end is :crash { expect is_told_of_copy_with(file) }
   }
 }
@@ -1360,11 +1379,11 @@ test "wherever a bad save's taking over is cut short, the session before it isn'
   if is_carried { _ = carrying_desktop() }
   if is_carried and is_whole { requests.ask_retry(Home.open("home")) }
   bad_save = Save { items: [], mark: 0, is_in_place: false }.file(1)
-  var desktop = FakeDesktop { bad_text: `"mark":0`, saves_at_end: bad_save }
+  var desktop = FakeDesktop { flaw: :chokes_on(bad_mark), saves_at_end: bad_save }
   _ = has_beaten_power_cut(110, () => { _ = desktop.log_in() })
 
   // If the save was lost, the old session gives a desktop again.
-  worked = copy desktop.loaded
+  worked = copy desktop.seen.loaded
   desktop.saves_at_end = none
   if desktop.log_in() == :hopeless { expect is_told_of_copy_with(worked) }
 }
@@ -1381,12 +1400,14 @@ test "wherever a putting back is cut short, the damage is in a copy and nothing 
   var desktop = carrying_desktop()
   write_session(Damage.cut_short.text)
   desktop.log_in_after_fault(90)
-  expect desktop.restored() == "n a" and withheld_ids() == "bad" and desktop.failures.is_empty()
+  expect desktop.restored() == "n a"
+    and withheld_ids() == "bad"
+    and desktop.seen.failures.is_empty()
   expect stored_session() == windows("a b bad") and has_copy_of(Damage.cut_short.text)
 }
 
 test "what's put back is the latest session, even if the compositor wrote it in place" {
-  var desktop = FakeDesktop { saves: newer_session, save_path: "home/session.json" }
+  var desktop = FakeDesktop { saves: newer_session, saves_in_place: true }
   _ = desktop.log_in()
   write_session("")
   desktop = FakeDesktop {}
@@ -1425,7 +1446,7 @@ test "a version isn't foreseen if the file that it would go back to can't be rep
   var desktop = FakeDesktop { bad: ["blur"] }
   _ = desktop.log_in()
   written = each(newer_session, "")
-  desktop = FakeDesktop { saves_at_end: written, save_path: "home/session.json", end: :power_cut }
+  desktop = FakeDesktop { saves_at_end: written, saves_in_place: true, end: :power_cut }
   desktop.die_in_a_trial()
   is_read_only = each(true, false)
   if is_read_only { file_details.chmod("home/session.json", 0o444) }
@@ -1450,13 +1471,13 @@ test "a compositor that needs a screen gets the rest, wherever the bad item is" 
     ("screen:bad screen:t window:w", "t w"),
   )
   write_session(session_with(words))
-  var desktop = FakeDesktop { bad: ["bad"], needs_screen: true, fates: [each(Fate.all)] }
+  var desktop = FakeDesktop { bad: ["bad"], flaw: :needs_screen, fates: [each(Fate.all)] }
   _ = desktop.boot_until_restored()
   expect desktop.restored() == rest and withheld_ids() == "bad"
   desktop.expect_fair_list_of(rest.words().map(id => copy id) + ["bad"])
 
-  desktop.starts.clear()
-  expect desktop.log_in() == :ended(:normal) and desktop.starts.size == 1
+  desktop.seen.starts.clear()
+  expect desktop.log_in() == :ended(:normal) and desktop.seen.starts.size == 1
 }
 
 data Part { kind: session.Kind, needs: u8?, is_bad: Bool }
@@ -1498,7 +1519,7 @@ test "a compositor that needs a screen gets all that's good if any screen is, ev
   }
 
   write_session("\{\"items\":[{items.join(",")}]}")
-  var desktop = FakeDesktop { bad, needs_screen: true, fates: [fate] }
+  var desktop = FakeDesktop { bad, flaw: :needs_screen, fates: [fate] }
   if fluke is some(start) {
     desktop.mishaps = List.filled(start - 1, Mishap.nothing) + [:crash]
   }
@@ -1507,7 +1528,7 @@ test "a compositor that needs a screen gets all that's good if any screen is, ev
     expect desktop.boot_until_done() == :ended(:normal) and desktop.restored() == good.join(" ")
     desktop.expect_fair_list_of(List.filled_by(parts.size, at => "{at}"))
   } else {
-    expect desktop.boot_until_done() == :hopeless and desktop.successes.is_empty()
+    expect desktop.boot_until_done() == :hopeless and desktop.seen.successes.is_empty()
   }
 }
 
@@ -1529,7 +1550,7 @@ test "the search goes on from a screen that starts alone, and a retry brings eve
     `{"items":[{"id":"p","kind":"plugin"},{"id":"q","kind":"plugin"},`
       + `{"id":"s","kind":"screen"},{"id":"a","kind":"window","needs":["s"]}]}`
   )
-  var desktop = FakeDesktop { bad: ["a"], needs_screen: true }
+  var desktop = FakeDesktop { bad: ["a"], flaw: :needs_screen }
   expect desktop.log_in() == :ended(:normal)
   expect Stderr.bytes.ends_with("trial 17, with 3 of 4 items, started\n")
   expect text_of("unloop/withheld.txt")
