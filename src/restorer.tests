@@ -89,6 +89,7 @@ data Seen {
   starts: List<List<Text>> = [],
   successes: List<List<Text>> = [],
   failures: List<List<Text>> = [],
+  reboots: Int = 0,
 
   // The latest start.
   file: Text = "",    // the path that it was given
@@ -217,20 +218,30 @@ fn FakeDesktop.log_in(edit self) -> Result {
   restore(Home.open("home"), edit self)
 }
 
-// Returns how many times the machine went down before the user got a desktop.
-fn FakeDesktop.boot_until_restored(edit self, seed: Int = 0) -> Int {
-  for boots in 0..50 {
-    result = @log_in() catch _ {
-      Disk.restart(seed)
-      continue
-    }
+// Returns none if the disk failed. Then the machine restarts, and `seed` chooses which writes it
+// loses, of those that weren't synced. 0 loses them all.
+fn FakeDesktop.log_in_or_reboot(edit self, seed: Int = 0) -> Result? {
+  some(@log_in()) catch io.Error(_) {
+    Disk.restart(seed)
+    @seen.reboots += 1
+    none
+  }
+}
 
+// Logs in until unloop sees a login through, which has to end as expected.
+fn FakeDesktop.boot_until(edit self, expected: Result, max_logins: Int, seed: Int = 0) {
+  for _ in 0..max_logins {
+    result = @log_in_or_reboot(seed) else continue
     if @seen.has_signal and result is :told_to_end { continue }
-    expect result == :ended(:normal)
-    return boots
+    expect result == expected
+    return
   }
 
   panic("the crash loop never ended")
+}
+
+fn FakeDesktop.boot_until_restored(edit self, seed: Int = 0) {
+  @boot_until(:ended(:normal), max_logins: 50, seed: seed)
 }
 
 fn FakeDesktop.restored(self) -> Text { (@seen.starts.last() else panic("no start")).join(" ") }
@@ -263,9 +274,10 @@ test "the next login goes straight to what worked, until the session changes" {
 test "crashes that take the machine down lead to the same trials as ones that don't" {
   bad: List<Text> = [each("left", "mail", "blur", "inbox", "clock"), each("blur", "inbox")]
   var survivable = FakeDesktop { bad }, fatal = FakeDesktop { bad, fates: [:dies] }
-  expect fatal.boot_until_restored(each(0..4)) >= 3
+  fatal.boot_until_restored(each(0..4))
   io.remove_tree("home/unloop")
-  expect survivable.boot_until_restored() == 0
+  survivable.boot_until_restored()
+  expect fatal.seen.reboots >= 3 and survivable.seen.reboots == 0
   expect fatal.seen.starts == survivable.seen.starts
 }
 
@@ -273,7 +285,7 @@ test "a power cut or a failed write at any moment doesn't change who's blamed" {
   changes = each(0..240)
   if each(true, false) { Fs.power_loss_after = changes } else { Fs.failing_changes = [changes] }
   var desktop = FakeDesktop { bad: ["blur"] }
-  _ = desktop.boot_until_restored(each(0..3))
+  desktop.boot_until_restored(each(0..3))
   expect desktop.restored() == "left mail inbox" and text_of("session.json") == full_session
 }
 
@@ -367,7 +379,7 @@ test "the full session survives a start that overwrites it and takes the machine
     saves_in_place: true,
   }
 
-  _ = desktop.boot_until_restored()
+  desktop.boot_until_restored()
   expect has_copy_of(full_session)
 }
 
@@ -408,7 +420,7 @@ test "a start that can't be noted at once keeps its desktop, and is noted afterw
 }
 
 test "an edit that's made while a whole desktop runs isn't overwritten" {
-  edited = windows("edited")
+  edited = session_with("edited")
   var desktop = FakeDesktop {
     saves_at_end: each(none, some(newer_session)),
     overwrites_session: edited,
@@ -516,8 +528,7 @@ fn expect_fair_logins(bad: Id, mishaps: [Mishap], takes_machine_down: Bool) {
   if takes_machine_down { desktop.fates = [:dies] }
   var session_ids = Id.all.map(id => copy id.name)
   for _ in 0..60 {
-    result = desktop.log_in() catch _ {
-      Disk.restart(0)
+    result = desktop.log_in_or_reboot() else {
       expect text_of("session.json") == full_session
       continue
     }
@@ -547,7 +558,7 @@ test "one mishap in any start doesn't change what's restored" {
   (bad, rest) =
     each(("left", "blur"), ("blur", "left mail inbox"), ("clock", "left mail blur inbox"))
   var desktop = FakeDesktop { bad: [bad], mishaps }
-  _ = desktop.boot_until_restored()
+  desktop.boot_until_restored()
   expect desktop.restored() == rest
   desktop.expect_fair_list()
 }
@@ -562,10 +573,7 @@ test "until all of it has started, the full session isn't lost, wherever the com
   if takes_machine_down { desktop.fates = [:dies] }
   if bad is some(id) { desktop.bad = [id.name] }
   for _ in 0..20 {
-    _ = desktop.log_in() catch _ {
-      Disk.restart(0)
-      continue
-    }
+    if desktop.log_in_or_reboot() is none { continue }
 
     if desktop.seen.successes.any(ids => ids.size == Id.all.size) { return }
     expect text_of("session.json") == full_session or has_copy_of(full_session)
@@ -575,7 +583,7 @@ test "until all of it has started, the full session isn't lost, wherever the com
 test "wherever the power fails, a failed start that overwrites the session doesn't cost it" {
   var desktop = FakeDesktop { bad: ["blur"], saves: newer_session, saves_in_place: true }
   Fs.power_loss_after = each(0..300)
-  _ = desktop.boot_until_restored(each(0..3))
+  desktop.boot_until_restored(each(0..3))
   expect text_of("session.json") == full_session or has_copy_of(full_session)
 }
 
@@ -623,7 +631,8 @@ test "a compositor that rewrites the session and takes unloop down doesn't resta
   write_session(`{"items":[{"id":"s","kind":"screen"},{"id":"p","kind":"plugin"}]}`)
   first_change = with_count(stored_session(), 1)
   var desktop = FakeDesktop { bad: ["p"], fates: [:dies], counts_starts: true }
-  expect desktop.boot_until_restored() == 4
+  desktop.boot_until_restored()
+  expect desktop.seen.reboots == 4
   expect desktop.restored() == "s" and stored_session() == first_change
   expect text_of("unloop/withheld.txt")
     == "withheld plugin \"p\": trial 5 failed with it, and trial 4 started without it\n"
@@ -665,7 +674,7 @@ test "whichever starts rewrite the session and whichever crashes end unloop, the
     quiet_starts: quiet_starts.map(start => Int(start)),
   }
 
-  _ = desktop.boot_until_restored()
+  desktop.boot_until_restored()
   desktop.expect_one_change_at_most(bad)
 }
 
@@ -676,7 +685,7 @@ test "wherever else the power or a write fails, the first change stands and no o
   for _ in 0..each(1, 2) { desktop.die_in_a_trial() }
   changes = each(0..90)
   if each(true, false) { Fs.power_loss_after = changes } else { Fs.failing_changes = [changes] }
-  _ = desktop.boot_until_restored(each(0..3))
+  desktop.boot_until_restored(each(0..3))
   desktop.expect_one_change_at_most(bad)
   expect stored_session() == with_count(full_session, 1)
 }
@@ -703,7 +712,7 @@ test "the user is told when a further change is put back, and where it's kept" {
 test "a first change isn't taken for a further one by the next trial of the same run" {
   var desktop = FakeDesktop { ..looping_desktop(), fates: [:lives, :dies], quiet_starts: [2] }
   desktop.die_in_a_trial()
-  _ = desktop.boot_until_restored()
+  desktop.boot_until_restored()
   expect desktop.seen.counts_given[..3] == [0, 0, 1]
 }
 
@@ -715,7 +724,8 @@ test "a first change that's been put back doesn't stand when it's made again" {
     saves_in_place: true,
   }
 
-  expect desktop.boot_until_restored() == 1
+  desktop.boot_until_restored()
+  expect desktop.seen.reboots == 1
   expect desktop.restored() == "left mail blur inbox" and stored_session() == full_session
 }
 
@@ -728,7 +738,7 @@ test "an accepted edit counts as the first change, so what overwrites it is put 
   write_session(mended)
   accept_session()
   write_session(newer_session)
-  _ = desktop.boot_until_restored()
+  desktop.boot_until_restored()
   expect stored_session() == if mended == full_session { newer_session } else { mended }
 }
 
@@ -741,7 +751,7 @@ test "after the first change, a mended session stands only if it's accepted" {
   if is_accepted { accept_session() }
   if is_overwritten { write_session(newer_session) }
   desktop.counts_starts = false
-  _ = desktop.boot_until_restored()
+  desktop.boot_until_restored()
   expect stored_session() == if is_accepted { mended } else { with_count(full_session, 1) }
   expect has_copy_of(if is_overwritten { newer_session } else { mended })
 }
@@ -750,7 +760,7 @@ test "a change stands again after a desktop, but not after just a retry" {
   var desktop = looping_desktop()
   has_had_desktop = each(true, false)
   if has_had_desktop {
-    _ = desktop.boot_until_restored()
+    desktop.boot_until_restored()
   } else {
     for _ in 0..2 { desktop.die_in_a_trial() }
   }
@@ -758,7 +768,7 @@ test "a change stands again after a desktop, but not after just a retry" {
   requests.ask_retry(Home.open("home"))
   desktop.die_in_a_trial()
   changed = stored_session()
-  _ = desktop.boot_until_restored()
+  desktop.boot_until_restored()
   expect stored_session() == if has_had_desktop { changed } else { with_count(full_session, 1) }
 }
 
@@ -769,7 +779,7 @@ test "a change in a trial that Ctrl-C cut short is neither the first nor a furth
     fates: [:gets_sigterm],
   }
 
-  _ = desktop.boot_until_restored()
+  desktop.boot_until_restored()
   expect desktop.seen.counts_given[..4] == [0, 1, 2, 3]
   expect stored_session() == with_count(full_session, 3)
 }
@@ -783,7 +793,7 @@ test "a first change that leaves no session is put back, and kept" {
     saves_in_place: true,
   }
 
-  _ = desktop.boot_until_restored()
+  desktop.boot_until_restored()
   expect desktop.restored() == "left mail blur inbox" and stored_session() == full_session
   expect has_copy_of(damaged)
   expect Stderr.bytes.contains("to something that isn't a session, and was put back")
@@ -793,19 +803,24 @@ test "a first change that's put back for leaving no session is still the first" 
   var desktop = FakeDesktop { ..looping_desktop(), quiet_starts: [1] }
   desktop.die_in_a_trial()
   write_session("")
-  _ = desktop.boot_until_restored()
+  desktop.boot_until_restored()
   expect stored_session() == full_session
 }
 
-fn windows(ids: Str) -> Text {
-  items = ids.words().map(id => "\{\"id\":\"{id}\",\"kind\":\"window\"}")
+// Each word is the id of a window, or else a kind and an id, such as screen:left.
+fn session_with(words: Str) -> Text {
+  items = words.words().map(word => match word.cut(':') {
+    (kind, some(id)) => json.object().put("id", id).put("kind", kind).finish()
+    (id, none) => json.object().put("id", id).put("kind", "window").finish()
+  })
+
   "\{\"items\":[{items.join(",")}]}"
 }
 
 // Leaves "a b bad" in session.json, and "n a bad" carried.
 fn carrying_desktop() -> FakeDesktop {
-  write_session(windows("a b bad"))
-  var desktop = FakeDesktop { bad: ["bad"], saves_at_end: windows("n a") }
+  write_session(session_with("a b bad"))
+  var desktop = FakeDesktop { bad: ["bad"], saves_at_end: session_with("n a") }
   expect desktop.log_in() == :ended(:normal)
   FakeDesktop { bad: ["bad"] }
 }
@@ -831,30 +846,30 @@ fn withheld_ids() -> Text {
 }
 
 test "wherever a save is cut short, the next login has the old carried session or the new" {
-  var desktop = FakeDesktop { ..carrying_desktop(), saves_at_end: windows("m a") }
+  var desktop = FakeDesktop { ..carrying_desktop(), saves_at_end: session_with("m a") }
   desktop.log_in_after_fault(70)
   expect desktop.restored() == "n a" or desktop.restored() == "m a"
   expect withheld_ids() == "bad" and desktop.seen.failures.is_empty()
-  expect stored_session() == windows("a b bad")
+  expect stored_session() == session_with("a b bad")
 }
 
 test "wherever a replacement is cut short, the old item is still withheld or is in a copy" {
-  write_session(windows("a bad"))
+  write_session(session_with("a bad"))
   var desktop = FakeDesktop { bad: ["bad"] }
   _ = desktop.log_in()
-  desktop = FakeDesktop { saves_at_end: windows("bad n").replace("window", "plugin") }
+  desktop = FakeDesktop { saves_at_end: session_with("plugin:bad plugin:n") }
   desktop.log_in_after_fault(80)
   if desktop.restored() == "a" {
     expect withheld_ids() == "bad"
   } else {
     expect desktop.restored() == "bad n" and withheld_ids() == ""
-    expect has_copy_of(session.contents_of(windows("bad")).file().utf8_lossy())
+    expect has_copy_of_items(session_with("bad"))
   }
 }
 
 test "wherever the merging of an edit is cut short, the next login has the edit and the changes" {
   var desktop = carrying_desktop()
-  write_session(windows("a b mended"))
+  write_session(session_with("a b mended"))
   desktop.log_in_after_fault(70)
   expect desktop.restored() == "n a mended"
 }
@@ -862,18 +877,18 @@ test "wherever the merging of an edit is cut short, the next login has the edit 
 test "wherever the end of carrying is cut short, the next login has the old session or the save" {
   _ = carrying_desktop()
   requests.ask_retry(Home.open("home"))
-  var desktop = FakeDesktop { saves_at_end: windows("m bad") }
+  var desktop = FakeDesktop { saves_at_end: session_with("m bad") }
   desktop.log_in_after_fault(90)
-  if stored_session() == windows("a b bad") {
+  if stored_session() == session_with("a b bad") {
     expect desktop.restored() == "n a bad"
   } else {
-    expect stored_session() == windows("m bad") and desktop.restored() == "m bad"
+    expect stored_session() == session_with("m bad") and desktop.restored() == "m bad"
     expect text_of("unloop/carried") is none
   }
 }
 
 test "one failed write doesn't keep a save from being carried" {
-  var desktop = FakeDesktop { ..carrying_desktop(), saves: windows("m a") }
+  var desktop = FakeDesktop { ..carrying_desktop(), saves: session_with("m a") }
   Fs.failing_changes = [each(0..70)]
   _ = desktop.log_in() catch _ { Result.told_to_end }
   if desktop.seen.successes.is_empty() { return }
@@ -889,7 +904,7 @@ test "wherever a revert is cut short, it's finished, and the carried session is 
   var desktop = FakeDesktop {}
   desktop.log_in_after_fault(100)
   expect desktop.seen.starts.all(ids => ids.join(" ") == "a b bad")
-  expect has_copy_of(session.contents_of(windows("n a bad")).file().utf8_lossy())
+  expect has_copy_of_items(session_with("n a bad"))
 }
 
 fn copy_count() -> Int { Fs.files.count((path, _) => path.contains("/copy-")) }
@@ -898,7 +913,7 @@ test "saves leave no lasting copy each, even if each replaces an item with the s
   var desktop = carrying_desktop()
   var counts = List<Int>()
   for day in 0..5 {
-    desktop.saves_at_end = windows("day{day} a").replace("]}", `,{"id":"nan","x":NaN}]}`)
+    desktop.saves_at_end = session_with("day{day} a").replace("]}", `,{"id":"nan","x":NaN}]}`)
     expect desktop.log_in() == :ended(:normal)
     counts.push(copy_count())
   }
@@ -915,7 +930,7 @@ test "a bad save leaves the carried session as it was" {
 
 test "a carried item that crashes the compositor is searched for, and trial numbers go on" {
   var desktop = FakeDesktop { ..carrying_desktop(), bad: ["bad", "n"], fates: [each(Fate.all)] }
-  _ = desktop.boot_until_restored()
+  desktop.boot_until_restored()
   expect desktop.restored() == "a"
   expect text_of("unloop/withheld.txt") == """
     withheld window "n": trial 13 failed with it, and trial 12 started without it
@@ -928,28 +943,29 @@ test "a change to session.json that's put back costs no carried change or blame"
   var desktop = FakeDesktop { ..carrying_desktop(), saves: newer_session, saves_in_place: true }
 
   for _ in 0..2 { expect desktop.log_in() == :ended(:normal) }
-  expect desktop.seen.starts == [["n", "a"], ["n", "a"]] and stored_session() == windows("a b bad")
+  expect desktop.seen.starts == [["n", "a"], ["n", "a"]]
+    and stored_session() == session_with("a b bad")
 }
 
 test "an edit that's accepted in a desktop is merged with its save, even the first" {
-  write_session(windows("a b bad"))
+  write_session(session_with("a b bad"))
   var desktop = FakeDesktop { bad: ["bad"] }
   _ = desktop.log_in()
   notes = text_of("unloop/journal") else panic("there are notes")
 
   // It's as if unloop had died in that desktop.
   Fs.write_file("home/unloop/journal", notes.trim_suffix(Note.collected.line()))
-  Fs.write_file(desktop.seen.file, windows("n a"))
-  write_session(windows("a b mended"))
+  Fs.write_file(desktop.seen.file, session_with("n a"))
+  write_session(session_with("a b mended"))
   accept_session()
   has_copy = each(true, false)
   if not has_copy {
-    io.remove("home/unloop/copy-{journal.digest_of(windows("a b bad"))}.json")
+    io.remove("home/unloop/copy-{journal.digest_of(session_with("a b bad"))}.json")
   }
 
   expect desktop.log_in() == :ended(:normal)
   expect desktop.restored() == if has_copy { "n a mended" } else { "a b mended" }
-  expect has_copy or has_copy_of(windows("n a"))
+  expect has_copy or has_copy_of(session_with("n a"))
 }
 
 test "carrying goes on if a whole desktop's save can't replace session.json" {
@@ -961,7 +977,7 @@ test "carrying goes on if a whole desktop's save can't replace session.json" {
     expect desktop.log_in() == :ended(:normal) and desktop.restored() == "n a bad"
   }
 
-  expect stored_session() == windows("a b bad") and has_copy_of(newer_session)
+  expect stored_session() == session_with("a b bad") and has_copy_of(newer_session)
 }
 
 test "damaged notes don't cost the carried session" {
@@ -985,11 +1001,11 @@ test "no damaged byte in the carried session keeps the user from a desktop" (
   byte: u8,
   is_edited: Bool,
 ) {
-  var desktop = FakeDesktop { ..carrying_desktop(), saves_at_end: windows("m") }
+  var desktop = FakeDesktop { ..carrying_desktop(), saves_at_end: session_with("m") }
   var damaged = copy Fs.files["home/unloop/carried"]
   damaged[Int(position) % damaged.size] = byte
   Fs.write_file("home/unloop/carried", damaged)
-  if is_edited { write_session(windows("c bad")) }
+  if is_edited { write_session(session_with("c bad")) }
   for _ in 0..2 { expect desktop.log_in() == :ended(:normal) }
 }
 
@@ -1106,10 +1122,7 @@ fn damage_in_desktop(damage: Damage, end: End) {
     end,
   }
 
-  _ = desktop.log_in() catch io.Error(_) {
-    Disk.restart(0)
-    return
-  }
+  _ = desktop.log_in_or_reboot()
 }
 
 test "through any saves, edits, requests and damage, each desktop is the model's" (
@@ -1171,7 +1184,7 @@ test "through any saves, edits, requests and damage, each desktop is the model's
       desktop.saves_at_end = file_with(items)
     }
 
-    _ = desktop.boot_until_restored()
+    desktop.boot_until_restored()
     is_known = true
     if damaged is some(damage) { expect has_copy_of(damage.text) }
     taken = model.forget()
@@ -1195,13 +1208,13 @@ test "a crashing compositor's change that stands doesn't cost the only copy of a
   var desktop = FakeDesktop {
     bad: ["bad"],
     fates: [:dies],
-    saves: windows("b"),
+    saves: session_with("b"),
     saves_in_place: true,
   }
 
-  _ = desktop.boot_until_restored()
-  expect desktop.restored() == "n" and stored_session() == windows("b")
-  expect has_copy_of(session.contents_of(windows("n a bad")).file().utf8_lossy())
+  desktop.boot_until_restored()
+  expect desktop.restored() == "n" and stored_session() == session_with("b")
+  expect has_copy_of_items(session_with("n a bad"))
 }
 
 test "a forget isn't undone by an earlier revert, if both come just as a run begins" {
@@ -1228,10 +1241,10 @@ test "wherever a run is cut short, no trial has a forgotten item, and it's in a 
   requests.ask_forget(Home.open("home"), id)
   desktop.log_in_after_fault(100)
   expect desktop.seen.starts.all(ids => ids.join(" ") == rest) and withheld_ids() == withheld
-  expect has_copy_of_items(windows(id)) and stored_session() == windows("a b bad")
+  expect has_copy_of_items(session_with(id)) and stored_session() == session_with("a b bad")
 
   // It has happened just once.
-  desktop = FakeDesktop { saves_at_end: windows("m {id}") }
+  desktop = FakeDesktop { saves_at_end: session_with("m {id}") }
   for _ in 0..2 { _ = desktop.log_in() }
   expect desktop.restored() == "m {id}"
 }
@@ -1242,14 +1255,14 @@ test "wherever a run is cut short, a forget takes effect with nothing carried, o
     _ = carrying_desktop()
     requests.ask_revert(Home.open("home"))
   } else {
-    write_session(windows("a b bad"))
+    write_session(session_with("a b bad"))
   }
 
   requests.ask_forget(Home.open("home"), "bad")
   var desktop = FakeDesktop { bad: ["bad"] }
   desktop.log_in_after_fault(140)
   expect desktop.seen.starts.all(ids => ids.join(" ") == "a b")
-    and has_copy_of_items(windows("bad"))
+    and has_copy_of_items(session_with("bad"))
 }
 
 // Cuts the power at some step of the work, or else after it. Returns whether the work succeeded.
@@ -1269,17 +1282,17 @@ test "wherever a desktop is cut short, a forget from inside it covers the old se
   _ = carrying_desktop()
   is_whole = each(true, false)
   if is_whole { requests.ask_retry(Home.open("home")) }
-  var desktop = FakeDesktop { forgets: "a", saves_at_end: windows("m a") }
+  var desktop = FakeDesktop { forgets: "a", saves_at_end: session_with("m a") }
   _ = has_beaten_power_cut(110, () => { _ = desktop.log_in() })
   if not desktop.seen.has_asked_forget { return }
 
   desktop = FakeDesktop {}
-  expect desktop.log_in() == :ended(:normal) and has_copy_of_items(windows("a"))
+  expect desktop.log_in() == :ended(:normal) and has_copy_of_items(session_with("a"))
   expect desktop.restored() == "m" or desktop.restored() == if is_whole { "n bad" } else { "n" }
 }
 
 test "the very first forget outlasts a power cut, straight after it or during another" {
-  write_session(windows("a b c"))
+  write_session(session_with("a b c"))
   requests.ask_forget(Home.open("home"), "a")
   is_asked = has_beaten_power_cut(15, () => requests.ask_forget(Home.open("home"), "b"))
 
@@ -1299,18 +1312,18 @@ test "wherever the power fails, a revert that cancels a forget does all of it or
 }
 
 test "a forget in mid-search holds through the crashes that follow, and trial numbers go on" {
-  write_session(windows("a b bad"))
+  write_session(session_with("a b bad"))
   var desktop = FakeDesktop { bad: ["bad"], fates: [:dies] }
   for _ in 0..2 { desktop.die_in_a_trial() }
   requests.ask_forget(Home.open("home"), "a")
-  _ = desktop.boot_until_restored()
+  desktop.boot_until_restored()
   expect desktop.restored() == "b" and desktop.seen.starts[2..].all(ids => not ids.has("a"))
   expect text_of("unloop/withheld.txt")
     == "withheld window \"bad\": trial 7 failed with it, and trial 6 started without it\n"
 }
 
 test "a damaged line among the forgets costs no other" {
-  write_session(windows("a b c"))
+  write_session(session_with("a b c"))
   for id in ["a", "b"] { requests.ask_forget(Home.open("home"), id) }
   Fs.write_file("home/unloop/forget", Fs.files["home/unloop/forget"].replace("a", [0xff]))
   var desktop = FakeDesktop {}
@@ -1353,10 +1366,7 @@ test "whatever is saved, a crash or a failed start never costs the last session 
     }
 
     Stderr.bytes.clear()
-    _ = desktop.log_in() catch _ {
-      Disk.restart(0)
-      Result.told_to_end
-    }
+    _ = desktop.log_in_or_reboot()
 
     if replaced is some(file) and (has_died or not desktop.seen.failures.is_empty()) {
       expect is_told_of_copy_with(file)
@@ -1403,7 +1413,7 @@ test "wherever a putting back is cut short, the damage is in a copy and nothing 
   expect desktop.restored() == "n a"
     and withheld_ids() == "bad"
     and desktop.seen.failures.is_empty()
-  expect stored_session() == windows("a b bad") and has_copy_of(Damage.cut_short.text)
+  expect stored_session() == session_with("a b bad") and has_copy_of(Damage.cut_short.text)
 }
 
 test "what's put back is the latest session, even if the compositor wrote it in place" {
@@ -1426,7 +1436,7 @@ test "without its own record of the last session, a run finds that by the notes"
   var desktop = FakeDesktop { bad: [each("none", "blur")], saves: each(none, some(newer_session)) }
   _ = desktop.log_in()
   if each(true, false) {
-    write_session(windows("edited"))
+    write_session(session_with("edited"))
     accept_session()
   }
 
@@ -1454,16 +1464,6 @@ test "a version isn't foreseen if the file that it would go back to can't be rep
   expect foreseen == if is_read_only { written.bytes } else { full_session.bytes }
 }
 
-// Each word is an item's kind and id, such as screen:left.
-fn session_with(words: Str) -> Text {
-  items = words.words().map(word => {
-    (kind, id) = word.cut(':')
-    json.object().put("id", id else kind).put("kind", kind).finish()
-  })
-
-  "\{\"items\":[{items.join(",")}]}"
-}
-
 test "a compositor that needs a screen gets the rest, wherever the bad item is" {
   (words, rest) = each(
     ("plugin:a plugin:b screen:s window:bad", "a b s"),
@@ -1472,7 +1472,7 @@ test "a compositor that needs a screen gets the rest, wherever the bad item is" 
   )
   write_session(session_with(words))
   var desktop = FakeDesktop { bad: ["bad"], flaw: :needs_screen, fates: [each(Fate.all)] }
-  _ = desktop.boot_until_restored()
+  desktop.boot_until_restored()
   expect desktop.restored() == rest and withheld_ids() == "bad"
   desktop.expect_fair_list_of(rest.words().map(id => copy id) + ["bad"])
 
@@ -1482,20 +1482,6 @@ test "a compositor that needs a screen gets the rest, wherever the bad item is" 
 
 data Part { kind: session.Kind, needs: u8?, is_bad: Bool }
 type Parts = List<Part> where it.size <= 7
-
-// Returns how the first login ends that unloop sees through.
-fn FakeDesktop.boot_until_done(edit self) -> Result {
-  for _ in 0..200 {
-    result = @log_in() catch _ {
-      Disk.restart(0)
-      continue
-    }
-
-    if result is not :told_to_end { return result }
-  }
-
-  panic("the crash loop never ended")
-}
 
 test "a compositor that needs a screen gets all that's good if any screen is, even after a fluke" (
   parts: Parts,
@@ -1525,20 +1511,19 @@ test "a compositor that needs a screen gets all that's good if any screen is, ev
   }
 
   if has_good_screen {
-    expect desktop.boot_until_done() == :ended(:normal) and desktop.restored() == good.join(" ")
+    desktop.boot_until(:ended(:normal), max_logins: 200)
+    expect desktop.restored() == good.join(" ")
     desktop.expect_fair_list_of(List.filled_by(parts.size, at => "{at}"))
   } else {
-    expect desktop.boot_until_done() == :hopeless and desktop.seen.successes.is_empty()
+    desktop.boot_until(:hopeless, max_logins: 200)
+    expect desktop.seen.successes.is_empty()
   }
 }
 
 test "damage to session.json doesn't keep a whole desktop's save from taking its place" {
   end = each(End.all)
   var desktop = FakeDesktop { saves_at_end: newer_session, end, overwrites_session: "" }
-  _ = desktop.log_in() catch _ {
-    Disk.restart(0)
-    Result.told_to_end
-  }
+  _ = desktop.log_in_or_reboot()
 
   desktop = FakeDesktop {}
   expect desktop.log_in() == :ended(:normal) and stored_session() == newer_session
