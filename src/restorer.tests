@@ -92,8 +92,9 @@ data Seen {
   reboots: Int = 0,
 
   // The latest start.
-  file: Text = "",    // the path that it was given
-  loaded: Text = "",  // what was in that file
+  file: Text = "",         // the path that it was given
+  loaded: Text = "",       // what was in that file
+  notes: Journal? = none,  // as they were on disk when it began
   is_running: Bool = false,
   has_signal: Bool = false,
 
@@ -119,6 +120,7 @@ FakeDesktop is Compositor {
 
     mishap = @mishaps.get(@seen.starts.size) else :nothing
     @seen.starts.push(ids)
+    @seen.notes = stored_notes()
     @seen.file = given
     @seen.loaded = Fs.files[given].utf8_lossy()
     if @saves is some(contents) { Fs.write_file(@save_path(), contents) }
@@ -207,8 +209,10 @@ fn with_count(contents: Str, count: Int) -> Text {
   "\{\"starts\":{count},\"items\"{items}"
 }
 
+fn stored_notes() -> Journal? { journal.parse(try Fs.files.get("home/unloop/journal")) }
+
 fn last_attempt() -> journal.Attempt? {
-  notes = try journal.parse(try Fs.files.get("home/unloop/journal"))
+  notes = try stored_notes()
   copy notes.attempts.last()
 }
 
@@ -282,10 +286,10 @@ test "crashes that take the machine down lead to the same trials as ones that do
 }
 
 test "a power cut or a failed write at any moment doesn't change who's blamed" {
-  changes = each(0..240)
-  if each(true, false) { Fs.power_loss_after = changes } else { Fs.failing_changes = [changes] }
   var desktop = FakeDesktop { bad: ["blur"] }
-  desktop.boot_until_restored(each(0..3))
+  seed = each(0..3)
+  fault = each(Fault.power_cut(seed), :failed_write)
+  _ = fault.strike_each_step(240, () => desktop.boot_until_restored(seed))
   expect desktop.restored() == "left mail inbox" and text_of("session.json") == full_session
 }
 
@@ -444,13 +448,10 @@ test "wherever the power fails, a trial with items withheld doesn't cost the ful
 
   desktop.saves = newer_session
   desktop.saves_in_place = each(false, true)
-  Fs.power_loss_after = each(0..70)
-  seed = each(0..4)
   var is_carried = false
-  _ = desktop.log_in() catch _ {
-    Disk.restart(seed)
+  if not desktop.log_in_with(each_power_cut(), steps: 70) {
     is_carried = not desktop.saves_in_place and desktops_noted() == 2
-    desktop.log_in()
+    _ = desktop.log_in()
   }
 
   expect desktop.restored() == if is_carried { "right" } else { "left mail inbox" }
@@ -458,15 +459,13 @@ test "wherever the power fails, a trial with items withheld doesn't cost the ful
 }
 
 fn desktops_noted() -> Int {
-  notes = journal.parse(Fs.files["home/unloop/journal"]) else panic("there are notes")
+  notes = stored_notes() else panic("there are notes")
   notes.attempts.count(attempt => attempt.plan.is_final and attempt.outcome is some(:started))
 }
 
 test "wherever the power fails, a whole desktop leaves the old session or the new one" {
   var desktop = FakeDesktop { saves: newer_session }
-  Fs.power_loss_after = each(0..70)
-  _ = desktop.log_in() catch _ { Result.told_to_end }
-  Disk.restart(each(0..4))
+  _ = desktop.log_in_with(each_power_cut(), steps: 70)
   expect text_of("session.json") == full_session or text_of("session.json") == newer_session
   expect desktop.log_in() == :ended(:normal) and text_of("session.json") == newer_session
 }
@@ -582,8 +581,8 @@ test "until all of it has started, the full session isn't lost, wherever the com
 
 test "wherever the power fails, a failed start that overwrites the session doesn't cost it" {
   var desktop = FakeDesktop { bad: ["blur"], saves: newer_session, saves_in_place: true }
-  Fs.power_loss_after = each(0..300)
-  desktop.boot_until_restored(each(0..3))
+  seed = each(0..3)
+  _ = Fault.power_cut(seed).strike_each_step(300, () => desktop.boot_until_restored(seed))
   expect text_of("session.json") == full_session or has_copy_of(full_session)
 }
 
@@ -609,11 +608,9 @@ test "a session that can't be put back doesn't keep the user from logging in" {
 
 test "one failed write doesn't keep a whole desktop's save from being the next session" {
   var desktop = FakeDesktop { saves: newer_session }
-  Fs.failing_changes = [each(0..70)]
-  _ = desktop.log_in() catch _ { Result.told_to_end }
+  _ = desktop.log_in_with(:failed_write, steps: 70)
   if desktop.seen.successes.is_empty() { return }
 
-  Fs.failing_changes = []
   desktop.saves = none
   expect desktop.log_in() == :ended(:normal) and desktop.restored() == "right"
 }
@@ -680,12 +677,26 @@ test "whichever starts rewrite the session and whichever crashes end unloop, the
 
 test "wherever else the power or a write fails, the first change stands and no other does" {
   set_time_limit(120s)
-  bad = each(Id.blur, :clock)
+
+  // The steps to allow for each login after the first, up to the one that gets a desktop.
+  (bad, steps) = each<(Id, List<Int>)>((:blur, [60, 60, 80, 70, 70]), (:clock, [60, 60, 190, 70]))
+  later_login = each(0..steps.size)
   var desktop = FakeDesktop { bad: [bad.name], counts_starts: true, fates: [:dies] }
-  for _ in 0..each(1, 2) { desktop.die_in_a_trial() }
-  changes = each(0..90)
-  if each(true, false) { Fs.power_loss_after = changes } else { Fs.failing_changes = [changes] }
-  desktop.boot_until_restored(each(0..3))
+  for _ in 0..=later_login { desktop.die_in_a_trial() }
+
+  seed = each(0..3)
+  fault = each(Fault.power_cut(seed), :failed_write)
+  _ = fault.strike_each_step(steps[later_login], () => { _ = desktop.log_in_or_reboot(seed) })
+
+  // The fault may come between a trial's note and its start. No run can tell that from a crash, so
+  // it counts as a failure, though the compositor never saw it.
+  if stored_notes() != desktop.seen.notes
+      and last_attempt() is some(noted)
+      and noted.outcome is none {
+    desktop.seen.failures.push(noted.plan.items)
+  }
+
+  desktop.boot_until_restored(seed)
   desktop.expect_one_change_at_most(bad)
   expect stored_session() == with_count(full_session, 1)
 }
@@ -825,17 +836,44 @@ fn carrying_desktop() -> FakeDesktop {
   FakeDesktop { bad: ["bad"] }
 }
 
-// Logs in, with a power cut or a failed write at some step, and then again to save nothing.
-fn FakeDesktop.log_in_after_fault(edit self, steps: Int) {
-  step = each(0..steps)
-  is_power_cut = each(true, false)
-  before = Fs.changes_tried
-  if is_power_cut { Fs.power_loss_after = step } else { Fs.failing_changes = [step] }
-  _ = @log_in() catch _ { Result.told_to_end }
-  expect Fs.changes_tried - before < steps or step < steps - 1  // Every step gets its turn.
+// A power cut's seed chooses which writes are lost, of those that weren't synced.
+type Fault = power_cut(seed: Int) | failed_write
 
-  Fs.failing_changes = []
-  if is_power_cut { Disk.restart(each(0..4)) }
+fn each_power_cut() -> Fault { :power_cut(each(0..4)) }
+
+fn each_fault() -> Fault { each(each_power_cut(), Fault.failed_write) }
+
+// Runs the test once for each change that the work makes to the disk, with the fault at that step,
+// and also with the fault coming too late. The test fails if `steps` is too few for that. Returns
+// whether the work succeeded, and leaves a disk that works again.
+fn Fault.strike_each_step<E>(self, steps: Int, work: fn() fails E) -> Bool {
+  step = each(0..steps)
+  match self {
+    :power_cut(_) => Fs.power_loss_after = step
+    :failed_write => Fs.failing_changes = [step]
+  }
+
+  before = Fs.changes_tried
+  var has_succeeded = true
+  work() catch _ { has_succeeded = false }
+  if step == steps - 1 { expect Fs.changes_tried - before <= step and has_succeeded }
+
+  match self {
+    :power_cut(seed) => Disk.restart(seed)
+    :failed_write => Fs.failing_changes = []
+  }
+
+  has_succeeded
+}
+
+// Returns whether unloop saw the login through.
+fn FakeDesktop.log_in_with(edit self, fault: Fault, steps: Int) -> Bool {
+  fault.strike_each_step(steps, () => { _ = @log_in() })
+}
+
+// Logs in with each fault, and then again to save nothing.
+fn FakeDesktop.recover_from_each_fault(edit self, steps: Int) {
+  _ = @log_in_with(each_fault(), steps)
   @saves_at_end = none
   expect @log_in() == :ended(:normal)
 }
@@ -847,7 +885,7 @@ fn withheld_ids() -> Text {
 
 test "wherever a save is cut short, the next login has the old carried session or the new" {
   var desktop = FakeDesktop { ..carrying_desktop(), saves_at_end: session_with("m a") }
-  desktop.log_in_after_fault(70)
+  desktop.recover_from_each_fault(steps: 70)
   expect desktop.restored() == "n a" or desktop.restored() == "m a"
   expect withheld_ids() == "bad" and desktop.seen.failures.is_empty()
   expect stored_session() == session_with("a b bad")
@@ -858,7 +896,7 @@ test "wherever a replacement is cut short, the old item is still withheld or is 
   var desktop = FakeDesktop { bad: ["bad"] }
   _ = desktop.log_in()
   desktop = FakeDesktop { saves_at_end: session_with("plugin:bad plugin:n") }
-  desktop.log_in_after_fault(80)
+  desktop.recover_from_each_fault(steps: 80)
   if desktop.restored() == "a" {
     expect withheld_ids() == "bad"
   } else {
@@ -870,7 +908,7 @@ test "wherever a replacement is cut short, the old item is still withheld or is 
 test "wherever the merging of an edit is cut short, the next login has the edit and the changes" {
   var desktop = carrying_desktop()
   write_session(session_with("a b mended"))
-  desktop.log_in_after_fault(70)
+  desktop.recover_from_each_fault(steps: 70)
   expect desktop.restored() == "n a mended"
 }
 
@@ -878,7 +916,7 @@ test "wherever the end of carrying is cut short, the next login has the old sess
   _ = carrying_desktop()
   requests.ask_retry(Home.open("home"))
   var desktop = FakeDesktop { saves_at_end: session_with("m bad") }
-  desktop.log_in_after_fault(90)
+  desktop.recover_from_each_fault(steps: 90)
   if stored_session() == session_with("a b bad") {
     expect desktop.restored() == "n a bad"
   } else {
@@ -889,11 +927,9 @@ test "wherever the end of carrying is cut short, the next login has the old sess
 
 test "one failed write doesn't keep a save from being carried" {
   var desktop = FakeDesktop { ..carrying_desktop(), saves: session_with("m a") }
-  Fs.failing_changes = [each(0..70)]
-  _ = desktop.log_in() catch _ { Result.told_to_end }
+  _ = desktop.log_in_with(:failed_write, steps: 70)
   if desktop.seen.successes.is_empty() { return }
 
-  Fs.failing_changes = []
   desktop.saves = none
   expect desktop.log_in() == :ended(:normal) and desktop.restored() == "m a"
 }
@@ -902,7 +938,7 @@ test "wherever a revert is cut short, it's finished, and the carried session is 
   _ = carrying_desktop()
   requests.ask_revert(Home.open("home"))
   var desktop = FakeDesktop {}
-  desktop.log_in_after_fault(100)
+  desktop.recover_from_each_fault(steps: 100)
   expect desktop.seen.starts.all(ids => ids.join(" ") == "a b bad")
   expect has_copy_of_items(session_with("n a bad"))
 }
@@ -1239,7 +1275,7 @@ test "wherever a run is cut short, no trial has a forgotten item, and it's in a 
   var desktop = carrying_desktop()
   (id, rest, withheld) = each(("n", "a", "bad"), ("bad", "n a", ""))
   requests.ask_forget(Home.open("home"), id)
-  desktop.log_in_after_fault(100)
+  desktop.recover_from_each_fault(steps: 100)
   expect desktop.seen.starts.all(ids => ids.join(" ") == rest) and withheld_ids() == withheld
   expect has_copy_of_items(session_with(id)) and stored_session() == session_with("a b bad")
 
@@ -1260,21 +1296,9 @@ test "wherever a run is cut short, a forget takes effect with nothing carried, o
 
   requests.ask_forget(Home.open("home"), "bad")
   var desktop = FakeDesktop { bad: ["bad"] }
-  desktop.log_in_after_fault(140)
+  desktop.recover_from_each_fault(steps: 140)
   expect desktop.seen.starts.all(ids => ids.join(" ") == "a b")
     and has_copy_of_items(session_with("bad"))
-}
-
-// Cuts the power at some step of the work, or else after it. Returns whether the work succeeded.
-fn has_beaten_power_cut<E>(steps: Int, work: fn() fails E) -> Bool {
-  step = each(0..steps)
-  Fs.power_loss_after = step
-  var has_succeeded = true
-  work() catch _ { has_succeeded = false }
-  expect has_succeeded or step < steps - 1  // Every step gets its turn.
-
-  Disk.restart(each(0..4))
-  has_succeeded
 }
 
 test "wherever a desktop is cut short, a forget from inside it covers the old session or the save" {
@@ -1283,7 +1307,7 @@ test "wherever a desktop is cut short, a forget from inside it covers the old se
   is_whole = each(true, false)
   if is_whole { requests.ask_retry(Home.open("home")) }
   var desktop = FakeDesktop { forgets: "a", saves_at_end: session_with("m a") }
-  _ = has_beaten_power_cut(110, () => { _ = desktop.log_in() })
+  _ = desktop.log_in_with(each_power_cut(), steps: 110)
   if not desktop.seen.has_asked_forget { return }
 
   desktop = FakeDesktop {}
@@ -1294,7 +1318,8 @@ test "wherever a desktop is cut short, a forget from inside it covers the old se
 test "the very first forget outlasts a power cut, straight after it or during another" {
   write_session(session_with("a b c"))
   requests.ask_forget(Home.open("home"), "a")
-  is_asked = has_beaten_power_cut(15, () => requests.ask_forget(Home.open("home"), "b"))
+  is_asked =
+    each_power_cut().strike_each_step(15, () => requests.ask_forget(Home.open("home"), "b"))
 
   var desktop = FakeDesktop {}
   expect desktop.log_in() == :ended(:normal)
@@ -1304,7 +1329,7 @@ test "the very first forget outlasts a power cut, straight after it or during an
 test "wherever the power fails, a revert that cancels a forget does all of it or none" {
   _ = carrying_desktop()
   requests.ask_forget(Home.open("home"), "a")
-  is_asked = has_beaten_power_cut(15, () => requests.ask_revert(Home.open("home")))
+  is_asked = each_power_cut().strike_each_step(15, () => requests.ask_revert(Home.open("home")))
 
   var desktop = FakeDesktop {}
   expect desktop.log_in() == :ended(:normal)
@@ -1390,7 +1415,7 @@ test "wherever a bad save's taking over is cut short, the session before it isn'
   if is_carried and is_whole { requests.ask_retry(Home.open("home")) }
   bad_save = Save { items: [], mark: 0, is_in_place: false }.file(1)
   var desktop = FakeDesktop { flaw: :chokes_on(bad_mark), saves_at_end: bad_save }
-  _ = has_beaten_power_cut(110, () => { _ = desktop.log_in() })
+  _ = desktop.log_in_with(each_power_cut(), steps: 110)
 
   // If the save was lost, the old session gives a desktop again.
   worked = copy desktop.seen.loaded
@@ -1409,7 +1434,7 @@ test "a save that's as the session was, or can't take its place, leaves no copy 
 test "wherever a putting back is cut short, the damage is in a copy and nothing else changes" {
   var desktop = carrying_desktop()
   write_session(Damage.cut_short.text)
-  desktop.log_in_after_fault(90)
+  desktop.recover_from_each_fault(steps: 90)
   expect desktop.restored() == "n a"
     and withheld_ids() == "bad"
     and desktop.seen.failures.is_empty()
