@@ -1,8 +1,9 @@
 // These tests run the real main on a simulated machine, with scripted commands.
 import exec { Script }
+import tasks
 import unix
 import server/scenarios {
-  CommandResult, check_concurrent, main_host, read_file, read_file_bytes, run_command,
+  CommandResult, becomes_true, check_concurrent, main_host, read_file, read_file_bytes, run_command,
   start_command, wait, write_file,
 }
 
@@ -11,9 +12,32 @@ with scenarios
 const two_items = `{"items":[{"id":"s","kind":"screen"},{"id":"w","kind":"window","needs":["s"]}]}`
 
 fn with_tool(scene: fn()) {
-  scenarios.run(main, autostart: false, files: [("home/session.json", two_items)], scene)
+  scenarios.run(
+    main,
+    autostart: false,
+    files: [("home/session.json", two_items)],
+    other_programs: _ => picky(),
+    scene,
+  )
 }
 
+// The command `picky CODE [ID]` is a compositor that exits with 1 after two seconds if it's given
+// the item with that id, as it's spelled in the file. Otherwise it runs for an hour, and exits with
+// CODE.
+fn picky() -> u8 {
+  arguments = Env.args()
+  path = Env.get("UNLOOP_SESSION") else panic("unloop names a file")
+  given = io.read("{path}") catch e { panic("{e}") }
+  if arguments.get(1) is some(bad) and given.contains("\"id\":\"{bad}\"") {
+    _ = tasks.sleep(2s)
+    return 1
+  }
+
+  _ = tasks.sleep(1h)
+  u8(arguments[0].to_int() else panic("it's an exit code"))
+}
+
+// The command `desk` does whatever a test has registered, whatever its items.
 fn lasting(time: Duration, code: Int = 0) -> Script { Script { steps: [:sleep(time)], code } }
 
 test "a healthy session starts once, and the command gets its arguments" {
@@ -47,9 +71,12 @@ test "a compositor whose failures never add up is given up on, until the next ru
   with_tool(() => {
     items = ["a", "b", "c", "d"].map(id => "\{\"id\":\"{id}\",\"kind\":\"screen\"}")
     write_file("home/session.json", "\{\"items\":[{items.join(",")}]}")
-    for _ in 0..2 { Exec.register_once("desk", Script { code: 9 }) }
+
+    // No item is bad. After two crashes, it crashes twice and starts twice by turns.
+    (crash, start) = (Script { code: 9 }, Script {})
+    for _ in 0..2 { Exec.register_once("desk", crash) }
     for _ in 0..500 {
-      for code in [9, 9, 0, 0] { Exec.register_once("desk", Script { code }) }
+      for script in [crash, crash, start, start] { Exec.register_once("desk", script) }
     }
 
     result = run_command("run home desk")
@@ -62,9 +89,11 @@ test "a compositor whose failures never add up is given up on, until the next ru
 test "one chance failure with no items doesn't end the run" {
   with_tool(() => {
     write_file("home/session.json", `{"items":[{"id":"s","kind":"screen"}]}`)
-    for code in [9, 9, 9, 0, 0, 0, 9, 0] { Exec.register_once("desk", Script { code }) }
-    result = run_command("run home desk")
-    expect result.exit_code == 0
+
+    // The screen crashes the first two trials, and the third fails by chance.
+    for _ in 0..3 { Exec.register_once("picky", Script { code: 9 }) }
+    result = log_in(bad: "s")
+    expect result.exit_code == 0 and result.stderr.contains("trial 3, with 0 of 1 item, failed")
     expect result.stdout
       == "withheld screen \"s\": trial 7 failed with it, and trial 6 started without it\n"
   })
@@ -111,11 +140,15 @@ test "Ctrl-C never counts as a failure, and SIGTERM does the second time" {
   })
 }
 
-// Leaves a desktop running, with the window blamed.
-fn start_reduced_desktop() -> scenarios.HostProcess {
-  for code in [9, 9, 0, 0, 9] { Exec.register_once("desk", Script { code }) }
-  Exec.register("desk", lasting(1h))
-  process = start_command("run home desk")
+// Begins a login with a compositor that crashes on the item whose id is `bad`.
+fn start_run(bad: Str? = none, exits_with: Int = 0) -> scenarios.HostProcess {
+  operand = if bad is some(id) { " '{id}'" } else { "" }
+  start_command("run home picky {exits_with}{operand}")
+}
+
+// Does the same, and waits until the search is over and the desktop is running.
+fn start_desktop(bad: Str? = none, exits_with: Int = 0) -> scenarios.HostProcess {
+  process = start_run(bad, exits_with)
   wait(1m)
   process
 }
@@ -125,15 +158,15 @@ test "status lists the trials and what's withheld, while the desktop runs" {
     expect run_command("status home").stdout == "no trials of this session yet\n"
     expect run_command("status away").exit_code == 2
 
-    desktop = start_reduced_desktop()
+    desktop = start_desktop(bad: "w")
     withheld = "withheld window \"w\": trial 5 failed with it, and trial 4 started without it\n"
     expect desktop.stdout() == withheld
     expect run_command("status home").stdout == """
-      trial 1, with 2 of 2 items, failed: it exited with 9
-      trial 2, with 2 of 2 items, failed: it exited with 9
+      trial 1, with 2 of 2 items, failed: it exited with 1
+      trial 2, with 2 of 2 items, failed: it exited with 1
       trial 3, with 1 of 2 items, started
       trial 4, with 1 of 2 items, started
-      trial 5, with 2 of 2 items, failed: it exited with 9
+      trial 5, with 2 of 2 items, failed: it exited with 1
       trial 6, with 1 of 2 items, started
       {withheld}
       """
@@ -166,7 +199,7 @@ test "status numbers only the trials that count, and only those of this session"
 
 test "a retry that's asked for in the desktop brings everything back, once" {
   with_tool(() => {
-    desktop = start_reduced_desktop()
+    desktop = start_desktop(bad: "w")
     expect run_command("retry home") == CommandResult {}
     expect desktop.wait_for_exit(2h) == 0
 
@@ -180,7 +213,7 @@ test "an edit in a desktop with items withheld stands only if it was accepted" {
   edited = `{"items":[{"id":"s","kind":"screen"}]}`
   (command, is_changed_again) = (each("accept", "retry", "status"), each(false, true))
   with_tool(() => {
-    desktop = start_reduced_desktop()
+    desktop = start_desktop(bad: "w")
     write_file("home/session.json", edited)
     expect run_command("{command} home").exit_code == 0
     if is_changed_again { write_file("home/session.json", `{"items":[]}`) }
@@ -196,7 +229,7 @@ test "after a desktop with items withheld, the session is the last that the user
   set_time_limit(120s)
   events = List.filled_by(4, _ => each(Event.all)) + [Event.next_login]
   with_tool(() => {
-    var desktop = start_reduced_desktop(), at_login = copy two_items, accepted = copy two_items
+    var desktop = start_desktop(bad: "w"), at_login = copy two_items, accepted = copy two_items
     for number, event in events {
       match event {
         :accepted_edit => {
@@ -211,10 +244,9 @@ test "after a desktop with items withheld, the session is the last that the user
           expect desktop.wait_for_exit(2h) == 0
           expect read_file("home/session.json") == accepted
 
-          is_new = accepted != at_login
-          desktop = if is_new { start_reduced_desktop() } else { start_command("run home desk") }
+          // An unchanged session keeps its blame, so the window needn't crash again.
+          desktop = start_desktop(bad: if accepted == at_login { none } else { "w" })
           at_login = accepted
-          wait(1m)
         }
       }
     }
@@ -287,9 +319,7 @@ test "a save is kept though one of its titles isn't UTF-8" {
       [0xe9],
       `"},{"id":"new","kind":"window","needs":["s"]}]}`,
     ])
-    Exec.register("desk", lasting(1h))
-    desktop = start_command("run home desk")
-    wait(1m)
+    desktop = start_desktop()
     write_file("home/unloop/whole.json", saved)
     expect desktop.wait_for_exit(2h) == 0 and read_file_bytes("home/session.json") == saved
 
@@ -321,17 +351,14 @@ test "a file that's empty, cut short or damaged outside its items is refused, if
   })
 }
 
-// Runs a desktop, after trials that exit with these codes. In it, the user may run a command.
+// Runs a desktop to its end. In it, the user may run a command, and the compositor may save.
 fn log_in(
-  codes: [Int] = [],
+  bad: Str? = none,
   saves: Str? = none,
   runs: Str? = none,
   exits_with: Int = 0,
 ) -> CommandResult {
-  for code in codes { Exec.register_once("desk", Script { code }) }
-  Exec.register("desk", lasting(1h, exits_with))
-  desktop = start_command("run home desk")
-  wait(1m)
+  desktop = start_desktop(bad, exits_with)
   if runs is some(line) { expect run_command(line) == CommandResult {} }
   if saves is some(contents) { write_file(desktop_file(), contents) }
   exit_code = desktop.wait_for_exit(2h) else panic("the desktop ends")
@@ -364,7 +391,7 @@ const w_and_x = """
 
 fn carry_a_days_work() {
   write_file("home/session.json", with_no_columns)
-  result = log_in([1, 1, 1, 0, 0, 1], saves: days_work)
+  result = log_in(bad: "w", saves: days_work)
   expect result.exit_code == 0 and result.stdout == w_and_x
 }
 
@@ -460,7 +487,7 @@ test "a workspace that's made again replaces the withheld one, which is kept in 
 test "a replacement doesn't have the old item's blame" {
   with_tool(() => {
     write_file("home/session.json", with_no_columns)
-    _ = log_in([1, 1, 1, 0, 0, 1], saves: with_new_w)
+    _ = log_in(bad: "w", saves: with_new_w)
     expect log_in() == CommandResult { stderr: "unloop: trial 8, with 4 of 4 items, started\n" }
   })
 }
@@ -509,7 +536,7 @@ test "a revert from inside a desktop covers its save, even if it had all that wa
       _ = log_in(saves: with_new_w, runs: "revert home")
     } else {
       write_file("home/session.json", with_no_columns)
-      _ = log_in([1, 1, 1, 0, 0, 1], saves: with_new_w, runs: "revert home")
+      _ = log_in(bad: "w", saves: with_new_w, runs: "revert home")
     }
 
     result = log_in()
@@ -525,7 +552,7 @@ test "with nothing carried, a revert changes nothing, then or later" {
   with_tool(() => {
     _ = log_in(saves: with_no_columns, runs: "revert home")
     expect read_file("home/session.json") == with_no_columns
-    _ = log_in([1, 1, 1, 0, 0, 1], runs: "revert home")
+    _ = log_in(bad: "w", runs: "revert home")
     expect log_in(saves: days_work).stdout == w_and_x
     expect log_in().stderr == "unloop: trial 9, with 3 of 5 items, started\n"
     expect run_command("revert away").exit_code == 2
@@ -550,10 +577,7 @@ test "status counts a good save at once, and it's carried though the desktop or 
   is_unloop_killed = each(true, false)
   with_tool(() => {
     write_file("home/session.json", with_no_columns)
-    for code in [1, 1, 1, 0, 0, 1] { Exec.register_once("desk", Script { code }) }
-    Exec.register("desk", lasting(1h, code: 9))
-    desktop = start_command("run home desk")
-    wait(1m)
+    desktop = start_desktop(bad: "w", exits_with: 9)
     before = run_command("status home")
     expect before.stdout.ends_with(w_and_x)
     write_file(desktop_file(), days_work[..30])
@@ -582,8 +606,8 @@ const just_w = "withheld workspace \"w\": trial 6 failed with it, and trial 5 st
 // Leaves w blamed, and a plugin that came from a save.
 fn blame_the_clock() {
   write_file("home/session.json", before_clock)
-  expect log_in([1, 1, 0, 1, 0, 1], saves: with_clock).stdout == just_w
-  expect log_in([1, 1, 1, 0, 0, 1]).stdout
+  expect log_in(bad: "w", saves: with_clock).stdout == just_w
+  expect log_in(bad: "clock").stdout
     == "withheld plugin \"clock\": trial 13 failed with it, and trial 12 started without it\n{just_w}"
 }
 
@@ -712,10 +736,10 @@ test "an item that's made with a forgotten id has no blame, and stays" {
 
 test "a forget from inside a desktop covers its save, whether or not items were withheld" {
   is_whole = each(true, false)
-  codes: List<Int> = if is_whole { [] } else { [1, 1, 0, 1, 0, 1] }
+  bad: Str? = if is_whole { none } else { "w" }
   with_tool(() => {
     write_file("home/session.json", before_clock)
-    _ = log_in(codes, saves: with_clock.replace(`"m",`, `"m","x":1,`), runs: "forget home m")
+    _ = log_in(bad, saves: with_clock.replace(`"m",`, `"m","x":1,`), runs: "forget home m")
     result = log_in()
     expect result.stdout == (if is_whole { "" } else { just_w }) and ids_given() == "s clock a"
     expect copy_named_in(result.stderr) is some(kept) and kept.contains(`"m","x":1,`)
@@ -724,7 +748,7 @@ test "a forget from inside a desktop covers its save, whether or not items were 
 
 test "forget goes by a save as soon as status does" {
   with_tool(() => {
-    desktop = start_reduced_desktop()
+    desktop = start_desktop(bad: "w")
     expect run_command("forget home a").exit_code == 2
     write_file(desktop_file(), `{"items":[{"id":"a","kind":"screen"},{"id":"b","kind":"screen"}]}`)
     expect_forget("a")
@@ -767,7 +791,7 @@ test "a forget outlasts a retry, an edit or a run that gave up, and the search s
 
 test "once the last withheld item is forgotten, the desktop's save ends carrying" {
   with_tool(() => {
-    _ = log_in([9, 9, 0, 0, 9], runs: "forget home w")
+    _ = log_in(bad: "w", runs: "forget home w")
     expect log_in(saves: days_work).stderr.ends_with("unloop: trial 7, with 1 of 1 item, started\n")
     expect read_file("home/session.json") == days_work
     expect run_command("status home").stdout == "no trials of this session yet\n"
@@ -852,9 +876,7 @@ test "until a save has given a desktop, each run that gives up names the session
 
 test "a session.json that a desktop empties as it crashes is put back at the next login" {
   with_tool(() => {
-    Exec.register("desk", lasting(1h, code: 1))
-    desktop = start_command("run home desk")
-    wait(1m)
+    desktop = start_desktop(exits_with: 1)
     write_file("home/session.json", "")
     expect desktop.wait_for_exit(2h) == 1
 
@@ -871,7 +893,7 @@ const cut_short = `{"items":[{"id":"cut`
 
 fn blame_the_plugin() {
   write_file("home/session.json", screen_and_plugin)
-  expect log_in([1, 1, 0, 0, 1]).stdout == just_p
+  expect log_in(bad: "p").stdout == just_p
 }
 
 test "a session.json that's cut short between logins is put back, and blame stays" {
@@ -898,8 +920,7 @@ const trials_of_p = """
 test "status and forget go by the session that will be put back after the desktop" {
   with_tool(() => {
     blame_the_plugin()
-    desktop = start_command("run home desk")
-    wait(1m)
+    desktop = start_desktop()
     write_file("home/session.json", one_screen)
     expect run_command("status home")
       == CommandResult { stdout: "{trials_of_p}trial 7, with 1 of 2 items, started\n{just_p}" }
@@ -944,7 +965,18 @@ fn kill(process: scenarios.HostProcess) {
 // A run whose command can't be run does just what any run does before its first trial.
 test "whenever session.json changes, status and forget go by what the next run goes by" {
   set_time_limit(120s)
-  (trials_before, time) = each((0, 1s), (0, 1m), (1, 1s), (2, 1s), (4, 1s), (5, 1s), (5, 1m))
+
+  // The trial that's under way when the file changes, and whether it has become the desktop.
+  // `trials_of_p` lists those of a bad plugin.
+  (bad, trial, is_desktop) = each<(Str?, Int, Bool)>(
+    (none, 1, false),
+    (none, 1, true),
+    ("p", 2, false),
+    ("p", 3, false),
+    ("p", 5, false),
+    ("p", 6, false),
+    ("p", 6, true),
+  )
   (has_changed_before, is_edit_accepted) = (each(false, true), each(false, true))
   written = each(screen_and_plugin.replace(`"p"`, `"written"`), copy cut_short)
   with_tool(() => {
@@ -958,9 +990,10 @@ test "whenever session.json changes, status and forget go by what the next run g
       write_file("home/session.json", screen_and_plugin)
     }
 
-    for code in [1, 1, 0, 0, 1][..trials_before] { Exec.register_once("desk", Script { code }) }
-    process = start_command("run home desk")
-    wait(time)
+    earlier_starts = Exec.calls.size
+    process = start_run(bad)
+    expect becomes_true(1m, () => Exec.calls.size == earlier_starts + trial)
+    wait(if is_desktop { 1m } else { 1s })
     if is_edit_accepted {
       write_file("home/session.json", screen_and_plugin.replace(`"p"`, `"edited"`))
       expect run_command("accept home") == CommandResult {}
@@ -968,6 +1001,7 @@ test "whenever session.json changes, status and forget go by what the next run g
 
     write_file("home/session.json", written)
     seen = session_as_seen()
+    expect Exec.calls.size == earlier_starts + trial
     kill(process)
     expect session_as_seen() == seen
 
@@ -1002,7 +1036,7 @@ test "a saved id doesn't replace a withheld one that differs in half a surrogate
   withheld = `withheld plugin "a\ud83d": trial 5 failed with it, and trial 4 started without it`
   with_tool(() => {
     write_file("home/session.json", screen_and_plugin.replace(`"p"`, `"a\uD83D"`))
-    result = log_in([1, 1, 0, 0, 1], saves: screen_and_plugin.replace(`"p"`, `"a\ud83c"`))
+    result = log_in(bad: `a\uD83D`, saves: screen_and_plugin.replace(`"p"`, `"a\ud83c"`))
     expect result.stdout == "{withheld}\n" and not result.stderr.contains("replaced")
     expect log_in() == CommandResult {
       stdout: "{withheld}\n",
