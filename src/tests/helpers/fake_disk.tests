@@ -1,10 +1,8 @@
 // Ways to look at the fake disk of home.fakes, and to make it fail.
-import system { FakeDisk }
 import /src/home { Home }
 import /src/journal { Journal }
 import /src/put_back
 import /src/session
-import /src/tests/helpers/sessions { full_session }
 
 with home
 
