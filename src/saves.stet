@@ -6,7 +6,7 @@ import ./carrying
 import ./copies
 import ./fallback
 import ./home { Home }
-import ./journal { Attempt, Digest, Journal, Outcome, Plan, digest_of }
+import ./journal { Attempt, Digest, Journal, Plan, digest_of }
 import ./layout
 import ./put_back
 import ./report { say }

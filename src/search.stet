@@ -433,13 +433,6 @@ fn Search.is_first_failure(self, items: [Bool]) -> Bool {
   (items == @base or @is_wary) and (last.has_started or last.items != items)
 }
 
-fn has_just_failed_twice_empty(trials: [Trial]) -> Bool {
-  claim result == fails_twice_empty(trials, trials.size - 1)
-
-  trials.size >= 2
-    and trials.last_items(2).all(trial => not trial.has_started and not trial.items.has(true))
-}
-
 // Whether the compositor fails with no items at all, and with each screen alone, so that
 // withholding items can't help.
 pub fn Search.is_hopeless(self) -> Bool {
