@@ -4,17 +4,15 @@ import ./carried { Changes }
 import ./carrying { Carrying }
 import ./history { History }
 import ./home { Home }
-import ./journal { Digest, Journal, digest_of }
+import ./journal { Journal, digest_of }
 import ./put_back
 import ./requests
 import ./session { Contents, Session }
 
 pub type Basis {
   pub readonly file: List<u8>,  // session.json, whether or not anything is carried
-  pub readonly digest: Digest,
   pub readonly carrying: Carrying?,
 }
-  claim @digest == digest_of(@file)
 
 // Acts on all that has happened since the latest trial was collected, but for a retry or a forget.
 pub fn Basis.catch_up(folder: Home, notes: Journal?) -> Basis {
@@ -37,14 +35,14 @@ pub fn Basis.catch_up(folder: Home, notes: Journal?) -> Basis {
   requests.clear_accepted(folder)
   file = home.read_session(folder.top)
   put_back.remember(folder, file)
-  Basis { carrying: carrying.read_and_update(folder, file), digest: digest_of(file), file }
+  Basis { carrying: carrying.read_and_update(folder, file), file }
 }
 
 // Returns what the next run will go by, and changes nothing. It doesn't foresee the user's
 // requests, or a whole desktop's save.
 pub fn Basis.foresee(top: Path, notes: Journal?) -> Basis {
   file = put_back.expected_file(top, notes)
-  Basis { carrying: carrying.expected_state(top, file, notes), digest: digest_of(file), file }
+  Basis { carrying: carrying.expected_state(top, file, notes), file }
 }
 
 pub fn Basis.session(self) -> Session {
@@ -72,13 +70,9 @@ pub fn Basis.changes(self) -> Changes? { (try @carrying).session.changes() }
 
 // Returns the notes of this session as they are before its first trial.
 pub fn Basis.empty_notes(self) -> Journal {
-  claim result.session == @digest and result.attempts.is_empty()
+  claim result.session == digest_of(@file) and result.attempts.is_empty()
 
-  Journal { session: @digest, carried_version: @carrying?.version }
-}
-
-pub fn Basis.is_subject_of(self, notes: Journal) -> Bool {
-  notes.session == @digest and notes.carried_version == @carrying?.version
+  Journal { session: digest_of(@file), carried_version: @carrying?.version }
 }
 
 // Drops the blame and the trials that are carried, but not the changes.

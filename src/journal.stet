@@ -55,6 +55,10 @@ pub data Journal {
   attempts: List<Attempt> = [],
 }
 
+pub fn Journal.has_same_basis(self, other: Journal) -> Bool {
+  @session == other.session and @carried_version == other.carried_version
+}
+
 // Returns none if the notes don't begin by naming a session.
 pub fn parse(contents: [u8]) -> Journal? { Journal.of(notes_in(contents)) }
 

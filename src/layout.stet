@@ -4,8 +4,8 @@ import ./journal { Digest }
 
 // Versions of the session. A lasting copy at each login would fill the disk, so three files each
 // hold one version for a while. They differ after a save: if a whole desktop began with A in
-// session.json and saved B, then `spare` has A until the next trial, `fallback` has A until the
-// next desktop, and `known` has B at once.
+// session.json and saved B, then `spare` has A until the next whole trial, `fallback` has A until
+// the next desktop, and `known` has B at once.
 
 // Holds the session.json that the run read, in case a whole trial overwrites that and then fails.
 // It's written before each whole trial, and lasts until the next one.

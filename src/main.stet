@@ -180,11 +180,8 @@ fn run(top: Path, words: [Text], options: Run) -> u8 {
 fn status(top: Path) -> u8 {
   kept_notes = home.read_journal(top)
   basis = Basis.foresee(top, kept_notes)
-  notes = if kept_notes is some(kept) and basis.is_subject_of(kept) {
-    kept
-  } else {
-    basis.empty_notes()
-  }
+  var notes = basis.empty_notes()
+  if kept_notes is some(kept) and kept.has_same_basis(notes) { notes = kept }
 
   var text = report.status(basis.session(), notes, basis.past())
   if basis.changes() is some(changes) { text.add(report.carried_over(changes)) }

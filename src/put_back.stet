@@ -27,11 +27,19 @@ data Undo {
   original: List<u8>?,  // that version, unless its copy is missing or damaged
 }
 
+// What's in session.json, with a digest that's only worked out once.
+data Version { bytes: List<u8>, digest: Digest }
+
+fn Version.read(top: Path) -> Version {
+  bytes = home.read_session(top)
+  Version { digest: digest_of(bytes), bytes }
+}
+
 // `full` is the digest of the session.json that the run read, and `current` is what's there now.
-fn judge_change(folder: Home, full: Digest, attempt: Attempt, current: [u8]) -> Verdict {
+fn judge_change(folder: Home, full: Digest, attempt: Attempt, current: Version) -> Verdict {
   when = reason_to_undo(folder, full, attempt, current) else return :stands
   wanted = users_version(folder, full)
-  if digest_of(current) == wanted { return :accepted }
+  if current.digest == wanted { return :accepted }
 
   // A trial with items withheld has made a copy first, and a whole one only a spare.
   original = if attempt.plan.is_whole {
@@ -50,16 +58,16 @@ fn judge_change(folder: Home, full: Digest, attempt: Attempt, current: [u8]) -> 
 // isn't undone, as it's just as likely that the user has been mending the session after the crash.
 // If it never were, a compositor that writes at each start would have the search start over for
 // ever. What isn't a session is undone even the first time.
-fn reason_to_undo(folder: Home, full: Digest, attempt: Attempt, current: [u8]) -> Text? {
+fn reason_to_undo(folder: Home, full: Digest, attempt: Attempt, current: Version) -> Text? {
   if not attempt.plan.is_whole { return "while items were withheld" }
 
   // SIGTERM or SIGHUP counts here, since it may be how each crash ends unloop.
   if attempt.outcome is some(:started | :skipped(_)) { return none }
-  if is_further_change(folder, full, digest_of(current)) {
+  if is_further_change(folder, full, current.digest) {
     return "again since a trial that didn't start"
   }
 
-  if is_session(current) { none } else { "to something that isn't a session" }
+  if is_session(current.bytes) { none } else { "to something that isn't a session" }
 }
 
 // An accepted edit is a change too, even if it was overwritten before unloop saw it in place.
@@ -101,8 +109,8 @@ fn last_known(folder: Home, kept_notes: Journal?) -> List<u8>? {
 // Returns session.json as `undo_change` and then `mend` will leave it, and changes nothing. A trial
 // that's under way is taken to fail, as it will have if unloop dies now.
 pub fn expected_file(top: Path, kept_notes: Journal?) -> List<u8> {
-  current = home.read_session(top)
-  if kept_notes?.session == digest_of(current) or not home.can_put_back(top) { return current }
+  current = Version.read(top)
+  if kept_notes?.session == current.digest or not home.can_put_back(top) { return current.bytes }
 
   folder = Home.open(top)
   if kept_notes is some(notes)
@@ -113,7 +121,7 @@ pub fn expected_file(top: Path, kept_notes: Journal?) -> List<u8> {
     return original
   }
 
-  replacement_if_damaged(folder, kept_notes, current) else current
+  replacement_if_damaged(folder, kept_notes, current.bytes) else current.bytes
 }
 
 // Undoes any change to session.json since this trial began, unless the change stands. Either way
@@ -131,13 +139,13 @@ pub fn undo_change(folder: Home, full: Digest, attempt: Attempt) {
   }
 
   // Those writes take time, and the version that's kept should be the one that's replaced.
-  current = home.read_session(folder.top)
+  current = Version.read(folder.top)
   match judge_change(folder, full, attempt, current) {
     :stands => if old_path is some(path) {
       say("session.json has changed since a trial that didn't start. It used to be {path}")
     }
     :accepted => {}
-    :undo(undo) => say("session.json changed {undo.when}, and {undo.apply(folder, current)}")
+    :undo(undo) => say("session.json changed {undo.when}, and {undo.apply(folder, current.bytes)}")
   }
 }
 

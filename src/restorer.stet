@@ -23,7 +23,7 @@ pub type Result =
 // `saved` is the session of `basis`, which is only worked out once.
 type Restorer { home: read Home, basis: Basis, saved: Session, search: Search, journal: Journal }
   claim @saved.has_needs(@search.needs)
-  claim @journal.session == @basis.digest
+  claim @journal.session == journal.digest_of(@basis.file)
 
 // The caller holds the folder's lock.
 pub fn restore<C: Compositor>(folder: Home, edit desktop: C) -> Result {
@@ -61,11 +61,8 @@ pub fn restore<C: Compositor>(folder: Home, edit desktop: C) -> Result {
     if restorer.search.is_erratic() { return :erratic }
     if has_signal(edit desktop) { return :told_to_end }
     ending = restorer.run_trial(edit desktop)
-    close_trial(
-      folder,
-      edit restorer.journal,
-      may_have_crashed: ending is some(:ended(:crashed(_))),
-    )
+    has_crashed = ending is some(:ended(:crashed(_)))
+    close_trial(folder, edit restorer.journal, has_crashed)
     if ending is some(result) { return result }
   }
 
@@ -112,12 +109,15 @@ fn Restorer.resume(folder: Home) -> Restorer {
   // A revert asks for a retry, so this can't be read any sooner.
   if requests.is_retry_asked(folder) { return Restorer.start_over(folder, basis, saved) }
 
-  notes = earlier else return Restorer.begin(folder, basis, saved)
-  if not basis.is_subject_of(notes) { return Restorer.begin(folder, basis, saved) }
-  match search_to_continue(notes, basis, saved, has_died) {
-    some(found) => Restorer { home: folder, basis, saved, search: found, journal: notes }
-    none => Restorer.start_over(folder, basis, saved)
+  empty = basis.empty_notes()
+  if earlier is some(notes) and notes.has_same_basis(empty) {
+    return match search_to_continue(notes, basis, saved, has_died) {
+      some(found) => Restorer { home: folder, basis, saved, search: found, journal: notes }
+      none => Restorer.start_over(folder, basis, saved)
+    }
   }
+
+  Restorer.begin(folder, basis, saved, empty)
 }
 
 // Returns the search as the notes left it, unless it should start over.
@@ -133,9 +133,15 @@ fn search_to_continue(notes: Journal, basis: Basis, saved: Session, has_died: Bo
 }
 
 // Begins new notes, with whatever blame is carried.
-fn Restorer.begin(folder: Home, take basis: Basis, take saved: Session) -> Restorer {
+fn Restorer.begin(
+  folder: Home,
+  take basis: Basis,
+  take saved: Session,
+  take notes: Journal,
+) -> Restorer {
+  proved require notes.session == journal.digest_of(basis.file) and notes.attempts.is_empty()
+
   found = basis.past().search(saved)
-  notes = basis.empty_notes()
   folder.start_journal(notes)
   Restorer { home: folder, basis, saved, search: found, journal: notes }
 }
@@ -143,7 +149,8 @@ fn Restorer.begin(folder: Home, take basis: Basis, take saved: Session) -> Resto
 // Begins new notes, with no blame.
 fn Restorer.start_over(folder: Home, take basis: Basis, take saved: Session) -> Restorer {
   basis.drop_past(folder)
-  restorer = Restorer.begin(folder, basis, saved)
+  empty = basis.empty_notes()
+  restorer = Restorer.begin(folder, basis, saved, empty)
 
   // This comes last, so that a retry outlasts a power cut before the old notes are gone.
   requests.clear_retry(folder)
