@@ -38,6 +38,30 @@ fn looping_desktop() -> FakeDesktop {
   FakeDesktop { bad: ["clock"], counts_starts: true, fates: [:dies] }
 }
 
+// `steps` has the number to allow for each login after the first, up to the one that gets a
+// desktop.
+fn expect_first_change_through_faults(bad: Id, steps: [Int]) {
+  later_login = each(0..steps.size)
+  var desktop = FakeDesktop { bad: [bad.name], counts_starts: true, fates: [:dies] }
+  for _ in 0..=later_login { desktop.die_in_a_trial() }
+
+  seed = each(0..3)
+  fault = each(Fault.power_cut(seed), :failed_write)
+  _ = fault.strike_each_step(steps[later_login], () => { _ = desktop.log_in_or_reboot(seed) })
+
+  // The fault may come between a trial's note and its start. No run can tell that from a crash, so
+  // it counts as a failure, though the compositor never saw it.
+  if stored_notes() != desktop.seen.notes
+      and last_attempt() is some(noted)
+      and noted.outcome is none {
+    desktop.seen.failures.push(noted.plan.items)
+  }
+
+  desktop.boot_until_restored(seed)
+  desktop.expect_one_change_at_most(bad)
+  expect stored_session() == with_count(full_session, 1)
+}
+
 test "a compositor that rewrites the session and takes unloop down doesn't restart the search" {
   write_session(`{"items":[{"id":"s","kind":"screen"},{"id":"p","kind":"plugin"}]}`)
   first_change = with_count(stored_session(), 1)
@@ -67,28 +91,12 @@ test "whichever starts rewrite the session and whichever crashes end unloop, the
 
 test "wherever else the power or a write fails, the first change stands and no other does" {
   set_time_limit(120s)
+  expect_first_change_through_faults(:blur, steps: [60, 60, 80, 70, 70])
+}
 
-  // The steps to allow for each login after the first, up to the one that gets a desktop.
-  (bad, steps) = each<(Id, List<Int>)>((:blur, [60, 60, 80, 70, 70]), (:clock, [60, 60, 190, 70]))
-  later_login = each(0..steps.size)
-  var desktop = FakeDesktop { bad: [bad.name], counts_starts: true, fates: [:dies] }
-  for _ in 0..=later_login { desktop.die_in_a_trial() }
-
-  seed = each(0..3)
-  fault = each(Fault.power_cut(seed), :failed_write)
-  _ = fault.strike_each_step(steps[later_login], () => { _ = desktop.log_in_or_reboot(seed) })
-
-  // The fault may come between a trial's note and its start. No run can tell that from a crash, so
-  // it counts as a failure, though the compositor never saw it.
-  if stored_notes() != desktop.seen.notes
-      and last_attempt() is some(noted)
-      and noted.outcome is none {
-    desktop.seen.failures.push(noted.plan.items)
-  }
-
-  desktop.boot_until_restored(seed)
-  desktop.expect_one_change_at_most(bad)
-  expect stored_session() == with_count(full_session, 1)
+test "only the first change stands through a fault, though the search ends in a whole trial" {
+  set_time_limit(120s)
+  expect_first_change_through_faults(:clock, steps: [60, 60, 190, 70])
 }
 
 test "the user is told when a further change is put back, and where it's kept" {
